@@ -39,3 +39,45 @@ test "a round is checked, and outlasts a crash" {
     expect anonymous().get("/rounds").status() == 401
   })
 }
+
+// ## Accounts
+
+fn add_sales_staff(boss: TestClient, name: Str) -> TestClient {
+  expect boss.post("/sales-staff", credentials(name)).status() == 201
+  log_in(name)
+}
+
+test "only the manager opens, resets and closes accounts" {
+  with_server(() => {
+    boss = log_in("boss")
+    sam = add_sales_staff(boss, "sam")
+    id = boss.post("/sales-staff", credentials("sue")).text_at("id")
+    reset = `{"password":"another password"}`
+    expect sam.post("/sales-staff", credentials("eve")).status() == 403
+    expect sam.put("/accounts/{id}/password", reset).status() == 403
+    expect sam.delete("/accounts/{id}").status() == 403
+    expect boss.post("/sales-staff", credentials("sue")).status() == 409
+
+    expect boss.put("/accounts/{id}/password", reset).status() == 204
+    expect anonymous().post("/login", credentials("sue")).status() == 401
+    sue = as_user("sue")
+      .with_login(anonymous().post("/login", `{"name":"sue","password":"another password"}`))
+    expect sue.get("/rounds").status() == 200
+    expect boss.delete("/accounts/{id}").status() == 204
+    expect sue.get("/rounds").status() == 401
+    expect boss.get("/accounts").int_at("accounts.size") == 3
+    expect sam.get("/accounts").status() == 403
+  })
+}
+
+test "changing a password takes the old one" {
+  with_server(() => {
+    sam = add_sales_staff(log_in("boss"), "sam")
+    expect sam.post("/password", `{"password":"a guess","new_password":"my own secret"}`).status()
+      == 403
+    expect sam.post("/password", `{"password":"sam password","new_password":"my own secret"}`)
+        .status()
+      == 200
+    expect anonymous().post("/login", `{"name":"sam","password":"my own secret"}`).status() == 200
+  })
+}
