@@ -2,6 +2,7 @@
 import error
 import server/http
 import server/verbs
+import ./state { State, Weaver }
 
 pub const sales_role = 1
 pub const manager_role = 2
@@ -11,4 +12,10 @@ pub type Manager = verbs.HasRole<Text, manager_role>
 // For the routes that edit accounts, which need a `Staff` for `members.as_staff`.
 pub fn require_manager(caller: http.Staff<Text>) {
   if caller.role < manager_role { fail error.forbidden() }
+}
+
+// Another weaver gets 404, as if there were no such id.
+pub fn weaver_to_see(state: State, caller: http.SignedIn<Text>, id: Str) -> Weaver {
+  if caller.id != id and caller.role < sales_role { fail error.not_found() }
+  error.found(state.weavers.get(id))
 }

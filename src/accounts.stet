@@ -79,8 +79,11 @@ fn reset_password(caller: Staff<Text>, request: Request, id: Str, new: NewPasswo
 
 fn close(caller: Staff<Text>, request: Request, id: Str) -> Response {
   access.require_manager(caller)
-  database.write(request, caller, (_, tx) => {
+  database.write(request, caller, (state, tx) => {
     members.disable(edit tx, id, members.as_staff(caller), database)
+
+    // Sales staff have no row.
+    _ = state.weavers.update(id, weaver => { weaver.is_active = false })
     http.empty(204)
   })
 }

@@ -13,10 +13,12 @@ import ./access
 import ./accounts
 import ./rounds
 import ./state { database }
+import ./weavers
 
 fn add_routes(edit router: http.Router<Text>) {
   accounts.add_routes(edit router)
   rounds.add_routes(edit router)
+  weavers.add_routes(edit router)
   router.health("/healthz", () => true)
 }
 

@@ -81,3 +81,45 @@ test "changing a password takes the old one" {
     expect anonymous().post("/login", `{"name":"sam","password":"my own secret"}`).status() == 200
   })
 }
+
+// ## Weavers
+
+data HomeWeaver { id: Text, client: TestClient }
+
+fn details(round: Str, width: Str) -> Text {
+  `"round":"` + round + `","loom":{"width":"` + width + `","weaves":["twill"]},"starting_pace":10`
+}
+
+fn post_weaver(boss: TestClient, name: Str, round: Str, width: Str = "double") -> Reply {
+  boss.post(
+    "/weavers",
+    "\{\"name\":\"{name}\",\"password\":\"{name} password\",{details(round, width)}}",
+  )
+}
+
+// Adds someone who weaves 10 m of twill in a day.
+fn add_weaver(boss: TestClient, name: Str, round: Str, width: Str = "double") -> HomeWeaver {
+  id = post_weaver(boss, name, round, width).text_at("id")
+  HomeWeaver { id, client: log_in(name) }
+}
+
+test "a weaver sees only their own details, and only the manager edits them" {
+  with_server(() => {
+    boss = log_in("boss")
+    (round, sam) = (add_round(boss), add_sales_staff(boss, "sam"))
+    (ann, bo) = (add_weaver(boss, "ann", round), add_weaver(boss, "bo", round))
+    expect post_weaver(boss, "cy", "nowhere").text_at("field") == "round"
+    expect post_weaver(sam, "cy", round).status() == 403
+
+    single = "\{{details(round, "single")}}"
+    expect ann.client.put("/weavers/{ann.id}", single).status() == 403
+    expect boss.put("/weavers/{ann.id}", single).status() == 200
+    expect ann.client.get("/weavers/{ann.id}").text_at("loom.width") == "single"
+    expect bo.client.get("/weavers/{ann.id}").status() == 404
+    expect bo.client.get("/weavers").status() == 403
+
+    expect sam.get("/weavers").int_at("weavers.size") == 2
+    expect boss.delete("/accounts/{bo.id}").status() == 204
+    expect sam.get("/weavers").int_at("weavers.size") == 1
+  })
+}

@@ -1,14 +1,41 @@
 // The stored data, and the rules that every change to it has to pass.
 import server/saved_state { Tx }
 import server/store
+import ./cloth { Loom, Metres }
 import ./van { Timetable }
 
 pub type Name = Text where 1 <= it.size <= 200 and not it.is_blank(), "must have 1 to 200 bytes"
 
 pub data Round { name: Name, weekdays: Timetable }
 
-pub type State { pub rounds: store.Table<Text, Round> = store.Table() }
+pub type StartingPace = Metres where 0 < it <= 1_000
+
+pub data Weaver {
+  name: Text,
+  round: Text,
+  loom: Loom,
+  starting_pace: StartingPace,  // The manager's guess, for use until there are enough returns.
+  is_active: Bool = true,       // False once their account is closed.
+}
+
+pub data WeaverIndexes { active: store.Index<Text> }
+
+pub WeaverIndexes is store.Indexes<Text, Weaver> {
+  fn add_keys(edit self, id: Text, weaver: Weaver) {
+    if weaver.is_active { @active.add(id) }
+  }
+}
+
+pub type State {
+  pub rounds: store.Table<Text, Round> = store.Table(),
+  pub weavers: store.Table<Text, Weaver, store.InMemory, WeaverIndexes> = store.Table(),
+}
+
 pub State is store.Tables
+
+pub fn State.active_weavers(self) -> List<(Text, Weaver)> {
+  @weavers.all_by(it => it.active).map(row => (row.key(), row.value()))
+}
 
 pub const database = saved_state.Database<State>.new()
 
@@ -17,9 +44,15 @@ pub State is saved_state.Stored {
 
   fn rules(before: State, after: State, edit tx: Tx) {
     // A new table won't compile until it's listed here.
-    State { rounds } = after
+    State { rounds, weavers } = after
 
     // Bookings and quotes rest on a round's days.
     tx.guard_rule("a round never changes", rounds.all_old_rows(before.rounds, _ => false))
+
+    is_on_a_round = weavers.all_changes(
+      before.weavers,
+      (_, _, row) => row is some(weaver) and rounds.has(weaver.round),
+    )
+    tx.guard_rule("a weaver is always on a round", is_on_a_round)
   }
 }

@@ -1,0 +1,94 @@
+// The routes for weavers and their looms.
+import error
+import json { Json }
+import server/http { Created, Reply, Request, Response, SignedIn, Staff }
+import server/members
+import server/verbs { Verbs }
+import ./access { Manager }
+import ./cloth { Loom, Pace }
+import ./state { database, StartingPace, State, Weaver }
+
+const max_weavers = 500
+
+pub fn add_routes(edit router: http.Router<Text>) {
+  router.read("GET /weavers", list)
+  router.read("GET /weavers/:id", show)
+  router.write("PUT /weavers/:id", update)
+  router.with(members.slow, group => group.write("POST /weavers", create))
+}
+
+data WeaverView is Json { id: Text, name: Text, round: Text, loom: Loom, starting_pace: Pace }
+
+fn view(id: Str, weaver: Weaver) -> WeaverView {
+  WeaverView {
+    id,
+    name: weaver.name,
+    round: weaver.round,
+    loom: weaver.loom,
+    starting_pace: weaver.starting_pace,
+  }
+}
+
+data WeaverList is Json { weavers: List<WeaverView> }
+
+fn list(_: Staff<Text>, request: Request) -> WeaverList {
+  database.read(request, state => {
+    WeaverList { weavers: state.active_weavers().map(((id, weaver)) => view(id, weaver)) }
+  })
+}
+
+fn show(caller: SignedIn<Text>, request: Request, id: Str) -> WeaverView {
+  database.read(request, state => view(id, access.weaver_to_see(state, caller, id)))
+}
+
+fn check_round(state: State, id: Str) {
+  _ = error.check_field("round", state.rounds.get(id), "isn't one of the van's rounds")
+}
+
+data NewWeaver is Json {
+  name: Text,
+  password: Text,
+  round: Text,
+  loom: Loom,
+  starting_pace: StartingPace,
+}
+
+// A weaver's id is that of their account.
+fn create(manager: Manager, request: Request, new: NewWeaver) -> Response {
+  hash = members.hash_password(new.password, database)
+  database.write(request, manager.caller, (state, tx) => {
+    check_round(state, new.round)
+    if state.active_weavers().size >= max_weavers {
+      fail error.conflict("The mill already has {max_weavers} weavers.", code: "too_many_weavers")
+    }
+
+    member = members.add_account(edit tx, new.name, hash, database)
+    weaver = Weaver {
+      name: member.name,
+      round: new.round,
+      loom: new.loom,
+      starting_pace: new.starting_pace,
+    }
+
+    state.weavers.insert(member.id, weaver)
+    Created(view(member.id, weaver)).respond()
+  })
+}
+
+data Details is Json { round: Text, loom: Loom, starting_pace: StartingPace }
+
+fn update(manager: Manager, request: Request, id: Str, details: Details) -> Response {
+  database.write(request, manager.caller, (state, _) => {
+    current = error.found(state.weavers.get(id))
+    check_round(state, details.round)
+    weaver = Weaver {
+      ..current,
+      round: details.round,
+      loom: details.loom,
+      starting_pace: details.starting_pace,
+    }
+
+    state.weavers.put(id, weaver)
+    http.json_of(200, view(id, weaver))
+  })
+}
