@@ -19,3 +19,13 @@ pub fn weaver_to_see(state: State, caller: http.SignedIn<Text>, id: Str) -> Weav
   if caller.id != id and caller.role < sales_role { fail error.not_found() }
   error.found(state.weavers.get(id))
 }
+
+// The manager may set days for a weaver who phones them in.
+pub fn may_set_days(user_id: Str, role: Int, weaver: Str) -> Bool {
+  user_id == weaver or role >= manager_role
+}
+
+pub fn require_own_days(state: State, caller: http.SignedIn<Text>, id: Str) {
+  _ = weaver_to_see(state, caller, id)
+  if not may_set_days(caller.id, caller.role, id) { fail error.forbidden() }
+}

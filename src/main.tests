@@ -1,7 +1,8 @@
 // These tests run the real server on a simulated network, disk and clock. Each one starts on Monday
 // 2027-03-01, just after 09:00 UTC.
 import json
-import server/scenarios { Reply, TestClient, anonymous, as_user, kill, start }
+import server/scenarios { Reply, TestClient, anonymous, as_user, day, kill, start, wait }
+import ./samples { march }
 
 with scenarios
 
@@ -121,5 +122,34 @@ test "a weaver sees only their own details, and only the manager edits them" {
     expect sam.get("/weavers").int_at("weavers.size") == 2
     expect boss.delete("/accounts/{bo.id}").status() == 204
     expect sam.get("/weavers").int_at("weavers.size") == 1
+  })
+}
+
+// ## Working days
+
+// Offers every day from `first` to `last`, counted as `march` does.
+fn offer(weaver: HomeWeaver, first: Int, last: Int) -> Reply {
+  body = json.object().put("days", march(first).through(march(last))).finish()
+  weaver.client.post("/weavers/{weaver.id}/days", body)
+}
+
+test "a weaver offers and withdraws their own days" {
+  with_server(() => {
+    boss = log_in("boss")
+    round = add_round(boss)
+    (ann, bo) = (add_weaver(boss, "ann", round), add_weaver(boss, "bo", round))
+    path = "/weavers/{ann.id}/days"
+    _ = offer(ann, 3, 4)
+    unsorted = ann.client.post(path, `{"days":["2027-03-04","2027-03-02","2027-03-02"]}`)
+    expect unsorted.json_at("offered") == `["2027-03-02","2027-03-03","2027-03-04"]`
+    expect offer(ann, 0, 1).status() == 400 and offer(ann, 368, 368).status() == 400
+    expect offer(bo, 1, 367).status() == 200
+
+    expect bo.client.get(path).status() == 404
+    expect bo.client.delete("{path}/2027-03-03").status() == 404
+    expect ann.client.delete("{path}/2027-03-03").status() == 204
+    expect ann.client.delete("{path}/2027-03-03").status() == 404
+    wait(day * 2)
+    expect ann.client.get(path).json_at("offered") == `["2027-03-04"]`
   })
 }

@@ -1,6 +1,8 @@
 // The stored data, and the rules that every change to it has to pass.
+import time { Date }
 import server/saved_state { Tx }
 import server/store
+import ./access
 import ./cloth { Loom, Metres }
 import ./van { Timetable }
 
@@ -26,9 +28,13 @@ pub WeaverIndexes is store.Indexes<Text, Weaver> {
   }
 }
 
+// The days on which a weaver can work, in order, including those that are booked.
+pub data Offer { days: List<Date> } where every i in 1..days.size { days[i - 1] < days[i] }
+
 pub type State {
   pub rounds: store.Table<Text, Round> = store.Table(),
   pub weavers: store.Table<Text, Weaver, store.InMemory, WeaverIndexes> = store.Table(),
+  pub offers: store.Table<Text, Offer> = store.Table(),  // by weaver
 }
 
 pub State is store.Tables
@@ -37,6 +43,8 @@ pub fn State.active_weavers(self) -> List<(Text, Weaver)> {
   @weavers.all_by(it => it.active).map(row => (row.key(), row.value()))
 }
 
+pub fn State.offered_days(self, weaver: Str) -> List<Date> { @offers.get(weaver)?.days else [] }
+
 pub const database = saved_state.Database<State>.new()
 
 pub State is saved_state.Stored {
@@ -44,7 +52,7 @@ pub State is saved_state.Stored {
 
   fn rules(before: State, after: State, edit tx: Tx) {
     // A new table won't compile until it's listed here.
-    State { rounds, weavers } = after
+    State { rounds, weavers, offers } = after
 
     // Bookings and quotes rest on a round's days.
     tx.guard_rule("a round never changes", rounds.all_old_rows(before.rounds, _ => false))
@@ -54,5 +62,11 @@ pub State is saved_state.Stored {
       (_, _, row) => row is some(weaver) and rounds.has(weaver.round),
     )
     tx.guard_rule("a weaver is always on a round", is_on_a_round)
+
+    are_own_days = offers.all_changes(
+      before.offers,
+      (weaver, _, _) => access.may_set_days(tx.user_id, tx.role, weaver),
+    )
+    tx.guard_rule("only a weaver or the manager changes their days", are_own_days)
   }
 }

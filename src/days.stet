@@ -1,0 +1,62 @@
+// The routes by which weavers offer their working days.
+import error
+import json { Json }
+import time { Date }
+import server/http { Request, Response, SignedIn }
+import server/verbs { Verbs }
+import ./access
+import ./state { database, Offer, State }
+
+const max_days_ahead = 366
+
+pub fn add_routes(edit router: http.Router<Text>) {
+  router.read("GET /weavers/:id/days", list)
+  router.write("POST /weavers/:id/days", offer)
+  router.write("DELETE /weavers/:id/days/:day", withdraw)
+}
+
+data DaysView is Json { offered: List<Date> }
+
+fn view(state: State, id: Str, today: Date) -> DaysView {
+  DaysView { offered: state.offered_days(id).filter(day => day >= today) }
+}
+
+fn list(caller: SignedIn<Text>, request: Request, id: Str) -> DaysView {
+  today = time.date(Clock.now())
+  database.read(request, state => {
+    _ = access.weaver_to_see(state, caller, id)
+    view(state, id, today)
+  })
+}
+
+data NewDays is Json { days: List<Date> }
+
+// Adds to the days that are already on offer, and forgets those that have passed.
+fn offer(caller: SignedIn<Text>, request: Request, id: Str, new: NewDays) -> Response {
+  database.write(request, caller, (state, tx) => {
+    access.require_own_days(state, caller, id)
+    today = time.date(tx.now)
+    if not new.days.all(day => 0 <= time.days_between(today, day) <= max_days_ahead) {
+      fail error.bad_request(
+        "Offer days from today to {max_days_ahead} days ahead.",
+        code: "bad_day",
+      )
+    }
+
+    var days = state.offered_days(id).filter(day => day >= today) + new.days
+    days.sort()
+    days.dedup()
+    state.offers.put(id, Offer { days })
+    http.json_of(200, view(state, id, today))
+  })
+}
+
+fn withdraw(caller: SignedIn<Text>, request: Request, id: Str, day: Date) -> Response {
+  database.write(request, caller, (state, _) => {
+    access.require_own_days(state, caller, id)
+    days = state.offered_days(id)
+    if not days.has(day) { fail error.not_found() }
+    state.offers.put(id, Offer { days: days.filter(other => other != day) })
+    http.empty(204)
+  })
+}
