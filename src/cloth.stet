@@ -17,3 +17,13 @@ pub data Loom { width: Width, weaves: Weaves }
 pub fn Loom.suits(self, width: Width, weave: Weave) -> Bool {
   @width == width and @weaves.has(weave)
 }
+
+pub type OrderedMetres = Metres where 0 < it <= 100_000
+
+// There's only one way to spell a name, so that "Suit" and "suit " can't be taken for two sets.
+pub type SetName = Text
+  where 1 <= it.size <= 40 and it.bytes.all(byte => byte is 'a'..='z' | '0'..='9' | '-'),
+    "must have 1 to 40 lower-case letters, digits or hyphens"
+
+// One line of an order. The lengths that name the same set have to come from one loom.
+pub data Length { metres: OrderedMetres, matching_set: SetName? = none }
