@@ -11,7 +11,10 @@ pub data Diary { timetable: Timetable, pace: Pace, days: List<Day> }
   where every i in 1..days.size { days[i - 1].date < days[i].date }
 
 // The van may call at any hour, so nothing is woven on the day of the delivery or the collection.
-pub data Schedule { delivery: Date, days: List<Date>, collection: Date }
+pub data Schedule { delivery: Date, days: List<Date>, collection: Date } where days.size > 0
+
+pub fn Schedule.first_day(self) -> Date { @days[0] }
+pub fn Schedule.last_day(self) -> Date { @days[@days.size - 1] }
 
 // The first day on which the van can bring yarn that may leave the mill on `yarn_ready`.
 fn Diary.first_delivery(self, yarn_ready: Date) -> Date {

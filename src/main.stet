@@ -12,6 +12,7 @@ import server/saved_state
 import ./access
 import ./accounts
 import ./days
+import ./orders
 import ./rounds
 import ./state { database }
 import ./weavers
@@ -21,6 +22,7 @@ fn add_routes(edit router: http.Router<Text>) {
   rounds.add_routes(edit router)
   weavers.add_routes(edit router)
   days.add_routes(edit router)
+  orders.add_routes(edit router)
   router.health("/healthz", () => true)
 }
 

@@ -1,6 +1,7 @@
 // These tests run the real server on a simulated network, disk and clock. Each one starts on Monday
 // 2027-03-01, just after 09:00 UTC.
 import json
+import tasks
 import server/scenarios { Reply, TestClient, anonymous, as_user, day, kill, start, wait }
 import ./samples { march }
 
@@ -151,5 +152,117 @@ test "a weaver offers and withdraws their own days" {
     expect ann.client.delete("{path}/2027-03-03").status() == 404
     wait(day * 2)
     expect ann.client.get(path).json_at("offered") == `["2027-03-04"]`
+  })
+}
+
+// ## Orders
+
+data Mill { boss: TestClient, sam: TestClient, round: Text, ann: HomeWeaver, bo: HomeWeaver }
+
+// Sam is in sales. Ann and Bo offer every day of March, and their van calls on the 2nd, 5th, 9th,
+// 12th, 16th and so on.
+fn with_mill(scene: fn(Mill)) {
+  with_server(() => {
+    boss = log_in("boss")
+    (round, sam) = (add_round(boss), add_sales_staff(boss, "sam"))
+    (ann, bo) = (add_weaver(boss, "ann", round), add_weaver(boss, "bo", round))
+    for weaver in [ann, bo] { expect offer(weaver, 1, 31).status() == 200 }
+    scene(Mill { boss, sam, round, ann, bo })
+  })
+}
+
+// `more` has any other fields, each after a comma.
+fn twill(lengths: Str, more: Str = "") -> Text {
+  `{"customer":"Morrison","cloth":"Moss 12","width":"double","weave":"twill","lengths":`
+    + lengths
+    + more
+    + "}"
+}
+
+fn plain_order(metres: Int, more: Str = "") -> Text { twill("[\{\"metres\":{metres}}]", more) }
+
+test "an order is divided, scheduled around the van, and kept through a crash" {
+  with_mill(mill => {
+    lengths = `[{"metres":12.5,"matching_set":"suit"},{"metres":17.25},{"metres":2.5,"matching_set":"suit"}]`
+    order = mill.sam.post("/orders", twill(lengths, `,"wanted_by":"2027-03-05"`))
+    expect order.status() == 201 and order.text_at("finishing_date") == "2027-03-05"
+    expect order.text_at("lengths.0.pieces.0.weaver") == order.text_at("lengths.2.pieces.0.weaver")
+    expect order.json_at("lengths.1.pieces.0.metres") == "5.00"
+    expect order.json_at("lengths.1.pieces.1.metres") == "12.25"
+    for job in 0..2 {
+      expect order.text_at("jobs.{job}.delivery") == "2027-03-02"
+      expect order.json_at("jobs.{job}.days") == `["2027-03-03","2027-03-04"]`
+      expect order.text_at("jobs.{job}.collection") == "2027-03-05"
+    }
+
+    kill()
+    start([])
+    expect mill.sam.get("/orders/{order.text_at("id")}").body == order.body
+    expect mill.ann.client.get("/orders/{order.text_at("id")}").status() == 403
+  })
+}
+
+test "yarn never goes on today's van, or before it's ready" {
+  with_mill(mill => {
+    wait(day)  // It's now Tuesday.
+    at_once = mill.sam.post("/orders", plain_order(10, `,"yarn_ready":"2027-02-01"`))
+    expect at_once.text_at("jobs.0.delivery") == "2027-03-05"
+    later = mill.sam.post("/orders", plain_order(10, `,"yarn_ready":"2027-03-16"`))
+    expect later.text_at("jobs.0.delivery") == "2027-03-16"
+    expect later.text_at("finishing_date") == "2027-03-19"
+  })
+}
+
+test "the next order goes to whoever has had less" {
+  with_mill(mill => {
+    weavers = [30, 10, 10, 20, 10].map(
+      metres => mill.sam.post("/orders", plain_order(metres)).text_at("jobs.0.weaver")
+    )
+    (first, second) = (weavers[0], weavers[1])
+    expect first != second and weavers == [first, second, second, second, first]
+  })
+}
+
+test "a day that's offered in the middle of a job isn't given to another" {
+  with_mill(mill => {
+    expect mill.boss.delete("/accounts/{mill.bo.id}").status() == 204
+    expect mill.ann.client.delete("/weavers/{mill.ann.id}/days/2027-03-04").status() == 204
+    expect mill.sam.post("/orders", plain_order(20)).json_at("jobs.0.days")
+      == `["2027-03-03","2027-03-05"]`
+    _ = offer(mill.ann, 4, 4)
+    expect mill.sam.post("/orders", plain_order(10)).json_at("jobs.0.days") == `["2027-03-06"]`
+  })
+}
+
+test "an order that can't be woven is refused, and says why" {
+  with_mill(mill => {
+    expect mill.sam.post("/orders", plain_order(581)).text_at("error") == "no_room"
+    expect mill.sam.post("/orders", plain_order(10).replace("twill", "plain")).text_at("error")
+      == "no_suitable_loom"
+    late = mill.sam.post("/orders", plain_order(41, `,"wanted_by":"2027-03-08"`))
+    expect late.status() == 409 and late.text_at("error") == "too_late"
+    expect late.text_at("earliest") == "2027-03-09"
+
+    for lengths in [
+      "[]",
+      `[{"metres":0}]`,
+      `[{"metres":1.001}]`,
+      `[{"metres":1,"matching_set":"Suit"}]`,
+    ] {
+      expect mill.sam.post("/orders", twill(lengths)).status() == 400
+    }
+
+    expect mill.ann.client.post("/orders", plain_order(10)).status() == 403
+    expect mill.sam.post("/orders", plain_order(580)).status() == 201
+  })
+}
+
+test "three orders at once don't share the days that there are for two" {
+  with_mill(mill => {
+    body = plain_order(20, `,"wanted_by":"2027-03-05"`)
+    replies = simulate(only: [], () => tasks.map_index(3, _ => mill.sam.post("/orders", body)))
+    expect replies.count(reply => reply.status() == 201) == 2
+    expect replies.count(reply => reply.status() == 409 and reply.text_at("error") == "too_late")
+      == 1
   })
 }

@@ -4,6 +4,8 @@ import server/saved_state { Tx }
 import server/store
 import ./access
 import ./cloth { Loom, Metres }
+import ./diary { Schedule }
+import ./planning { Piece, Wanted }
 import ./van { Timetable }
 
 pub type Name = Text where 1 <= it.size <= 200 and not it.is_blank(), "must have 1 to 200 bytes"
@@ -31,10 +33,43 @@ pub WeaverIndexes is store.Indexes<Text, Weaver> {
 // The days on which a weaver can work, in order, including those that are booked.
 pub data Offer { days: List<Date> } where every i in 1..days.size { days[i - 1] < days[i] }
 
+// `pieces` has a list for each of the wanted lengths.
+pub data Order {
+  customer: Name,
+  cloth_name: Name,
+  wanted: Wanted,
+  pieces: List<List<Piece>>,
+  quote: Date,
+} where pieces.size == wanted.lengths.size
+
+// One weaver's share of one order.
+pub data Job { round: Text, metres: Metres, schedule: Schedule }
+
+pub type JobKey = (Text, Text)  // the order and the weaver
+
+pub data JobIndexes {
+  weaver: store.Index<(Text, Date)>,    // by weaver and day of collection
+  loom_day: store.Index<(Text, Date)>,  // by weaver and each day that the warp is on the loom
+}
+
+pub JobIndexes is store.Indexes<JobKey, Job> {
+  fn add_keys(edit self, key: JobKey, job: Job) {
+    (_, weaver) = key
+    @weaver.add((weaver, job.schedule.collection))
+
+    // This makes the store refuse two jobs on one loom at once.
+    for day in job.schedule.first_day().through(job.schedule.last_day()) {
+      @loom_day.add_unique((weaver, day))
+    }
+  }
+}
+
 pub type State {
   pub rounds: store.Table<Text, Round> = store.Table(),
   pub weavers: store.Table<Text, Weaver, store.InMemory, WeaverIndexes> = store.Table(),
   pub offers: store.Table<Text, Offer> = store.Table(),  // by weaver
+  pub orders: store.Table<Text, Order> = store.Table(),
+  pub jobs: store.Table<JobKey, Job, store.InMemory, JobIndexes> = store.Table(),
 }
 
 pub State is store.Tables
@@ -52,7 +87,7 @@ pub State is saved_state.Stored {
 
   fn rules(before: State, after: State, edit tx: Tx) {
     // A new table won't compile until it's listed here.
-    State { rounds, weavers, offers } = after
+    State { rounds, weavers, offers, orders: _, jobs: _ } = after
 
     // Bookings and quotes rest on a round's days.
     tx.guard_rule("a round never changes", rounds.all_old_rows(before.rounds, _ => false))

@@ -1,0 +1,68 @@
+// Turns the stored weavers and jobs into a plan's candidates, and a plan into stored jobs.
+import time { Date }
+import ./cloth { Metres }
+import ./diary { Day, Diary }
+import ./planning { Candidate, Plan, Wanted }
+import ./state { Job, Name, Order, State, Weaver }
+import ./van
+
+// How far back work counts when deciding who has had little.
+const recent_days = 90
+
+// The weaver's jobs whose collection is on `since` or later.
+fn jobs_since(state: State, weaver: Str, since: Date) -> List<Job> {
+  state.jobs.all_by(it => it.weaver).under(weaver).from((weaver, since)).values()
+}
+
+// All the cloth that the weaver has had lately, or is booked to weave.
+pub fn recent_work(state: State, weaver: Str, today: Date) -> Metres {
+  jobs_since(state, weaver, van.days_after(today, -recent_days)).sum(job => job.metres)
+}
+
+fn diary_of(state: State, id: Str, weaver: Weaver, today: Date) -> Diary {
+  var days = state.offered_days(id).map(date => Day { date, is_taken: false })
+  for job in jobs_since(state, id, today) {
+    start = days.partition_point(day => day.date < job.schedule.first_day())
+    end = days.partition_point(day => day.date <= job.schedule.last_day())
+    for at in start..end { days[at].is_taken = true }
+  }
+
+  round = state.rounds.get(weaver.round) else panic("a weaver is always on a round")
+  Diary { timetable: round.weekdays, pace: weaver.starting_pace, days }
+}
+
+pub fn plan(state: State, wanted: Wanted, today: Date) -> Plan {
+  candidates = state.active_weavers().map(((id, weaver)) => {
+    Candidate {
+      weaver: id,
+      loom: weaver.loom,
+      recent_work: recent_work(state, id, today),
+      diary: diary_of(state, id, weaver, today),
+    }
+  })
+
+  planning.plan(wanted, candidates)
+}
+
+pub fn save(
+  edit state: State,
+  id: Str,
+  customer: Name,
+  cloth_name: Name,
+  wanted: Wanted,
+  made: Plan,
+) {
+  state.orders.insert(id, Order {
+    customer,
+    cloth_name,
+    wanted,
+    pieces: made.pieces,
+    quote: made.quote,
+  })
+
+  for booking in made.bookings {
+    weaver = state.weavers.get(booking.weaver) else panic("a plan books stored weavers")
+    job = Job { round: weaver.round, metres: booking.metres, schedule: booking.schedule }
+    state.jobs.insert((id, booking.weaver), job)
+  }
+}

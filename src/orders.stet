@@ -1,0 +1,107 @@
+// The routes by which sales staff enter orders.
+import error
+import json { Json }
+import time { Date }
+import server/http { Created, Reply, Request, Response, Staff }
+import server/verbs { Verbs }
+import ./booking
+import ./cloth { Metres, SetName, Weave, Width }
+import ./diary { Schedule }
+import ./planning { Lengths, Piece, Plan, Refusal, Wanted }
+import ./state { database, Name, State }
+import ./van
+
+pub fn add_routes(edit router: http.Router<Text>) {
+  router.read("GET /orders/:id", show)
+  router.with(http.Options { cpu: 2s }, group => { group.write("POST /orders", create) })
+}
+
+data LengthView { metres: Metres, matching_set: SetName?, pieces: List<Piece> }
+
+data JobView { weaver: Text, metres: Metres, delivery: Date, days: List<Date>, collection: Date }
+
+data OrderView is Json {
+  id: Text,
+  customer: Text,
+  cloth: Text,
+  width: Width,
+  weave: Weave,
+  wanted_by: Date?,
+  finishing_date: Date,
+  lengths: List<LengthView>,
+  jobs: List<JobView>,
+}
+
+fn view(state: State, id: Str) -> OrderView {
+  order = error.found(state.orders.get(id))
+  lengths = List.filled_by(order.pieces.size, at => {
+    length = order.wanted.lengths[at]
+    LengthView {
+      metres: length.metres,
+      matching_set: length.matching_set,
+      pieces: order.pieces[at],
+    }
+  })
+
+  jobs = state.jobs.all().under(id).to_list().map((((_, weaver), job)) => {
+    Schedule { delivery, days, collection } = job.schedule
+    JobView { weaver, metres: job.metres, delivery, days, collection }
+  })
+
+  OrderView {
+    id,
+    customer: order.customer,
+    cloth: order.cloth_name,
+    width: order.wanted.width,
+    weave: order.wanted.weave,
+    wanted_by: order.wanted.wanted_by,
+    finishing_date: order.quote,
+    lengths,
+    jobs,
+  }
+}
+
+fn show(_: Staff<Text>, request: Request, id: Str) -> OrderView {
+  database.read(request, state => view(state, id))
+}
+
+data NewOrder is Json {
+  customer: Name,
+  cloth: Name,
+  width: Width,
+  weave: Weave,
+  lengths: Lengths,
+  yarn_ready: Date?,
+  wanted_by: Date?,
+}
+
+fn NewOrder.wanted(self, today: Date) -> Wanted {
+  tomorrow = van.days_after(today, 1)  // Today's van may have left.
+  yarn_ready = if @yarn_ready is some(day) and day > tomorrow { day } else { tomorrow }
+  Wanted { width: @width, weave: @weave, lengths: @lengths, yarn_ready, wanted_by: @wanted_by }
+}
+
+// This has the shape of the server's other errors, and a date if the order could be woven later.
+data RefusalView is Json { error: Text, message: Text, earliest: Date? }
+
+fn refuse(refusal: Refusal) -> Response {
+  (code, message) = match refusal {
+    :no_suitable_loom => ("no_suitable_loom", "No loom can weave that cloth.")
+    :no_room => ("no_room", "No way was found to fit that into the weavers' free days.")
+    :too_late(_) => ("too_late", "That can't be finished by the date that it's wanted.")
+  }
+
+  earliest: Date? = if refusal is :too_late(day) { day } else { none }
+  http.json(409, json.encode(RefusalView { error: code, message, earliest }))
+}
+
+// The plan is made inside the change, so that two orders can't both be given the same free days.
+fn create(caller: Staff<Text>, request: Request, new: NewOrder) -> Response {
+  database.write(request, caller, (state, tx) => {
+    (id, today) = (tx.new_id(), time.date(tx.now))
+    wanted = new.wanted(today)
+    made = booking.plan(state, wanted, today) catch refusal { return refuse(refusal) }
+    booking.save(edit state, id, new.customer, new.cloth, wanted, made)
+    Created(view(state, id)).respond()
+  })
+}
