@@ -1,7 +1,8 @@
 // Turns the stored weavers and jobs into a plan's candidates, and a plan into stored jobs.
 import time { Date }
-import ./cloth { Metres }
+import ./cloth { Metres, Pace }
 import ./diary { Day, Diary }
+import ./pace { Sample }
 import ./planning { Candidate, Plan, Wanted }
 import ./state { Job, Name, Order, State, Weaver }
 import ./van
@@ -19,16 +20,27 @@ pub fn recent_work(state: State, weaver: Str, today: Date) -> Metres {
   jobs_since(state, weaver, van.days_after(today, -recent_days)).sum(job => job.metres)
 }
 
+pub fn pace_of(state: State, id: Str, weaver: Weaver) -> Pace {
+  latest = state.jobs.all_by(it => it.returns).under(id).reversed().limit(pace.returns_counted)
+  samples = latest.values().map(job => {
+    returned = job.returned else panic("the index has only returned jobs")
+    Sample { metres: job.metres, days: returned.days_worked }
+  })
+
+  pace.estimate(weaver.starting_pace, samples)
+}
+
 fn diary_of(state: State, id: Str, weaver: Weaver, today: Date) -> Diary {
   var days = state.offered_days(id).map(date => Day { date, is_taken: false })
   for job in jobs_since(state, id, today) {
+    if job.returned is not none { continue }  // Finishing early frees the rest of its days.
     start = days.partition_point(day => day.date < job.schedule.first_day())
     end = days.partition_point(day => day.date <= job.schedule.last_day())
     for at in start..end { days[at].is_taken = true }
   }
 
   round = state.rounds.get(weaver.round) else panic("a weaver is always on a round")
-  Diary { timetable: round.weekdays, pace: weaver.starting_pace, days }
+  Diary { timetable: round.weekdays, pace: pace_of(state, id, weaver), days }
 }
 
 pub fn plan(state: State, wanted: Wanted, today: Date) -> Plan {

@@ -13,6 +13,7 @@ import ./access
 import ./accounts
 import ./days
 import ./orders
+import ./returns
 import ./rounds
 import ./state { database }
 import ./weavers
@@ -23,6 +24,7 @@ fn add_routes(edit router: http.Router<Text>) {
   weavers.add_routes(edit router)
   days.add_routes(edit router)
   orders.add_routes(edit router)
+  returns.add_routes(edit router)
   router.health("/healthz", () => true)
 }
 

@@ -2,7 +2,9 @@
 // 2027-03-01, just after 09:00 UTC.
 import json
 import tasks
-import server/scenarios { Reply, TestClient, anonymous, as_user, day, kill, start, wait }
+import server/scenarios {
+  Reply, TestClient, anonymous, as_user, day, kill, move_clock, start, wait,
+}
 import ./samples { march }
 
 with scenarios
@@ -264,5 +266,58 @@ test "three orders at once don't share the days that there are for two" {
     expect replies.count(reply => reply.status() == 201) == 2
     expect replies.count(reply => reply.status() == 409 and reply.text_at("error") == "too_late")
       == 1
+  })
+}
+
+// ## Returns
+
+// Leaves Ann as the only weaver.
+fn Mill.close_bo(self) { expect @boss.delete("/accounts/{@bo.id}").status() == 204 }
+
+fn Mill.record_return(self, order: Reply, body: Str) -> Reply {
+  @sam.put("/orders/{order.text_at("id")}/jobs/{order.text_at("jobs.0.weaver")}/return", body)
+}
+
+test "a return sets the weaver's pace, and an early one frees their days" {
+  with_mill(mill => {
+    mill.close_bo()
+    order = mill.sam.post("/orders", plain_order(120))
+    expect order.int_at("jobs.0.days.size") == 12
+    expect mill.record_return(order, `{"days_worked":1}`).text_at("error") == "bad_date"
+
+    wait(day * 8)  // It's now Tuesday the 9th.
+    expect mill.record_return(order, `{"days_worked":6,"date":"2027-03-10"}`).text_at("error")
+      == "bad_date"
+    expect mill.record_return(order, `{"days_worked":9}`).text_at("error") == "too_many_days"
+    expect mill.record_return(order, `{"days_worked":0}`).status() == 400
+    expect mill.record_return(order, `{"days_worked":8}`).status() == 204
+    expect mill.sam.get("/weavers/{mill.ann.id}").json_at("pace") == "15.00"
+
+    wait(day)
+    expect mill.record_return(order, `{"days_worked":6}`).status() == 204
+    expect mill.sam.get("/weavers/{mill.ann.id}").json_at("pace") == "20.00"
+    expect mill.sam.get("/orders/{order.text_at("id")}").text_at("jobs.0.returned.date")
+      == "2027-03-09"
+    expect mill.sam.post("/orders", plain_order(40)).json_at("jobs.0.days")
+      == `["2027-03-13","2027-03-14"]`
+  })
+}
+
+test "only the last ten returns and the last 90 days of work count" {
+  with_mill(mill => {
+    mill.close_bo()
+    orders = List.filled_by(11, _ => mill.sam.post("/orders", plain_order(10)))
+    move_clock(day * 25)
+    expect mill.record_return(orders[0], `{"days_worked":4,"date":"2027-03-05"}`).status() == 204
+    for order in orders[1..] {
+      expect mill.record_return(order, `{"days_worked":0.5}`).status() == 204
+    }
+
+    expect mill.sam.get("/weavers/{mill.ann.id}").json_at("pace") == "20.00"
+
+    move_clock(day * 69)  // It's now 90 days after the first two jobs' collection.
+    expect log_in("sam").get("/weavers/{mill.ann.id}").json_at("recent_work") == "110.00"
+    move_clock(day)
+    expect log_in("sam").get("/weavers/{mill.ann.id}").json_at("recent_work") == "90.00"
   })
 }

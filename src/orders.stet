@@ -8,7 +8,7 @@ import ./booking
 import ./cloth { Metres, SetName, Weave, Width }
 import ./diary { Schedule }
 import ./planning { Lengths, Piece, Plan, Refusal, Wanted }
-import ./state { database, Name, State }
+import ./state { database, Name, Return, State }
 import ./van
 
 pub fn add_routes(edit router: http.Router<Text>) {
@@ -18,7 +18,14 @@ pub fn add_routes(edit router: http.Router<Text>) {
 
 data LengthView { metres: Metres, matching_set: SetName?, pieces: List<Piece> }
 
-data JobView { weaver: Text, metres: Metres, delivery: Date, days: List<Date>, collection: Date }
+data JobView {
+  weaver: Text,
+  metres: Metres,
+  delivery: Date,
+  days: List<Date>,
+  collection: Date,
+  returned: Return?,
+}
 
 data OrderView is Json {
   id: Text,
@@ -45,7 +52,7 @@ fn view(state: State, id: Str) -> OrderView {
 
   jobs = state.jobs.all().under(id).to_list().map((((_, weaver), job)) => {
     Schedule { delivery, days, collection } = job.schedule
-    JobView { weaver, metres: job.metres, delivery, days, collection }
+    JobView { weaver, metres: job.metres, delivery, days, collection, returned: job.returned }
   })
 
   OrderView {

@@ -5,6 +5,7 @@ import server/store
 import ./access
 import ./cloth { Loom, Metres }
 import ./diary { Schedule }
+import ./pace { DaysWorked }
 import ./planning { Piece, Wanted }
 import ./van { Timetable }
 
@@ -42,20 +43,27 @@ pub data Order {
   quote: Date,
 } where pieces.size == wanted.lengths.size
 
+pub data Return { date: Date, days_worked: DaysWorked }
+
 // One weaver's share of one order.
-pub data Job { round: Text, metres: Metres, schedule: Schedule }
+pub data Job { round: Text, metres: Metres, schedule: Schedule, returned: Return? = none }
 
 pub type JobKey = (Text, Text)  // the order and the weaver
 
 pub data JobIndexes {
   weaver: store.Index<(Text, Date)>,    // by weaver and day of collection
   loom_day: store.Index<(Text, Date)>,  // by weaver and each day that the warp is on the loom
+  returns: store.Index<(Text, Date)>,   // by weaver and day of return
 }
 
 pub JobIndexes is store.Indexes<JobKey, Job> {
   fn add_keys(edit self, key: JobKey, job: Job) {
     (_, weaver) = key
     @weaver.add((weaver, job.schedule.collection))
+    if job.returned is some(returned) {
+      @returns.add((weaver, returned.date))
+      return
+    }
 
     // This makes the store refuse two jobs on one loom at once.
     for day in job.schedule.first_day().through(job.schedule.last_day()) {

@@ -1,11 +1,13 @@
 // The routes for weavers and their looms.
 import error
 import json { Json }
+import time
 import server/http { Created, Reply, Request, Response, SignedIn, Staff }
 import server/members
 import server/verbs { Verbs }
 import ./access { Manager }
-import ./cloth { Loom, Pace }
+import ./booking
+import ./cloth { Loom, Metres, Pace }
 import ./state { database, StartingPace, State, Weaver }
 
 const max_weavers = 500
@@ -17,28 +19,42 @@ pub fn add_routes(edit router: http.Router<Text>) {
   router.with(members.slow, group => group.write("POST /weavers", create))
 }
 
-data WeaverView is Json { id: Text, name: Text, round: Text, loom: Loom, starting_pace: Pace }
+data WeaverView is Json {
+  id: Text,
+  name: Text,
+  round: Text,
+  loom: Loom,
+  starting_pace: Pace,
+  pace: Pace,
+  recent_work: Metres,
+}
 
-fn view(id: Str, weaver: Weaver) -> WeaverView {
+fn view(state: State, id: Str, weaver: Weaver, now: Moment) -> WeaverView {
   WeaverView {
     id,
     name: weaver.name,
     round: weaver.round,
     loom: weaver.loom,
     starting_pace: weaver.starting_pace,
+    pace: booking.pace_of(state, id, weaver),
+    recent_work: booking.recent_work(state, id, time.date(now)),
   }
 }
 
 data WeaverList is Json { weavers: List<WeaverView> }
 
 fn list(_: Staff<Text>, request: Request) -> WeaverList {
+  now = Clock.now()
   database.read(request, state => {
-    WeaverList { weavers: state.active_weavers().map(((id, weaver)) => view(id, weaver)) }
+    WeaverList {
+      weavers: state.active_weavers().map(((id, weaver)) => view(state, id, weaver, now)),
+    }
   })
 }
 
 fn show(caller: SignedIn<Text>, request: Request, id: Str) -> WeaverView {
-  database.read(request, state => view(id, access.weaver_to_see(state, caller, id)))
+  now = Clock.now()
+  database.read(request, state => view(state, id, access.weaver_to_see(state, caller, id), now))
 }
 
 fn check_round(state: State, id: Str) {
@@ -71,14 +87,14 @@ fn create(manager: Manager, request: Request, new: NewWeaver) -> Response {
     }
 
     state.weavers.insert(member.id, weaver)
-    Created(view(member.id, weaver)).respond()
+    Created(view(state, member.id, weaver, tx.now)).respond()
   })
 }
 
 data Details is Json { round: Text, loom: Loom, starting_pace: StartingPace }
 
 fn update(manager: Manager, request: Request, id: Str, details: Details) -> Response {
-  database.write(request, manager.caller, (state, _) => {
+  database.write(request, manager.caller, (state, tx) => {
     current = error.found(state.weavers.get(id))
     check_round(state, details.round)
     weaver = Weaver {
@@ -89,6 +105,6 @@ fn update(manager: Manager, request: Request, id: Str, details: Details) -> Resp
     }
 
     state.weavers.put(id, weaver)
-    http.json_of(200, view(id, weaver))
+    http.json_of(200, view(state, id, weaver, tx.now))
   })
 }
