@@ -10,14 +10,11 @@ import ./van
 // How far back work counts when deciding who has had little.
 const recent_days = 90
 
-// The weaver's jobs whose collection is on `since` or later.
-fn jobs_since(state: State, weaver: Str, since: Date) -> List<Job> {
-  state.jobs.all_by(it => it.weaver).under(weaver).from((weaver, since)).values()
-}
-
 // All the cloth that the weaver has had lately, or is booked to weave.
 pub fn recent_work(state: State, weaver: Str, today: Date) -> Metres {
-  jobs_since(state, weaver, van.days_after(today, -recent_days)).sum(job => job.metres)
+  since = van.days_after(today, -recent_days)
+  jobs = state.jobs.all_by(it => it.weaver).under(weaver).from((weaver, since))
+  jobs.map(row => row.value().metres).sum()
 }
 
 pub fn pace_of(state: State, id: Str, weaver: Weaver) -> Pace {
@@ -30,10 +27,9 @@ pub fn pace_of(state: State, id: Str, weaver: Weaver) -> Pace {
   pace.estimate(weaver.starting_pace, samples)
 }
 
-fn diary_of(state: State, id: Str, weaver: Weaver, today: Date) -> Diary {
+fn diary_of(state: State, id: Str, weaver: Weaver) -> Diary {
   var days = state.offered_days(id).map(date => Day { date, is_taken: false })
-  for job in jobs_since(state, id, today) {
-    if job.returned is not none { continue }  // Finishing early frees the rest of its days.
+  for (_, job) in state.open_jobs(id) {
     start = days.partition_point(day => day.date < job.schedule.first_day())
     end = days.partition_point(day => day.date <= job.schedule.last_day())
     for at in start..end { days[at].is_taken = true }
@@ -49,7 +45,7 @@ pub fn plan(state: State, wanted: Wanted, today: Date) -> Plan {
       weaver: id,
       loom: weaver.loom,
       recent_work: recent_work(state, id, today),
-      diary: diary_of(state, id, weaver, today),
+      diary: diary_of(state, id, weaver),
     }
   })
 

@@ -15,10 +15,17 @@ pub fn add_routes(edit router: http.Router<Text>) {
   router.write("DELETE /weavers/:id/days/:day", withdraw)
 }
 
-data DaysView is Json { offered: List<Date> }
+data DaysView is Json { offered: List<Date>, booked: List<Date> }
+
+fn booked_days(state: State, id: Str) -> List<Date> {
+  state.open_jobs(id).flat_map(((_, job)) => job.schedule.days).sorted()
+}
 
 fn view(state: State, id: Str, today: Date) -> DaysView {
-  DaysView { offered: state.offered_days(id).filter(day => day >= today) }
+  DaysView {
+    offered: state.offered_days(id).filter(day => day >= today),
+    booked: booked_days(state, id).filter(day => day >= today),
+  }
 }
 
 fn list(caller: SignedIn<Text>, request: Request, id: Str) -> DaysView {
@@ -31,7 +38,7 @@ fn list(caller: SignedIn<Text>, request: Request, id: Str) -> DaysView {
 
 data NewDays is Json { days: List<Date> }
 
-// Adds to the days that are already on offer, and forgets those that have passed.
+// Adds to the days that are already on offer, and forgets past ones that no open job has.
 fn offer(caller: SignedIn<Text>, request: Request, id: Str, new: NewDays) -> Response {
   database.write(request, caller, (state, tx) => {
     access.require_own_days(state, caller, id)
@@ -43,7 +50,8 @@ fn offer(caller: SignedIn<Text>, request: Request, id: Str, new: NewDays) -> Res
       )
     }
 
-    var days = state.offered_days(id).filter(day => day >= today) + new.days
+    var days =
+      state.offered_days(id).filter(day => day >= today) + booked_days(state, id) + new.days
     days.sort()
     days.dedup()
     state.offers.put(id, Offer { days })
@@ -56,6 +64,10 @@ fn withdraw(caller: SignedIn<Text>, request: Request, id: Str, day: Date) -> Res
     access.require_own_days(state, caller, id)
     days = state.offered_days(id)
     if not days.has(day) { fail error.not_found() }
+    if booked_days(state, id).has(day) {
+      fail error.conflict("That day is booked.", code: "booked")
+    }
+
     state.offers.put(id, Offer { days: days.filter(other => other != day) })
     http.empty(204)
   })

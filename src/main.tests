@@ -269,6 +269,25 @@ test "three orders at once don't share the days that there are for two" {
   })
 }
 
+test "what a job relies on can't be taken away" {
+  with_mill(mill => {
+    mill.close_bo()
+    (path, east) = ("/weavers/{mill.ann.id}", add_round(mill.boss))
+    order = mill.sam.post("/orders", plain_order(20))
+    expect mill.ann.client.get("{path}/days").json_at("booked") == `["2027-03-03","2027-03-04"]`
+    expect mill.ann.client.delete("{path}/days/2027-03-04").text_at("error") == "booked"
+    expect mill.ann.client.delete("{path}/days/2027-03-05").status() == 204
+    for changed in [details(east, "double"), details(mill.round, "single")] {
+      expect mill.boss.put(path, "\{{changed}}").text_at("error") == "has_jobs"
+    }
+
+    wait(day * 4)
+    expect offer(mill.ann, 5, 5).status() == 200  // The job's days have passed by now.
+    expect mill.record_return(order, `{"days_worked":2}`).status() == 204
+    expect mill.boss.put(path, "\{{details(east, "single")}}").status() == 200
+  })
+}
+
 // ## Returns
 
 // Leaves Ann as the only weaver.

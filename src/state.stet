@@ -5,6 +5,7 @@ import server/store
 import ./access
 import ./cloth { Loom, Metres }
 import ./diary { Schedule }
+import ./job_rules
 import ./pace { DaysWorked }
 import ./planning { Piece, Wanted }
 import ./van { Timetable }
@@ -52,6 +53,7 @@ pub type JobKey = (Text, Text)  // the order and the weaver
 
 pub data JobIndexes {
   weaver: store.Index<(Text, Date)>,    // by weaver and day of collection
+  open: store.Index<(Text, Date)>,      // the same, for the jobs that haven't been returned
   loom_day: store.Index<(Text, Date)>,  // by weaver and each day that the warp is on the loom
   returns: store.Index<(Text, Date)>,   // by weaver and day of return
 }
@@ -64,6 +66,8 @@ pub JobIndexes is store.Indexes<JobKey, Job> {
       @returns.add((weaver, returned.date))
       return
     }
+
+    @open.add((weaver, job.schedule.collection))
 
     // This makes the store refuse two jobs on one loom at once.
     for day in job.schedule.first_day().through(job.schedule.last_day()) {
@@ -88,6 +92,11 @@ pub fn State.active_weavers(self) -> List<(Text, Weaver)> {
 
 pub fn State.offered_days(self, weaver: Str) -> List<Date> { @offers.get(weaver)?.days else [] }
 
+// The jobs that a weaver hasn't returned, earliest first, each with its order's id.
+pub fn State.open_jobs(self, weaver: Str) -> List<(Text, Job)> {
+  @jobs.all_by(it => it.open).under(weaver).map(row => (row.key().0, row.value()))
+}
+
 pub const database = saved_state.Database<State>.new()
 
 pub State is saved_state.Stored {
@@ -95,7 +104,8 @@ pub State is saved_state.Stored {
 
   fn rules(before: State, after: State, edit tx: Tx) {
     // A new table won't compile until it's listed here.
-    State { rounds, weavers, offers, orders: _, jobs: _ } = after
+    State { rounds, weavers, offers, orders, jobs } = after
+    today = time.date(tx.now)
 
     // Bookings and quotes rest on a round's days.
     tx.guard_rule("a round never changes", rounds.all_old_rows(before.rounds, _ => false))
@@ -111,5 +121,69 @@ pub State is saved_state.Stored {
       (weaver, _, _) => access.may_set_days(tx.user_id, tx.role, weaver),
     )
     tx.guard_rule("only a weaver or the manager changes their days", are_own_days)
+
+    // The rules below look at an order and its jobs as they're made, which is enough given these
+    // two.
+    orders_are_fixed = orders.all_old_rows(before.orders, _ => false)
+    tx.guard_rule("an order never changes", orders_are_fixed)
+
+    jobs_are_fixed = jobs.all_changes(
+      before.jobs,
+      ((id, _), old_job, new_job) => match (old_job, new_job) {
+        (some(was), some(job)) =>
+          job == Job { ..was, returned: job.returned } and job.returned is not none
+        (none, _) => orders.has(id) and not before.orders.has(id)
+        (_, none) => false
+      },
+    )
+    tx.guard_rule("a job comes with its order, and only changes by being returned", jobs_are_fixed)
+
+    add_up = all_new_orders(before, after, (id, order) => job_rules.adds_up(after, id, order))
+    tx.guard_rule("the assigned lengths add up to the order", add_up)
+
+    sets_match = all_new_orders(before, after, (_, order) => job_rules.keeps_sets_together(order))
+    tx.guard_rule("a matching set is on one loom", sets_match)
+
+    fit_the_van = all_new_jobs(
+      before,
+      after,
+      (_, order, job) => job_rules.fits_the_van(after, order, job, today),
+    )
+    tx.guard_rule("weaving is between a delivery and a collection, by the quoted date", fit_the_van)
+
+    looms_suit = all_new_jobs(
+      before,
+      after,
+      (id, order, job) => weavers.get(id) is some(weaver) and job_rules.suits(weaver, order, job),
+    )
+      and weavers.all_changes(
+        before.weavers,
+        (id, _, row) => row is some(weaver) and job_rules.suits_open_jobs(after, id, weaver),
+      )
+    tx.guard_rule("a job suits its weaver's loom and round", looms_suit)
+
+    days_are_offered = all_new_jobs(
+      before,
+      after,
+      (id, _, job) => job_rules.is_on_offered_days(job, after.offered_days(id)),
+    )
+      and offers.all_changes(before.offers, (id, _, _) => {
+        offered = after.offered_days(id)
+        after.open_jobs(id).all(((_, job)) => job_rules.is_on_offered_days(job, offered))
+      })
+
+    tx.guard_rule("a booked day is on offer", days_are_offered)
   }
+}
+
+fn all_new_orders(before: State, after: State, rule: fn(Str, Order) -> Bool) -> Bool {
+  after.orders.all_changes(before.orders, (id, _, row) => row is not some(order) or rule(id, order))
+}
+
+// `rule` is given each new job's weaver, its order and the job.
+fn all_new_jobs(before: State, after: State, rule: fn(Str, Order, Job) -> Bool) -> Bool {
+  after.jobs.all_changes(before.jobs, ((id, weaver), old_job, new_job) => {
+    (none, some(job)) = (old_job, new_job) else return true
+    after.orders.read(id, order => rule(weaver, order, job)) == true
+  })
 }

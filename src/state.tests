@@ -1,6 +1,6 @@
 // These tests break each rule in `State.rules` on purpose. The routes never do, so nothing else
 // would notice if a rule were weakened or removed.
-import ./samples { march }
+import ./samples { march, marked }
 
 // Ann weaves twill on a round that's made on Tuesdays and Fridays, and offers March 1 to 20.
 fn mill() -> State {
@@ -42,4 +42,95 @@ test "only a weaver or the manager changes that weaver's days" {
   expect broken_by_manager(mill(), state => state.offers.remove("ann")) == ""
   expect broken_by(mill(), "bo", 0, state => state.offers.remove("ann")) == rule
   expect broken_by(mill(), "sam", access.sales_role, state => state.offers.remove("ann")) == rule
+}
+
+// A booking as it's about to be saved.
+data Draft { order: Order, jobs: Map<Text, Job> }
+
+fn job_of(metres: Metres) -> Job {
+  Job {
+    round: "west",
+    metres,
+    schedule: Schedule { delivery: march(2), days: [march(3), march(4)], collection: march(5) },
+  }
+}
+
+// Ann weaves both lengths of a suit.
+fn sound_draft() -> Draft {
+  lengths = [marked(10, "suit"), marked(5, "suit")]
+  wanted = Wanted { width: :double, weave: :twill, lengths, yarn_ready: march(1), wanted_by: none }
+  pieces: List<List<Piece>> = [
+    [Piece { weaver: "ann", metres: 10 }],
+    [Piece { weaver: "ann", metres: 5 }],
+  ]
+  Draft {
+    order: Order { customer: "Morrison", cloth_name: "Moss", wanted, pieces, quote: march(5) },
+    jobs: Map.of_pairs([("ann", job_of(15))]),
+  }
+}
+
+fn Draft.save(self, edit state: State) {
+  state.orders.put("1", @order)
+  for weaver, job in @jobs { state.jobs.put(("1", weaver), job) }
+}
+
+fn broken_by_booking(spoil: fn(edit Draft)) -> Text {
+  var draft = sound_draft()
+  spoil(edit draft)
+  broken_by_manager(mill(), state => draft.save(edit state))
+}
+
+test "the lengths have to add up, with each set on one loom" {
+  rule = "the assigned lengths add up to the order"
+  expect broken_by_booking(_ => {}) == ""
+  expect broken_by_booking(draft => draft.jobs["ann"].metres = 14.99) == rule
+  expect broken_by_booking(draft => draft.jobs["bo"] = job_of(1)) == rule
+  expect broken_by_booking(draft => draft.order.wanted.lengths[0].metres = 10.01) == rule
+  expect broken_by_booking(draft => {
+    draft.order.pieces[1][0].weaver = "bo"
+    draft.jobs = Map.of_pairs([("ann", job_of(10)), ("bo", job_of(5))])
+  }) == "a matching set is on one loom"
+}
+
+test "a job has to fit the van, the loom and the offered days" {
+  rule = "weaving is between a delivery and a collection, by the quoted date"
+  for day in [-2, 1, 5] {
+    expect broken_by_booking(draft => draft.jobs["ann"].schedule.delivery = march(day)) == rule
+  }
+
+  expect broken_by_booking(draft => draft.jobs["ann"].schedule.days[0] = march(2)) == rule
+  expect broken_by_booking(draft => draft.jobs["ann"].schedule.days[1] = march(5)) == rule
+  expect broken_by_booking(draft => draft.order.wanted.yarn_ready = march(3)) == rule
+  expect broken_by_booking(draft => draft.order.quote = march(4)) == rule
+  expect broken_by_booking(draft => draft.order.wanted.weave = :check)
+    == "a job suits its weaver's loom and round"
+  expect broken_by_booking(draft => {
+    draft.order.quote = march(23)
+    draft.jobs["ann"].schedule = Schedule {
+      delivery: march(19),
+      days: [march(21)],
+      collection: march(23),
+    }
+  }) == "a booked day is on offer"
+}
+
+test "what's booked stays booked" {
+  var booked = mill()
+  sound_draft().save(edit booked)
+  job_rule = "a job comes with its order, and only changes by being returned"
+  expect broken_by_manager(booked, state => state.jobs.put(("1", "ann"), job_of(14))) == job_rule
+  expect broken_by_manager(booked, state => state.jobs.put(("1", "bo"), job_of(1))) == job_rule
+  expect broken_by_manager(booked, state => state.jobs.remove(("1", "ann"))) == job_rule
+  expect broken_by_manager(
+    booked,
+    state => _ = state.orders.update("1", order => order.quote = march(9)),
+  ) == "an order never changes"
+  expect broken_by_manager(booked, state => state.offers.remove("ann"))
+    == "a booked day is on offer"
+  expect broken_by_manager(
+    booked,
+    state => _ = state.weavers.update("ann", weaver => weaver.loom.width = :single),
+  ) == "a job suits its weaver's loom and round"
+  expect booked.jobs.has_conflict(("2", "ann"), job_of(15))
+  expect not booked.jobs.has_conflict(("2", "bo"), job_of(15))
 }

@@ -8,6 +8,7 @@ import server/verbs { Verbs }
 import ./access { Manager }
 import ./booking
 import ./cloth { Loom, Metres, Pace }
+import ./job_rules
 import ./state { database, StartingPace, State, Weaver }
 
 const max_weavers = 500
@@ -102,6 +103,13 @@ fn update(manager: Manager, request: Request, id: Str, details: Details) -> Resp
       round: details.round,
       loom: details.loom,
       starting_pace: details.starting_pace,
+    }
+
+    if not job_rules.suits_open_jobs(state, id, weaver) {
+      fail error.conflict(
+        "A job that's still out needs the present round or loom.",
+        code: "has_jobs",
+      )
     }
 
     state.weavers.put(id, weaver)
