@@ -288,6 +288,35 @@ test "what a job relies on can't be taken away" {
   })
 }
 
+test "a quote books nothing, and orders are listed newest first" {
+  with_mill(mill => {
+    quoted = mill.sam.post("/quotes", plain_order(200)).text_at("finishing_date")
+    expect mill.sam.post("/quotes", plain_order(581)).text_at("error") == "no_room"
+    expect mill.sam.get("/orders").int_at("orders.size") == 0
+    first = mill.sam.post("/orders", plain_order(200))
+    expect first.text_at("finishing_date") == quoted
+    second = mill.sam.post("/orders", plain_order(10))
+
+    page = mill.sam.get("/orders?limit=1")
+    expect page.text_at("orders.0.id") == second.text_at("id")
+    rest = mill.sam.get("/orders?from={page.text_at("next")}")
+    expect rest.text_at("orders.0.id") == first.text_at("id")
+      and rest.int_at("orders.0.jobs_out") == 1
+  })
+}
+
+test "canceling frees an order's days, until its yarn goes out" {
+  with_mill(mill => {
+    path = "/orders/{mill.sam.post("/orders", plain_order(580)).text_at("id")}"
+    expect mill.sam.delete(path).status() == 204
+    expect mill.sam.delete(path).status() == 404 and mill.sam.get(path).status() == 404
+
+    again = mill.sam.post("/orders", plain_order(580))
+    wait(day)
+    expect mill.sam.delete("/orders/{again.text_at("id")}").text_at("error") == "yarn_sent"
+  })
+}
+
 // ## Returns
 
 // Leaves Ann as the only weaver.

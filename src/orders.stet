@@ -12,8 +12,13 @@ import ./state { database, Name, Return, State }
 import ./van
 
 pub fn add_routes(edit router: http.Router<Text>) {
+  router.read("GET /orders", list)
   router.read("GET /orders/:id", show)
-  router.with(http.Options { cpu: 2s }, group => { group.write("POST /orders", create) })
+  router.with(http.Options { cpu: 2s }, group => {
+    group.read("POST /quotes", quote)
+    group.write("POST /orders", create)
+    group.write("DELETE /orders/:id", cancel)
+  })
 }
 
 data LengthView { metres: Metres, matching_set: SetName?, pieces: List<Piece> }
@@ -72,6 +77,29 @@ fn show(_: Staff<Text>, request: Request, id: Str) -> OrderView {
   database.read(request, state => view(state, id))
 }
 
+type PageSize = Int where 1 <= it <= 200
+data PageWanted is http.Query { from: Text = "", limit: PageSize = 50 }
+
+data OrderSummary { id: Text, customer: Text, cloth: Text, finishing_date: Date, jobs_out: Int }
+data OrderList is Json { orders: List<OrderSummary>, next: Text? }
+
+fn list(_: Staff<Text>, request: Request, wanted: PageWanted) -> OrderList {
+  database.read(request, state => {
+    page = state.orders.all().reversed().page(wanted.from, wanted.limit, (id, order) => {
+      jobs_out = state.jobs.all().under(id).values().count(job => job.returned is none)
+      OrderSummary {
+        id,
+        customer: order.customer,
+        cloth: order.cloth_name,
+        finishing_date: order.quote,
+        jobs_out,
+      }
+    })
+
+    OrderList { orders: page.items, next: page.next }
+  })
+}
+
 data NewOrder is Json {
   customer: Name,
   cloth: Name,
@@ -102,6 +130,17 @@ fn refuse(refusal: Refusal) -> Response {
   http.json(409, json.encode(RefusalView { error: code, message, earliest }))
 }
 
+data Quote is Json { finishing_date: Date }
+
+// Gives the date that the order would get now, and books nothing.
+fn quote(_: Staff<Text>, request: Request, new: NewOrder) -> Response {
+  today = time.date(Clock.now())
+  database.read(request, state => {
+    made = booking.plan(state, new.wanted(today), today) catch refusal { return refuse(refusal) }
+    http.json_of(200, Quote { finishing_date: made.quote })
+  })
+}
+
 // The plan is made inside the change, so that two orders can't both be given the same free days.
 fn create(caller: Staff<Text>, request: Request, new: NewOrder) -> Response {
   database.write(request, caller, (state, tx) => {
@@ -110,5 +149,18 @@ fn create(caller: Staff<Text>, request: Request, new: NewOrder) -> Response {
     made = booking.plan(state, wanted, today) catch refusal { return refuse(refusal) }
     booking.save(edit state, id, new.customer, new.cloth, wanted, made)
     Created(view(state, id)).respond()
+  })
+}
+
+fn cancel(caller: Staff<Text>, request: Request, id: Str) -> Response {
+  database.write(request, caller, (state, tx) => {
+    if not state.orders.has(id) { fail error.not_found() }
+    if state.jobs.all().under(id).values().any(job => job.has_yarn_left(time.date(tx.now))) {
+      fail error.conflict("Some of the yarn has already gone out.", code: "yarn_sent")
+    }
+
+    state.orders.remove(id)
+    _ = state.jobs.remove_range(:under(id))
+    http.empty(204)
   })
 }

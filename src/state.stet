@@ -49,6 +49,9 @@ pub data Return { date: Date, days_worked: DaysWorked }
 // One weaver's share of one order.
 pub data Job { round: Text, metres: Metres, schedule: Schedule, returned: Return? = none }
 
+// The van may leave at any hour of its day.
+pub fn Job.has_yarn_left(self, today: Date) -> Bool { @schedule.delivery <= today }
+
 pub type JobKey = (Text, Text)  // the order and the weaver
 
 pub data JobIndexes {
@@ -124,8 +127,12 @@ pub State is saved_state.Stored {
 
     // The rules below look at an order and its jobs as they're made, which is enough given these
     // two.
-    orders_are_fixed = orders.all_old_rows(before.orders, _ => false)
-    tx.guard_rule("an order never changes", orders_are_fixed)
+    orders_are_fixed = orders.all_changes(
+      before.orders,
+      (id, old_order, new_order) => old_order is none
+        or (new_order is none and jobs.count_under(id) == 0),
+    )
+    tx.guard_rule("an order never changes, and is only removed with its jobs", orders_are_fixed)
 
     jobs_are_fixed = jobs.all_changes(
       before.jobs,
@@ -133,10 +140,13 @@ pub State is saved_state.Stored {
         (some(was), some(job)) =>
           job == Job { ..was, returned: job.returned } and job.returned is not none
         (none, _) => orders.has(id) and not before.orders.has(id)
-        (_, none) => false
+        (some(was), none) => not orders.has(id) and not was.has_yarn_left(today)
       },
     )
-    tx.guard_rule("a job comes with its order, and only changes by being returned", jobs_are_fixed)
+    tx.guard_rule(
+      "a job comes and goes with its order, and only changes by being returned",
+      jobs_are_fixed,
+    )
 
     add_up = all_new_orders(before, after, (id, order) => job_rules.adds_up(after, id, order))
     tx.guard_rule("the assigned lengths add up to the order", add_up)

@@ -117,14 +117,16 @@ test "a job has to fit the van, the loom and the offered days" {
 test "what's booked stays booked" {
   var booked = mill()
   sound_draft().save(edit booked)
-  job_rule = "a job comes with its order, and only changes by being returned"
+  order_rule = "an order never changes, and is only removed with its jobs"
+  job_rule = "a job comes and goes with its order, and only changes by being returned"
   expect broken_by_manager(booked, state => state.jobs.put(("1", "ann"), job_of(14))) == job_rule
   expect broken_by_manager(booked, state => state.jobs.put(("1", "bo"), job_of(1))) == job_rule
   expect broken_by_manager(booked, state => state.jobs.remove(("1", "ann"))) == job_rule
   expect broken_by_manager(
     booked,
     state => _ = state.orders.update("1", order => order.quote = march(9)),
-  ) == "an order never changes"
+  ) == order_rule
+  expect broken_by_manager(booked, state => state.orders.remove("1")) == order_rule
   expect broken_by_manager(booked, state => state.offers.remove("ann"))
     == "a booked day is on offer"
   expect broken_by_manager(
