@@ -15,6 +15,7 @@ import ./days
 import ./orders
 import ./returns
 import ./rounds
+import ./sheets
 import ./state { database }
 import ./weavers
 
@@ -25,6 +26,7 @@ fn add_routes(edit router: http.Router<Text>) {
   days.add_routes(edit router)
   orders.add_routes(edit router)
   returns.add_routes(edit router)
+  sheets.add_routes(edit router)
   router.health("/healthz", () => true)
 }
 

@@ -369,3 +369,37 @@ test "only the last ten returns and the last 90 days of work count" {
     expect log_in("sam").get("/weavers/{mill.ann.id}").json_at("recent_work") == "90.00"
   })
 }
+
+// ## Sheets
+
+test "a weaver's work list has their pieces, and not the customer" {
+  with_mill(mill => {
+    mill.close_bo()
+    _ = mill.sam.post("/orders", twill(`[{"metres":12.5,"matching_set":"suit"},{"metres":3}]`))
+    work = mill.ann.client.get("/weavers/{mill.ann.id}/jobs")
+    expect work.json_at("jobs.0.pieces")
+      == `[{"metres":12.50,"matching_set":"suit"},{"metres":3.00}]`
+    expect work.text_at("jobs.0.delivery") == "2027-03-02" and not work.contains("Morrison")
+    expect add_weaver(mill.boss, "cy", mill.round).client
+        .get("/weavers/{mill.ann.id}/jobs")
+        .status()
+      == 404
+  })
+}
+
+test "the van's sheet has the day's calls, and cloth that's overdue" {
+  with_mill(mill => {
+    mill.close_bo()
+    (order, sheets) = (mill.sam.post("/orders", plain_order(20)), "/rounds/{mill.round}/sheets")
+    tuesday = mill.sam.get("{sheets}/2027-03-02")
+    expect tuesday.text_at("deliver.0.name") == "ann" and tuesday.int_at("collect.size") == 0
+    expect mill.sam.get("{sheets}/2027-03-05").text_at("collect.0.order") == order.text_at("id")
+    expect mill.sam.get("{sheets}/2027-03-09").int_at("overdue.size") == 0
+    expect mill.sam.get("{sheets}/2027-03-03").text_at("error") == "not_a_van_day"
+
+    wait(day * 5)
+    expect mill.sam.get("{sheets}/2027-03-09").int_at("overdue.size") == 1
+    expect mill.record_return(order, `{"days_worked":2}`).status() == 204
+    expect mill.sam.get("{sheets}/2027-03-09").int_at("overdue.size") == 0
+  })
+}

@@ -55,10 +55,12 @@ pub fn Job.has_yarn_left(self, today: Date) -> Bool { @schedule.delivery <= toda
 pub type JobKey = (Text, Text)  // the order and the weaver
 
 pub data JobIndexes {
-  weaver: store.Index<(Text, Date)>,    // by weaver and day of collection
-  open: store.Index<(Text, Date)>,      // the same, for the jobs that haven't been returned
-  loom_day: store.Index<(Text, Date)>,  // by weaver and each day that the warp is on the loom
-  returns: store.Index<(Text, Date)>,   // by weaver and day of return
+  weaver: store.Index<(Text, Date)>,       // by weaver and day of collection
+  open: store.Index<(Text, Date)>,         // the same, for the jobs that haven't been returned
+  loom_day: store.Index<(Text, Date)>,     // by weaver and each day that the warp is on the loom
+  returns: store.Index<(Text, Date)>,      // by weaver and day of return
+  deliveries: store.Index<(Text, Date)>,   // the open jobs, by round and day
+  collections: store.Index<(Text, Date)>,  // the same
 }
 
 pub JobIndexes is store.Indexes<JobKey, Job> {
@@ -71,6 +73,8 @@ pub JobIndexes is store.Indexes<JobKey, Job> {
     }
 
     @open.add((weaver, job.schedule.collection))
+    @deliveries.add((job.round, job.schedule.delivery))
+    @collections.add((job.round, job.schedule.collection))
 
     // This makes the store refuse two jobs on one loom at once.
     for day in job.schedule.first_day().through(job.schedule.last_day()) {

@@ -1,0 +1,96 @@
+// The routes that say what to do: a weaver's work list, and the van's sheet for one day.
+import error
+import json { Json }
+import time { Date }
+import server/http { Request, SignedIn, Staff }
+import server/verbs { Verbs }
+import ./access
+import ./cloth { Length, Metres, Weave }
+import ./state { database, Job, JobKey, Order, State }
+import ./van
+
+pub fn add_routes(edit router: http.Router<Text>) {
+  router.read("GET /weavers/:id/jobs", work_list)
+  router.read("GET /rounds/:id/sheets/:day", van_sheet)
+}
+
+// This leaves out the customer, and the other weavers' shares.
+data Ticket {
+  order: Text,
+  cloth: Text,
+  weave: Weave,
+  metres: Metres,
+  pieces: List<Length>,
+  delivery: Date,
+  days: List<Date>,
+  collection: Date,
+}
+
+data WorkList is Json { jobs: List<Ticket> }
+
+fn pieces_for(order: Order, weaver: Str) -> List<Length> {
+  var found = List<Length>()
+  for at, length in order.wanted.lengths {
+    for piece in order.pieces[at] {
+      if piece.weaver == weaver { found.push(Length { ..length, metres: piece.metres }) }
+    }
+  }
+
+  found
+}
+
+fn work_list(caller: SignedIn<Text>, request: Request, id: Str) -> WorkList {
+  database.read(request, state => {
+    _ = access.weaver_to_see(state, caller, id)
+    jobs = state.open_jobs(id).map(((order_id, job)) => {
+      order = state.orders.get(order_id) else panic("a job has an order")
+      Ticket {
+        order: order_id,
+        cloth: order.cloth_name,
+        weave: order.wanted.weave,
+        metres: job.metres,
+        pieces: pieces_for(order, id),
+        delivery: job.schedule.delivery,
+        days: job.schedule.days,
+        collection: job.schedule.collection,
+      }
+    })
+
+    WorkList { jobs }
+  })
+}
+
+data Stop { weaver: Text, name: Text, order: Text, cloth: Text, metres: Metres }
+
+data Sheet is Json { deliver: List<Stop>, collect: List<Stop>, overdue: List<Stop> }
+
+fn stops(state: State, jobs: [(JobKey, Job)]) -> List<Stop> {
+  jobs.map((((order, weaver), job)) => Stop {
+    weaver,
+    name: state.weavers.get(weaver)?.name else panic("a job has a weaver"),
+    order,
+    cloth: state.orders.read(order, row => copy row.cloth_name) else panic("a job has an order"),
+    metres: job.metres,
+  })
+}
+
+// Cloth that should have come back on a van that has already run is listed as overdue.
+fn van_sheet(_: Staff<Text>, request: Request, id: Str, day: Date) -> Sheet {
+  today = time.date(Clock.now())
+  database.read(request, state => {
+    round = error.found(state.rounds.get(id))
+    if not van.calls_on(round.weekdays, day) {
+      fail error.new(404, "The van doesn't make that round on that day.", code: "not_a_van_day")
+    }
+
+    overdue = state.jobs
+      .all_by(it => it.collections)
+      .under(id)
+      .before((id, if day < today { day } else { today }))
+    Sheet {
+      deliver: stops(state, state.jobs.all_with_key(it => it.deliveries, (id, day)).to_list()),
+      collect: stops(state, state.jobs.all_with_key(it => it.collections, (id, day)).to_list()),
+      overdue: stops(state, overdue.to_list()),
+    }
+  })
+}
