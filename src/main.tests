@@ -2,6 +2,9 @@
 // 2027-03-01, just after 09:00 UTC.
 import json
 import tasks
+import time
+import server/access_test { Customer }
+import server/request_search
 import server/scenarios {
   Reply, TestClient, anonymous, as_user, day, kill, move_clock, start, wait,
 }
@@ -402,4 +405,85 @@ test "the van's sheet has the day's calls, and cloth that's overdue" {
     expect mill.record_return(order, `{"days_worked":2}`).status() == 204
     expect mill.sam.get("{sheets}/2027-03-09").int_at("overdue.size") == 0
   })
+}
+
+// ## Faults, strangers and generated requests
+
+fn Mill.keyed_order(self, key: Int) -> Reply {
+  @sam.with_header("idempotency-key", "key-{key}").post("/orders", plain_order(50))
+}
+
+test "whatever fails, an acknowledged order is kept and a retry doesn't book it twice" {
+  set_time_limit(5m)
+  with_mill(mill => {
+    replies = simulate(() => tasks.map_index(2, key => mill.keyed_order(key)))
+    for reply in replies {
+      if reply.end is :status(201) {
+        expect mill.sam.get("/orders/{reply.text_at("id")}").body == reply.body
+      }
+    }
+
+    for key in 0..2 { expect mill.keyed_order(key).status() == 201 }
+    expect mill.sam.get("/orders").int_at("orders.size") == 2
+    for weaver in [mill.ann, mill.bo] {
+      expect mill.sam.get("/weavers/{weaver.id}/days").int_at("booked.size") == 5
+    }
+  })
+}
+
+test "a day that's withdrawn as an order comes in is either booked or withdrawn" {
+  with_mill(mill => {
+    mill.close_bo()
+    replies = simulate(only: [], () => tasks.map_index(2, at => {
+      if at == 0 {
+        mill.sam.post("/orders", plain_order(10))
+      } else {
+        mill.ann.client.delete("/weavers/{mill.ann.id}/days/2027-03-03")
+      }
+    }))
+
+    outcome = (replies[0].text_at("jobs.0.days.0"), replies[1].status())
+    expect outcome == ("2027-03-03", 409) or outcome == ("2027-03-04", 204)
+  })
+}
+
+// The next two tests keep weavers apart. Each has a job that's been returned and one that hasn't.
+fn set_up_weaver(name: Str) -> Customer {
+  boss = log_in("boss")
+  (round, sam) = (add_round(boss), add_sales_staff(boss, "sales-{name}"))
+  forgetful = boss.post("/sales-staff", credentials("temp-{name}")).text_at("id")
+  _ = boss.put("/accounts/{forgetful}/password", `{"password":"another password"}`)
+  (weaver, spare) = (add_weaver(boss, name, round), log_in(name))
+  today = time.days_between(march(0), time.date(Clock.now()))
+  _ = offer(weaver, today, today + 20)
+  _ = weaver.client.delete("/weavers/{weaver.id}/days/{march(today + 20)}")
+  dates = ",\"yarn_ready\":\"{march(today)}\",\"wanted_by\":\"{march(today + 20)}\""
+  suit = twill(`[{"metres":12,"matching_set":"suit"},{"metres":8}]`, dates)
+  for path in ["/quotes", "/orders"] { _ = sam.post(path, suit) }
+  order = sam.post("/orders", plain_order(10))
+  _ = sam.get("/rounds/{round}/sheets/{order.text_at("jobs.0.delivery")}")
+  wait(day * 5)
+  _ = sam.put(
+    "/orders/{order.text_at("id")}/jobs/{order.text_at("jobs.0.weaver")}/return",
+    `{"days_worked":1}`,
+  )
+  Customer {
+    people: [weaver.client],
+    staff: [boss, sam],
+    staff_only: [
+      "/orders/*", "/quotes", "/accounts/*", "/sales-staff", "POST /rounds", "/rounds/:id/*",
+      "/weavers", "PUT /weavers/:id",
+    ],
+    leavers: [(spare, spare.new_request("POST", "/logout", ""))],
+  }
+}
+
+test "no route shows or changes another weaver's rows" {
+  set_time_limit(10m)
+  access_test.run(with_server, set_up_weaver, [:shared_reply("GET /rounds")])
+}
+
+test "no sequence of requests breaks a rule or gets a 500" (seed: request_search.Seed) {
+  set_time_limit(5m)
+  request_search.run(with_server, seed, set_up_weaver)
 }
