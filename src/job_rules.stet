@@ -57,3 +57,12 @@ pub fn suits_open_jobs(state: State, id: Str, weaver: Weaver) -> Bool {
 pub fn is_on_offered_days(job: Job, offered: [Date]) -> Bool {
   job.schedule.days.all(day => offered.get(offered.partition_point(other => other < day)) == day)
 }
+
+// Whether no other job is on the weaver's loom from this stored job's first day to its last.
+pub fn has_loom_to_itself(state: State, weaver: Str, job: Job) -> Bool {
+  (first, last) = (job.schedule.first_day(), job.schedule.last_day())
+  overlapping = state.open_jobs(weaver).count(
+    ((_, other)) => other.schedule.first_day() <= last and first <= other.schedule.last_day()
+  )
+  overlapping == 1
+}

@@ -56,8 +56,7 @@ pub type JobKey = (Text, Text)  // the order and the weaver
 
 pub data JobIndexes {
   weaver: store.Index<(Text, Date)>,       // by weaver and day of collection
-  open: store.Index<(Text, Date)>,         // the same, for the jobs that haven't been returned
-  loom_day: store.Index<(Text, Date)>,     // by weaver and each day that the warp is on the loom
+  open: store.Index<(Text, Date)>,         // those that aren't returned, by weaver and first day
   returns: store.Index<(Text, Date)>,      // by weaver and day of return
   deliveries: store.Index<(Text, Date)>,   // the open jobs, by round and day
   collections: store.Index<(Text, Date)>,  // the same
@@ -72,14 +71,9 @@ pub JobIndexes is store.Indexes<JobKey, Job> {
       return
     }
 
-    @open.add((weaver, job.schedule.collection))
+    @open.add((weaver, job.schedule.first_day()))
     @deliveries.add((job.round, job.schedule.delivery))
     @collections.add((job.round, job.schedule.collection))
-
-    // This makes the store refuse two jobs on one loom at once.
-    for day in job.schedule.first_day().through(job.schedule.last_day()) {
-      @loom_day.add_unique((weaver, day))
-    }
   }
 }
 
@@ -187,6 +181,10 @@ pub State is saved_state.Stored {
       })
 
     tx.guard_rule("a booked day is on offer", days_are_offered)
+
+    are_alone =
+      all_new_jobs(before, after, (id, _, job) => job_rules.has_loom_to_itself(after, id, job))
+    tx.guard_rule("a loom has one job at a time", are_alone)
   }
 }
 

@@ -69,9 +69,9 @@ fn sound_draft() -> Draft {
   }
 }
 
-fn Draft.save(self, edit state: State) {
-  state.orders.put("1", @order)
-  for weaver, job in @jobs { state.jobs.put(("1", weaver), job) }
+fn Draft.save(self, edit state: State, id: Str = "1") {
+  state.orders.put(id, @order)
+  for weaver, job in @jobs { state.jobs.put((id, weaver), job) }
 }
 
 fn broken_by_booking(spoil: fn(edit Draft)) -> Text {
@@ -133,6 +133,24 @@ test "what's booked stays booked" {
     booked,
     state => _ = state.weavers.update("ann", weaver => weaver.loom.width = :single),
   ) == "a job suits its weaver's loom and round"
-  expect booked.jobs.has_conflict(("2", "ann"), job_of(15))
-  expect not booked.jobs.has_conflict(("2", "bo"), job_of(15))
+}
+
+fn draft_on(days: [Int]) -> Draft {
+  var draft = sound_draft()
+  draft.order.quote = march(12)
+  draft.jobs["ann"].schedule = Schedule {
+    delivery: march(2),
+    days: days.map(day => march(day)),
+    collection: march(12),
+  }
+
+  draft
+}
+
+test "a second job can't share a loom, even on the first one's day off" {
+  var booked = mill()
+  draft_on([5, 7]).save(edit booked)
+  day = each(3..=9)
+  expected = if 5 <= day <= 7 { "a loom has one job at a time" } else { "" }
+  expect broken_by_manager(booked, state => draft_on([day]).save(edit state, "2")) == expected
 }
