@@ -56,6 +56,8 @@ type Search { looms: List<Size> = [], placements: Int = 0 }
 
 // Puts each size on the first loom that has room, and backs up if that leaves none for a later one.
 fn Search.place(edit self, sizes: [Metres], edit rooms: List<Metres>) -> Bool {
+  decreases sizes.size
+
   size = sizes.first() else return true
   var tried = Set<Int>()
   for loom in 0..rooms.size {

@@ -11,17 +11,57 @@ pub fn calls_on(timetable: Timetable, day: Date) -> Bool {
 }
 
 pub fn days_after(day: Date, count: Int) -> Date {
+  claim result.day_number() == day.day_number() + count
+
   day.plus_days(count) else panic("the mill's dates are far from the calendar's ends")
 }
 
+pub fn next_day(day: Date) -> Date {
+  claim day < result and every other: Date { other <= day or result <= other }
+
+  days_after(day, 1)
+}
+
+pub fn previous_day(day: Date) -> Date {
+  claim result < day and every other: Date { other <= result or day <= other }
+
+  days_after(day, -1)
+}
+
 pub fn first_call_after(timetable: Timetable, day: Date) -> Date {
-  var call = days_after(day, 1)
-  while not calls_on(timetable, call) { call = days_after(call, 1) }
+  claim result > day and calls_on(timetable, result)
+  claim every other: Date {
+    if day < other < result { not calls_on(timetable, other) }
+  }
+
+  var call = next_day(day)
+  while not calls_on(timetable, call) {
+    invariant call > day
+    invariant every other: Date {
+      if day < other < call { not calls_on(timetable, other) }
+    }
+
+    call = next_day(call)
+  }
+
   call
 }
 
 pub fn last_call_before(timetable: Timetable, day: Date) -> Date {
-  var call = days_after(day, -1)
-  while not calls_on(timetable, call) { call = days_after(call, -1) }
+  claim result < day and calls_on(timetable, result)
+  claim every other: Date {
+    if result < other < day { not calls_on(timetable, other) }
+  }
+
+  var call = previous_day(day)
+  while not calls_on(timetable, call) {
+    invariant call < day
+    invariant every other: Date {
+      if call < other < day { not calls_on(timetable, other) }
+    }
+
+    call = previous_day(call)
+  }
+
   call
 }
