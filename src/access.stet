@@ -16,6 +16,8 @@ pub fn require_manager(caller: http.Staff<Text>) {
 
 // Another weaver gets 404, as if there were no such id.
 pub fn weaver_to_see(state: State, caller: http.SignedIn<Text>, id: Str) -> Weaver {
+  claim if succeeds { caller.id == id or caller.role >= sales_role }
+
   if caller.id != id and caller.role < sales_role { fail error.not_found() }
   error.found(state.weavers.get(id))
 }

@@ -10,6 +10,10 @@ const max_placements = 5_000
 // The part of one length that goes to one loom, which is named by its position.
 pub data Cut { loom: Size, metres: Metres }
 
+pub spec fn make_up(cuts: [Cut], metres: Metres) -> Bool {
+  cuts.sum(cut => cut.metres) == metres and every cut in cuts { cut.metres > 0 }
+}
+
 // Cloth that has to go to a single loom.
 type Bundle = matching(SetName) | too_short_to_cut(Size)
 
@@ -21,11 +25,33 @@ fn bundle_of(at: Size, length: Length) -> Bundle? {
 // Returns the cuts of each length, or none if it finds no way to fit them. Earlier looms are filled
 // first.
 pub fn divide(lengths: [Length], rooms: [Metres]) -> List<List<Cut>>? {
+  claim if result is some(found) {
+    found.size == lengths.size and every at, length in lengths { make_up(found[at], length.metres) }
+  }
+
+  claim if result is some(found) {
+    every a, one in lengths {
+      every b, other in lengths {
+        if one.matching_set is not none and one.matching_set == other.matching_set {
+          found[a].size == 1 and found[a][0].loom == found[b][0].loom
+        }
+      }
+    }
+  }
+
   if lengths.sum(length => length.metres) > rooms.sum() { return none }
 
   var rooms_left = copy rooms, division = List<List<Cut>>()
   looms = try place_bundles(lengths, edit rooms_left)
   for at, length in lengths {
+    invariant division.size == at
+    invariant every done in 0..at { make_up(division[done], lengths[done].metres) }
+    invariant every done in 0..at {
+      if lengths[done].matching_set is some(name) {
+        division[done].size == 1 and looms.get(:matching(name)) == division[done][0].loom
+      }
+    }
+
     if bundle_of(at, length) is some(bundle) {
       division.push([Cut { loom: looms[bundle], metres: length.metres }])
     } else {
@@ -55,6 +81,7 @@ fn place_bundles(lengths: [Length], edit rooms: List<Metres>) -> Map<Bundle, Siz
 type Search { looms: List<Size> = [], placements: Int = 0 }
 
 // Puts each size on the first loom that has room, and backs up if that leaves none for a later one.
+// allow(deep-input): it goes one level deeper for each bundle, and an order has at most 200.
 fn Search.place(edit self, sizes: [Metres], edit rooms: List<Metres>) -> Bool {
   decreases sizes.size
 
@@ -79,6 +106,8 @@ fn Search.place(edit self, sizes: [Metres], edit rooms: List<Metres>) -> Bool {
 
 // Spreads an unmarked length over the first looms that have room, and takes it out of `rooms`.
 fn cut_to_fit(metres: Metres, edit rooms: List<Metres>) -> List<Cut>? {
+  claim if result is some(found) { make_up(found, metres) }
+
   var cuts = List<Cut>(), left = metres
   for loom in 0..rooms.size {
     piece = if left <= rooms[loom] { left } else { min(rooms[loom], left - shortest_cut) }

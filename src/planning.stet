@@ -24,7 +24,76 @@ pub data Plan { pieces: List<List<Piece>>, bookings: List<Booking>, quote: Date 
 
 pub type Refusal = no_suitable_loom | no_room | too_late(earliest: Date)
 
+spec fn Candidate.can_keep(self, booking: Booking, yarn_ready: Date) -> Bool {
+  @weaver == booking.weaver
+    and @diary.fits_the_van(booking.schedule, yarn_ready)
+    and @diary.has_time_for(booking.schedule, booking.metres)
+}
+
+spec fn total_for(pieces: [List<Piece>], weaver: Str) -> Metres {
+  pieces.sum(of_length => of_length.sum(piece => if piece.weaver == weaver {
+    piece.metres
+  } else {
+    0
+  }))
+}
+
+spec fn is_booked(weaver: Str, bookings: [Booking]) -> Bool {
+  any booking in bookings { booking.weaver == weaver }
+}
+
+spec fn are_shares(bookings: [Booking], pieces: [List<Piece>]) -> Bool {
+  every booking in bookings { booking.metres == total_for(pieces, booking.weaver) }
+}
+
 pub fn plan(wanted: Wanted, candidates: [Candidate]) -> Plan {
+  // The pieces add up to each length, and the weavers are booked for just those pieces.
+  claim if succeeds {
+    result.pieces.size == wanted.lengths.size and every at, length in wanted.lengths {
+      result.pieces[at].sum(piece => piece.metres) == length.metres
+    }
+  }
+
+  claim if succeeds { are_shares(result.bookings, result.pieces) }
+  claim if succeeds {
+    every of_length in result.pieces {
+      every piece in of_length {
+        piece.metres > 0 and is_booked(piece.weaver, result.bookings)
+      }
+    }
+  }
+
+  // A matching set is on one loom.
+  claim if succeeds {
+    every a, one in wanted.lengths {
+      every b, other in wanted.lengths {
+        if one.matching_set is not none and one.matching_set == other.matching_set {
+          result.pieces[a].size == 1 and result.pieces[a][0].weaver == result.pieces[b][0].weaver
+        }
+      }
+    }
+  }
+
+  // Each weaver has the right loom, gets their yarn first, and has the time.
+  claim if succeeds {
+    every booking in result.bookings {
+      any candidate in candidates {
+        candidate.loom.width == wanted.width
+          and candidate.loom.weaves.has(wanted.weave)
+          and candidate.can_keep(booking, wanted.yarn_ready)
+      }
+    }
+  }
+
+  // The quote is the day of the last collection.
+  claim if succeeds {
+    every booking in result.bookings { booking.schedule.collection <= result.quote }
+  }
+
+  claim if succeeds {
+    any booking in result.bookings { booking.schedule.collection == result.quote }
+  }
+
   suitable = candidates
     .filter(candidate => candidate.loom.suits(wanted.width, wanted.weave))
     .sorted_by(candidate => candidate.recent_work.units)
@@ -34,6 +103,7 @@ pub fn plan(wanted: Wanted, candidates: [Candidate]) -> Plan {
     else panic("the order fits by its deadline")
   pieces = name_weavers(cuts, suitable)
   bookings = book(pieces, suitable, wanted.yarn_ready)
+  proof all_have_a_share(pieces)
   Plan { pieces, bookings, quote: last_collection(bookings) }
 }
 
@@ -79,14 +149,28 @@ fn name_weavers(cuts: [List<Cut>], suitable: [Candidate]) -> List<List<Piece>> {
 }
 
 fn share_of(pieces: [List<Piece>], weaver: Str) -> Metres {
-  pieces.sum(of_length => of_length.sum(piece => if piece.weaver == weaver {
-    piece.metres
-  } else {
-    0
-  }))
+  claim result == total_for(pieces, weaver)
+
+  var share: Metres = 0
+  for of_length in pieces {
+    for piece in of_length {
+      if piece.weaver == weaver { share += piece.metres }
+    }
+  }
+
+  share
 }
 
 fn book(pieces: [List<Piece>], suitable: [Candidate], yarn_ready: Date) -> List<Booking> {
+  claim are_shares(result, pieces)
+  claim every candidate in suitable {
+    if total_for(pieces, candidate.weaver) != 0 { is_booked(candidate.weaver, result) }
+  }
+
+  claim every booking in result {
+    any candidate in suitable { candidate.can_keep(booking, yarn_ready) }
+  }
+
   var bookings = List<Booking>()
   for candidate in suitable {
     metres = share_of(pieces, candidate.weaver)
@@ -101,4 +185,14 @@ fn book(pieces: [List<Piece>], suitable: [Candidate], yarn_ready: Date) -> List<
 
 fn last_collection(bookings: [Booking]) -> Date {
   bookings.map(booking => booking.schedule.collection).max() else panic("an order has some cloth")
+}
+
+proof fn all_have_a_share(pieces: [List<Piece>]) {
+  require every of_length in pieces {
+    every piece in of_length { piece.metres > 0 }
+  }
+
+  claim every of_length in pieces {
+    every piece in of_length { total_for(pieces, piece.weaver) > 0 }
+  }
 }
