@@ -66,6 +66,8 @@ pub fn Diary.schedule(self, yarn_ready: Date, metres: Metres) -> Schedule? {
   count = metres.units.ceil_div(@pace.units)
   start = try @first_free_stretch(@first_delivery(yarn_ready), count)
   days = @days[start..start + count].map(day => day.date)
+
+  // The diary is in order, so a day outside the stretch can't fall between its first and its last.
   prove every at, day in @days {
     if at < start { day.date < days[0] }
   } by {

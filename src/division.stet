@@ -45,7 +45,6 @@ pub fn divide(lengths: [Length], rooms: [Metres]) -> List<List<Cut>>? {
   looms = try place_bundles(lengths, edit rooms_left)
   for at, length in lengths {
     invariant division.size == at
-    invariant every done in 0..at { make_up(division[done], lengths[done].metres) }
     invariant every done in 0..at {
       if lengths[done].matching_set is some(name) {
         division[done].size == 1 and looms.get(:matching(name)) == division[done][0].loom

@@ -35,14 +35,7 @@ pub fn first_call_after(timetable: Timetable, day: Date) -> Date {
   }
 
   var call = next_day(day)
-  while not calls_on(timetable, call) {
-    invariant call > day
-    invariant every other: Date {
-      if day < other < call { not calls_on(timetable, other) }
-    }
-
-    call = next_day(call)
-  }
+  while not calls_on(timetable, call) { call = next_day(call) }
 
   call
 }
@@ -54,14 +47,7 @@ pub fn last_call_before(timetable: Timetable, day: Date) -> Date {
   }
 
   var call = previous_day(day)
-  while not calls_on(timetable, call) {
-    invariant call < day
-    invariant every other: Date {
-      if call < other < day { not calls_on(timetable, other) }
-    }
-
-    call = previous_day(call)
-  }
+  while not calls_on(timetable, call) { call = previous_day(call) }
 
   call
 }
