@@ -19,3 +19,28 @@ SPEC.md is a short brief, so these are guesses that the owner should confirm.
 5. I'm only booked on days that I offered, for one job at a time, and with enough days for my pace.
 6. I'm only given cloth that my loom can weave.
 7. No other weaver can see or change my days and my work.
+
+## Other rules
+- Days change at midnight UTC. The van may call at any hour, so yarn never goes on today's van, and
+  nothing is booked on a job's own delivery or collection day.
+- Yarn goes on the last van before the job's first day. A job takes whole days, as early as it can.
+- A job holds its loom from its first day to its last, even over days off. An early return frees the
+  days that are left, and a late one doesn't hold up new bookings.
+- "Little work" is the fewest metres due for collection in the last 90 days or later. That weaver is
+  filled first, then the next. A tie goes to whoever joined first.
+- Pace is the metres of the last 10 returns over their days worked, rounded down to a centimetre,
+  and at least 1 cm. Until those cover 5 days, the starting pace stands in for the rest. A new pace
+  doesn't move existing bookings.
+- A return is dated after its delivery and no later than today, which is the default. Its days
+  worked may be fractions, and can't be more than the weaver had the yarn. Sending it again corrects
+  it.
+- A matching set's name is lower-case letters, digits and hyphens, and only applies within its
+  order.
+- A canceled order is removed, and no longer counts as anyone's work.
+- A round can't be changed or removed. A weaver can't move to another, or change their loom so that
+  it no longer suits a job, until those jobs are returned.
+- Closing a weaver's account is final. They get no new work, and their open jobs stay on the van's
+  sheets.
+- Weavers aren't shown the customer.
+- Limits: 500 weavers, 1,000 rounds, days offered up to 366 days ahead, 200 lengths in an order,
+  100,000 m in a length, a starting pace of 1,000 m, and 1,000 days worked on a job.
