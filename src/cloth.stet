@@ -3,6 +3,9 @@
 // Lengths are exact, to the centimetre.
 pub type Metres = Decimal(2)
 
+// No length is cut into a piece that's shorter than this.
+pub const shortest_cut: Metres = 5
+
 // Metres in one working day.
 pub type Pace = Metres where it > 0
 

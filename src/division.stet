@@ -1,25 +1,21 @@
 // Divides an order's lengths among looms, given how much room each has.
-import ./cloth { Length, Metres, SetName }
+import ./cloth { Length, Metres, SetName, shortest_cut }
+import ./cutting { Cut, all_make_up, make_up }
+import ./tight_fit { Effort }
 
-// No length is cut into a piece that's shorter than this.
-pub const shortest_cut: Metres = 5
-
-// Packing is a hard problem, so the search gives up after it has tried this many placements.
+// Packing is a hard problem, so the search stops backing up once it has tried this many placements.
 const max_placements = 5_000
-
-// The part of one length that goes to one loom, which is named by its position.
-pub data Cut { loom: Size, metres: Metres }
-
-pub spec fn make_up(cuts: [Cut], metres: Metres) -> Bool {
-  cuts.sum(cut => cut.metres) == metres and every cut in cuts { cut.metres > 0 }
-}
 
 // Cloth that has to go to a single loom.
 type Bundle = matching(SetName) | too_short_to_cut(Size)
 
+fn may_be_cut(length: Length) -> Bool {
+  length.matching_set is none and length.metres >= shortest_cut * 2
+}
+
 fn bundle_of(at: Size, length: Length) -> Bundle? {
   if length.matching_set is some(name) { return :matching(name) }
-  if length.metres < shortest_cut * 2 { :too_short_to_cut(at) } else { none }
+  if may_be_cut(length) { none } else { :too_short_to_cut(at) }
 }
 
 // Returns the cuts of each length, or none if it finds no way to fit them. Earlier looms are filled
@@ -41,10 +37,24 @@ pub fn divide(lengths: [Length], rooms: [Metres]) -> List<List<Cut>>? {
 
   if lengths.sum(length => length.metres) > rooms.sum() { return none }
 
-  var rooms_left = copy rooms, division = List<List<Cut>>()
-  looms = try place_bundles(lengths, edit rooms_left)
+  var sizes = Map<Bundle, Metres>()
+  for at, length in lengths {
+    if bundle_of(at, length) is some(bundle) { sizes.get_or_insert(bundle, 0) += length.metres }
+  }
+
+  largest_first = sizes.entry_list().sorted_by(entry => -entry.value.units)
+  loose = lengths.filter(length => may_be_cut(length)).map(length => length.metres)
+  var search = Search { rooms: copy rooms }, looms = Map<Bundle, Size>()
+  loose_cuts = try search.place(largest_first.map(entry => entry.value), loose)
+  for at, entry in largest_first { looms[entry.key] = search.looms[at] }
+
+  var division = List<List<Cut>>(), next = 0
   for at, length in lengths {
     invariant division.size == at
+    invariant 0 <= next <= loose.size
+    invariant loose[next..]
+      == lengths[at..].filter(rest => may_be_cut(rest)).map(rest => rest.metres)
+    invariant every done in 0..at { make_up(division[done], lengths[done].metres) }
     invariant every done in 0..at {
       if lengths[done].matching_set is some(name) {
         division[done].size == 1 and looms.get(:matching(name)) == division[done][0].loom
@@ -54,67 +64,43 @@ pub fn divide(lengths: [Length], rooms: [Metres]) -> List<List<Cut>>? {
     if bundle_of(at, length) is some(bundle) {
       division.push([Cut { loom: looms[bundle], metres: length.metres }])
     } else {
-      division.push(try cut_to_fit(length.metres, edit rooms_left))
+      division.push(loose_cuts[next])
+      next += 1
     }
   }
 
   division
 }
 
-// Returns each bundle's loom, and takes the bundles out of `rooms`.
-fn place_bundles(lengths: [Length], edit rooms: List<Metres>) -> Map<Bundle, Size>? {
-  var sizes = Map<Bundle, Metres>()
-  for at, length in lengths {
-    if bundle_of(at, length) is some(bundle) { sizes.get_or_insert(bundle, 0) += length.metres }
-  }
-
-  largest_first = sizes.entry_list().sorted_by(entry => -entry.value.units)
-  var search = Search {}
-  if not search.place(largest_first.map(entry => entry.value), edit rooms) { return none }
-
-  var looms = Map<Bundle, Size>()
-  for at, entry in largest_first { looms[entry.key] = search.looms[at] }
-  looms
+// `looms` has the loom of each bundle that's been placed, and `rooms` has what that leaves.
+type Search {
+  rooms: List<Metres>,
+  looms: List<Size> = [],
+  placements: Int = 0,
+  effort: Effort = Effort {},
 }
 
-type Search { looms: List<Size> = [], placements: Int = 0 }
-
-// Puts each size on the first loom that has room, and backs up if that leaves none for a later one.
+// Puts each size on the first loom that has room, and then cuts the loose lengths to fit around
+// them. It backs up if that leaves no room for something. Returns the loose lengths' cuts.
 // allow(deep-input): it goes one level deeper for each bundle, and an order has at most 200.
-fn Search.place(edit self, sizes: [Metres], edit rooms: List<Metres>) -> Bool {
+fn Search.place(edit self, sizes: [Metres], loose: [Metres]) -> List<List<Cut>>? {
   decreases sizes.size
+  claim if result is some(found) { all_make_up(found, loose) }
 
-  size = sizes.first() else return true
+  size = sizes.first() else return cutting.cut_all(loose, @rooms, edit @effort)
   var tried = Set<Int>()
-  for loom in 0..rooms.size {
+  for loom in 0..@rooms.size {
     // Two looms with the same room lead to the same dead end.
-    if rooms[loom] < size or tried.has(rooms[loom].units) { continue }
-    if @placements == max_placements { return false }
+    if @rooms[loom] < size or tried.has(@rooms[loom].units) { continue }
     @placements += 1
-    tried.add(rooms[loom].units)
+    tried.add(@rooms[loom].units)
 
-    rooms[loom] -= size
+    @rooms[loom] -= size
     @looms.push(loom)
-    if @place(sizes[1..], edit rooms) { return true }
+    if @place(sizes[1..], loose) is some(cuts) { return cuts }
     _ = @looms.pop()
-    rooms[loom] += size
-  }
-
-  false
-}
-
-// Spreads an unmarked length over the first looms that have room, and takes it out of `rooms`.
-fn cut_to_fit(metres: Metres, edit rooms: List<Metres>) -> List<Cut>? {
-  claim if result is some(found) { make_up(found, metres) }
-
-  var cuts = List<Cut>(), left = metres
-  for loom in 0..rooms.size {
-    piece = if left <= rooms[loom] { left } else { min(rooms[loom], left - shortest_cut) }
-    if piece < shortest_cut { continue }
-    cuts.push(Cut { loom, metres: piece })
-    rooms[loom] -= piece
-    left -= piece
-    if left == 0 { return cuts }
+    @rooms[loom] += size
+    if @placements >= max_placements or @effort.is_spent() { break }
   }
 
   none

@@ -1,3 +1,5 @@
+import random
+import ./full_search
 import ./samples { marked, unmarked }
 
 // Shows each length's cuts, as metres@loom.
@@ -30,6 +32,19 @@ test "a matching set goes whole to a loom that has room for it" {
 test "the search backs up when the first fit is a dead end" {
   sets = [marked(30, "a"), marked(30, "b"), marked(20, "c"), marked(20, "d"), marked(20, "e")]
   expect divided(sets, [70, 50]) == "30@0 30@1 20@0 20@0 20@1"
+}
+
+test "a tight order fits, whichever length comes first" {
+  expect divided([unmarked(26), unmarked(17)], [20, 24]) == "20@0+6@1 17@1"
+  expect divided([unmarked(17), unmarked(26)], [20, 24]) != "no fit"
+}
+
+test "two lengths are both cut, if nothing else fits" {
+  expect divided([unmarked(12), unmarked(14)], [13, 13]) == "7@0+5@1 6@0+8@1"
+}
+
+test "a set moves to make room for a length that can't be cut around it" {
+  expect divided([marked(8, "suit"), unmarked(12)], [12, 8]) == "8@1 12@0"
 }
 
 test "a hopeless search ends" {
@@ -71,5 +86,55 @@ test "no loom is overfilled, and ample room is never refused" (lines: [Line; 4],
   division = divide(lengths, rooms.map(room => Metres.units(room.units))) else return
   for loom, room in rooms {
     expect division.sum(cuts => cuts.filter(cut => cut.loom == loom).sum(cut => cut.metres)) <= room
+  }
+}
+
+// Divides whole metres, and expects a sound answer just when a full search finds one.
+fn expect_same_as_full_search(lengths: [Length], rooms: [Int]) {
+  found = divide(lengths, rooms.map(room => Metres.units(room * 100)))
+  expect (found is not none) == full_search.fits(lengths, rooms)
+  division = found else return
+  expect division.all(cuts => cuts.size == 1 or cuts.all(cut => cut.metres >= 5))
+  for loom, room in rooms {
+    load = division.sum(cuts => cuts.filter(cut => cut.loom == loom).sum(cut => cut.metres))
+    expect load.units <= room * 100
+  }
+}
+
+test "any two lengths of up to 26 m are fitted on two looms whenever they can be" {
+  set_time_limit(120s)
+  for first in 4..=26 {
+    for second in 4..=26 {
+      lengths = [first, second].map(metres => unmarked(Metres.units(metres * 100)))
+      for room in 0..=first + second {
+        for spare in 0..=2 {
+          expect_same_as_full_search(lengths, [room, first + second + spare - room])
+        }
+      }
+    }
+  }
+}
+
+// Generated rooms would seldom be tight, so these are dealt out of the order's own total.
+test "a small, tight order is fitted whenever it can be" (seed: u64) {
+  set_time_limit(120s)
+  var rng = random.new(seed)
+  for _ in 0..10 {
+    var lengths = List<Length>(), rooms = List.filled(2 + rng.below(3), 0)
+    for _ in 0..2 + rng.below(4) {
+      whole = 3 + rng.below(18)
+      metres = Metres.units(whole * 100)
+      lengths.push(match rng.below(8) {
+        0 => marked(metres, "a")
+        1 => marked(metres, "b")
+        else => unmarked(metres)
+      })
+
+      for _ in 0..whole { rooms[rng.below(1 + rng.below(rooms.size))] += 1 }
+    }
+
+    rooms[rng.below(rooms.size)] += rng.below(3)
+    rng.shuffle(edit rooms)
+    expect_same_as_full_search(lengths, rooms)
   }
 }

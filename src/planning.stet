@@ -1,8 +1,9 @@
 // Chooses the weavers for an order, and works out when it will be back at the mill.
 import time { Date }
 import ./cloth { Length, Loom, Metres, Weave, Width }
+import ./cutting { Cut }
 import ./diary { Diary, Schedule }
-import ./division { Cut }
+import ./division
 import ./van
 
 // How much later than it has to an order may finish, so that the work can go to whoever has had
