@@ -18,9 +18,20 @@ fn bundle_of(at: Size, length: Length) -> Bundle? {
   if may_be_cut(length) { none } else { :too_short_to_cut(at) }
 }
 
+pub spec fn total_of(lengths: [Length]) -> Metres { lengths.sum(length => length.metres) }
+
+pub spec fn part_on(cuts: [Cut], loom: Int) -> Metres {
+  cuts.sum(cut => if cut.loom == loom { cut.metres } else { 0 })
+}
+
+pub spec fn load_of(division: [List<Cut>], loom: Int) -> Metres {
+  division.sum(cuts => part_on(cuts, loom))
+}
+
 // Returns the cuts of each length, or none if it finds no way to fit them. Earlier looms are filled
 // first.
 pub fn divide(lengths: [Length], rooms: [Metres]) -> List<List<Cut>>? {
+  require every room in rooms { room >= 0 }
   claim if result is some(found) {
     found.size == lengths.size and every at, length in lengths { make_up(found[at], length.metres) }
   }
@@ -35,14 +46,17 @@ pub fn divide(lengths: [Length], rooms: [Metres]) -> List<List<Cut>>? {
     }
   }
 
-  if lengths.sum(length => length.metres) > rooms.sum() { return none }
-
-  var sizes = Map<Bundle, Metres>()
-  for at, length in lengths {
-    if bundle_of(at, length) is some(bundle) { sizes.get_or_insert(bundle, 0) += length.metres }
+  // No loom is given more than it has room for. This one is checked on every call.
+  claim if result is some(found) {
+    every loom, room in rooms { load_of(found, loom) <= room }
   }
 
-  largest_first = sizes.entry_list().sorted_by(entry => -entry.value.units)
+  // An order that one loom has room for is never refused.
+  claim if any room in rooms { room >= total_of(lengths) } { result is not none }
+
+  if lengths.sum(length => length.metres) > rooms.sum() { return none }
+
+  largest_first = bundle_sizes(lengths).entry_list().sorted_by(entry => -entry.value.units)
   loose = lengths.filter(length => may_be_cut(length)).map(length => length.metres)
   var search = Search { rooms: copy rooms }, looms = Map<Bundle, Size>()
   loose_cuts = try search.place(largest_first.map(entry => entry.value), loose)
@@ -69,7 +83,44 @@ pub fn divide(lengths: [Length], rooms: [Metres]) -> List<List<Cut>>? {
     }
   }
 
+  if not fits(division, rooms) { panic("the search never overfills a loom") }
   division
+}
+
+fn bundle_sizes(lengths: [Length]) -> Map<Bundle, Metres> {
+  var sizes = Map<Bundle, Metres>()
+  for at, length in lengths {
+    invariant every _, size in sizes { size >= 0 }
+    invariant sizes.values().sum()
+      == lengths[..at].sum(done => if may_be_cut(done) { 0 } else { done.metres })
+
+    if bundle_of(at, length) is some(bundle) { sizes.get_or_insert(bundle, 0) += length.metres }
+  }
+
+  sizes
+}
+
+fn fits(division: [List<Cut>], rooms: [Metres]) -> Bool {
+  claim if result {
+    every loom, room in rooms { load_of(division, loom) <= room }
+  }
+
+  var loads = List.filled(rooms.size, Metres.units(0))
+  for at, cuts in division {
+    invariant loads.size == rooms.size
+    invariant every loom, load in loads { load == load_of(division[..at], loom) }
+
+    for done, cut in cuts {
+      invariant loads.size == rooms.size
+      invariant every loom, load in loads {
+        load == load_of(division[..at], loom) + part_on(cuts[..done], loom)
+      }
+
+      loads[cut.loom] += cut.metres
+    }
+  }
+
+  every loom, room in rooms { loads[loom] <= room }
 }
 
 // `looms` has the loom of each bundle that's been placed, and `rooms` has what that leaves.
@@ -85,11 +136,21 @@ type Search {
 // allow(deep-input): it goes one level deeper for each bundle, and an order has at most 200.
 fn Search.place(edit self, sizes: [Metres], loose: [Metres]) -> List<List<Cut>>? {
   decreases sizes.size
+  proved require every size in sizes { size >= 0 }
+  proved require every length in loose { length >= shortest_cut }
   claim if result is some(found) { all_make_up(found, loose) }
+  claim if any room in old @rooms { room >= sizes.sum() + loose.sum() } { result is not none }
 
   size = sizes.first() else return cutting.cut_all(loose, @rooms, edit @effort)
   var tried = Set<Int>()
+  spec all = sizes.sum() + loose.sum()
   for loom in 0..@rooms.size {
+    invariant if any room in old @rooms { room >= all } {
+      tried.is_empty()
+        and @rooms == old @rooms
+        and every earlier in 0..loom { @rooms[earlier] < size }
+    }
+
     // Two looms with the same room lead to the same dead end.
     if @rooms[loom] < size or tried.has(@rooms[loom].units) { continue }
     @placements += 1
