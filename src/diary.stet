@@ -38,6 +38,41 @@ pub spec fn Diary.has_time_for(self, schedule: Schedule, metres: Metres) -> Bool
     and schedule.days.size * @pace.units >= metres.units
 }
 
+// No other job has any of the days from position `first` to `last`, and they're later than `after`.
+spec fn Diary.is_free(self, first: Int, last: Int, after: Date) -> Bool {
+  0 <= first <= last < @days.size
+    and after < @days[first].date
+    and every at in first..=last { not @days[at].is_taken }
+}
+
+// There's some way to get the yarn here, weave this much cloth, and have it collected by
+// `deadline`.
+pub spec fn Diary.could_finish(self, yarn_ready: Date, metres: Metres, deadline: Date) -> Bool {
+  any trip: Trip {
+    @allows(trip, yarn_ready, metres) and trip.collection <= deadline
+  }
+}
+
+// A job's two calls of the van, and the positions of its first and last days.
+data Trip { delivery: Date, first: Int, last: Int, collection: Date }
+
+spec fn Diary.allows(self, trip: Trip, yarn_ready: Date, metres: Metres) -> Bool {
+  yarn_ready <= trip.delivery
+    and van.calls_on(@timetable, trip.delivery)
+    and @is_free(trip.first, trip.last, trip.delivery)
+    and (trip.last + 1 - trip.first) * @pace.units >= metres.units
+    and @days[trip.last].date < trip.collection
+    and van.calls_on(@timetable, trip.collection)
+}
+
+// The job has no more days than it needs, and neither the yarn nor the cloth misses a van.
+pub spec fn Diary.wastes_no_time(self, schedule: Schedule, metres: Metres) -> Bool {
+  (first, last) = (schedule.days[0], schedule.days[schedule.days.size - 1])
+  (schedule.days.size - 1) * @pace.units < metres.units
+    and not van.calls_between(@timetable, schedule.delivery, first)
+    and not van.calls_between(@timetable, last, schedule.collection)
+}
+
 // The first day on which the van can bring yarn that may leave the mill on `yarn_ready`.
 fn Diary.first_delivery(self, yarn_ready: Date) -> Date {
   van.first_call_after(@timetable, van.previous_day(yarn_ready))
@@ -45,15 +80,79 @@ fn Diary.first_delivery(self, yarn_ready: Date) -> Date {
 
 // The most cloth that one job could have, if the van has to collect it by `deadline`.
 pub fn Diary.room(self, yarn_ready: Date, deadline: Date) -> Metres {
+  claim result >= 0
+  claim every metres: Metres {
+    if metres > 0 {
+      (metres <= result) == @could_finish(yarn_ready, metres, deadline)
+    }
+  }
+
   delivery = @first_delivery(yarn_ready)
   collection = van.last_call_before(@timetable, van.next_day(deadline))
-  var run = 0, longest = 0
-  for day in @days {
-    run = if not day.is_taken and delivery < day.date < collection { run + 1 } else { 0 }
-    longest = max(longest, run)
+  longest = @longest_free_stretch(delivery, collection)
+
+  prove every metres: Metres {
+    if 0 < metres.units <= longest * @pace.units { @could_finish(yarn_ready, metres, deadline) }
+  } by {
+    prove every first in 0..@days.size {
+      if @is_free(first, first + longest - 1, delivery)
+          and @days[first + longest - 1].date < collection {
+        @allows(Trip { delivery, first, last: first + longest - 1, collection }, yarn_ready, metres)
+      }
+    }
+  }
+
+  prove every metres: Metres {
+    every trip: Trip {
+      if @allows(trip, yarn_ready, metres) and trip.collection <= deadline {
+        metres.units <= longest * @pace.units
+      }
+    }
+  } by {
+    prove @is_free(trip.first, trip.last, delivery) and @days[trip.last].date < collection
+    prove trip.last + 1 - trip.first <= longest
   }
 
   @pace * longest
+}
+
+// Returns the most free days in a row, among those between `after` and `before`.
+fn Diary.longest_free_stretch(self, after: Date, before: Date) -> Size {
+  claim result == 0 or any first in 0..@days.size {
+    @is_free(first, first + result - 1, after) and @days[first + result - 1].date < before
+  }
+
+  claim every first in 0..@days.size {
+    every last in first..@days.size {
+      if @is_free(first, last, after) and @days[last].date < before { last + 1 - first <= result }
+    }
+  }
+
+  proof are_in_order(@days)
+  var run = 0, longest = 0
+  for at, day in @days {
+    invariant 0 <= run <= longest <= at
+    invariant every i in at - run..at { not @days[i].is_taken and after < @days[i].date < before }
+    invariant run == at
+      or not (not @days[at - run - 1].is_taken and after < @days[at - run - 1].date < before)
+    invariant longest == 0 or any first in 0..@days.size {
+      @is_free(first, first + longest - 1, after) and @days[first + longest - 1].date < before
+    }
+
+    invariant every first in 0..at {
+      every last in first..at {
+        if @is_free(first, last, after) and @days[last].date < before {
+          last + 1 - first <= longest
+        }
+      }
+    }
+
+    run = if not day.is_taken and after < day.date < before { run + 1 } else { 0 }
+    prove run == 0 or @is_free(at + 1 - run, at, after)
+    longest = max(longest, run)
+  }
+
+  longest
 }
 
 // Returns the earliest schedule for this much cloth, or none if no free stretch is long enough. The
@@ -62,24 +161,28 @@ pub fn Diary.schedule(self, yarn_ready: Date, metres: Metres) -> Schedule? {
   require metres > 0
   claim if result is some(found) { @fits_the_van(found, yarn_ready) }
   claim if result is some(found) { @has_time_for(found, metres) }
+  claim if result is some(found) { @wastes_no_time(found, metres) }
 
+  // Nothing that the diary allows would be woven or collected sooner.
+  claim every trip: Trip {
+    if @allows(trip, yarn_ready, metres) {
+      result is some(found)
+        and found.days[found.days.size - 1] <= @days[trip.last].date
+        and found.collection <= trip.collection
+    }
+  }
+
+  proof are_in_order(@days)
   count = metres.units.ceil_div(@pace.units)
-  start = try @first_free_stretch(@first_delivery(yarn_ready), count)
+  delivery = @first_delivery(yarn_ready)
+  prove every trip: Trip {
+    if @allows(trip, yarn_ready, metres) {
+      trip.first + count - 1 <= trip.last and @is_free(trip.first, trip.first + count - 1, delivery)
+    }
+  }
+
+  start = try @first_free_stretch(delivery, count)
   days = @days[start..start + count].map(day => day.date)
-
-  // The diary is in order, so a day outside the stretch can't fall between its first and its last.
-  prove every at, day in @days {
-    if at < start { day.date < days[0] }
-  } by {
-    is_earlier(@days, at, start)
-  }
-
-  prove every at, day in @days {
-    if at >= start + count { days[count - 1] < day.date }
-  } by {
-    is_earlier(@days, start + count - 1, at)
-  }
-
   Schedule {
     delivery: van.last_call_before(@timetable, days[0]),
     days,
@@ -91,13 +194,18 @@ pub fn Diary.schedule(self, yarn_ready: Date, metres: Metres) -> Schedule? {
 // `after`.
 fn Diary.first_free_stretch(self, after: Date, count: Int) -> Int? {
   require count > 0
-  claim if result is some(found) {
-    0 <= found <= @days.size - count
-      and every at in found..found + count { not @days[at].is_taken and after < @days[at].date }
+  claim if result is some(found) { @is_free(found, found + count - 1, after) }
+  claim every first in 0..@days.size {
+    if @is_free(first, first + count - 1, after) { result is some(found) and found <= first }
   }
 
+  proof are_in_order(@days)
   var start = 0
   for at, day in @days {
+    invariant 0 <= start <= at and at - start < count
+    invariant every i in start..at { not @days[i].is_taken and after < @days[i].date }
+    invariant every first in 0..start { not @is_free(first, first + count - 1, after) }
+
     if day.is_taken or day.date <= after {
       start = at + 1
     } else if at + 1 - start == count {
@@ -113,4 +221,13 @@ proof fn is_earlier(days: [Day], first: Int, second: Int) {
   claim if 0 <= first < second < days.size { days[first].date < days[second].date }
 
   if 0 <= first < second < days.size { is_earlier(days, first, second - 1) }
+}
+
+pub proof fn are_in_order(days: [Day]) {
+  require every i in 1..days.size { days[i - 1].date < days[i].date }
+  claim every second in 0..days.size {
+    every first in 0..second { days[first].date < days[second].date }
+  } by {
+    is_earlier(days, first, second)
+  }
 }

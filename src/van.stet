@@ -10,6 +10,10 @@ pub fn calls_on(timetable: Timetable, day: Date) -> Bool {
   timetable.any(weekday => Int(weekday) + 1 == day.weekday())
 }
 
+pub spec fn calls_between(timetable: Timetable, after: Date, before: Date) -> Bool {
+  any day: Date { after < day < before and calls_on(timetable, day) }
+}
+
 pub fn days_after(day: Date, count: Int) -> Date {
   claim result.day_number() == day.day_number() + count
 
