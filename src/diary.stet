@@ -231,3 +231,31 @@ pub proof fn are_in_order(days: [Day]) {
     is_earlier(days, first, second)
   }
 }
+
+// Waiting longer than a week after the last working day doesn't help.
+pub proof fn finishes_within_a_week(
+  diary: Diary,
+  yarn_ready: Date,
+  metres: Metres,
+  last_day: Date,
+  deadline: Date,
+) {
+  require every day in diary.days { day.date <= last_day }
+  require deadline.day_number() >= last_day.day_number() + 7
+  claim every day: Date {
+    if diary.could_finish(yarn_ready, metres, day) {
+      diary.could_finish(yarn_ready, metres, deadline)
+    }
+  }
+
+  prove every trip: Trip {
+    if diary.allows(trip, yarn_ready, metres) { diary.could_finish(yarn_ready, metres, deadline) }
+  } by {
+    van.calls_every_week(diary.timetable, last_day, deadline)
+    prove every collection: Date {
+      if last_day < collection and van.calls_on(diary.timetable, collection) {
+        diary.allows(Trip { ..trip, collection }, yarn_ready, metres)
+      }
+    }
+  }
+}

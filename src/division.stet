@@ -18,6 +18,21 @@ fn bundle_of(at: Size, length: Length) -> Bundle? {
   if may_be_cut(length) { none } else { :too_short_to_cut(at) }
 }
 
+// Each length is made up by its cuts, and a matching set's lengths are whole and on one loom.
+pub spec fn divides(division: [List<Cut>], lengths: [Length]) -> Bool {
+  division.size == lengths.size
+    and (every at, length in lengths { make_up(division[at], length.metres) })
+    and every a, one in lengths {
+      every b, other in lengths {
+        if one.matching_set is not none and one.matching_set == other.matching_set {
+          division[a].size == 1
+            and division[b].size == 1
+            and division[a][0].loom == division[b][0].loom
+        }
+      }
+    }
+}
+
 pub spec fn total_of(lengths: [Length]) -> Metres { lengths.sum(length => length.metres) }
 
 pub spec fn part_on(cuts: [Cut], loom: Int) -> Metres {
@@ -32,19 +47,7 @@ pub spec fn load_of(division: [List<Cut>], loom: Int) -> Metres {
 // first.
 pub fn divide(lengths: [Length], rooms: [Metres]) -> List<List<Cut>>? {
   require every room in rooms { room >= 0 }
-  claim if result is some(found) {
-    found.size == lengths.size and every at, length in lengths { make_up(found[at], length.metres) }
-  }
-
-  claim if result is some(found) {
-    every a, one in lengths {
-      every b, other in lengths {
-        if one.matching_set is not none and one.matching_set == other.matching_set {
-          found[a].size == 1 and found[a][0].loom == found[b][0].loom
-        }
-      }
-    }
-  }
+  claim if result is some(found) { divides(found, lengths) }
 
   // No loom is given more than it has room for. This one is checked on every call.
   claim if result is some(found) {

@@ -1,6 +1,7 @@
 import ./diary { Day }
+import ./full_search
 import ./samples { march, marked, unmarked }
-import ./van { Timetable }
+import ./van { Timetable, Weekday }
 
 // Someone who weaves 10 m of twill a day, every day from `first` to March 31. Their van calls on
 // Tuesdays and Fridays, which are the 2nd, 5th, 9th, 12th, 16th and so on.
@@ -101,5 +102,62 @@ test "nobody who could have woven it all is passed over for someone busier" (
     for busier in candidates.filter(other => other.recent_work > able.recent_work) {
       expect not made.bookings.any(booking => booking.weaver == busier.weaver)
     }
+  }
+}
+
+// The most whole metres that one job could have, with yarn from March 2 that's back by `deadline`.
+fn Home.most_by(self, deadline: Int) -> Int {
+  calls = range_of(2, deadline).filter(day => @timetable.has(Weekday.all[(day - 1) % 7]))
+  (delivery, collection) = (calls.first() else return 0, calls.last() else return 0)
+  var most = 0
+  for first in delivery + 1..collection {
+    for last in first..min(collection, 31) {
+      marks = @marks[first - 1..last]
+      if not marks.has(:taken) {
+        most = max(most, marks.count(mark => mark is not :off) * @pace)
+      }
+    }
+  }
+
+  most
+}
+
+fn range_of(first: Int, last: Int) -> List<Int> {
+  List.filled_by(max(last + 1 - first, 0), at => first + at)
+}
+
+type WholeMetres = Int where 3 <= it <= 20
+type MarchDay = Int where 1 <= it <= 20
+
+test "the dates agree with a full search" (
+  lines: [(WholeMetres, Label?); 3],
+  homes: [Home; 3],
+  wanted_by: MarchDay,
+) {
+  set_time_limit(120s)
+  candidates = List.filled_by(3, at => homes[at].candidate("weaver {at}"))
+  lengths = lines.map(((metres, label)) => Length {
+    metres: Metres.units(metres * 100),
+    matching_set: label?.name,
+  })
+
+  soonest = range_of(1, 37).first_where(day => {
+    rooms = homes.map(home => home.most_by(day))
+    full_search.fits(lengths, rooms)
+  })
+
+  earliest = soonest else {
+    expect plan(twill(lengths, march(wanted_by)), candidates) fails :no_room
+    return
+  }
+
+  expect plan(twill(lengths), candidates).quote <= march(earliest + 7)
+  expect plan(twill(lengths, march(earliest)), candidates).quote == march(earliest)
+  if wanted_by < earliest {
+    expect plan(twill(lengths, march(wanted_by)), candidates) fails Refusal.too_late(
+      march(earliest)
+    )
+  } else {
+    expect plan(twill(lengths, march(wanted_by)), candidates).quote <= march(wanted_by)
   }
 }

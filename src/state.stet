@@ -24,11 +24,11 @@ pub data Weaver {
   is_active: Bool = true,       // False once their account is closed.
 }
 
-pub data WeaverIndexes { active: store.Index<Text> }
+pub data WeaverIndexes { status: store.Index<Text> }
 
 pub WeaverIndexes is store.Indexes<Text, Weaver> {
-  fn add_keys(edit self, id: Text, weaver: Weaver) {
-    if weaver.is_active { @active.add(id) }
+  fn add_keys(edit self, _id: Text, weaver: Weaver) {
+    @status.add(if weaver.is_active { "active" } else { "closed" })
   }
 }
 
@@ -88,7 +88,16 @@ pub type State {
 pub State is store.Tables
 
 pub fn State.active_weavers(self) -> List<(Text, Weaver)> {
-  @weavers.all_by(it => it.active).map(row => (row.key(), row.value()))
+  claim every (id, weaver) in result { @weavers.row(id) == weaver and weaver.is_active }
+  claim every id: Text {
+    if @weavers.row(id) is some(weaver) and weaver.is_active { result.has((id, weaver)) }
+  }
+
+  claim every second in 0..result.size {
+    every first in 0..second { result[first].0 != result[second].0 }
+  }
+
+  @weavers.all_with_key(it => it.status, "active").to_list()
 }
 
 pub fn State.offered_days(self, weaver: Str) -> List<Date> { @offers.get(weaver)?.days else [] }

@@ -55,3 +55,13 @@ pub fn last_call_before(timetable: Timetable, day: Date) -> Date {
 
   call
 }
+
+pub proof fn calls_every_week(timetable: Timetable, after: Date, through: Date) {
+  require through.day_number() >= after.day_number() + 7
+  claim any day: Date { after < day <= through and calls_on(timetable, day) }
+
+  wait = (Int(timetable[0]) + 7 - after.weekday()) % 7 + 1
+  prove after.plus_days(wait) is some(day)
+    and day.weekday() == Int(timetable[0]) + 1
+    and after < day <= through
+}
