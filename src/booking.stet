@@ -4,22 +4,47 @@ import ./cloth { Metres, Pace }
 import ./diary { Day, Diary }
 import ./pace { Sample }
 import ./planning { Candidate, Plan, Wanted }
-import ./state { Job, Name, Order, State, Weaver }
+import ./state { Job, JobKey, Name, Order, State, Weaver }
 import ./van
 
 // How far back work counts when deciding who has had little.
 const recent_days = 90
 
+fn recent_jobs(state: State, weaver: Str, today: Date) -> List<(JobKey, Job)> {
+  claim every (key, job) in result { key.1 == weaver and state.jobs.row(key) == job }
+
+  since = van.days_after(today, -recent_days)
+  state.jobs.all_by(it => it.weaver).under(weaver).from((weaver, since)).to_list()
+}
+
 // All the cloth that the weaver has had lately, or is booked to weave.
 pub fn recent_work(state: State, weaver: Str, today: Date) -> Metres {
-  since = van.days_after(today, -recent_days)
-  jobs = state.jobs.all_by(it => it.weaver).under(weaver).from((weaver, since))
-  jobs.map(row => row.value().metres).sum()
+  recent_jobs(state, weaver, today).sum(((_, job)) => job.metres)
+}
+
+fn latest_returns(state: State, weaver: Str) -> List<(JobKey, Job)> {
+  claim result.size <= 10
+  claim every (key, job) in result {
+    key.1 == weaver and state.jobs.row(key) == job and job.returned is not none
+  }
+
+  // A return is only left out for ten that are at least as late.
+  claim every key: JobKey {
+    if key.1 == weaver
+        and state.jobs.row(key) is some(job)
+        and job.returned is some(returned)
+        and not result.has((key, job)) {
+      result.size == 10 and every (_, other) in result {
+        other.returned is some(later) and returned.date <= later.date
+      }
+    }
+  }
+
+  state.jobs.all_by(it => it.returns).under(weaver).reversed().limit(pace.returns_counted).to_list()
 }
 
 pub fn pace_of(state: State, id: Str, weaver: Weaver) -> Pace {
-  latest = state.jobs.all_by(it => it.returns).under(id).reversed().limit(pace.returns_counted)
-  samples = latest.values().map(job => {
+  samples = latest_returns(state, id).map(((_, job)) => {
     returned = job.returned else panic("the index has only returned jobs")
     Sample { metres: job.metres, days: returned.days_worked }
   })
@@ -27,29 +52,88 @@ pub fn pace_of(state: State, id: Str, weaver: Weaver) -> Pace {
   pace.estimate(weaver.starting_pace, samples)
 }
 
-fn diary_of(state: State, id: Str, weaver: Weaver) -> Diary {
+spec fn is_on_loom(job: Job, date: Date) -> Bool {
+  job.schedule.days[0] <= date <= job.schedule.days[job.schedule.days.size - 1]
+}
+
+// The diary has just the days on offer, and each is taken just if an open job is on the loom then.
+spec fn are_days_of(days: [Day], state: State, id: Str) -> Bool {
+  days.map(day => day.date) == state.offered_days(id) and every day in days {
+    day.is_taken == any order: Text {
+      state.open_job(order, id) is some(job) and is_on_loom(job, day.date)
+    }
+  }
+}
+
+fn days_of(state: State, id: Str) -> List<Day> {
+  claim are_days_of(result, state, id)
+
   var days = state.offered_days(id).map(date => Day { date, is_taken: false })
-  for (_, job) in state.open_jobs(id) {
+  spec offered = state.offered_days(id)
+  proof diary.are_in_order(days)
+  jobs = state.open_jobs(id)
+  for done, (_, job) in jobs {
+    invariant days.size == offered.size and every i, day in days { day.date == offered[i] }
+    invariant every day in days {
+      day.is_taken == any j in 0..done { is_on_loom(jobs[j].1, day.date) }
+    }
+
     start = days.partition_point(day => day.date < job.schedule.first_day())
     end = days.partition_point(day => day.date <= job.schedule.last_day())
-    for at in start..end { days[at].is_taken = true }
+    prove every i, day in days { (start <= i < end) == is_on_loom(job, day.date) }
+    spec earlier = days
+    for at in start..end {
+      invariant days.size == offered.size and every i, day in days { day.date == offered[i] }
+      invariant every i, day in days { day.is_taken == (earlier[i].is_taken or start <= i < at) }
+
+      days[at].is_taken = true
+    }
   }
 
+  days
+}
+
+// The candidate has the loom, the round, the pace and the days of an active weaver.
+spec fn is_stored(candidate: Candidate, state: State) -> Bool {
+  state.weavers.row(candidate.weaver) is some(weaver)
+    and weaver.is_active
+    and candidate.loom == weaver.loom
+    and state.rounds.row(weaver.round) is some(round)
+    and candidate.diary.timetable == round.weekdays
+    and candidate.diary.pace == pace_of(state, candidate.weaver, weaver)
+    and are_days_of(candidate.diary.days, state, candidate.weaver)
+}
+
+fn candidate_for(state: State, id: Str, weaver: Weaver, today: Date) -> Candidate {
+  proved require state.weavers.row(id) == weaver and weaver.is_active
+  claim result.weaver == id and is_stored(result, state)
+
   round = state.rounds.get(weaver.round) else panic("a weaver is always on a round")
-  Diary { timetable: round.weekdays, pace: pace_of(state, id, weaver), days }
+  Candidate {
+    weaver: id,
+    loom: weaver.loom,
+    recent_work: recent_work(state, id, today),
+    diary: Diary {
+      timetable: round.weekdays,
+      pace: pace_of(state, id, weaver),
+      days: days_of(state, id),
+    },
+  }
+}
+
+fn candidates(state: State, today: Date) -> List<Candidate> {
+  claim planning.are_different(result) and every candidate in result { is_stored(candidate, state) }
+  claim every id: Text {
+    if state.weavers.row(id) is some(weaver) and weaver.is_active {
+      any candidate in result { candidate.weaver == id }
+    }
+  }
+
+  state.active_weavers().map(((id, weaver)) => candidate_for(state, id, weaver, today))
 }
 
 pub fn plan(state: State, wanted: Wanted, today: Date) -> Plan {
-  candidates = state.active_weavers().map(((id, weaver)) => {
-    Candidate {
-      weaver: id,
-      loom: weaver.loom,
-      recent_work: recent_work(state, id, today),
-      diary: diary_of(state, id, weaver),
-    }
-  })
-
-  planning.plan(wanted, candidates)
+  planning.plan(wanted, candidates(state, today))
 }
 
 pub fn save(

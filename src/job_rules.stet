@@ -48,7 +48,7 @@ pub fn suits(weaver: Weaver, order: Order, job: Job) -> Bool {
 
 // Whether a weaver with these details could still do each job that they haven't returned.
 pub fn suits_open_jobs(state: State, id: Str, weaver: Weaver) -> Bool {
-  state.open_jobs(id).all(((order_id, job)) => {
+  state.open_jobs(id).all((((order_id, _), job)) => {
     state.orders.read(order_id, order => suits(weaver, order, job)) == true
   })
 }

@@ -390,6 +390,17 @@ test "a weaver's work list has their pieces, and not the customer" {
   })
 }
 
+test "a work list is in the order of the weaving, and not of the orders" {
+  with_mill(mill => {
+    mill.close_bo()
+    later = mill.sam.post("/orders", plain_order(10, `,"yarn_ready":"2027-03-16"`))
+    sooner = mill.sam.post("/orders", plain_order(10))
+    work = mill.ann.client.get("/weavers/{mill.ann.id}/jobs")
+    expect work.text_at("jobs.0.order") == sooner.text_at("id")
+    expect work.text_at("jobs.1.order") == later.text_at("id")
+  })
+}
+
 test "the van's sheet has the day's calls, and cloth that's overdue" {
   with_mill(mill => {
     mill.close_bo()

@@ -15,6 +15,13 @@ pub data Sample { metres: Metres, days: DaysWorked } where metres > 0
 
 // Divides all the cloth by all the days, so that a long job counts for more than a short one.
 pub fn estimate(starting_pace: Pace, samples: [Sample]) -> Pace {
+  // It's the cloth over the days, rounded down, where the starting pace makes up at least 5 days.
+  spec days = samples.sum(sample => sample.days.units)
+  spec cloth =
+    samples.sum(sample => sample.metres.units) * 100 + starting_pace.units * max(500 - days, 0)
+  claim result.units == 1 or result.units * max(days, 500) <= cloth
+  claim cloth < (result.units + 1) * max(days, 500)
+
   worked = samples.sum(sample => Int(sample.days.units))
   assumed = max(days_to_trust.units - worked, 0)
   woven = samples.sum(sample => sample.metres.units)

@@ -42,7 +42,7 @@ fn pieces_for(order: Order, weaver: Str) -> List<Length> {
 fn work_list(caller: SignedIn<Text>, request: Request, id: Str) -> WorkList {
   database.read(request, state => {
     _ = access.weaver_to_see(state, caller, id)
-    jobs = state.open_jobs(id).map(((order_id, job)) => {
+    jobs = state.open_jobs(id).map((((order_id, _), job)) => {
       order = state.orders.get(order_id) else panic("a job has an order")
       Ticket {
         order: order_id,
@@ -56,7 +56,7 @@ fn work_list(caller: SignedIn<Text>, request: Request, id: Str) -> WorkList {
       }
     })
 
-    WorkList { jobs }
+    WorkList { jobs: jobs.sorted_by(ticket => ticket.days[0]) }
   })
 }
 

@@ -56,7 +56,7 @@ pub type JobKey = (Text, Text)  // the order and the weaver
 
 pub data JobIndexes {
   weaver: store.Index<(Text, Date)>,       // by weaver and day of collection
-  open: store.Index<(Text, Date)>,         // those that aren't returned, by weaver and first day
+  open: store.Index<Text>,                 // those that aren't returned, by weaver
   returns: store.Index<(Text, Date)>,      // by weaver and day of return
   deliveries: store.Index<(Text, Date)>,   // the open jobs, by round and day
   collections: store.Index<(Text, Date)>,  // the same
@@ -71,7 +71,7 @@ pub JobIndexes is store.Indexes<JobKey, Job> {
       return
     }
 
-    @open.add((weaver, job.schedule.first_day()))
+    @open.add(weaver)
     @deliveries.add((job.round, job.schedule.delivery))
     @collections.add((job.round, job.schedule.collection))
   }
@@ -102,9 +102,22 @@ pub fn State.active_weavers(self) -> List<(Text, Weaver)> {
 
 pub fn State.offered_days(self, weaver: Str) -> List<Date> { @offers.get(weaver)?.days else [] }
 
-// The jobs that a weaver hasn't returned, earliest first, each with its order's id.
-pub fn State.open_jobs(self, weaver: Str) -> List<(Text, Job)> {
-  @jobs.all_by(it => it.open).under(weaver).map(row => (row.key().0, row.value()))
+pub spec fn State.open_job(self, order: Text, weaver: Str) -> Job? {
+  if @jobs.row((order, weaver)) is some(job) and job.returned is none { job } else { none }
+}
+
+// The jobs that a weaver hasn't returned, in the order of their orders' ids.
+pub fn State.open_jobs(self, weaver: Str) -> List<(JobKey, Job)> {
+  claim every (key, job) in result { key.1 == weaver and @open_job(key.0, weaver) == job }
+  claim every order: Text {
+    if @open_job(order, weaver) is some(job) { result.has(((order, weaver), job)) }
+  }
+
+  claim every second in 0..result.size {
+    every first in 0..second { result[first].0.0 < result[second].0.0 }
+  }
+
+  @jobs.all_with_key(it => it.open, weaver).to_list()
 }
 
 pub const database = saved_state.Database<State>.new()
