@@ -1,6 +1,7 @@
 // What `State.rules` asks of orders and jobs. These look at the stored rows, so they also cover the
 // code that feeds the planner and saves its answer, and any route that's added later.
 import time { Date }
+import ./cloth { Pace }
 import ./state { Job, Order, State, Weaver }
 import ./van
 
@@ -65,4 +66,14 @@ pub fn has_loom_to_itself(state: State, weaver: Str, job: Job) -> Bool {
     ((_, other)) => other.schedule.first_day() <= last and first <= other.schedule.last_day()
   )
   overlapping == 1
+}
+
+// The days have to be in order, so that none counts twice, and the first and the last enclose them.
+pub fn has_enough_days(job: Job, pace: Pace) -> Bool {
+  days = job.schedule.days
+  (every at in 1..days.size { days[at - 1] < days[at] }) and pace * days.size >= job.metres
+}
+
+pub fn is_in_time(order: Order) -> Bool {
+  order.wanted.wanted_by is not some(day) or order.quote <= day
 }

@@ -3,6 +3,7 @@ import time { Date }
 import server/saved_state { Tx }
 import server/store
 import ./access
+import ./booking
 import ./cloth { Loom, Metres }
 import ./diary { Schedule }
 import ./job_rules
@@ -207,6 +208,20 @@ pub State is saved_state.Stored {
     are_alone =
       all_new_jobs(before, after, (id, _, job) => job_rules.has_loom_to_itself(after, id, job))
     tx.guard_rule("a loom has one job at a time", are_alone)
+
+    // A later return may change the pace, but that doesn't move a booking.
+    have_time = all_new_jobs(before, after, (id, _, job) => {
+      before.weavers.get(id) is some(weaver)
+        and job_rules.has_enough_days(job, booking.pace_of(before, id, weaver))
+    })
+
+    tx.guard_rule("a job has enough days for its weaver's pace", have_time)
+
+    are_active = all_new_jobs(before, after, (id, _, _) => weavers.get(id)?.is_active == true)
+    tx.guard_rule("a closed account gets no new work", are_active)
+
+    are_in_time = all_new_orders(before, after, (_, order) => job_rules.is_in_time(order))
+    tx.guard_rule("an order is quoted by the date that it's wanted", are_in_time)
   }
 }
 

@@ -2,7 +2,7 @@
 // would notice if a rule were weakened or removed.
 import ./samples { march, marked }
 
-// Ann weaves twill on a round that's made on Tuesdays and Fridays, and offers March 1 to 20.
+// Ann weaves 15 m of twill a day, and offers March 1 to 20. Her van calls on Tuesdays and Fridays.
 fn mill() -> State {
   var state = State {}
   state.rounds.put("west", Round { name: "West Side", weekdays: [:tuesday, :friday] })
@@ -12,7 +12,7 @@ fn mill() -> State {
 }
 
 fn weaver_on(round: Str) -> Weaver {
-  Weaver { name: "Ann", round, loom: Loom { width: :double, weaves: [:twill] }, starting_pace: 10 }
+  Weaver { name: "Ann", round, loom: Loom { width: :double, weaves: [:twill] }, starting_pace: 15 }
 }
 
 // Returns the name of the rule that an edit breaks on Monday, March 1, or "" if it breaks none.
@@ -153,4 +153,60 @@ test "a second job can't share a loom, even on the first one's day off" {
   day = each(3..=9)
   expected = if 5 <= day <= 7 { "a loom has one job at a time" } else { "" }
   expect broken_by_manager(booked, state => draft_on([day]).save(edit state, "2")) == expected
+}
+
+fn mill_with_pace(starting_pace: StartingPace) -> State {
+  var state = mill()
+  state.weavers.put("ann", Weaver { ..weaver_on("west"), starting_pace })
+  state
+}
+
+test "a job has to have enough different days for the pace" {
+  rule = "a job has enough days for its weaver's pace"
+  expect broken_by_manager(mill_with_pace(7.5), state => draft_on([3, 4]).save(edit state)) == ""
+  expect broken_by_manager(mill_with_pace(7.49), state => draft_on([3, 4]).save(edit state)) == rule
+  expect broken_by_manager(mill_with_pace(7.5), state => draft_on([3, 3]).save(edit state)) == rule
+  expect broken_by_booking(draft => draft = draft_on([3, 8, 4])) == rule
+}
+
+test "the pace that counts is the one from the weaver's returns" {
+  var slowed = mill()
+  sound_draft().save(edit slowed)
+  slowed.jobs.put(("1", "ann"), Job {
+    ..job_of(15),
+    returned: Return { date: march(9), days_worked: 5 },
+  })
+
+  expect broken_by_manager(slowed, state => draft_on([6, 7, 8, 9, 10]).save(edit state, "2")) == ""
+  expect broken_by_manager(slowed, state => draft_on([6, 7, 8, 9]).save(edit state, "2"))
+    == "a job has enough days for its weaver's pace"
+}
+
+test "a booking can't be late, or go to someone who has left" {
+  expect broken_by_booking(draft => draft.order.wanted.wanted_by = march(5)) == ""
+  expect broken_by_booking(draft => draft.order.wanted.wanted_by = march(4))
+    == "an order is quoted by the date that it's wanted"
+
+  var closed = mill()
+  closed.weavers.put("ann", Weaver { ..weaver_on("west"), is_active: false })
+  expect broken_by_manager(closed, state => sound_draft().save(edit state))
+    == "a closed account gets no new work"
+}
+
+test "an order can't be removed once its yarn may have left" {
+  var booked = mill(), draft = sound_draft()
+  day = each(0..=2)
+  draft.jobs["ann"].schedule.delivery = march(day)
+  draft.save(edit booked)
+  broken = broken_by_manager(booked, state => {
+    state.orders.remove("1")
+    state.jobs.remove(("1", "ann"))
+  })
+
+  expect broken
+    == if day > 1 {
+      ""
+    } else {
+      "a job comes and goes with its order, and only changes by being returned"
+    }
 }
