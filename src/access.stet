@@ -1,6 +1,7 @@
 // Who may do what. Each role includes the ones below it.
 import error
 import server/http
+import server/saved_state { Tx }
 import server/verbs
 import ./state { State, Weaver }
 
@@ -14,20 +15,29 @@ pub fn require_manager(caller: http.Staff<Text>) {
   if caller.role < manager_role { fail error.forbidden() }
 }
 
-// Another weaver gets 404, as if there were no such id.
-pub fn weaver_to_see(state: State, caller: http.SignedIn<Text>, id: Str) -> Weaver {
-  claim if succeeds { caller.id == id or caller.role >= sales_role }
+// Whoever a request is for. In a change, it comes from `tx`, which is what `State.rules` goes by.
+pub data User { id: Text, role: Int }
 
-  if caller.id != id and caller.role < sales_role { fail error.not_found() }
+pub fn reader(caller: http.SignedIn<Text>) -> User { User { id: caller.id, role: caller.role } }
+pub fn writer(tx: Tx) -> User { User { id: tx.user_id, role: tx.role } }
+
+// Another weaver gets 404, as if there were no such id.
+pub fn weaver_to_see(state: State, user: User, id: Str) -> Weaver {
+  claim if succeeds { user.id == id or user.role >= sales_role }
+
+  if user.id != id and user.role < sales_role { fail error.not_found() }
   error.found(state.weavers.get(id))
 }
 
 // The manager may set days for a weaver who phones them in.
 pub fn may_set_days(user_id: Str, role: Int, weaver: Str) -> Bool {
+  // The routes and `State.rules` both call this, so only a claim would notice a mistake in it.
+  claim result == (user_id == weaver or role >= 2)
+
   user_id == weaver or role >= manager_role
 }
 
-pub fn require_own_days(state: State, caller: http.SignedIn<Text>, id: Str) {
-  _ = weaver_to_see(state, caller, id)
-  if not may_set_days(caller.id, caller.role, id) { fail error.forbidden() }
+pub fn require_own_days(state: State, user: User, id: Str) {
+  _ = weaver_to_see(state, user, id)
+  if not may_set_days(user.id, user.role, id) { fail error.forbidden() }
 }

@@ -31,7 +31,7 @@ fn view(state: State, id: Str, today: Date) -> DaysView {
 fn list(caller: SignedIn<Text>, request: Request, id: Str) -> DaysView {
   today = time.date(Clock.now())
   database.read(request, state => {
-    _ = access.weaver_to_see(state, caller, id)
+    _ = access.weaver_to_see(state, access.reader(caller), id)
     view(state, id, today)
   })
 }
@@ -41,7 +41,7 @@ data NewDays is Json { days: List<Date> }
 // Adds to the days that are already on offer, and forgets past ones that no open job has.
 fn offer(caller: SignedIn<Text>, request: Request, id: Str, new: NewDays) -> Response {
   database.write(request, caller, (state, tx) => {
-    access.require_own_days(state, caller, id)
+    access.require_own_days(state, access.writer(tx), id)
     today = time.date(tx.now)
     if not new.days.all(day => 0 <= time.days_between(today, day) <= max_days_ahead) {
       fail error.bad_request(
@@ -60,8 +60,8 @@ fn offer(caller: SignedIn<Text>, request: Request, id: Str, new: NewDays) -> Res
 }
 
 fn withdraw(caller: SignedIn<Text>, request: Request, id: Str, day: Date) -> Response {
-  database.write(request, caller, (state, _) => {
-    access.require_own_days(state, caller, id)
+  database.write(request, caller, (state, tx) => {
+    access.require_own_days(state, access.writer(tx), id)
     days = state.offered_days(id)
     if not days.has(day) { fail error.not_found() }
     if booked_days(state, id).has(day) {

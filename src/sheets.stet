@@ -41,7 +41,7 @@ fn pieces_for(order: Order, weaver: Str) -> List<Length> {
 
 fn work_list(caller: SignedIn<Text>, request: Request, id: Str) -> WorkList {
   database.read(request, state => {
-    _ = access.weaver_to_see(state, caller, id)
+    _ = access.weaver_to_see(state, access.reader(caller), id)
     jobs = state.open_jobs(id).map((((order_id, _), job)) => {
       order = state.orders.get(order_id) else panic("a job has an order")
       Ticket {

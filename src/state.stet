@@ -132,7 +132,9 @@ pub State is saved_state.Stored {
     today = time.date(tx.now)
 
     // Bookings and quotes rest on a round's days.
-    tx.guard_rule("a round never changes", rounds.all_old_rows(before.rounds, _ => false))
+    rounds_are_fixed = rounds.all_old_rows(before.rounds, _ => false)
+    kept_rounds_are_fixed = tx.keeps_rule("a round never changes", rounds_are_fixed)
+    proved require kept_rounds_are_fixed
 
     is_on_a_round = weavers.all_changes(
       before.weavers,
@@ -144,7 +146,9 @@ pub State is saved_state.Stored {
       before.offers,
       (weaver, _, _) => access.may_set_days(tx.user_id, tx.role, weaver),
     )
-    tx.guard_rule("only a weaver or the manager changes their days", are_own_days)
+    kept_are_own_days =
+      tx.keeps_rule("only a weaver or the manager changes their days", are_own_days)
+    proved require kept_are_own_days
 
     // The rules below look at an order and its jobs as they're made, which is enough given these
     // two.
@@ -153,7 +157,9 @@ pub State is saved_state.Stored {
       (id, old_order, new_order) => old_order is none
         or (new_order is none and jobs.count_under(id) == 0),
     )
-    tx.guard_rule("an order never changes, and is only removed with its jobs", orders_are_fixed)
+    kept_orders_are_fixed =
+      tx.keeps_rule("an order never changes, and is only removed with its jobs", orders_are_fixed)
+    proved require kept_orders_are_fixed
 
     jobs_are_fixed = jobs.all_changes(
       before.jobs,
@@ -164,10 +170,11 @@ pub State is saved_state.Stored {
         (some(was), none) => not orders.has(id) and not was.has_yarn_left(today)
       },
     )
-    tx.guard_rule(
+    kept_jobs_are_fixed = tx.keeps_rule(
       "a job comes and goes with its order, and only changes by being returned",
       jobs_are_fixed,
     )
+    proved require kept_jobs_are_fixed
 
     add_up = all_new_orders(before, after, (id, order) => job_rules.adds_up(after, id, order))
     tx.guard_rule("the assigned lengths add up to the order", add_up)

@@ -55,7 +55,10 @@ fn list(_: Staff<Text>, request: Request) -> WeaverList {
 
 fn show(caller: SignedIn<Text>, request: Request, id: Str) -> WeaverView {
   now = Clock.now()
-  database.read(request, state => view(state, id, access.weaver_to_see(state, caller, id), now))
+  database.read(
+    request,
+    state => view(state, id, access.weaver_to_see(state, access.reader(caller), id), now),
+  )
 }
 
 fn check_round(state: State, id: Str) {
