@@ -3,7 +3,7 @@ import time { Date }
 import ./cloth { Metres, Pace }
 import ./diary { Day, Diary }
 import ./pace { Sample }
-import ./planning { Candidate, Plan, Wanted }
+import ./planning { Booking, Candidate, Plan, Wanted }
 import ./state { Job, JobKey, Name, Order, State, Weaver }
 import ./van
 
@@ -132,8 +132,60 @@ fn candidates(state: State, today: Date) -> List<Candidate> {
   state.active_weavers().map(((id, weaver)) => candidate_for(state, id, weaver, today))
 }
 
+// The stored weaver could keep this booking.
+spec fn is_bookable(booking: Booking, wanted: Wanted, state: State) -> Bool {
+  state.weavers.row(booking.weaver) is some(weaver)
+    and weaver.is_active
+    and weaver.loom.width == wanted.width
+    and weaver.loom.weaves.has(wanted.weave)
+    and state.rounds.row(weaver.round) is some(round)
+    and van.calls_on(round.weekdays, booking.schedule.delivery)
+    and van.calls_on(round.weekdays, booking.schedule.collection)
+    and wanted.yarn_ready <= booking.schedule.delivery
+    and (every day in booking.schedule.days {
+      booking.schedule.delivery < day < booking.schedule.collection
+    })
+    and (every at in 1..booking.schedule.days.size {
+      booking.schedule.days[at - 1] < booking.schedule.days[at]
+    })
+    and 0
+      < booking.metres.units
+      <= booking.schedule.days.size * pace_of(state, booking.weaver, weaver).units
+}
+
 pub fn plan(state: State, wanted: Wanted, today: Date) -> Plan {
+  claim if succeeds {
+    result.adds_up(wanted.lengths) and result.keeps_sets_together(wanted.lengths)
+  }
+
+  claim if succeeds { result.quotes_the_last_collection() }
+  claim if succeeds and wanted.wanted_by is some(day) { result.quote <= day }
+  claim if succeeds {
+    every booking in result.bookings { is_bookable(booking, wanted, state) }
+  }
+
   planning.plan(wanted, candidates(state, today))
+}
+
+spec fn is_job_for(booking: Booking, job: Job, state: State) -> Bool {
+  job.metres == booking.metres
+    and job.schedule == booking.schedule
+    and job.returned is none
+    and state.weavers.row(booking.weaver) is some(weaver)
+    and job.round == weaver.round
+}
+
+// The only jobs that differ are new ones, for this order's bookings.
+spec fn only_adds(after: State, before: State, id: Str, bookings: [Booking]) -> Bool {
+  every key: JobKey {
+    identical(after.jobs.row(key), before.jobs.row(key))
+      or (before.jobs.row(key) is none
+        and key.0 == id
+        and after.jobs.row(key) is some(job)
+        and any booking in bookings {
+          booking.weaver == key.1 and is_job_for(booking, job, before)
+        })
+  }
 }
 
 pub fn save(
@@ -144,6 +196,15 @@ pub fn save(
   wanted: Wanted,
   made: Plan,
 ) {
+  claim (old state).orders.row(id) is none and state.orders.differs_only_at((old state).orders, id)
+  claim state.orders.row(id) is some(order)
+    and order.wanted == wanted
+    and order.pieces == made.pieces
+    and order.quote == made.quote
+  claim every booking in made.bookings { state.jobs.row((id, booking.weaver)) is not none }
+  claim only_adds(state, old state, id, made.bookings)
+
+  spec was = state
   state.orders.insert(id, Order {
     customer,
     cloth_name,
@@ -152,7 +213,13 @@ pub fn save(
     quote: made.quote,
   })
 
-  for booking in made.bookings {
+  for done, booking in made.bookings {
+    invariant every earlier in made.bookings[..done] {
+      state.jobs.row((id, earlier.weaver)) is not none
+    }
+
+    invariant only_adds(state, was, id, made.bookings)
+
     weaver = state.weavers.get(booking.weaver) else panic("a plan books stored weavers")
     job = Job { round: weaver.round, metres: booking.metres, schedule: booking.schedule }
     state.jobs.insert((id, booking.weaver), job)

@@ -1,32 +1,42 @@
 // What `State.rules` asks of orders and jobs. These look at the stored rows, so they also cover the
 // code that feeds the planner and saves its answer, and any route that's added later.
 import time { Date }
-import ./cloth { Pace }
+import ./cloth { Metres, Pace }
+import ./planning
 import ./state { Job, Order, State, Weaver }
 import ./van
 
-// Whether an order's pieces make up its lengths, and are what its jobs weave.
+// Whether an order's pieces make up its lengths, and each has a job.
 pub fn adds_up(state: State, id: Str, order: Order) -> Bool {
-  var shares = Map<Text, Int>()
-  for at, length in order.wanted.lengths {
-    if order.pieces[at].sum(piece => piece.metres) != length.metres { return false }
-    for piece in order.pieces[at] { shares.get_or_insert(piece.weaver, 0) += piece.metres.units }
+  every at, length in order.wanted.lengths {
+    order.pieces[at].sum(piece => piece.metres) == length.metres
+      and order.pieces[at].all(piece => state.jobs.has((id, piece.weaver)))
   }
-
-  state.jobs.count_under(id) == shares.size
-    and shares.all((weaver, share) => state.jobs.get((id, weaver))?.metres.units == share)
 }
 
-pub fn keeps_sets_together(order: Order) -> Bool {
-  var weavers = Map<Text, Text>()
-  for at, length in order.wanted.lengths {
-    name = length.matching_set else continue
-    for piece in order.pieces[at] {
-      if weavers.get_or_insert(name, piece.weaver) != piece.weaver { return false }
+// Whether a job is for some cloth, and for just its weaver's pieces.
+pub fn is_their_share(weaver: Str, order: Order, job: Job) -> Bool {
+  claim result == (job.metres > 0 and job.metres == planning.total_for(order.pieces, weaver))
+
+  var share: Metres = 0
+  for of_length in order.pieces {
+    for piece in of_length {
+      if piece.weaver == weaver { share += piece.metres }
     }
   }
 
-  true
+  job.metres > 0 and job.metres == share
+}
+
+pub fn keeps_sets_together(order: Order) -> Bool {
+  every a, one in order.wanted.lengths {
+    one.matching_set is none or every b, other in order.wanted.lengths {
+      one.matching_set != other.matching_set
+        or (order.pieces[a].size == 1
+          and order.pieces[b].size == 1
+          and order.pieces[a][0].weaver == order.pieces[b][0].weaver)
+    }
+  }
 }
 
 // Whether one van brings the yarn before any weaving, and a later one collects the cloth by the

@@ -56,7 +56,7 @@ pub spec fn are_different(candidates: [Candidate]) -> Bool {
   }
 }
 
-spec fn total_for(pieces: [List<Piece>], weaver: Str) -> Metres {
+pub spec fn total_for(pieces: [List<Piece>], weaver: Str) -> Metres {
   pieces.sum(of_length => of_length.sum(piece => if piece.weaver == weaver {
     piece.metres
   } else {

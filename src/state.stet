@@ -177,17 +177,24 @@ pub State is saved_state.Stored {
     proved require kept_jobs_are_fixed
 
     add_up = all_new_orders(before, after, (id, order) => job_rules.adds_up(after, id, order))
-    tx.guard_rule("the assigned lengths add up to the order", add_up)
+      and all_new_jobs(before, after, (id, order, job) => job_rules.is_their_share(id, order, job))
+    kept_add_up = tx.keeps_rule("the assigned lengths add up to the order", add_up)
+    proved require kept_add_up
 
     sets_match = all_new_orders(before, after, (_, order) => job_rules.keeps_sets_together(order))
-    tx.guard_rule("a matching set is on one loom", sets_match)
+    kept_sets_match = tx.keeps_rule("a matching set is on one loom", sets_match)
+    proved require kept_sets_match
 
     fit_the_van = all_new_jobs(
       before,
       after,
       (_, order, job) => job_rules.fits_the_van(after, order, job, today),
     )
-    tx.guard_rule("weaving is between a delivery and a collection, by the quoted date", fit_the_van)
+    kept_fit_the_van = tx.keeps_rule(
+      "weaving is between a delivery and a collection, by the quoted date",
+      fit_the_van,
+    )
+    proved require kept_fit_the_van
 
     looms_suit = all_new_jobs(
       before,
@@ -222,13 +229,16 @@ pub State is saved_state.Stored {
         and job_rules.has_enough_days(job, booking.pace_of(before, id, weaver))
     })
 
-    tx.guard_rule("a job has enough days for its weaver's pace", have_time)
+    kept_have_time = tx.keeps_rule("a job has enough days for its weaver's pace", have_time)
+    proved require kept_have_time
 
     are_active = all_new_jobs(before, after, (id, _, _) => weavers.get(id)?.is_active == true)
-    tx.guard_rule("a closed account gets no new work", are_active)
+    kept_are_active = tx.keeps_rule("a closed account gets no new work", are_active)
+    proved require kept_are_active
 
     are_in_time = all_new_orders(before, after, (_, order) => job_rules.is_in_time(order))
-    tx.guard_rule("an order is quoted by the date that it's wanted", are_in_time)
+    kept_are_in_time = tx.keeps_rule("an order is quoted by the date that it's wanted", are_in_time)
+    proved require kept_are_in_time
   }
 }
 

@@ -85,6 +85,13 @@ test "the lengths have to add up, with each set on one loom" {
   expect broken_by_booking(_ => {}) == ""
   expect broken_by_booking(draft => draft.jobs["ann"].metres = 14.99) == rule
   expect broken_by_booking(draft => draft.jobs["bo"] = job_of(1)) == rule
+  expect broken_by_booking(draft => draft.jobs["bo"] = job_of(0)) == rule
+  expect broken_by_booking(draft => draft.jobs["ann"].metres = 15.01) == rule
+  expect broken_by_booking(draft => {
+    draft.order.pieces[1][0].weaver = "bo"
+    draft.jobs["ann"].metres = 10
+  }) == rule
+
   expect broken_by_booking(draft => draft.order.wanted.lengths[0].metres = 10.01) == rule
   expect broken_by_booking(draft => {
     draft.order.pieces[1][0].weaver = "bo"
