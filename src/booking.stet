@@ -2,9 +2,11 @@
 import time { Date }
 import ./cloth { Metres, Pace }
 import ./diary { Day, Diary }
+import ./job_rules
 import ./pace { Sample }
 import ./planning { Booking, Candidate, Plan, Wanted }
 import ./state { Job, JobKey, Name, Order, State, Weaver }
+import ./validity { is_valid }
 import ./van
 
 // How far back work counts when deciding who has had little.
@@ -153,6 +155,47 @@ spec fn is_bookable(booking: Booking, wanted: Wanted, state: State) -> Bool {
       <= booking.schedule.days.size * pace_of(state, booking.weaver, weaver).units
 }
 
+// The booking's days are on offer, and are apart from those of the weaver's open jobs.
+spec fn has_free_days(booking: Booking, state: State) -> Bool {
+  (every day in booking.schedule.days { state.offers_day(booking.weaver, day) })
+    and every order: Text {
+      if state.open_job(order, booking.weaver) is some(job) {
+        job_rules.are_apart(booking.schedule, job.schedule)
+      }
+    }
+}
+
+// If two jobs overlap, then one starts during the other. That day is on offer, so it's taken in the
+// diary.
+proof fn diary_shows_free_days(state: State, candidate: Candidate, booking: Booking) {
+  require is_valid(state) and candidate.weaver == booking.weaver
+  require are_days_of(candidate.diary.days, state, booking.weaver)
+  require candidate.diary.has_time_for(booking.schedule, booking.metres)
+  claim has_free_days(booking, state)
+
+  days = candidate.diary.days
+  prove every date: Date {
+    state.offers_day(booking.weaver, date) == any day in days { day.date == date }
+  }
+
+  prove every j in 0..booking.schedule.days.size {
+    booking.schedule.days[0] <= booking.schedule.days[j]
+  }
+
+  prove every order: Text {
+    if state.open_job(order, booking.weaver) is some(job) {
+      job_rules.are_apart(booking.schedule, job.schedule)
+    }
+  } by {
+    if state.open_job(order, booking.weaver) is some(job) {
+      prove state.offers_day(booking.weaver, job.schedule.days[0])
+      prove state.offers_day(booking.weaver, booking.schedule.days[0])
+      prove not is_on_loom(job, booking.schedule.days[0])
+      prove is_on_loom(job, job.schedule.days[0])
+    }
+  }
+}
+
 pub fn plan(state: State, wanted: Wanted, today: Date) -> Plan {
   claim if succeeds {
     result.adds_up(wanted.lengths) and result.keeps_sets_together(wanted.lengths)
@@ -164,7 +207,23 @@ pub fn plan(state: State, wanted: Wanted, today: Date) -> Plan {
     every booking in result.bookings { is_bookable(booking, wanted, state) }
   }
 
-  planning.plan(wanted, candidates(state, today))
+  claim if succeeds and is_valid(state) {
+    every booking in result.bookings { has_free_days(booking, state) }
+  }
+
+  all = candidates(state, today)
+  made = planning.plan(wanted, all)
+  prove every booking in made.bookings {
+    every candidate in all {
+      if is_valid(state) and candidate.can_keep(booking, wanted.yarn_ready) {
+        has_free_days(booking, state)
+      }
+    }
+  } by {
+    diary_shows_free_days(state, candidate, booking)
+  }
+
+  made
 }
 
 spec fn is_job_for(booking: Booking, job: Job, state: State) -> Bool {

@@ -17,7 +17,15 @@ pub fn add_routes(edit router: http.Router<Text>) {
 
 data DaysView is Json { offered: List<Date>, booked: List<Date> }
 
+spec fn is_booked(state: State, id: Str, day: Date) -> Bool {
+  any order: Text {
+    state.open_job(order, id) is some(job) and job.schedule.days.has(day)
+  }
+}
+
 fn booked_days(state: State, id: Str) -> List<Date> {
+  claim every day: Date { result.has(day) == is_booked(state, id, day) }
+
   state.open_jobs(id).flat_map(((_, job)) => job.schedule.days).sorted()
 }
 
@@ -36,9 +44,37 @@ fn list(caller: SignedIn<Text>, request: Request, id: Str) -> DaysView {
   })
 }
 
+// Adds to the days that are already on offer, and forgets past ones that no open job has.
+fn offer_with(state: State, id: Str, more: [Date], today: Date) -> Offer {
+  claim every day: Date {
+    result.days.has(day)
+      == (more.has(day)
+        or is_booked(state, id, day)
+        or (day >= today and state.offers_day(id, day)))
+  }
+
+  var days = state.offered_days(id).filter(day => day >= today)
+  prove every day: Date {
+    days.has(day) == (day >= today and state.offers_day(id, day))
+  }
+
+  days += booked_days(state, id) + more
+  prove every day: Date {
+    days.has(day)
+      == (more.has(day)
+        or is_booked(state, id, day)
+        or (day >= today and state.offers_day(id, day)))
+  }
+
+  spec unsorted = days
+  days.sort()
+  days.dedup()
+  prove every day: Date { days.has(day) == unsorted.has(day) }
+  Offer { days }
+}
+
 data NewDays is Json { days: List<Date> }
 
-// Adds to the days that are already on offer, and forgets past ones that no open job has.
 fn offer(caller: SignedIn<Text>, request: Request, id: Str, new: NewDays) -> Response {
   database.write(request, caller, (state, tx) => {
     access.require_own_days(state, access.writer(tx), id)
@@ -50,11 +86,7 @@ fn offer(caller: SignedIn<Text>, request: Request, id: Str, new: NewDays) -> Res
       )
     }
 
-    var days =
-      state.offered_days(id).filter(day => day >= today) + booked_days(state, id) + new.days
-    days.sort()
-    days.dedup()
-    state.offers.put(id, Offer { days })
+    state.offers.put(id, offer_with(state, id, new.days, today))
     http.json_of(200, view(state, id, today))
   })
 }

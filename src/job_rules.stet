@@ -2,8 +2,9 @@
 // code that feeds the planner and saves its answer, and any route that's added later.
 import time { Date }
 import ./cloth { Metres, Pace }
+import ./diary { Schedule }
 import ./planning
-import ./state { Job, Order, State, Weaver }
+import ./state { Job, JobKey, Order, State, Weaver }
 import ./van
 
 // Whether an order's pieces make up its lengths, and each has a job.
@@ -59,6 +60,12 @@ pub fn suits(weaver: Weaver, order: Order, job: Job) -> Bool {
 
 // Whether a weaver with these details could still do each job that they haven't returned.
 pub fn suits_open_jobs(state: State, id: Str, weaver: Weaver) -> Bool {
+  claim result == every order_id: Text {
+    if state.open_job(order_id, id) is some(job) {
+      state.orders.row(order_id) is some(order) and suits(weaver, order, job)
+    }
+  }
+
   state.open_jobs(id).all((((order_id, _), job)) => {
     state.orders.read(order_id, order => suits(weaver, order, job)) == true
   })
@@ -66,16 +73,44 @@ pub fn suits_open_jobs(state: State, id: Str, weaver: Weaver) -> Bool {
 
 // Whether each of a job's days is among `offered`, which is in order.
 pub fn is_on_offered_days(job: Job, offered: [Date]) -> Bool {
+  proved require every i in 1..offered.size { offered[i - 1] < offered[i] }
+  claim result == every day in job.schedule.days { offered.has(day) }
+
+  prove every j in 0..offered.size {
+    every i in 0..j { offered[i] < offered[j] }
+  }
+
   job.schedule.days.all(day => offered.get(offered.partition_point(other => other < day)) == day)
 }
 
-// Whether no other job is on the weaver's loom from this stored job's first day to its last.
-pub fn has_loom_to_itself(state: State, weaver: Str, job: Job) -> Bool {
+// Whether each job that a weaver hasn't returned is still on days that they offer.
+pub fn offers_booked_days(state: State, id: Str) -> Bool {
+  claim result == every order: Text {
+    if state.open_job(order, id) is some(job) {
+      every day in job.schedule.days { state.offers_day(id, day) }
+    }
+  }
+
+  offered = state.offered_days(id)
+  state.open_jobs(id).all(((_, job)) => is_on_offered_days(job, offered))
+}
+
+pub spec fn are_apart(one: Schedule, other: Schedule) -> Bool {
+  one.days[one.days.size - 1] < other.days[0] or other.days[other.days.size - 1] < one.days[0]
+}
+
+// Whether no other job is on the weaver's loom from this job's first day to its last.
+pub fn has_loom_to_itself(state: State, key: JobKey, job: Job) -> Bool {
+  claim result == every order: Text {
+    if order != key.0 and state.open_job(order, key.1) is some(other) {
+      are_apart(job.schedule, other.schedule)
+    }
+  }
+
   (first, last) = (job.schedule.first_day(), job.schedule.last_day())
-  overlapping = state.open_jobs(weaver).count(
-    ((_, other)) => other.schedule.first_day() <= last and first <= other.schedule.last_day()
-  )
-  overlapping == 1
+  state.open_jobs(key.1).all(((other_key, other)) => {
+    other_key == key or other.schedule.last_day() < first or last < other.schedule.first_day()
+  })
 }
 
 // The days have to be in order, so that none counts twice, and the first and the last enclose them.

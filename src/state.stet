@@ -9,6 +9,7 @@ import ./diary { Schedule }
 import ./job_rules
 import ./pace { DaysWorked }
 import ./planning { Piece, Wanted }
+import ./validity { is_valid }
 import ./van { Timetable }
 
 pub type Name = Text where 1 <= it.size <= 200 and not it.is_blank(), "must have 1 to 200 bytes"
@@ -101,7 +102,15 @@ pub fn State.active_weavers(self) -> List<(Text, Weaver)> {
   @weavers.all_with_key(it => it.status, "active").to_list()
 }
 
-pub fn State.offered_days(self, weaver: Str) -> List<Date> { @offers.get(weaver)?.days else [] }
+pub spec fn State.offers_day(self, weaver: Text, day: Date) -> Bool {
+  @offers.row(weaver) is some(offer) and offer.days.has(day)
+}
+
+pub fn State.offered_days(self, weaver: Str) -> List<Date> {
+  claim every day: Date { result.has(day) == @offers_day(weaver, day) }
+
+  @offers.get(weaver)?.days else []
+}
 
 pub spec fn State.open_job(self, order: Text, weaver: Str) -> Job? {
   if @jobs.row((order, weaver)) is some(job) and job.returned is none { job } else { none }
@@ -166,7 +175,7 @@ pub State is saved_state.Stored {
       ((id, _), old_job, new_job) => match (old_job, new_job) {
         (some(was), some(job)) =>
           job == Job { ..was, returned: job.returned } and job.returned is not none
-        (none, _) => orders.has(id) and not before.orders.has(id)
+        (none, _) => orders.has(id) and not before.orders.has(id) and new_job?.returned is none
         (some(was), none) => not orders.has(id) and not was.has_yarn_left(today)
       },
     )
@@ -177,7 +186,11 @@ pub State is saved_state.Stored {
     proved require kept_jobs_are_fixed
 
     add_up = all_new_orders(before, after, (id, order) => job_rules.adds_up(after, id, order))
-      and all_new_jobs(before, after, (id, order, job) => job_rules.is_their_share(id, order, job))
+      and all_new_jobs(
+        before,
+        after,
+        ((_, id), order, job) => job_rules.is_their_share(id, order, job),
+      )
     kept_add_up = tx.keeps_rule("the assigned lengths add up to the order", add_up)
     proved require kept_add_up
 
@@ -199,7 +212,8 @@ pub State is saved_state.Stored {
     looms_suit = all_new_jobs(
       before,
       after,
-      (id, order, job) => weavers.get(id) is some(weaver) and job_rules.suits(weaver, order, job),
+      ((_, id), order, job) => weavers.get(id) is some(weaver)
+        and job_rules.suits(weaver, order, job),
     )
       and weavers.all_changes(
         before.weavers,
@@ -210,21 +224,16 @@ pub State is saved_state.Stored {
     days_are_offered = all_new_jobs(
       before,
       after,
-      (id, _, job) => job_rules.is_on_offered_days(job, after.offered_days(id)),
-    )
-      and offers.all_changes(before.offers, (id, _, _) => {
-        offered = after.offered_days(id)
-        after.open_jobs(id).all(((_, job)) => job_rules.is_on_offered_days(job, offered))
-      })
-
+      ((_, id), _, job) => job_rules.is_on_offered_days(job, after.offered_days(id)),
+    ) and offers.all_changes(before.offers, (id, _, _) => job_rules.offers_booked_days(after, id))
     tx.guard_rule("a booked day is on offer", days_are_offered)
 
     are_alone =
-      all_new_jobs(before, after, (id, _, job) => job_rules.has_loom_to_itself(after, id, job))
+      all_new_jobs(before, after, (key, _, job) => job_rules.has_loom_to_itself(after, key, job))
     tx.guard_rule("a loom has one job at a time", are_alone)
 
     // A later return may change the pace, but that doesn't move a booking.
-    have_time = all_new_jobs(before, after, (id, _, job) => {
+    have_time = all_new_jobs(before, after, ((_, id), _, job) => {
       before.weavers.get(id) is some(weaver)
         and job_rules.has_enough_days(job, booking.pace_of(before, id, weaver))
     })
@@ -232,13 +241,22 @@ pub State is saved_state.Stored {
     kept_have_time = tx.keeps_rule("a job has enough days for its weaver's pace", have_time)
     proved require kept_have_time
 
-    are_active = all_new_jobs(before, after, (id, _, _) => weavers.get(id)?.is_active == true)
+    are_active = all_new_jobs(before, after, ((_, id), _, _) => weavers.get(id)?.is_active == true)
     kept_are_active = tx.keeps_rule("a closed account gets no new work", are_active)
     proved require kept_are_active
 
     are_in_time = all_new_orders(before, after, (_, order) => job_rules.is_in_time(order))
     kept_are_in_time = tx.keeps_rule("an order is quoted by the date that it's wanted", are_in_time)
     proved require kept_are_in_time
+
+    // These rules' proofs rest on the rows that a change doesn't read.
+    if not tx.skips_proof {
+      proved require if is_valid(before) { is_valid(after) }
+      proved require if is_valid(before) { is_on_a_round }
+      proved require if is_valid(before) { looms_suit }
+      proved require if is_valid(before) { days_are_offered }
+      proved require if is_valid(before) { are_alone }
+    }
   }
 }
 
@@ -246,10 +264,10 @@ fn all_new_orders(before: State, after: State, rule: fn(Str, Order) -> Bool) -> 
   after.orders.all_changes(before.orders, (id, _, row) => row is not some(order) or rule(id, order))
 }
 
-// `rule` is given each new job's weaver, its order and the job.
-fn all_new_jobs(before: State, after: State, rule: fn(Str, Order, Job) -> Bool) -> Bool {
-  after.jobs.all_changes(before.jobs, ((id, weaver), old_job, new_job) => {
+// `rule` is given each new job's key, its order and the job.
+fn all_new_jobs(before: State, after: State, rule: fn(JobKey, Order, Job) -> Bool) -> Bool {
+  after.jobs.all_changes(before.jobs, (key, old_job, new_job) => {
     (none, some(job)) = (old_job, new_job) else return true
-    after.orders.read(id, order => rule(weaver, order, job)) == true
+    after.orders.read(key.0, order => rule(key, order, job)) == true
   })
 }

@@ -129,6 +129,11 @@ test "what's booked stays booked" {
   expect broken_by_manager(booked, state => state.jobs.put(("1", "ann"), job_of(14))) == job_rule
   expect broken_by_manager(booked, state => state.jobs.put(("1", "bo"), job_of(1))) == job_rule
   expect broken_by_manager(booked, state => state.jobs.remove(("1", "ann"))) == job_rule
+  expect broken_by_booking(draft => draft.jobs["ann"].returned = Return {
+    date: march(5),
+    days_worked: 2,
+  }) == job_rule
+
   expect broken_by_manager(
     booked,
     state => _ = state.orders.update("1", order => order.quote = march(9)),

@@ -1,0 +1,28 @@
+// What's true of all the stored rows, which the proofs of some rules need. `State.rules` proves
+// that every change keeps it true. Nothing checks it as the server runs.
+import ./state { Job, JobKey, State }
+
+pub spec fn is_valid(state: State) -> Bool {
+  (every id: Text {
+    if state.weavers.row(id) is some(weaver) { state.rounds.row(weaver.round) is not none }
+  })
+    and every key: JobKey {
+      if state.jobs.row(key) is some(job) { is_supported(state, key, job) }
+    }
+}
+
+// A job has its order and its weaver. Until it's returned, it suits that weaver's loom and round,
+// and its days are on offer.
+spec fn is_supported(state: State, key: JobKey, job: Job) -> Bool {
+  state.orders.row(key.0) is some(order)
+    and state.weavers.row(key.1) is some(weaver)
+    and if job.returned is none {
+      job.schedule.days[0] <= job.schedule.days[job.schedule.days.size - 1]
+        and job.round == weaver.round
+        and weaver.loom.width == order.wanted.width
+        and weaver.loom.weaves.has(order.wanted.weave)
+        and every day in job.schedule.days { state.offers_day(key.1, day) }
+    }
+}
+
+pub proof fn a_new_store_is_valid() { claim is_valid(State {}) }
