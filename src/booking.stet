@@ -12,7 +12,7 @@ import ./van
 // How far back work counts when deciding who has had little.
 const recent_days = 90
 
-fn recent_jobs(state: State, weaver: Str, today: Date) -> List<(JobKey, Job)> {
+pub fn recent_jobs(state: State, weaver: Str, today: Date) -> List<(JobKey, Job)> {
   claim every (key, job) in result { key.1 == weaver and state.jobs.row(key) == job }
 
   since = van.days_after(today, -recent_days)
@@ -24,7 +24,7 @@ pub fn recent_work(state: State, weaver: Str, today: Date) -> Metres {
   recent_jobs(state, weaver, today).sum(((_, job)) => job.metres)
 }
 
-fn latest_returns(state: State, weaver: Str) -> List<(JobKey, Job)> {
+pub fn latest_returns(state: State, weaver: Str) -> List<(JobKey, Job)> {
   claim result.size <= 10
   claim every (key, job) in result {
     key.1 == weaver and state.jobs.row(key) == job and job.returned is not none

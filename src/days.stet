@@ -4,7 +4,7 @@ import json { Json }
 import time { Date }
 import server/http { Request, Response, SignedIn }
 import server/verbs { Verbs }
-import ./access
+import ./access { User }
 import ./state { database, Offer, State }
 
 const max_days_ahead = 366
@@ -15,7 +15,7 @@ pub fn add_routes(edit router: http.Router<Text>) {
   router.write("DELETE /weavers/:id/days/:day", withdraw)
 }
 
-data DaysView is Json { offered: List<Date>, booked: List<Date> }
+pub data DaysView is Json { offered: List<Date>, booked: List<Date> }
 
 spec fn is_booked(state: State, id: Str, day: Date) -> Bool {
   any order: Text {
@@ -36,12 +36,14 @@ fn view(state: State, id: Str, today: Date) -> DaysView {
   }
 }
 
+pub fn days_for(state: State, user: User, id: Str, today: Date) -> DaysView {
+  _ = access.weaver_to_see(state, user, id)
+  view(state, id, today)
+}
+
 fn list(caller: SignedIn<Text>, request: Request, id: Str) -> DaysView {
   today = time.date(Clock.now())
-  database.read(request, state => {
-    _ = access.weaver_to_see(state, access.reader(caller), id)
-    view(state, id, today)
-  })
+  database.read(request, state => days_for(state, access.reader(caller), id, today))
 }
 
 // Adds to the days that are already on offer, and forgets past ones that no open job has.
@@ -73,34 +75,36 @@ fn offer_with(state: State, id: Str, more: [Date], today: Date) -> Offer {
   Offer { days }
 }
 
+pub fn add_days(edit state: State, user: User, id: Str, days: [Date], today: Date) -> DaysView {
+  access.require_own_days(state, user, id)
+  if not days.all(day => 0 <= time.days_between(today, day) <= max_days_ahead) {
+    fail error.bad_request("Offer days from today to {max_days_ahead} days ahead.", code: "bad_day")
+  }
+
+  state.offers.put(id, offer_with(state, id, days, today))
+  view(state, id, today)
+}
+
 data NewDays is Json { days: List<Date> }
 
 fn offer(caller: SignedIn<Text>, request: Request, id: Str, new: NewDays) -> Response {
   database.write(request, caller, (state, tx) => {
-    access.require_own_days(state, access.writer(tx), id)
-    today = time.date(tx.now)
-    if not new.days.all(day => 0 <= time.days_between(today, day) <= max_days_ahead) {
-      fail error.bad_request(
-        "Offer days from today to {max_days_ahead} days ahead.",
-        code: "bad_day",
-      )
-    }
-
-    state.offers.put(id, offer_with(state, id, new.days, today))
-    http.json_of(200, view(state, id, today))
+    http.json_of(200, add_days(edit state, access.writer(tx), id, new.days, time.date(tx.now)))
   })
+}
+
+pub fn remove_day(edit state: State, user: User, id: Str, day: Date) {
+  access.require_own_days(state, user, id)
+  days = state.offered_days(id)
+  if not days.has(day) { fail error.not_found() }
+  if booked_days(state, id).has(day) { fail error.conflict("That day is booked.", code: "booked") }
+
+  state.offers.put(id, Offer { days: days.filter(other => other != day) })
 }
 
 fn withdraw(caller: SignedIn<Text>, request: Request, id: Str, day: Date) -> Response {
   database.write(request, caller, (state, tx) => {
-    access.require_own_days(state, access.writer(tx), id)
-    days = state.offered_days(id)
-    if not days.has(day) { fail error.not_found() }
-    if booked_days(state, id).has(day) {
-      fail error.conflict("That day is booked.", code: "booked")
-    }
-
-    state.offers.put(id, Offer { days: days.filter(other => other != day) })
+    remove_day(edit state, access.writer(tx), id, day)
     http.empty(204)
   })
 }

@@ -13,6 +13,7 @@ import ./access
 import ./accounts
 import ./days
 import ./orders
+import ./privacy
 import ./returns
 import ./rounds
 import ./sheets

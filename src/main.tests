@@ -8,6 +8,7 @@ import server/request_search
 import server/scenarios {
   Reply, TestClient, anonymous, as_user, day, kill, move_clock, start, wait,
 }
+import server/two_worlds
 import ./samples { march }
 
 with scenarios
@@ -415,6 +416,67 @@ test "the van's sheet has the day's calls, and cloth that's overdue" {
     expect mill.sam.get("{sheets}/2027-03-09").int_at("overdue.size") == 1
     expect mill.record_return(order, `{"days_worked":2}`).status() == 204
     expect mill.sam.get("{sheets}/2027-03-09").int_at("overdue.size") == 0
+  })
+}
+
+// ## Privacy
+
+// Ann has a double loom and Bo a single one, on the same round. So they never share an order, and
+// what each is booked for doesn't depend on the other.
+fn open_mill_of_two_widths() -> Mill {
+  boss = log_in("boss")
+  (round, sam) = (add_round(boss), add_sales_staff(boss, "sam"))
+  (ann, bo) = (add_weaver(boss, "ann", round), add_weaver(boss, "bo", round, "single"))
+  for weaver in [ann, bo] { expect offer(weaver, 1, 10).status() == 200 }
+  Mill { boss, sam, round, ann, bo }
+}
+
+fn single_order(metres: Int) -> Text { plain_order(metres).replace("double", "single") }
+
+test "a weaver can't tell which days another has offered" {
+  set_time_limit(5m)
+  two_worlds.run(with_server, worlds => {
+    mill = open_mill_of_two_widths()
+    _ = worlds.secretly(
+      owner: mill.ann.client,
+      outsiders: [mill.bo.client],
+      () => offer(mill.ann, 11, 12),
+    )
+    expect mill.sam.post("/orders", single_order(20)).status() == 201
+    for date in [3, 11, 13] {
+      _ = mill.bo.client.delete("/weavers/{mill.ann.id}/days/{march(date)}")
+    }
+  })
+}
+
+test "a weaver can't tell how much another has woven, or how fast" {
+  set_time_limit(5m)
+  two_worlds.run(with_server, worlds => {
+    mill = open_mill_of_two_widths()
+    expect mill.sam.post("/orders", single_order(20)).status() == 201
+    _ = worlds.secretly(owner: mill.ann.client, outsiders: [mill.bo.client], () => {
+      order = mill.sam.post("/orders", plain_order(30))
+      wait(day * 4)
+      mill.record_return(order, `{"days_worked":2}`)
+    })
+
+    expect mill.sam.post("/orders", single_order(10)).status() == 201
+  })
+}
+
+test "a weaver can't tell who the customer is" {
+  set_time_limit(5m)
+  two_worlds.run(with_server, worlds => {
+    mill = open_mill_of_two_widths()
+    order = worlds.secretly_either(
+      owner: mill.sam,
+      outsiders: [mill.ann.client],
+      () => mill.sam.post("/orders", plain_order(20)),
+      () => mill.sam.post("/orders", plain_order(20).replace("Morrison", "MacLeod")),
+    )
+
+    path = "/orders/{order.text_at("id")}/jobs/{mill.ann.id}/return"
+    expect mill.ann.client.put(path, `{"days_worked":1}`).status() == 403
   })
 }
 

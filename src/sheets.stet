@@ -4,8 +4,8 @@ import json { Json }
 import time { Date }
 import server/http { Request, SignedIn, Staff }
 import server/verbs { Verbs }
-import ./access
-import ./cloth { Length, Metres, Weave }
+import ./access { User }
+import ./cloth { Length, Metres, SetName, Weave }
 import ./state { database, Job, JobKey, Order, State }
 import ./van
 
@@ -15,7 +15,7 @@ pub fn add_routes(edit router: http.Router<Text>) {
 }
 
 // This leaves out the customer, and the other weavers' shares.
-data Ticket {
+pub data Ticket {
   order: Text,
   cloth: Text,
   weave: Weave,
@@ -26,9 +26,20 @@ data Ticket {
   collection: Date,
 }
 
-data WorkList is Json { jobs: List<Ticket> }
+pub data WorkList is Json { jobs: List<Ticket> }
+
+// The size and the matching set of each of a weaver's pieces.
+pub spec fn own_pieces(order: Order, weaver: Str) -> [(Metres, SetName?)] {
+  range_list(0, order.pieces.size).flat_map(at => {
+    order.pieces[at]
+      .filter(piece => piece.weaver == weaver)
+      .map(piece => (piece.metres, order.wanted.lengths[at].matching_set))
+  })
+}
 
 fn pieces_for(order: Order, weaver: Str) -> List<Length> {
+  claim result.map(piece => (piece.metres, piece.matching_set)) == own_pieces(order, weaver)
+
   var found = List<Length>()
   for at, length in order.wanted.lengths {
     for piece in order.pieces[at] {
@@ -39,25 +50,50 @@ fn pieces_for(order: Order, weaver: Str) -> List<Length> {
   found
 }
 
-fn work_list(caller: SignedIn<Text>, request: Request, id: Str) -> WorkList {
-  database.read(request, state => {
-    _ = access.weaver_to_see(state, access.reader(caller), id)
-    jobs = state.open_jobs(id).map((((order_id, _), job)) => {
-      order = state.orders.get(order_id) else panic("a job has an order")
-      Ticket {
-        order: order_id,
-        cloth: order.cloth_name,
-        weave: order.wanted.weave,
-        metres: job.metres,
-        pieces: pieces_for(order, id),
-        delivery: job.schedule.delivery,
-        days: job.schedule.days,
-        collection: job.schedule.collection,
-      }
-    })
+fn ticket(order_id: Str, order: Order, weaver: Str, job: Job) -> Ticket {
+  Ticket {
+    order: order_id,
+    cloth: order.cloth_name,
+    weave: order.wanted.weave,
+    metres: job.metres,
+    pieces: pieces_for(order, weaver),
+    delivery: job.schedule.delivery,
+    days: job.schedule.days,
+    collection: job.schedule.collection,
+  }
+}
 
-    WorkList { jobs: jobs.sorted_by(ticket => ticket.days[0]) }
+pub fn tickets(state: State, weaver: Str) -> List<Ticket> {
+  spec jobs = state.open_jobs(weaver)
+  claim result.size == jobs.size
+  claim every at, found in result {
+    state.orders.row(jobs[at].0.0) is some(order)
+      and is_ticket_for(found, jobs[at].0, order, jobs[at].1)
+  }
+
+  state.open_jobs(weaver).map((((order_id, _), job)) => {
+    ticket(order_id, state.orders.get(order_id) else panic("a job has an order"), weaver, job)
   })
+}
+
+pub spec fn is_ticket_for(found: Ticket, key: JobKey, order: Order, job: Job) -> Bool {
+  found.order == key.0
+    and found.cloth == order.cloth_name
+    and found.weave == order.wanted.weave
+    and found.metres == job.metres
+    and found.pieces.map(piece => (piece.metres, piece.matching_set)) == own_pieces(order, key.1)
+    and found.delivery == job.schedule.delivery
+    and found.days == job.schedule.days
+    and found.collection == job.schedule.collection
+}
+
+pub fn work_for(state: State, user: User, id: Str) -> WorkList {
+  _ = access.weaver_to_see(state, user, id)
+  WorkList { jobs: tickets(state, id).sorted_by(each => each.days[0]) }
+}
+
+fn work_list(caller: SignedIn<Text>, request: Request, id: Str) -> WorkList {
+  database.read(request, state => work_for(state, access.reader(caller), id))
 }
 
 data Stop { weaver: Text, name: Text, order: Text, cloth: Text, metres: Metres }

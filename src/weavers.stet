@@ -5,7 +5,7 @@ import time
 import server/http { Created, Reply, Request, Response, SignedIn, Staff }
 import server/members
 import server/verbs { Verbs }
-import ./access { Manager }
+import ./access { Manager, User }
 import ./booking
 import ./cloth { Loom, Metres, Pace }
 import ./job_rules
@@ -20,7 +20,7 @@ pub fn add_routes(edit router: http.Router<Text>) {
   router.with(members.slow, group => group.write("POST /weavers", create))
 }
 
-data WeaverView is Json {
+pub data WeaverView is Json {
   id: Text,
   name: Text,
   round: Text,
@@ -53,12 +53,13 @@ fn list(_: Staff<Text>, request: Request) -> WeaverList {
   })
 }
 
+pub fn details_for(state: State, user: User, id: Str, now: Moment) -> WeaverView {
+  view(state, id, access.weaver_to_see(state, user, id), now)
+}
+
 fn show(caller: SignedIn<Text>, request: Request, id: Str) -> WeaverView {
   now = Clock.now()
-  database.read(
-    request,
-    state => view(state, id, access.weaver_to_see(state, access.reader(caller), id), now),
-  )
+  database.read(request, state => details_for(state, access.reader(caller), id, now))
 }
 
 fn check_round(state: State, id: Str) {
