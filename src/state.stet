@@ -159,6 +159,19 @@ pub State is saved_state.Stored {
       tx.keeps_rule("only a weaver or the manager changes their days", are_own_days)
     proved require kept_are_own_days
 
+    // These two are only checked, since a proof doesn't know that `tx.role` is the route's
+    // caller's.
+    is_same_work = orders.all_changes(before.orders, (_, _, _) => false)
+      and jobs.all_changes(before.jobs, (_, _, _) => false)
+    tx.guard_rule("only staff change orders and jobs", tx.role >= access.sales_role or is_same_work)
+
+    is_same_mill = weavers.all_changes(before.weavers, (_, _, _) => false)
+      and rounds.all_changes(before.rounds, (_, _, _) => false)
+    tx.guard_rule(
+      "only the manager changes weavers and rounds",
+      tx.role >= access.manager_role or is_same_mill,
+    )
+
     // The rules below look at an order and its jobs as they're made, which is enough given these
     // two.
     orders_are_fixed = orders.all_changes(

@@ -222,3 +222,25 @@ test "an order can't be removed once its yarn may have left" {
       "a job comes and goes with its order, and only changes by being returned"
     }
 }
+
+test "a weaver can't change anyone's work, and sales staff can't change a weaver" {
+  rule = "only staff change orders and jobs"
+  expect broken_by(mill(), "sam", access.sales_role, state => sound_draft().save(edit state)) == ""
+  expect broken_by(mill(), "bo", 0, state => sound_draft().save(edit state)) == rule
+
+  var booked = mill()
+  sound_draft().save(edit booked)
+  returned = Job { ..job_of(15), returned: Return { date: march(5), days_worked: 2 } }
+  expect broken_by(booked, "bo", 0, state => state.jobs.put(("1", "ann"), returned)) == rule
+
+  managers_rule = "only the manager changes weavers and rounds"
+  expect broken_by(
+    mill(),
+    "sam",
+    access.sales_role,
+    state => state.weavers.put("bo", weaver_on("west")),
+  ) == managers_rule
+  east = Round { name: "East Side", weekdays: [:monday] }
+  expect broken_by(mill(), "sam", access.sales_role, state => state.rounds.put("east", east))
+    == managers_rule
+}
