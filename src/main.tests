@@ -1,6 +1,7 @@
 // These tests run the real server on a simulated network, disk and clock. Each one starts on Monday
 // 2027-03-01, just after 09:00 UTC.
 import json
+import random
 import tasks
 import time
 import server/access_test { Customer }
@@ -9,6 +10,7 @@ import server/scenarios {
   Reply, TestClient, anonymous, as_user, day, kill, move_clock, start, wait,
 }
 import server/two_worlds
+import ./ledger as ledgers { Ledger, Line, Metres, Order, Return }
 import ./samples { march }
 
 with scenarios
@@ -416,6 +418,130 @@ test "the van's sheet has the day's calls, and cloth that's overdue" {
     expect mill.sam.get("{sheets}/2027-03-09").int_at("overdue.size") == 1
     expect mill.record_return(order, `{"days_worked":2}`).status() == 204
     expect mill.sam.get("{sheets}/2027-03-09").int_at("overdue.size") == 0
+  })
+}
+
+// ## A few weeks at the mill
+
+fn Mill.weavers(self) -> List<HomeWeaver> { [@ann, @bo] }
+
+// Orders up to three lengths. It's only refused if neither weaver could have done it alone.
+fn Mill.order_something(self, edit ledger: Ledger, edit rng: random.Rng) {
+  var lines = List<Line>()
+  for _ in 0..=rng.below(3) {
+    matching_set: Text? = if rng.below(3) == 0 { "suit" } else { none }
+    lines.push(Line { metres: Metres.units(100 + rng.below(2_500)), matching_set })
+  }
+
+  (yarn_ready, wanted_by) = (ledger.today - 2 + rng.below(8), march(ledger.today + rng.below(25)))
+  dates = ",\"yarn_ready\":\"{march(yarn_ready)}\",\"wanted_by\":\"{wanted_by}\""
+  body = twill(json.encode(lines), dates)
+  total = lines.sum(line => line.metres)
+  alone = @weavers().filter_map(weaver => ledger.could_finish(weaver.id, total, yarn_ready)).min()
+
+  (quote, reply) = (@sam.post("/quotes", body), @sam.post("/orders", body))
+  if reply.status() != 201 {
+    expect reply.status() == 409 and quote.body == reply.body
+    expect alone is not some(date) or wanted_by < date
+    return
+  }
+
+  order = json.decode<Order>(reply.body)
+  expect quote.text_at("finishing_date") == "{order.finishing_date}"
+  expect order.finishing_date <= wanted_by
+  expect alone is not some(date) or time.days_between(date, order.finishing_date) <= 7
+  ledger.book(order, lines, yarn_ready)
+}
+
+fn Mill.change_days(self, edit ledger: Ledger, edit rng: random.Rng) {
+  (weaver, first) = (@weavers()[rng.below(2)], ledger.today + rng.below(14))
+  date = march(first)
+  if rng.below(2) == 0 {
+    expect offer(weaver, first, first + 6).status() == 200
+    for each_day in date.through(march(first + 6)) { ledger.offered.add((weaver.id, each_day)) }
+    return
+  }
+
+  status = weaver.client.delete("/weavers/{weaver.id}/days/{date}").status()
+  if ledger.booked(weaver.id).has(date) {
+    expect status == 409
+  } else {
+    expect status == if ledger.offered.has((weaver.id, date)) { 204 } else { 404 }
+    _ = ledger.offered.swap_remove((weaver.id, date))
+  }
+}
+
+// Returns a job if its weaver has had the yarn, and otherwise tries to cancel its order.
+fn Mill.end_a_job(self, edit ledger: Ledger, edit rng: random.Rng) {
+  if ledger.open.is_empty() or ledger.returns.size == 10 { return }
+  at = rng.below(ledger.open.size)
+  (id, job) = copy ledger.open[at]
+  days_held = time.days_between(job.delivery, march(ledger.today))
+  if days_held > 0 {
+    days_worked = 1 + rng.below(days_held)
+    body = json.object().put("days_worked", days_worked).finish()
+    expect @sam.put("/orders/{id}/jobs/{job.weaver}/return", body).status() == 204
+    ledger.returns.push(Return { weaver: job.weaver, metres: job.metres, days_worked })
+    _ = ledger.open.remove(at)
+    return
+  }
+
+  jobs = json.decode<Order>(@sam.get("/orders/{id}").body).jobs
+  has_left = jobs.any(other => other.delivery <= march(ledger.today))
+  expect @sam.delete("/orders/{id}").status() == if has_left { 409 } else { 204 }
+  if not has_left { ledger.open.retain(((other, _)) => other != id) }
+}
+
+fn Mill.expect_to_agree_with(self, ledger: Ledger) {
+  today = march(ledger.today)
+  for weaver in @weavers() {
+    path = "/weavers/{weaver.id}"
+    offered = ledger.offered.keys().filter(((id, date)) => id == weaver.id and date >= today)
+    days = weaver.client.get("{path}/days")
+    expect days.json_at("offered") == json.encode(offered.map(((_, date)) => date).sorted())
+    expect days.json_at("booked")
+      == json.encode(ledger.booked(weaver.id).filter(date => date >= today))
+    expect weaver.client.get(path).json_at("pace") == "{Metres.units(ledger.pace(weaver.id))}"
+
+    jobs =
+      ledger.open.filter(((_, job)) => job.weaver == weaver.id).sorted_by(((_, job)) => job.days[0])
+    work = weaver.client.get("{path}/jobs")
+    expect work.int_at("jobs.size") == jobs.size
+    for at, (id, job) in jobs {
+      expect work.text_at("jobs.{at}.order") == id
+        and work.json_at("jobs.{at}.metres") == "{job.metres}"
+      expect work.json_at("jobs.{at}.days") == json.encode(job.days)
+      expect work.text_at("jobs.{at}.delivery") == "{job.delivery}"
+      expect work.text_at("jobs.{at}.collection") == "{job.collection}"
+    }
+  }
+}
+
+test "the replies agree with a plain ledger, as orders, returns and days go by" {
+  set_time_limit(5m)
+  var rng = random.new(each(0..6)), ledger = Ledger {}
+  with_mill(mill => {
+    for weaver in mill.weavers() {
+      for date in march(1).through(march(31)) { ledger.offered.add((weaver.id, date)) }
+    }
+
+    for _ in 0..60 {
+      match rng.below(10) {
+        0..=3 => mill.order_something(edit ledger, edit rng)
+        4 | 5 => mill.change_days(edit ledger, edit rng)
+        6 | 7 => mill.end_a_job(edit ledger, edit rng)
+        else => {
+          move_clock(day * 2)
+          ledger.today += 2
+        }
+      }
+
+      mill.expect_to_agree_with(ledger)
+    }
+
+    kill()
+    start([])
+    mill.expect_to_agree_with(ledger)
   })
 }
 
