@@ -71,11 +71,9 @@ fn days_of(state: State, id: Str) -> List<Day> {
   claim are_days_of(result, state, id)
 
   var days = state.offered_days(id).map(date => Day { date, is_taken: false })
-  spec offered = state.offered_days(id)
   proof diary.are_in_order(days)
   jobs = state.open_jobs(id)
   for done, (_, job) in jobs {
-    invariant days.size == offered.size and every i, day in days { day.date == offered[i] }
     invariant every day in days {
       day.is_taken == any j in 0..done { is_on_loom(jobs[j].1, day.date) }
     }
@@ -83,13 +81,7 @@ fn days_of(state: State, id: Str) -> List<Day> {
     start = days.partition_point(day => day.date < job.schedule.first_day())
     end = days.partition_point(day => day.date <= job.schedule.last_day())
     prove every i, day in days { (start <= i < end) == is_on_loom(job, day.date) }
-    spec earlier = days
-    for at in start..end {
-      invariant days.size == offered.size and every i, day in days { day.date == offered[i] }
-      invariant every i, day in days { day.is_taken == (earlier[i].is_taken or start <= i < at) }
-
-      days[at].is_taken = true
-    }
+    for at in start..end { days[at].is_taken = true }
   }
 
   days
@@ -189,9 +181,6 @@ proof fn diary_shows_free_days(state: State, candidate: Candidate, booking: Book
   } by {
     if state.open_job(order, booking.weaver) is some(job) {
       prove state.offers_day(booking.weaver, job.schedule.days[0])
-      prove state.offers_day(booking.weaver, booking.schedule.days[0])
-      prove not is_on_loom(job, booking.schedule.days[0])
-      prove is_on_loom(job, job.schedule.days[0])
     }
   }
 }
@@ -263,7 +252,6 @@ pub fn save(
   claim every booking in made.bookings { state.jobs.row((id, booking.weaver)) is not none }
   claim only_adds(state, old state, id, made.bookings)
 
-  spec was = state
   state.orders.insert(id, Order {
     customer,
     cloth_name,
@@ -272,13 +260,7 @@ pub fn save(
     quote: made.quote,
   })
 
-  for done, booking in made.bookings {
-    invariant every earlier in made.bookings[..done] {
-      state.jobs.row((id, earlier.weaver)) is not none
-    }
-
-    invariant only_adds(state, was, id, made.bookings)
-
+  for booking in made.bookings {
     weaver = state.weavers.get(booking.weaver) else panic("a plan books stored weavers")
     job = Job { round: weaver.round, metres: booking.metres, schedule: booking.schedule }
     state.jobs.insert((id, booking.weaver), job)

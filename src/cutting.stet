@@ -40,7 +40,6 @@ fn cut_in_turn(lengths: [Metres], rooms: [Metres]) -> List<List<Cut>>? {
 
   var rooms_left = copy rooms, cuts = List<List<Cut>>()
   for at, length in lengths {
-    invariant rooms_left.size == rooms.size
     invariant every loom, room in rooms { rooms_left[loom] >= room - lengths[..at].sum() }
 
     cuts.push(try cut_to_fit(length, edit rooms_left))

@@ -55,19 +55,7 @@ fn offer_with(state: State, id: Str, more: [Date], today: Date) -> Offer {
         or (day >= today and state.offers_day(id, day)))
   }
 
-  var days = state.offered_days(id).filter(day => day >= today)
-  prove every day: Date {
-    days.has(day) == (day >= today and state.offers_day(id, day))
-  }
-
-  days += booked_days(state, id) + more
-  prove every day: Date {
-    days.has(day)
-      == (more.has(day)
-        or is_booked(state, id, day)
-        or (day >= today and state.offers_day(id, day)))
-  }
-
+  var days = state.offered_days(id).filter(day => day >= today) + booked_days(state, id) + more
   spec unsorted = days
   days.sort()
   days.dedup()

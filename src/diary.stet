@@ -148,7 +148,6 @@ fn Diary.longest_free_stretch(self, after: Date, before: Date) -> Size {
     }
 
     run = if not day.is_taken and after < day.date < before { run + 1 } else { 0 }
-    prove run == 0 or @is_free(at + 1 - run, at, after)
     longest = max(longest, run)
   }
 
@@ -199,12 +198,10 @@ fn Diary.first_free_stretch(self, after: Date, count: Int) -> Int? {
     if @is_free(first, first + count - 1, after) { result is some(found) and found <= first }
   }
 
-  proof are_in_order(@days)
   var start = 0
   for at, day in @days {
     invariant 0 <= start <= at and at - start < count
     invariant every i in start..at { not @days[i].is_taken and after < @days[i].date }
-    invariant every first in 0..start { not @is_free(first, first + count - 1, after) }
 
     if day.is_taken or day.date <= after {
       start = at + 1
@@ -216,19 +213,10 @@ fn Diary.first_free_stretch(self, after: Date, count: Int) -> Int? {
   none
 }
 
-proof fn is_earlier(days: [Day], first: Int, second: Int) {
-  require every i in 1..days.size { days[i - 1].date < days[i].date }
-  claim if 0 <= first < second < days.size { days[first].date < days[second].date }
-
-  if 0 <= first < second < days.size { is_earlier(days, first, second - 1) }
-}
-
 pub proof fn are_in_order(days: [Day]) {
   require every i in 1..days.size { days[i - 1].date < days[i].date }
   claim every second in 0..days.size {
     every first in 0..second { days[first].date < days[second].date }
-  } by {
-    is_earlier(days, first, second)
   }
 }
 

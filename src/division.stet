@@ -110,11 +110,9 @@ fn fits(division: [List<Cut>], rooms: [Metres]) -> Bool {
 
   var loads = List.filled(rooms.size, Metres.units(0))
   for at, cuts in division {
-    invariant loads.size == rooms.size
     invariant every loom, load in loads { load == load_of(division[..at], loom) }
 
     for done, cut in cuts {
-      invariant loads.size == rooms.size
       invariant every loom, load in loads {
         load == load_of(division[..at], loom) + part_on(cuts[..done], loom)
       }

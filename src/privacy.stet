@@ -9,7 +9,6 @@ import error
 import time { Date }
 import ./access { User }
 import ./booking
-import ./cloth { Length }
 import ./days
 import ./sheets { own_pieces }
 import ./state { Order, State }
@@ -102,7 +101,6 @@ pub fn work_is_private(one: State, other: State, user: User, id: Str) -> ProofOn
   proved require look_alike(one, other, user)
   claim result
 
-  proof same_open_jobs(one, other, user.id)
   proof same_tickets(one, other, user)
   first = outcome(() => sheets.work_for(one, user, id))
   second = outcome(() => sheets.work_for(other, user, id))
@@ -152,14 +150,6 @@ proof fn same_tickets(one: State, other: State, user: User) {
 
   same_open_jobs(one, other, user.id)
   if sheets.tickets(one, user.id) returns a and sheets.tickets(other, user.id) returns b {
-    prove every at in 0..a.size { identical(a[at], b[at]) } by {
-      same_pieces(a[at].pieces, b[at].pieces)
-    }
+    prove every at in 0..a.size { identical(a[at], b[at]) }
   }
-}
-
-proof fn same_pieces(one: [Length], other: [Length]) {
-  require one.map(piece => (piece.metres, piece.matching_set))
-    == other.map(piece => (piece.metres, piece.matching_set))
-  claim identical(one, other)
 }
