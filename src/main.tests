@@ -425,6 +425,11 @@ test "the van's sheet has the day's calls, and cloth that's overdue" {
 
 fn Mill.weavers(self) -> List<HomeWeaver> { [@ann, @bo] }
 
+// A session lasts 30 days.
+fn Mill.log_in_again(edit self) {
+  (@sam, @ann.client, @bo.client) = (log_in("sam"), log_in("ann"), log_in("bo"))
+}
+
 // Orders up to three lengths. It's only refused if neither weaver could have done it alone.
 fn Mill.order_something(self, edit ledger: Ledger, edit rng: random.Rng) {
   var lines = List<Line>()
@@ -519,8 +524,9 @@ fn Mill.expect_to_agree_with(self, ledger: Ledger) {
 
 test "the replies agree with a plain ledger, as orders, returns and days go by" {
   set_time_limit(5m)
-  var rng = random.new(each(0..6)), ledger = Ledger {}
-  with_mill(mill => {
+  var rng = random.new(each(0..12)), ledger = Ledger {}
+  with_mill(opened => {
+    var mill = copy opened
     for weaver in mill.weavers() {
       for date in march(1).through(march(31)) { ledger.offered.add((weaver.id, date)) }
     }
@@ -533,6 +539,7 @@ test "the replies agree with a plain ledger, as orders, returns and days go by" 
         else => {
           move_clock(day * 2)
           ledger.today += 2
+          if ledger.today % 20 == 1 { mill.log_in_again() }
         }
       }
 
