@@ -52,6 +52,12 @@ test "a hopeless search ends" {
   expect divided(sets, List.filled_by(20, at => Metres.units(10_000 + at))) == "no fit"
 }
 
+// Each loom can take only one piece, and each length needs two.
+test "a hopeless search for cuts ends" {
+  count = each(8, 40, 200)
+  expect divided(List.filled(count, unmarked(12)), List.filled(count * 3 / 2, 8)) == "no fit"
+}
+
 type Small = Int where 1 <= it <= 9
 
 // Tries each of the 243 ways to put five sets on three looms.
