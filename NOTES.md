@@ -10,6 +10,8 @@ SPEC.md is a short brief, so these are guesses that the owner should confirm.
   can't be withdrawn, and a quote never moves. Staff can cancel the order and enter it again, but
   only until its first yarn goes out.
 - **Can cloth come back short?** A return is of the whole job, at the length that was booked.
+- **May a weaver guess how busy the others are?** No reply shows another's days or work. But work is
+  shared out, so the jobs that a weaver gets, or doesn't, hint at the others' free days.
 
 ## Rules that must always hold
 1. The lengths given to the weavers add up exactly to what the customer ordered.
@@ -27,7 +29,8 @@ SPEC.md is a short brief, so these are guesses that the owner should confirm.
 - A job holds its loom from its first day to its last, even over days off. An early return frees the
   days that are left, and a late one doesn't hold up new bookings.
 - "Little work" is the fewest metres due for collection in the last 90 days or later. That weaver is
-  filled first, then the next. A tie goes to whoever joined first.
+  filled first, then the next, unless the order only fits when it's divided some other way. A tie
+  goes to whoever joined first.
 - Pace is the metres of the last 10 returns over their days worked, rounded down to a centimetre,
   and at least 1 cm. Until those cover 5 days, the starting pace stands in for the rest. A new pace
   doesn't move existing bookings.
@@ -42,5 +45,6 @@ SPEC.md is a short brief, so these are guesses that the owner should confirm.
 - Closing a weaver's account is final. They get no new work, and their open jobs stay on the van's
   sheets.
 - Weavers aren't shown the customer.
+- A session ends 30 days after its login.
 - Limits: 500 weavers, 1,000 rounds, days offered up to 366 days ahead, 200 lengths in an order,
   100,000 m in a length, a starting pace of 1,000 m, and 1,000 days worked on a job.

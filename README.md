@@ -63,24 +63,69 @@ A loom's `width` is `single` or `double`, and its `weaves` are among `plain`, `t
 the `error` `no_suitable_loom`, `no_room`, or `too_late` along with the `earliest` date.
 
 ## What's proved, checked and tested
-**Proved of every plan that the planner returns,** for any order and any weavers that it's given:
-- The pieces add up exactly to each length. Each piece's weaver is booked, for the total of their
-  pieces.
-- All of a matching set goes to one weaver.
-- The yarn goes on a van day, once it's ready. Every weaving day is after that, and before the van
-  day on which the cloth is collected.
-- The quoted date is the day of the last collection.
-- The loom has the order's width and weave. The days were offered, have no other job among them,
-  and are enough at the weaver's pace.
+The rules are numbered as in NOTES.md. A proof covers the calls that return, so it doesn't rule out
+a 500, and it takes the store library's word for what its tables do.
 
-It's also proved that the lookup behind a weaver's pages lets in only that weaver and staff.
+### Saved data
+**Proved for every route,** and checked again on every write (`State.rules` in src/state.stet):
+- An order's pieces add up to its lengths, and its jobs are for just those pieces (rule 1).
+- A matching set is on one loom (2).
+- The yarn goes on a van day after today, once it's ready. Every weaving day is after that, and
+  before a van day that collects the cloth by the quoted date (3 and 4).
+- A job is on days that its weaver offered, has the loom to itself, and has enough days at the pace
+  that they had when it was booked (5). Its days stay on offer until it's returned.
+- A job suits its weaver's loom and round until it's returned (6). A closed account gets no new job.
+- The quoted date is no later than `wanted_by`.
+- Rounds and orders never change. A job only changes by being returned, and only goes with its
+  order, before its yarn has left.
+- Only a weaver or the manager changes that weaver's days (7).
 
-**Checked on every write:** the store refuses a booking that breaks any of rules 1 to 6 in NOTES.md,
-apart from having enough days for the pace. It also refuses to drop a booked day, or to let one
-weaver change another's days.
+The proofs about offered days, overlapping jobs, and suiting the loom and round suppose that the
+stored rows agree with each other (src/validity.stet). That's proved of a new store and kept by
+every change, but nothing checks it of a store that was written some other way.
 
-**Only tested:** which dates are van days, reading the stored weavers into the planner, the pace
-estimate, fairness, meeting `wanted_by`, who may use each route, the replies, and surviving crashes
-and races. So is finding a plan at all: the search is bounded, and can miss a very tight fit.
+**Only checked, on every write:** only staff change orders and jobs, and only the manager changes
+weavers and rounds.
+
+### Plans
+**Proved of every plan,** as well as the above (`plan` in src/planning.stet):
+- A length that's cut has no piece under 5 m.
+- A job has no more days than its pace needs. Its yarn goes on the last van before it, and its
+  weaver couldn't have had that cloth collected sooner. The quote is the last collection.
+- `no_suitable_loom` is given just when no active weaver has the loom.
+- `too_late` is only given if `wanted_by` is before its `earliest` date. Asking again for that date
+  isn't refused, if nothing else has changed.
+- If one weaver could finish the whole order by some day, it doesn't get `no_room`, `earliest` is no
+  later than that day, and the quote is at most a week after it.
+- The planner is given every active weaver, with their stored loom, round and offered days. A day is
+  taken just when an open job has the loom.
+- The formula for a pace is the one in NOTES.md, and it's given none but the weaver's last ten
+  returns.
+
+That no loom is given more than its room is checked on every call, and the proofs of the quote's
+limits rest on that check.
+
+### Privacy
+**Proved** (src/privacy.stet): what a weaver is told by `/weavers/:id/days` and `/weavers/:id/jobs`,
+for any id, including refusals and the replies to writes, depends only on their own details, days
+and jobs, and on each job's cloth and their pieces of it. So it doesn't depend on another weaver's
+rows, or on the customer. `GET /weavers/:id` depends only on their own details and two lists of
+jobs, which are proved to have none but their own. That those lists are the same whatever other
+weavers do is only tested.
+
+The proof trusts each handler to pass on the real caller, and says nothing of timing. Which jobs a
+weaver is given does depend on the other weavers.
+
+### Only tested
+- **Finding a fit when an order needs several looms,** and so its `earliest` date. Orders of up to
+  five lengths on up to four looms are compared with a full search. The search is bounded, so a
+  larger order with almost no room to spare can get a later date than it needs, or be refused.
+- Fairness, and adding up a weaver's recent work.
+- Which dates are van days, and putting a weaver's returns into the formula for their pace. The
+  planner and the store's rules share that code.
+- Reading requests and writing replies. One test follows weeks of orders, returns and changes of
+  days in a plain ledger.
+- Who may use each route, the dates of returns, the van's sheets, and surviving crashes and races.
+
 test/full_mill.stet runs the built server with 500 weavers, where the largest order takes about
 0.1 s. With 85,000 jobs still open, an order took up to 0.4 s.
