@@ -74,7 +74,7 @@ a 500, and it takes the store library's word for what its tables do.
   before a van day that collects the cloth by the quoted date (3 and 4).
 - A job is on days that its weaver offered, has the loom to itself, and has enough days at the pace
   that they had when it was booked (5). Its days stay on offer until it's returned.
-- A job suits its weaver's loom and round until it's returned (6). A closed account gets no new job.
+- A job suits its weaver's loom and round until it's returned (6). Only an active weaver gets one.
 - The quoted date is no later than `wanted_by`.
 - Rounds and orders never change. A job only changes by being returned, and only goes with its
   order, before its yarn has left.
@@ -125,7 +125,8 @@ weaver is given does depend on the other weavers.
   planner and the store's rules share that code.
 - Reading requests and writing replies. One test follows weeks of orders, returns and changes of
   days in a plain ledger.
-- Who may use each route, the dates of returns, the van's sheets, and surviving crashes and races.
+- Who may use each route, that closing an account makes its weaver inactive, the dates of returns,
+  the van's sheets, and surviving crashes and races.
 
 test/full_mill.stet runs the built server with 500 weavers, where the largest order takes about
 0.1 s. With 85,000 jobs still open, an order took up to 0.4 s.

@@ -186,6 +186,10 @@ proof fn diary_shows_free_days(state: State, candidate: Candidate, booking: Book
 }
 
 pub fn plan(state: State, wanted: Wanted, today: Date) -> Plan {
+  claim before planning.plan(asked, given) {
+    asked == wanted and identical(given, candidates(state, today))
+  }
+
   claim if succeeds {
     result.adds_up(wanted.lengths) and result.keeps_sets_together(wanted.lengths)
   }

@@ -189,7 +189,7 @@ pub State is saved_state.Stored {
         (some(was), some(job)) =>
           job == Job { ..was, returned: job.returned } and job.returned is not none
         (none, _) => orders.has(id) and not before.orders.has(id) and new_job?.returned is none
-        (some(was), none) => not orders.has(id) and not was.has_yarn_left(today)
+        (some(was), none) => not orders.has(id) and today < was.schedule.delivery
       },
     )
     kept_jobs_are_fixed = tx.keeps_rule(
