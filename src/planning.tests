@@ -58,6 +58,19 @@ test "an order that nobody can weave is refused" {
   expect plan(order, []) fails :no_suitable_loom
 }
 
+// The looms have room for 100 m, 95 m and so on down to 60 m. Only the first can take two bolts, so
+// the longest bolt has to go elsewhere.
+test "ten bolts are fitted on nine looms that have room to spare" {
+  looms = List.filled_by(9, at => {
+    var candidate = weaver("weaver {at}", 0, 27)
+    candidate.diary.pace = Metres.units(2_000 - at * 100)
+    candidate
+  })
+
+  bolts = [marked(60, "long")] + List.filled_by(9, at => marked(50, "bolt-{at}"))
+  expect plan(twill(bolts), looms).quote == march(33)
+}
+
 type Amount = Metres where 0 < it <= 30
 type Label = a | b
 type Line { metres: Amount, set: Label? }
