@@ -144,3 +144,54 @@ test "a small, tight order is fitted whenever it can be" (seed: u64) {
     expect_same_as_full_search(lengths, rooms)
   }
 }
+
+const bolt_sizes: List<Metres> = [25, 30, 50, 50, 60]
+
+// What an order is made of. The first three can't be cut.
+type Goods = bolts | odd_sets | short_lengths | mixed
+
+fn Goods.draw(self, at: Size, edit rng: random.Rng) -> Length {
+  match self {
+    :bolts => marked(bolt_sizes[rng.below(bolt_sizes.size)], "set-{at}")
+    :odd_sets => marked(Metres.units(2_000 + rng.below(5_000)), "set-{at}")
+    :short_lengths => unmarked(Metres.units(300 + rng.below(700)))
+    :mixed => if rng.below(3) == 0 {
+      unmarked(Metres.units(1_000 + rng.below(5_000)))
+    } else {
+      Goods.all[rng.below(3)].draw(at, edit rng)
+    }
+  }
+}
+
+// These orders are too large for a full search, so each is built from its answer: the lengths are
+// dealt onto the looms, and each loom gets a tenth more room than it was dealt. No bounded search
+// can fit every such order, so the seeds are fixed.
+test "an order of any size is fitted if it can leave every loom some room to spare" {
+  set_time_limit(120s)
+  goods = each(Goods.all)
+  (length_count, loom_count) = each((12, 8), (20, 10), (20, 20), (50, 50), (200, 100), (200, 500))
+  for seed in 0..25 {
+    var rng = random.new(seed), loads = List.filled(loom_count, 0)
+    lengths = List.filled_by(length_count, at => goods.draw(at, edit rng))
+    for length in lengths { loads[rng.below(loom_count)] += length.metres.units }
+
+    rooms = loads.map(load => Metres.units(load + load / 10))
+    expect divide(lengths, rooms) is some(division) and is_sound(division, lengths, rooms)
+  }
+}
+
+// Whether the cuts make up each length, leave a marked one whole, and overfill no loom.
+fn is_sound(division: [List<Cut>], lengths: [Length], rooms: [Metres]) -> Bool {
+  var left = copy rooms
+  for at, length in lengths {
+    cuts = division[at]
+    if cuts.sum(cut => cut.metres) != length.metres { return false }
+    if cuts.size > 1 and (length.matching_set is not none or cuts.any(cut => cut.metres < 5)) {
+      return false
+    }
+
+    for cut in cuts { left[cut.loom] -= cut.metres }
+  }
+
+  left.all(room => room >= 0)
+}
