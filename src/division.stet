@@ -1,6 +1,7 @@
 // Divides an order's lengths among looms, given how much room each has.
 import ./cloth { Length, Metres, SetName, shortest_cut }
 import ./cutting { Cut, all_make_up, make_up }
+import ./packing
 import ./tight_fit { Effort }
 
 // Packing is a hard problem, so the search stops backing up once it has tried this many placements.
@@ -44,7 +45,7 @@ pub spec fn load_of(division: [List<Cut>], loom: Int) -> Metres {
 }
 
 // Returns the cuts of each length, or none if it finds no way to fit them. Earlier looms are filled
-// first.
+// first, unless that doesn't lead to a fit.
 pub fn divide(lengths: [Length], rooms: [Metres]) -> List<List<Cut>>? {
   require every room in rooms { room >= 0 }
   claim if result is some(found) { divides(found, lengths) }
@@ -61,9 +62,9 @@ pub fn divide(lengths: [Length], rooms: [Metres]) -> List<List<Cut>>? {
 
   largest_first = bundle_sizes(lengths).entry_list().sorted_by(entry => -entry.value.units)
   loose = lengths.filter(length => may_be_cut(length)).map(length => length.metres)
-  var search = Search { rooms: copy rooms }, looms = Map<Bundle, Size>()
-  loose_cuts = try search.place(largest_first.map(entry => entry.value), loose)
-  for at, entry in largest_first { looms[entry.key] = search.looms[at] }
+  (chosen, loose_cuts) = try find_fit(largest_first.map(entry => entry.value), loose, rooms)
+  var looms = Map<Bundle, Size>()
+  for at, entry in largest_first { looms[entry.key] = chosen[at] }
 
   var division = List<List<Cut>>(), next = 0
   for at, length in lengths {
@@ -124,6 +125,25 @@ fn fits(division: [List<Cut>], rooms: [Metres]) -> Bool {
   every loom, room in rooms { loads[loom] <= room }
 }
 
+// Returns a loom for each of the bundles' sizes, and the cuts of each loose length.
+fn find_fit(sizes: [Metres], loose: [Metres], rooms: [Metres]) -> (List<Size>, List<List<Cut>>)? {
+  proved require every size in sizes { size >= 0 }
+  proved require every length in loose { length >= shortest_cut }
+  claim if result is some((_, cuts)) { all_make_up(cuts, loose) }
+  claim if any room in rooms { room >= sizes.sum() + loose.sum() } { result is not none }
+
+  var search = Search { rooms: copy rooms }
+  if search.place(sizes, loose) is some(cuts) { return (search.looms, cuts) }
+  if sizes.is_empty() or not search.is_spent() { return none }
+
+  // Backing up only reaches the last few bundles, so it can't undo a bad place for an early one.
+  looms = try packing.pack(sizes, rooms)
+  var rooms_left = copy rooms, effort = Effort {}
+  for at, loom in looms { rooms_left[loom] -= sizes[at] }
+
+  (looms, try cutting.cut_all(loose, rooms_left, edit effort))
+}
+
 // `looms` has the loom of each bundle that's been placed, and `rooms` has what that leaves.
 type Search {
   rooms: List<Metres>,
@@ -131,6 +151,9 @@ type Search {
   placements: Int = 0,
   effort: Effort = Effort {},
 }
+
+// A search that fails before it's spent has tried every way.
+fn Search.is_spent(self) -> Bool { @placements >= max_placements or @effort.is_spent() }
 
 // Puts each size on the first loom that has room, and then cuts the loose lengths to fit around
 // them. It backs up if that leaves no room for something. Returns the loose lengths' cuts.
@@ -162,7 +185,7 @@ fn Search.place(edit self, sizes: [Metres], loose: [Metres]) -> List<List<Cut>>?
     if @place(sizes[1..], loose) is some(cuts) { return cuts }
     _ = @looms.pop()
     @rooms[loom] += size
-    if @placements >= max_placements or @effort.is_spent() { break }
+    if @is_spent() { break }
   }
 
   none
