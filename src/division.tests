@@ -47,6 +47,12 @@ test "a set moves to make room for a length that can't be cut around it" {
   expect divided([marked(8, "suit"), unmarked(12)], [12, 8]) == "8@1 12@0"
 }
 
+// Each length needs a 9 m loom and a 6 m one, so none may take two of the larger.
+test "twenty lengths that all have to be cut are fitted on forty looms" {
+  rooms: List<Metres> = List.filled_by(40, loom => if loom < 20 { 9 } else { 6 })
+  expect divided(List.filled(20, unmarked(14)), rooms) != "no fit"
+}
+
 test "a hopeless search ends" {
   sets = List.filled_by(41, at => marked(Metres.units(3_400 + at), "set-{at}"))
   expect divided(sets, List.filled_by(20, at => Metres.units(10_000 + at))) == "no fit"
