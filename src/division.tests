@@ -154,19 +154,32 @@ test "a small, tight order is fitted whenever it can be" (seed: u64) {
 const bolt_sizes: List<Metres> = [25, 30, 50, 50, 60]
 
 // What an order is made of. The first three can't be cut.
-type Goods = bolts | odd_sets | short_lengths | mixed
+type Goods = bolts | odd_sets | short_lengths | cuttable | mixed
 
 fn Goods.draw(self, at: Size, edit rng: random.Rng) -> Length {
   match self {
     :bolts => marked(bolt_sizes[rng.below(bolt_sizes.size)], "set-{at}")
     :odd_sets => marked(Metres.units(2_000 + rng.below(5_000)), "set-{at}")
     :short_lengths => unmarked(Metres.units(300 + rng.below(700)))
+    :cuttable => unmarked(Metres.units(1_000 + rng.below(1_000)))
     :mixed => if rng.below(3) == 0 {
       unmarked(Metres.units(1_000 + rng.below(5_000)))
     } else {
       Goods.all[rng.below(3)].draw(at, edit rng)
     }
   }
+}
+
+// Puts a length on any loom, or if it may be cut, perhaps on several. The loads are in centimetres.
+fn deal(length: Length, edit loads: List<Int>, edit rng: random.Rng) {
+  var left = Int(length.metres.units)
+  while length.matching_set is none and left >= 1_000 and rng.below(2) == 0 {
+    piece = 500 + rng.below(left - 999)
+    loads[rng.below(loads.size)] += piece
+    left -= piece
+  }
+
+  loads[rng.below(loads.size)] += left
 }
 
 // These orders are too large for a full search, so each is built from its answer: the lengths are
@@ -179,7 +192,7 @@ test "an order of any size is fitted if it can leave every loom some room to spa
   for seed in 0..25 {
     var rng = random.new(seed), loads = List.filled(loom_count, 0)
     lengths = List.filled_by(length_count, at => goods.draw(at, edit rng))
-    for length in lengths { loads[rng.below(loom_count)] += length.metres.units }
+    for length in lengths { deal(length, edit loads, edit rng) }
 
     rooms = loads.map(load => Metres.units(load + load / 10))
     expect divide(lengths, rooms) is some(division) and is_sound(division, lengths, rooms)
