@@ -105,4 +105,6 @@ fn share_with_least_waste(lengths: [Metres], rooms: [Metres]) -> Shares? {
 }
 
 // Room that's too small for any piece is wasted.
-fn waste_in(room: Metres) -> Metres { if room < shortest_cut { room } else { 0 } }
+fn waste_in(room: Metres) -> Metres {
+  if room < shortest_cut { room } else { 0 }
+}

@@ -15,7 +15,9 @@ data Item { at: Size, metres: Metres, worth: Int }
 // Returns the loom for each size, or none if it finds no way to fit them.
 pub fn pack(sizes: [Metres], rooms: [Metres]) -> List<Size>? {
   var waiting = List<Item>(), held = List.filled(rooms.size, List<Item>()), steps = 0
-  for at, metres in sizes { add_in_order(edit waiting, Item { at, metres, worth: metres.units }) }
+  for at, metres in sizes {
+    add_in_order(edit waiting, Item { at, metres, worth: metres.units })
+  }
 
   least_room_first = List.filled_by(rooms.size, loom => loom).sorted_by(loom => rooms[loom].units)
   while not waiting.is_empty() {
