@@ -134,6 +134,21 @@ test "a weaver sees only their own details, and only the manager edits them" {
   })
 }
 
+test "a weaver loses access on logging out, and when their account is closed" {
+  with_server(() => {
+    boss = log_in("boss")
+    ann = add_weaver(boss, "ann", add_round(boss))
+    (path, spare) = ("/weavers/{ann.id}{each("", "/days", "/jobs")}", log_in("ann"))
+    expect spare.get(path).status() == 200
+    _ = spare.post("/logout", "")
+    expect spare.get(path).status() == 401 and ann.client.get(path).status() == 200
+
+    expect boss.delete("/accounts/{ann.id}").status() == 204
+    expect ann.client.get(path).status() == 401
+    expect anonymous().post("/login", credentials("ann")).status() == 403
+  })
+}
+
 // ## Working days
 
 // Offers every day from `first` to `last`, counted as `march` does.
@@ -226,8 +241,19 @@ test "the next order goes to whoever has had less" {
     weavers = [30, 10, 10, 20, 10].map(
       metres => mill.sam.post("/orders", plain_order(metres)).text_at("jobs.0.weaver")
     )
-    (first, second) = (weavers[0], weavers[1])
-    expect first != second and weavers == [first, second, second, second, first]
+    (ann, bo) = (mill.ann.id, mill.bo.id)  // Ann joined first, so a tie goes to her.
+    expect weavers == [ann, bo, bo, bo, ann]
+  })
+}
+
+test "each weave goes to the loom that can weave it" {
+  weave = each("plain", "herringbone", "check", "houndstooth", "barleycorn")
+  with_mill(mill => {
+    loom = "\{{details(mill.round, "double").replace("twill", weave)}}"
+    expect mill.boss.put("/weavers/{mill.bo.id}", loom).status() == 200
+    order = mill.sam.post("/orders", plain_order(40).replace("twill", weave))
+    expect order.int_at("jobs.size") == 1 and order.text_at("jobs.0.weaver") == mill.bo.id
+    expect mill.bo.client.get("/weavers/{mill.bo.id}/jobs").text_at("jobs.0.weave") == weave
   })
 }
 
