@@ -9,6 +9,21 @@ SPEC.md is a short brief, so these are guesses that the owner should confirm.
 - **What happens when a weaver falls ill, or a van doesn't run?** Nothing is rebooked. A booked day
   can't be withdrawn, and a quote never moves. Staff can cancel the order and enter it again, but
   only until its first yarn goes out.
+- **What becomes of a job whose weaver has left?** It stays on the van's sheets, and its order keeps
+  its quote. Once any of the order's yarn has gone out, only a false return clears the job. Staff
+  could instead be allowed to take it back and have it booked again.
+- **Should a weaver with overdue cloth get new work?** They do, as if their loom were empty, so the
+  new quote may be too early. They could instead be passed over until the cloth is back.
+- **May a return be taken back?** Its date and days can be corrected, but one that's entered on the
+  wrong job is final. That job leaves the van's sheets, and its days can be booked again.
+- **May the manager overrule a pace?** Not once returns cover 5 days. A 1 m sample that took 5 days
+  sets it to 0.2 m a day, and a weaver that slow may never get the work that would raise it. The
+  only remedy is to correct that return.
+- **How is a manager removed?** They can't be. Starting with a new `MANAGER_NAME` adds another, but
+  neither can close the other's account or reset their password.
+- **Is it enough to fit nearly every order?** One that would fill the looms to within a few percent
+  can get a later date than it needs, or be refused. An exact search could hold up every other
+  booking for far too long.
 - **Can cloth come back short?** A return is of the whole job, at the length that was booked.
 - **May a weaver guess how busy the others are?** No reply shows another's days or work. But work is
   shared out, so the jobs that a weaver gets, or doesn't, hint at the others' free days.
@@ -36,7 +51,7 @@ SPEC.md is a short brief, so these are guesses that the owner should confirm.
   doesn't move existing bookings.
 - A return is dated after its delivery and no later than today, which is the default. Its days
   worked may be fractions, and can't be more than the weaver had the yarn. Sending it again corrects
-  it.
+  it, and keeps its date unless another is given.
 - A matching set's name is lower-case letters, digits and hyphens, and only applies within its
   order.
 - A canceled order is removed, and no longer counts as anyone's work.

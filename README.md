@@ -33,7 +33,8 @@ The reply has the `finishing_date`, each length's `pieces`, and each weaver's jo
 
 ## Routes
 Bodies are JSON, lengths are metres to two places, and dates look like 2027-03-01. The manager may
-do all that sales staff may. A write that repeats an `Idempotency-Key` header is done only once.
+do all that sales staff may. A write that repeats an `Idempotency-Key` header within a day is done
+only once.
 
 | Route | Who | What |
 |-|-|-|
@@ -99,11 +100,12 @@ weavers and rounds.
   later than that day, and the quote is at most a week after it.
 - The planner is given every active weaver, with their stored loom, round and offered days. A day is
   taken just when an open job has the loom.
-- The formula for a pace is the one in NOTES.md, and it's given none but the weaver's last ten
-  returns.
+- The formula for a pace is the one in NOTES.md. Looking up a weaver's returns finds none but their
+  last ten.
 
 That no loom is given more than its room is checked on every call, and the proofs of the quote's
-limits rest on that check.
+limits rest on that check. This list is about the planner's answer. That the routes save and send
+that answer, or that refusal, is only tested.
 
 ### Privacy
 **Proved** (src/privacy.stet): what a weaver is told by `/weavers/:id/days` and `/weavers/:id/jobs`,
@@ -118,8 +120,11 @@ weaver is given does depend on the other weavers.
 
 ### Only tested
 - **Finding a fit when an order needs several looms,** and so its `earliest` date. Orders of up to
-  five lengths on up to four looms are compared with a full search. The search is bounded, so a
-  larger order with almost no room to spare can get a later date than it needs, or be refused.
+  five lengths on up to four looms are compared with a full search. Larger ones, up to 200 lengths
+  on 500 looms, are built from a known answer. The search is bounded, so a tight order can get a
+  later date than it needs, or be refused. In a trial of 10,800 orders at each margin, it missed
+  none that left every loom 10% to spare, 1 in 500 at 5%, 1 in 45 at 2%, and a third with nothing
+  to spare. The worst kind of order at 5%, which was 200 whole bolts, was missed 1 time in 15.
 - Fairness, and adding up a weaver's recent work.
 - Which dates are van days, and putting a weaver's returns into the formula for their pace. The
   planner and the store's rules share that code.
