@@ -402,6 +402,39 @@ test "only the last ten returns and the last 90 days of work count" {
   })
 }
 
+// Ann is the only weaver, and offers every day to the end of April.
+fn with_ann_alone(scene: fn(Mill)) {
+  with_mill(mill => {
+    mill.close_bo()
+    expect offer(mill.ann, 32, 61).status() == 200
+    scene(mill)
+  })
+}
+
+fn Mill.details_of(self, weaver: HomeWeaver) -> Reply { @sam.get("/weavers/{weaver.id}") }
+
+// Returns the finishing date, or the error if there's none.
+fn Mill.quote_for(self, metres: Int) -> Text {
+  reply = @sam.post("/quotes", plain_order(metres))
+  reply.text_at(if reply.status() == 409 { "error" } else { "finishing_date" })
+}
+
+test "a job of under 5 m is recent work, but doesn't set a pace" {
+  (metres, pace, quote) = each(
+    ("1.00", "10.00", "2027-03-16"),
+    ("4.99", "10.00", "2027-03-16"),
+    ("5.00", "1.00", "2027-04-02"),
+  )
+  with_ann_alone(mill => {
+    order = mill.sam.post("/orders", twill("[\{\"metres\":{metres}}]"))
+    move_clock(day * 8)
+    expect mill.record_return(order, `{"days_worked":5}`).status() == 204
+    expect mill.details_of(mill.ann).json_at("pace") == pace
+    expect mill.details_of(mill.ann).json_at("recent_work") == metres
+    expect mill.quote_for(20) == quote
+  })
+}
+
 // ## Sheets
 
 test "a weaver's work list has their pieces, and not the customer" {
