@@ -30,10 +30,13 @@ pub fn latest_returns(state: State, weaver: Str) -> List<(JobKey, Job)> {
     key.1 == weaver and state.jobs.row(key) == job and job.returned is not none
   }
 
-  // A return is only left out for ten that are at least as late.
+  claim every (_, job) in result { job.metres >= 5 }
+
+  // A return of 5 m or more is only left out for ten that are at least as late.
   claim every key: JobKey {
     if key.1 == weaver
         and state.jobs.row(key) is some(job)
+        and job.metres >= 5
         and job.returned is some(returned)
         and not result.has((key, job)) {
       result.size == 10 and every (_, other) in result {

@@ -27,7 +27,7 @@ fn is_van_day(date: Date) -> Bool { date.weekday() == 2 or date.weekday() == 5 }
 
 // In centimetres a day, for a starting pace of 10 m.
 pub fn Ledger.pace(self, weaver: Str) -> Int {
-  own = @returns.filter(returned => returned.weaver == weaver)
+  own = @returns.filter(returned => returned.weaver == weaver and returned.metres >= 5)
   days = own.sum(returned => returned.days_worked)
   (own.sum(returned => returned.metres.units) + 1_000 * max(5 - days, 0)) / max(days, 5)
 }
