@@ -16,9 +16,6 @@ SPEC.md is a short brief, so these are guesses that the owner should confirm.
   new quote may be too early. They could instead be passed over until the cloth is back.
 - **May a return be taken back?** Its date and days can be corrected, but one that's entered on the
   wrong job is final. That job leaves the van's sheets, and its days can be booked again.
-- **May the manager overrule a pace?** Not once returns cover 5 days. A 1 m sample that took 5 days
-  sets it to 0.2 m a day, and a weaver that slow may never get the work that would raise it. The
-  only remedy is to correct that return.
 - **How is a manager removed?** They can't be. Starting with a new `MANAGER_NAME` adds another, but
   neither can close the other's account or reset their password.
 - **Is it enough to fit nearly every order?** One that would fill the looms to within a few percent
@@ -49,6 +46,8 @@ SPEC.md is a short brief, so these are guesses that the owner should confirm.
 - Pace is the metres of the last 10 returns over their days worked, rounded down to a centimetre,
   and at least 1 cm. Until those cover 5 days, the starting pace stands in for the rest. A new pace
   doesn't move existing bookings.
+- A job of under 5 m in all doesn't count toward a pace, and isn't one of the last 10 returns. It
+  still counts as recent work.
 - A return is dated after its delivery and no later than today, which is the default. Its days
   worked may be fractions, and can't be more than the weaver had the yarn. Sending it again corrects
   it, and keeps its date unless another is given.

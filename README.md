@@ -63,6 +63,10 @@ A loom's `width` is `single` or `double`, and its `weaves` are among `plain`, `t
 `herringbone`, `check`, `houndstooth` and `barleycorn`. An order that can't be booked gets 409 with
 the `error` `no_suitable_loom`, `no_room`, or `too_late` along with the `earliest` date.
 
+A weaver's `pace` comes from their last 10 returns of 5 m or more. The manager can't overrule it:
+once those returns cover 5 days, `starting_pace` has no effect. So one very slow job of 5 m or more
+can keep work from a weaver, and the only remedy is to correct that return.
+
 ## What's proved, checked and tested
 The rules are numbered as in NOTES.md. A proof covers the calls that return, so it doesn't rule out
 a 500, and it takes the store library's word for what its tables do.
@@ -100,8 +104,8 @@ weavers and rounds.
   later than that day, and the quote is at most a week after it.
 - The planner is given every active weaver, with their stored loom, round and offered days. A day is
   taken just when an open job has the loom.
-- The formula for a pace is the one in NOTES.md. Looking up a weaver's returns finds none but their
-  last ten.
+- The formula for a pace is the one in NOTES.md. Looking up a weaver's returns finds just their
+  last ten of 5 m or more.
 
 That no loom is given more than its room is checked on every call, and the proofs of the quote's
 limits rest on that check. This list is about the planner's answer. That the routes save and send

@@ -4,6 +4,9 @@ import ./cloth { Metres, Pace }
 // Only the latest returns count, so that the estimate follows a weaver who speeds up or slows down.
 pub const returns_counted = 10
 
+// A shorter job is mostly setting up the loom, so it says little about a weaver's pace.
+pub const shortest_counted: Metres = 5
+
 // Until their returns cover this many days, a weaver's starting pace stands in for the rest. That
 // keeps one short, fiddly job from deciding their pace.
 const days_to_trust: Days = 5

@@ -59,7 +59,7 @@ pub type JobKey = (Text, Text)  // the order and the weaver
 pub data JobIndexes {
   weaver: store.Index<(Text, Date)>,       // by weaver and day of collection
   open: store.Index<Text>,                 // those that aren't returned, by weaver
-  returns: store.Index<(Text, Date)>,      // by weaver and day of return
+  returns: store.Index<(Text, Date)>,      // those that set a pace, by weaver and day of return
   deliveries: store.Index<(Text, Date)>,   // the open jobs, by round and day
   collections: store.Index<(Text, Date)>,  // the same
 }
@@ -69,7 +69,7 @@ pub JobIndexes is store.Indexes<JobKey, Job> {
     (_, weaver) = key
     @weaver.add((weaver, job.schedule.collection))
     if job.returned is some(returned) {
-      @returns.add((weaver, returned.date))
+      if job.metres >= pace.shortest_counted { @returns.add((weaver, returned.date)) }
       return
     }
 
