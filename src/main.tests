@@ -435,6 +435,37 @@ test "a job of under 5 m is recent work, but doesn't set a pace" {
   })
 }
 
+// ## Overdue cloth
+
+test "a weaver whose cloth missed the van is passed over" {
+  with_mill(mill => {
+    first = mill.sam.post("/orders", plain_order(20))
+    expect first.text_at("jobs.0.weaver") == mill.ann.id
+    expect mill.sam.post("/orders", plain_order(60)).text_at("jobs.0.weaver") == mill.bo.id
+    move_clock(day * 5)  // Ann's cloth was due yesterday, and Bo's is due on the 9th.
+
+    order = mill.sam.post("/orders", plain_order(20))
+    expect order.text_at("jobs.0.weaver") == mill.bo.id
+    expect order.text_at("jobs.0.delivery") == "2027-03-09"
+    expect order.json_at("jobs.0.days") == `["2027-03-10","2027-03-11"]`
+    expect order.text_at("jobs.0.collection") == "2027-03-12"
+    expect mill.sam.get("/orders/{first.text_at("id")}").body == first.body
+  })
+}
+
+test "an overdue weaver has no free days until the cloth is back" {
+  with_ann_alone(mill => {
+    order = mill.sam.post("/orders", plain_order(20))
+    move_clock(day * 4)
+    expect mill.quote_for(20) == "2027-03-12"
+    move_clock(day)
+    expect mill.quote_for(20) == "no_room"
+    expect mill.sam.post("/orders", plain_order(20)).text_at("error") == "no_room"
+    expect mill.record_return(order, `{"days_worked":2}`).status() == 204
+    expect mill.quote_for(20) == "2027-03-12"
+  })
+}
+
 // ## Sheets
 
 test "a weaver's work list has their pieces, and not the customer" {
