@@ -33,6 +33,7 @@ SPEC.md is a short brief, so these are guesses that the owner should confirm.
 5. I'm only booked on days that I offered, for one job at a time, and with enough days for my pace.
 6. I'm only given cloth that my loom can weave.
 7. No other weaver can see or change my days and my work.
+8. I'm never given new work while cloth of mine is overdue.
 
 ## Other rules
 - Days change at midnight UTC. The van may call at any hour, so yarn never goes on today's van, and

@@ -42,8 +42,14 @@ fn Ledger.is_loom_busy(self, weaver: Str, date: Date) -> Bool {
   })
 }
 
+pub fn Ledger.is_overdue(self, weaver: Str) -> Bool {
+  @open.any(((_, job)) => job.weaver == weaver and job.collection < march(@today))
+}
+
 // The first day by which this weaver could have all of the cloth back, if they wove it alone.
 pub fn Ledger.could_finish(self, weaver: Str, metres: Metres, yarn_ready: Int) -> Date? {
+  if @is_overdue(weaver) { return none }
+
   var has_yarn = false, woven = 0
   for day in max(yarn_ready, @today + 1)..@today + 60 {
     date = march(day)
@@ -61,7 +67,7 @@ pub fn Ledger.could_finish(self, weaver: Str, metres: Metres, yarn_ready: Int) -
   none
 }
 
-// Expects an order's reply to keep rules 1 to 5 in NOTES.md, and records its jobs.
+// Expects an order's reply to keep rules 1 to 5 and 8 in NOTES.md, and records its jobs.
 pub fn Ledger.book(edit self, order: Order, lines: [Line], yarn_ready: Int) {
   expect order.lengths.map(length => Line {
     metres: length.metres,
@@ -81,6 +87,7 @@ pub fn Ledger.book(edit self, order: Order, lines: [Line], yarn_ready: Int) {
   for job in order.jobs {
     expect job.metres
       == pieces.filter(piece => piece.weaver == job.weaver).sum(piece => piece.metres)
+    expect not @is_overdue(job.weaver)
     expect is_van_day(job.delivery) and is_van_day(job.collection)
     expect job.delivery > march(@today) and job.delivery >= march(yarn_ready)
     expect job.days.all(

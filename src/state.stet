@@ -59,6 +59,7 @@ pub type JobKey = (Text, Text)  // the order and the weaver
 pub data JobIndexes {
   weaver: store.Index<(Text, Date)>,       // by weaver and day of collection
   open: store.Index<Text>,                 // those that aren't returned, by weaver
+  due: store.Index<(Text, Date)>,          // the same, by weaver and day of collection
   returns: store.Index<(Text, Date)>,      // those that set a pace, by weaver and day of return
   deliveries: store.Index<(Text, Date)>,   // the open jobs, by round and day
   collections: store.Index<(Text, Date)>,  // the same
@@ -74,6 +75,7 @@ pub JobIndexes is store.Indexes<JobKey, Job> {
     }
 
     @open.add(weaver)
+    @due.add((weaver, job.schedule.collection))
     @deliveries.add((job.round, job.schedule.delivery))
     @collections.add((job.round, job.schedule.collection))
   }
@@ -128,6 +130,16 @@ pub fn State.open_jobs(self, weaver: Str) -> List<(JobKey, Job)> {
   }
 
   @jobs.all_with_key(it => it.open, weaver).to_list()
+}
+
+// Whether the weaver still has cloth that the van should have collected before today.
+pub fn State.is_overdue(self, weaver: Str, today: Date) -> Bool {
+  claim result == any order: Text {
+    @open_job(order, weaver) is some(job) and job.schedule.collection < today
+  }
+
+  due_first = @jobs.all_by(it => it.due).under(weaver).limit(1).to_list()
+  due_first.any(((_, job)) => job.schedule.collection < today)
 }
 
 pub const database = saved_state.Database<State>.new()
@@ -257,6 +269,11 @@ pub State is saved_state.Stored {
     are_active = all_new_jobs(before, after, ((_, id), _, _) => weavers.get(id)?.is_active == true)
     kept_are_active = tx.keeps_rule("a closed account gets no new work", are_active)
     proved require kept_are_active
+
+    none_is_overdue =
+      all_new_jobs(before, after, ((_, id), _, _) => not before.is_overdue(id, today))
+    kept_none_is_overdue = tx.keeps_rule("an overdue weaver gets no new work", none_is_overdue)
+    proved require kept_none_is_overdue
 
     are_in_time = all_new_orders(before, after, (_, order) => job_rules.is_in_time(order))
     kept_are_in_time = tx.keeps_rule("an order is quoted by the date that it's wanted", are_in_time)

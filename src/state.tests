@@ -205,6 +205,19 @@ test "a booking can't be late, or go to someone who has left" {
     == "a closed account gets no new work"
 }
 
+test "a weaver gets no new work from the day after their cloth was due, until it's back" {
+  var state = mill(), earlier = draft_on([-2])
+  (due, is_back) = (each(-1..=2), each(false, true))
+  earlier.jobs["ann"].schedule.collection = march(due)
+  if is_back {
+    earlier.jobs["ann"].returned = Return { date: march(1), days_worked: 1 }
+  }
+
+  earlier.save(edit state)
+  expect broken_by_manager(state, after => sound_draft().save(edit after, "2"))
+    == if due < 1 and not is_back { "an overdue weaver gets no new work" } else { "" }
+}
+
 test "an order can't be removed once its yarn may have left" {
   var booked = mill(), draft = sound_draft()
   day = each(0..=2)
