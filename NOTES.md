@@ -12,8 +12,6 @@ SPEC.md is a short brief, so these are guesses that the owner should confirm.
 - **What becomes of a job whose weaver has left?** It stays on the van's sheets, and its order keeps
   its quote. Once any of the order's yarn has gone out, only a false return clears the job. Staff
   could instead be allowed to take it back and have it booked again.
-- **Should a weaver with overdue cloth get new work?** They do, as if their loom were empty, so the
-  new quote may be too early. They could instead be passed over until the cloth is back.
 - **May a return be taken back?** Its date and days can be corrected, but one that's entered on the
   wrong job is final. That job leaves the van's sheets, and its days can be booked again.
 - **How is a manager removed?** They can't be. Starting with a new `MANAGER_NAME` adds another, but
@@ -40,7 +38,10 @@ SPEC.md is a short brief, so these are guesses that the owner should confirm.
   nothing is booked on a job's own delivery or collection day.
 - Yarn goes on the last van before the job's first day. A job takes whole days, as early as it can.
 - A job holds its loom from its first day to its last, even over days off. An early return frees the
-  days that are left, and a late one doesn't hold up new bookings.
+  days that are left.
+- A weaver is overdue while they have an unreturned job whose collection day is before today. Orders
+  and quotes treat them as having no free days. They still count as having a suitable loom, so the
+  refusal is `no_room` or `too_late`. Their existing jobs don't move.
 - "Little work" is the fewest metres due for collection in the last 90 days or later. That weaver is
   filled first, then the next, unless the order only fits when it's divided some other way. A tie
   goes to whoever joined first.

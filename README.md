@@ -80,6 +80,7 @@ a 500, and it takes the store library's word for what its tables do.
 - A job is on days that its weaver offered, has the loom to itself, and has enough days at the pace
   that they had when it was booked (5). Its days stay on offer until it's returned.
 - A job suits its weaver's loom and round until it's returned (6). Only an active weaver gets one.
+- A weaver gets no new job while they have one that was due for collection before today (8).
 - The quoted date is no later than `wanted_by`.
 - Rounds and orders never change. A job only changes by being returned, and only goes with its
   order, before its yarn has left.
@@ -102,8 +103,8 @@ weavers and rounds.
   isn't refused, if nothing else has changed.
 - If one weaver could finish the whole order by some day, it doesn't get `no_room`, `earliest` is no
   later than that day, and the quote is at most a week after it.
-- The planner is given every active weaver, with their stored loom, round and offered days. A day is
-  taken just when an open job has the loom.
+- The planner is given every active weaver, with their stored loom, round and offered days, or no
+  days if they're overdue. A day is taken just when an open job has the loom.
 - The formula for a pace is the one in NOTES.md. Looking up a weaver's returns finds just their
   last ten of 5 m or more.
 

@@ -90,20 +90,25 @@ fn days_of(state: State, id: Str) -> List<Day> {
   days
 }
 
-// The candidate has the loom, the round, the pace and the days of an active weaver.
-spec fn is_stored(candidate: Candidate, state: State) -> Bool {
+// The candidate has the loom, the round and the pace of an active weaver, and has their days unless
+// they're overdue.
+spec fn is_stored(candidate: Candidate, state: State, today: Date) -> Bool {
   state.weavers.row(candidate.weaver) is some(weaver)
     and weaver.is_active
     and candidate.loom == weaver.loom
     and state.rounds.row(weaver.round) is some(round)
     and candidate.diary.timetable == round.weekdays
     and candidate.diary.pace == pace_of(state, candidate.weaver, weaver)
-    and are_days_of(candidate.diary.days, state, candidate.weaver)
+    and if state.is_overdue(candidate.weaver, today) {
+      candidate.diary.days.is_empty()
+    } else {
+      are_days_of(candidate.diary.days, state, candidate.weaver)
+    }
 }
 
 fn candidate_for(state: State, id: Str, weaver: Weaver, today: Date) -> Candidate {
   proved require state.weavers.row(id) == weaver and weaver.is_active
-  claim result.weaver == id and is_stored(result, state)
+  claim result.weaver == id and is_stored(result, state, today)
 
   round = state.rounds.get(weaver.round) else panic("a weaver is always on a round")
   Candidate {
@@ -113,13 +118,15 @@ fn candidate_for(state: State, id: Str, weaver: Weaver, today: Date) -> Candidat
     diary: Diary {
       timetable: round.weekdays,
       pace: pace_of(state, id, weaver),
-      days: days_of(state, id),
+      // Nobody knows when an overdue weaver's loom will be free.
+      days: if state.is_overdue(id, today) { [] } else { days_of(state, id) },
     },
   }
 }
 
 fn candidates(state: State, today: Date) -> List<Candidate> {
-  claim planning.are_different(result) and every candidate in result { is_stored(candidate, state) }
+  claim planning.are_different(result)
+    and every candidate in result { is_stored(candidate, state, today) }
   claim every id: Text {
     if state.weavers.row(id) is some(weaver) and weaver.is_active {
       any candidate in result { candidate.weaver == id }
@@ -201,6 +208,10 @@ pub fn plan(state: State, wanted: Wanted, today: Date) -> Plan {
   claim if succeeds and wanted.wanted_by is some(day) { result.quote <= day }
   claim if succeeds {
     every booking in result.bookings { is_bookable(booking, wanted, state) }
+  }
+
+  claim if succeeds {
+    every booking in result.bookings { not state.is_overdue(booking.weaver, today) }
   }
 
   claim if succeeds and is_valid(state) {

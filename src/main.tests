@@ -753,7 +753,9 @@ fn set_up_weaver(name: Str) -> Customer {
   today = time.days_between(march(0), time.date(Clock.now()))
   _ = offer(weaver, today, today + 20)
   _ = weaver.client.delete("/weavers/{weaver.id}/days/{march(today + 20)}")
-  dates = ",\"yarn_ready\":\"{march(today)}\",\"wanted_by\":\"{march(today + 20)}\""
+
+  // This job starts late, so that its weaver isn't overdue when the test sends orders of its own.
+  dates = ",\"yarn_ready\":\"{march(today + 11)}\",\"wanted_by\":\"{march(today + 20)}\""
   suit = twill(`[{"metres":12,"matching_set":"suit"},{"metres":8}]`, dates)
   for path in ["/quotes", "/orders"] { _ = sam.post(path, suit) }
   order = sam.post("/orders", plain_order(10))
