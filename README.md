@@ -48,7 +48,7 @@ only once.
 | `GET /rounds/:id/sheets/:day` | sales | What to `deliver` and `collect`, and what's `overdue` |
 | `POST /weavers` | manager | `name`, `password`, `round`, `loom`, `starting_pace` in metres a day |
 | `PUT /weavers/:id` | manager | `round`, `loom`, `starting_pace` |
-| `GET /weavers` | sales | Each weaver, with their `pace` and `recent_work` |
+| `GET /weavers` | sales | Each weaver, with their `pace`, `recent_work`, and whether they're `overdue` |
 | `GET /weavers/:id`, and its `/days` and `/jobs` | that weaver, sales | Their details, days and open jobs |
 | `POST /weavers/:id/days` | that weaver, manager | Offers more `days` |
 | `DELETE /weavers/:id/days/:day` | that weaver, manager | Withdraws a day that isn't booked |

@@ -466,6 +466,27 @@ test "an overdue weaver has no free days until the cloth is back" {
   })
 }
 
+test "a weaver's details say whether they're overdue, wherever they're shown" {
+  with_mill(mill => {
+    for metres in [20, 60] {
+      expect mill.sam.post("/orders", plain_order(metres)).status() == 201
+    }
+
+    move_clock(day * 4)
+    expect mill.details_of(mill.ann).json_at("overdue") == "false"
+    move_clock(day)
+    expect mill.details_of(mill.ann).json_at("overdue") == "true"
+    expect mill.details_of(mill.bo).json_at("overdue") == "false"
+
+    all = mill.sam.get("/weavers")
+    expect all.json_at("weavers.0.overdue") == "true"
+    expect all.json_at("weavers.1.overdue") == "false"
+    edited = mill.boss.put("/weavers/{mill.ann.id}", "\{{details(mill.round, "double")}}")
+    expect edited.json_at("overdue") == "true"
+    expect post_weaver(mill.boss, "cy", mill.round).json_at("overdue") == "false"
+  })
+}
+
 // ## Sheets
 
 test "a weaver's work list has their pieces, and not the customer" {
@@ -596,7 +617,9 @@ fn Mill.expect_to_agree_with(self, ledger: Ledger) {
     expect days.json_at("offered") == json.encode(offered.map(((_, date)) => date).sorted())
     expect days.json_at("booked")
       == json.encode(ledger.booked(weaver.id).filter(date => date >= today))
-    expect weaver.client.get(path).json_at("pace") == "{Metres.units(ledger.pace(weaver.id))}"
+    shown = weaver.client.get(path)
+    expect shown.json_at("pace") == "{Metres.units(ledger.pace(weaver.id))}"
+    expect shown.json_at("overdue") == "{ledger.is_overdue(weaver.id)}"
 
     jobs =
       ledger.open.filter(((_, job)) => job.weaver == weaver.id).sorted_by(((_, job)) => job.days[0])

@@ -27,10 +27,12 @@ pub data WeaverView is Json {
   loom: Loom,
   starting_pace: Pace,
   pace: Pace,
+  overdue: Bool,
   recent_work: Metres,
 }
 
 fn view(state: State, id: Str, weaver: Weaver, now: Moment) -> WeaverView {
+  today = time.date(now)
   WeaverView {
     id,
     name: weaver.name,
@@ -38,7 +40,8 @@ fn view(state: State, id: Str, weaver: Weaver, now: Moment) -> WeaverView {
     loom: weaver.loom,
     starting_pace: weaver.starting_pace,
     pace: booking.pace_of(state, id, weaver),
-    recent_work: booking.recent_work(state, id, time.date(now)),
+    overdue: state.is_overdue(id, today),
+    recent_work: booking.recent_work(state, id, today),
   }
 }
 
