@@ -1,27 +1,9 @@
 # Notes
 
 ## Open questions
-SPEC.md is a short brief, so these are guesses that the owner should confirm.
-- **What may fairness cost?** An order may finish up to 7 days later than it could have, so that
-  its work goes to weavers who have had little. The order's `wanted_by` date cuts that short.
-- **May an unmarked length be cut?** Yes, into pieces of at least 5 m. To keep a length whole, mark
-  it as a matching set of its own.
-- **What happens when a weaver falls ill, or a van doesn't run?** Nothing is rebooked. A booked day
-  can't be withdrawn, and a quote never moves. Staff can cancel the order and enter it again, but
-  only until its first yarn goes out.
-- **What becomes of a job whose weaver has left?** It stays on the van's sheets, and its order keeps
-  its quote. Once any of the order's yarn has gone out, only a false return clears the job. Staff
-  could instead be allowed to take it back and have it booked again.
-- **May a return be taken back?** Its date and days can be corrected, but one that's entered on the
-  wrong job is final. That job leaves the van's sheets, and its days can be booked again.
-- **How is a manager removed?** They can't be. Starting with a new `MANAGER_NAME` adds another, but
-  neither can close the other's account or reset their password.
-- **Is it enough to fit nearly every order?** One that would fill the looms to within a few percent
-  can get a later date than it needs, or be refused. An exact search could hold up every other
-  booking for far too long.
-- **Can cloth come back short?** A return is of the whole job, at the length that was booked.
-- **May a weaver guess how busy the others are?** No reply shows another's days or work. But work is
-  shared out, so the jobs that a weaver gets, or doesn't, hint at the others' free days.
+- **Should the server refuse to start with no manager?** A new store that's started without
+  `MANAGER_NAME` runs with no accounts at all, until it's started with one. Rule 10 is taken to
+  apply from the first manager on.
 
 ## Rules that must always hold
 1. The lengths given to the weavers add up exactly to what the customer ordered.
@@ -32,6 +14,9 @@ SPEC.md is a short brief, so these are guesses that the owner should confirm.
 6. I'm only given cloth that my loom can weave.
 7. No other weaver can see or change my days and my work.
 8. I'm never given new work while cloth of mine is overdue.
+9. Taking back a return never puts two jobs on my loom at once, or books me on a coming day that I
+   don't offer.
+10. The mill always has a manager who can log in.
 
 ## Other rules
 - Days change at midnight UTC. The van may call at any hour, so yarn never goes on today's van, and
@@ -45,6 +30,11 @@ SPEC.md is a short brief, so these are guesses that the owner should confirm.
 - "Little work" is the fewest metres due for collection in the last 90 days or later. That weaver is
   filled first, then the next, unless the order only fits when it's divided some other way. A tie
   goes to whoever joined first.
+- An order may finish up to 7 days later than it could have, so that its work goes to weavers who
+  have had little. The order's `wanted_by` date cuts that short.
+- An unmarked length may be cut, into pieces of at least 5 m. To keep a length whole, mark it as a
+  matching set of its own.
+- It's enough to fit nearly every order, with the limit that README.md gives.
 - Pace is the metres of the last 10 returns over their days worked, rounded down to a centimetre,
   and at least 1 cm. Until those cover 5 days, the starting pace stands in for the rest. A new pace
   doesn't move existing bookings.
@@ -53,6 +43,14 @@ SPEC.md is a short brief, so these are guesses that the owner should confirm.
 - A return is dated after its delivery and no later than today, which is the default. Its days
   worked may be fractions, and can't be more than the weaver had the yarn. Sending it again corrects
   it, and keeps its date unless another is given.
+- A return is of the whole job, at the length that was booked.
+- The manager may take back a return, even if the weaver's account is closed. The job is then open
+  just as it was booked, and is no part of the pace. That's refused with `cannot_reopen` if another
+  open job holds the loom on any day from its first to its last, if one of its days from today on is
+  no longer offered, or if the weaver's round or loom no longer suits it.
+- Nothing is rebooked for illness, a weaver who has left or a van that doesn't run. A booked day
+  can't be withdrawn, and a quote never moves. Staff can cancel the order and enter it again, but
+  only until its first yarn goes out.
 - A matching set's name is lower-case letters, digits and hyphens, and only applies within its
   order.
 - A canceled order is removed, and no longer counts as anyone's work.
@@ -60,7 +58,10 @@ SPEC.md is a short brief, so these are guesses that the owner should confirm.
   it no longer suits a job, until those jobs are returned.
 - Closing a weaver's account is final. They get no new work, and their open jobs stay on the van's
   sheets.
-- Weavers aren't shown the customer.
+- A manager may close the account of a manager who was added before them, but not their own or a
+  later manager's. Nobody may reset a manager's password. Starting the server with a closed
+  manager's name doesn't bring them back.
+- Weavers aren't shown the customer. A weaver may guess from their own jobs how busy the others are.
 - A session ends 30 days after its login.
 - Limits: 500 weavers, 1,000 rounds, days offered up to 366 days ahead, 200 lengths in an order,
   100,000 m in a length, a starting pace of 1,000 m, and 1,000 days worked on a job.
