@@ -95,6 +95,14 @@ pub fn offers_booked_days(state: State, id: Str) -> Bool {
   state.open_jobs(id).all(((_, job)) => is_on_offered_days(job, offered))
 }
 
+// Whether the weaver offers each of a job's days from today on.
+pub fn offers_coming_days(state: State, id: Str, job: Job, today: Date) -> Bool {
+  claim result == every day in job.schedule.days { day < today or state.offers_day(id, day) }
+
+  offered = state.offered_days(id)
+  job.schedule.days.all(day => day < today or offered.has(day))
+}
+
 pub spec fn are_apart(one: Schedule, other: Schedule) -> Bool {
   one.days[one.days.size - 1] < other.days[0] or other.days[other.days.size - 1] < one.days[0]
 }

@@ -171,7 +171,7 @@ pub State is saved_state.Stored {
       tx.keeps_rule("only a weaver or the manager changes their days", are_own_days)
     proved require kept_are_own_days
 
-    // These two are only checked, since a proof doesn't know that `tx.role` is the route's
+    // These three are only checked, since a proof doesn't know that `tx.role` is the route's
     // caller's.
     is_same_work = orders.all_changes(before.orders, (_, _, _) => false)
       and jobs.all_changes(before.jobs, (_, _, _) => false)
@@ -184,8 +184,17 @@ pub State is saved_state.Stored {
       tx.role >= access.manager_role or is_same_mill,
     )
 
-    // The rules below look at an order and its jobs as they're made, which is enough given these
-    // two.
+    keeps_returns = jobs.all_changes(before.jobs, (_, old_job, new_job) => {
+      old_job?.returned is none or new_job?.returned is not none
+    })
+
+    tx.guard_rule(
+      "only the manager takes back a return",
+      tx.role >= access.manager_role or keeps_returns,
+    )
+
+    // The rules below look at an order as it's made, and at a job as it's made or opened again,
+    // which is enough given these two.
     orders_are_fixed = orders.all_changes(
       before.orders,
       (id, old_order, new_order) => old_order is none
@@ -198,14 +207,13 @@ pub State is saved_state.Stored {
     jobs_are_fixed = jobs.all_changes(
       before.jobs,
       ((id, _), old_job, new_job) => match (old_job, new_job) {
-        (some(was), some(job)) =>
-          job == Job { ..was, returned: job.returned } and job.returned is not none
+        (some(was), some(job)) => job == Job { ..was, returned: job.returned }
         (none, _) => orders.has(id) and not before.orders.has(id) and new_job?.returned is none
         (some(was), none) => not orders.has(id) and today < was.schedule.delivery
       },
     )
     kept_jobs_are_fixed = tx.keeps_rule(
-      "a job comes and goes with its order, and only changes by being returned",
+      "a job comes and goes with its order, and only its return changes",
       jobs_are_fixed,
     )
     proved require kept_jobs_are_fixed
@@ -234,7 +242,7 @@ pub State is saved_state.Stored {
     )
     proved require kept_fit_the_van
 
-    looms_suit = all_new_jobs(
+    looms_suit = all_opened_jobs(
       before,
       after,
       ((_, id), order, job) => weavers.get(id) is some(weaver)
@@ -246,15 +254,24 @@ pub State is saved_state.Stored {
       )
     tx.guard_rule("a job suits its weaver's loom and round", looms_suit)
 
-    days_are_offered = all_new_jobs(
+    days_are_offered = all_opened_jobs(
       before,
       after,
       ((_, id), _, job) => job_rules.is_on_offered_days(job, after.offered_days(id)),
     ) and offers.all_changes(before.offers, (id, _, _) => job_rules.offers_booked_days(after, id))
     tx.guard_rule("a booked day is on offer", days_are_offered)
 
+    // Taking back a return puts the job's past days back on offer. It mustn't do that to the rest.
+    were_offered = all_opened_jobs(before, after, (key, _, job) => {
+      not before.jobs.has(key) or job_rules.offers_coming_days(before, key.1, job, today)
+    })
+
+    kept_were_offered =
+      tx.keeps_rule("a job is only opened again if its coming days were on offer", were_offered)
+    proved require kept_were_offered
+
     are_alone =
-      all_new_jobs(before, after, (key, _, job) => job_rules.has_loom_to_itself(after, key, job))
+      all_opened_jobs(before, after, (key, _, job) => job_rules.has_loom_to_itself(after, key, job))
     tx.guard_rule("a loom has one job at a time", are_alone)
 
     // A later return may change the pace, but that doesn't move a booking.
@@ -299,5 +316,13 @@ fn all_new_jobs(before: State, after: State, rule: fn(JobKey, Order, Job) -> Boo
   after.jobs.all_changes(before.jobs, (key, old_job, new_job) => {
     (none, some(job)) = (old_job, new_job) else return true
     after.orders.read(key.0, order => rule(key, order, job)) == true
+  })
+}
+
+// The same for each job that's new, or whose return is taken back.
+fn all_opened_jobs(before: State, after: State, rule: fn(JobKey, Order, Job) -> Bool) -> Bool {
+  after.jobs.all_changes(before.jobs, (key, _, row) => {
+    job = row else return true
+    job.returned is not none or after.orders.read(key.0, order => rule(key, order, job)) == true
   })
 }

@@ -125,7 +125,7 @@ test "what's booked stays booked" {
   var booked = mill()
   sound_draft().save(edit booked)
   order_rule = "an order never changes, and is only removed with its jobs"
-  job_rule = "a job comes and goes with its order, and only changes by being returned"
+  job_rule = "a job comes and goes with its order, and only its return changes"
   expect broken_by_manager(booked, state => state.jobs.put(("1", "ann"), job_of(14))) == job_rule
   expect broken_by_manager(booked, state => state.jobs.put(("1", "bo"), job_of(1))) == job_rule
   expect broken_by_manager(booked, state => state.jobs.remove(("1", "ann"))) == job_rule
@@ -232,7 +232,7 @@ test "an order can't be removed once its yarn may have left" {
     == if day > 1 {
       ""
     } else {
-      "a job comes and goes with its order, and only changes by being returned"
+      "a job comes and goes with its order, and only its return changes"
     }
 }
 
@@ -256,4 +256,55 @@ test "a weaver can't change anyone's work, and sales staff can't change a weaver
   east = Round { name: "East Side", weekdays: [:monday] }
   expect broken_by(mill(), "sam", access.sales_role, state => state.rounds.put("east", east))
     == managers_rule
+}
+
+// Ann has returned a job that was booked for these days.
+fn mill_with_return(days: [Int]) -> State {
+  var state = mill(), draft = draft_on(days)
+  draft.jobs["ann"].returned = Return { date: march(1), days_worked: 1 }
+  draft.save(edit state)
+  state
+}
+
+fn reopen(edit state: State) {
+  _ = state.jobs.update(("1", "ann"), job => job.returned = none)
+}
+
+test "only the manager takes back a return, and the rest of the job stays as it was" {
+  returned = mill_with_return([5, 7])
+  expect broken_by_manager(returned, reopen) == ""
+  expect broken_by(returned, "sam", access.sales_role, reopen)
+    == "only the manager takes back a return"
+  expect broken_by_manager(returned, state => state.jobs.put(("1", "ann"), job_of(15)))
+    == "a job comes and goes with its order, and only its return changes"
+}
+
+test "a job that's opened again can't share a loom, or be on one that doesn't suit it" {
+  var returned = mill_with_return([5, 7])
+  day = each(4..=8)
+  draft_on([day]).save(edit returned, "2")
+  expect broken_by_manager(returned, reopen)
+    == if 5 <= day <= 7 { "a loom has one job at a time" } else { "" }
+
+  _ = returned.weavers.update("ann", weaver => weaver.loom.width = :single)
+  expect broken_by_manager(returned, reopen) == "a job suits its weaver's loom and round"
+}
+
+test "a job that's opened again can put its past days back on offer, but no others" {
+  day = each(0..=2)
+  var returned = mill_with_return([day, 7])
+  returned.offers.put("ann", Offer { days: [march(7)] })
+  expect broken_by_manager(returned, reopen) == "a booked day is on offer"
+
+  broken = broken_by_manager(returned, state => {
+    reopen(edit state)
+    state.offers.put("ann", Offer { days: [march(day), march(7)] })
+  })
+
+  expect broken
+    == if day < 1 {
+      ""
+    } else {
+      "a job is only opened again if its coming days were on offer"
+    }
 }

@@ -11,14 +11,14 @@ pub spec fn is_valid(state: State) -> Bool {
     }
 }
 
-// A job has its order and its weaver. Until it's returned, it suits that weaver's loom and round,
-// and its days are on offer.
+// A job has its order and its weaver, and doesn't end before it starts. While it's open, it suits
+// that weaver's loom and round, and its days are on offer.
 spec fn is_supported(state: State, key: JobKey, job: Job) -> Bool {
   state.orders.row(key.0) is some(order)
     and state.weavers.row(key.1) is some(weaver)
+    and job.schedule.days[0] <= job.schedule.days[job.schedule.days.size - 1]
     and if job.returned is none {
-      job.schedule.days[0] <= job.schedule.days[job.schedule.days.size - 1]
-        and job.round == weaver.round
+      job.round == weaver.round
         and weaver.loom.width == order.wanted.width
         and weaver.loom.weaves.has(order.wanted.weave)
         and every day in job.schedule.days { state.offers_day(key.1, day) }
