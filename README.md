@@ -57,6 +57,7 @@ only once.
 | `GET /orders`, `GET /orders/:id` | sales | Newest first. Pass a page's `next` as `?from=` |
 | `DELETE /orders/:id` | sales | Cancels an order whose yarn hasn't gone out |
 | `PUT /orders/:id/jobs/:weaver/return` | sales | `days_worked`, and optionally the `date` |
+| `DELETE /orders/:id/jobs/:weaver/return` | manager | Takes back a return, or gives 409 `cannot_reopen` |
 | `GET /healthz` | anyone | Whether the server is up |
 
 A loom's `width` is `single` or `double`, and its `weaves` are among `plain`, `twill`,
@@ -65,7 +66,7 @@ the `error` `no_suitable_loom`, `no_room`, or `too_late` along with the `earlies
 
 A weaver's `pace` comes from their last 10 returns of 5 m or more. The manager can't overrule it:
 once those returns cover 5 days, `starting_pace` has no effect. So one very slow job of 5 m or more
-can keep work from a weaver, and the only remedy is to correct that return.
+can keep work from a weaver, and the only remedy is to correct that return or take it back.
 
 ## What's proved, checked and tested
 The rules are numbered as in NOTES.md. A proof covers the calls that return, so it doesn't rule out
@@ -81,9 +82,11 @@ a 500, and it takes the store library's word for what its tables do.
   that they had when it was booked (5). Its days stay on offer until it's returned.
 - A job suits its weaver's loom and round until it's returned (6). Only an active weaver gets one.
 - A weaver gets no new job while they have one that was due for collection before today (8).
+- A return is only taken back if the job has the loom to itself, still suits that loom and round,
+  and its days from today on were already on offer (9).
 - The quoted date is no later than `wanted_by`.
-- Rounds and orders never change. A job only changes by being returned, and only goes with its
-  order, before its yarn has left.
+- Rounds and orders never change. Nothing about a job changes but its return, and it only goes with
+  its order, before its yarn has left.
 - Only a weaver or the manager changes that weaver's days (7).
 
 The proofs about offered days, overlapping jobs, and suiting the loom and round suppose that the
@@ -91,7 +94,7 @@ stored rows agree with each other (src/validity.stet). That's proved of a new st
 every change, but nothing checks it of a store that was written some other way.
 
 **Only checked, on every write:** only staff change orders and jobs, and only the manager changes
-weavers and rounds.
+weavers and rounds or takes back a return.
 
 ### Plans
 **Proved of every plan,** as well as the above (`plan` in src/planning.stet):

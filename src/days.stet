@@ -73,6 +73,13 @@ pub fn add_days(edit state: State, user: User, id: Str, days: [Date], today: Dat
   view(state, id, today)
 }
 
+// An open job's days stay on offer, but a returned one's may have been forgotten or withdrawn. This
+// puts them back when it's opened again.
+pub fn restore_booked(edit state: State, user: User, id: Str, today: Date) {
+  access.require_own_days(state, user, id)
+  state.offers.put(id, offer_with(state, id, [], today))
+}
+
 data NewDays is Json { days: List<Date> }
 
 fn offer(caller: SignedIn<Text>, request: Request, id: Str, new: NewDays) -> Response {

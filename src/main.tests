@@ -354,9 +354,11 @@ test "canceling frees an order's days, until its yarn goes out" {
 // Leaves Ann as the only weaver.
 fn Mill.close_bo(self) { expect @boss.delete("/accounts/{@bo.id}").status() == 204 }
 
-fn Mill.record_return(self, order: Reply, body: Str) -> Reply {
-  @sam.put("/orders/{order.text_at("id")}/jobs/{order.text_at("jobs.0.weaver")}/return", body)
+fn return_path(order: Reply) -> Text {
+  "/orders/{order.text_at("id")}/jobs/{order.text_at("jobs.0.weaver")}/return"
 }
+
+fn Mill.record_return(self, order: Reply, body: Str) -> Reply { @sam.put(return_path(order), body) }
 
 test "a return sets the weaver's pace, and an early one frees their days" {
   with_mill(mill => {
@@ -484,6 +486,100 @@ test "a weaver's details say whether they're overdue, wherever they're shown" {
     edited = mill.boss.put("/weavers/{mill.ann.id}", "\{{details(mill.round, "double")}}")
     expect edited.json_at("overdue") == "true"
     expect post_weaver(mill.boss, "cy", mill.round).json_at("overdue") == "false"
+  })
+}
+
+// ## Taking back a return
+
+fn Mill.take_back(self, order: Reply) -> Reply { @boss.delete(return_path(order)) }
+
+fn Mill.expect_cannot_reopen(self, order: Reply) {
+  rows = scenarios.stored_rows("jobs") + scenarios.stored_rows("offers")
+  refusal = @take_back(order)
+  expect refusal.status() == 409 and refusal.text_at("error") == "cannot_reopen"
+  expect not rows.is_empty()
+  expect scenarios.stored_rows("jobs") + scenarios.stored_rows("offers") == rows
+}
+
+test "the manager takes back a return, and the job is open as it was booked" {
+  with_ann_alone(mill => {
+    (order, ann) = (mill.sam.post("/orders", plain_order(60)), "/weavers/{mill.ann.id}")
+    work = mill.sam.get("{ann}/jobs")
+    move_clock(day * 4)
+    expect mill.record_return(order, `{"days_worked":3}`).status() == 204
+    expect mill.details_of(mill.ann).json_at("pace") == "16.00"
+
+    for client in [mill.sam, mill.ann.client] {
+      expect client.delete(return_path(order)).status() == 403
+    }
+
+    expect mill.take_back(order).status() == 204
+    kill()
+    start([])
+    expect mill.details_of(mill.ann).json_at("pace") == "10.00"
+    expect mill.sam.get("{ann}/days").json_at("booked") == json.encode(march(5).through(march(8)))
+    expect mill.sam.get("/rounds/{mill.round}/sheets/2027-03-09").text_at("collect.0.order")
+      == order.text_at("id")
+    expect mill.sam.get("{ann}/jobs").body == work.body
+    expect mill.sam.get("/orders/{order.text_at("id")}").body == order.body
+
+    expect mill.take_back(order).status() == 404
+    expect mill.boss.delete(return_path(order).replace(mill.ann.id, mill.bo.id)).status() == 404
+  })
+}
+
+test "a return isn't taken back onto another job's days, or a day that's withdrawn" {
+  with_ann_alone(mill => {
+    order = mill.sam.post("/orders", plain_order(60))
+    move_clock(day * 2)
+    expect mill.record_return(order, `{"days_worked":1}`).status() == 204
+    other = mill.sam.post("/orders", plain_order(10))
+    expect other.json_at("jobs.0.days") == `["2027-03-06"]`
+    mill.expect_cannot_reopen(order)
+
+    expect mill.sam.delete("/orders/{other.text_at("id")}").status() == 204
+    withdrawn = each(8, 3)  // The 3rd is today.
+    expect mill.ann.client.delete("/weavers/{mill.ann.id}/days/{march(withdrawn)}").status() == 204
+    mill.expect_cannot_reopen(order)
+
+    expect offer(mill.ann, withdrawn, withdrawn).status() == 200
+    expect mill.take_back(order).status() == 204
+  })
+}
+
+test "taking back a return needs the loom and the round, but not the days that have passed" {
+  with_ann_alone(mill => {
+    (order, ann) = (mill.sam.post("/orders", plain_order(20)), "/weavers/{mill.ann.id}")
+    move_clock(day * 4)
+    expect mill.record_return(order, `{"days_worked":2}`).status() == 204
+    move_clock(day * 3)
+    expect offer(mill.ann, 62, 62).status() == 200  // This forgets the job's days.
+
+    as_booked = details(mill.round, "double")
+    for changed in [as_booked.replace("twill", "plain"), details(add_round(mill.boss), "double")] {
+      expect mill.boss.put(ann, "\{{changed}}").status() == 200
+      mill.expect_cannot_reopen(order)
+    }
+
+    expect mill.boss.put(ann, "\{{as_booked}}").status() == 200
+    days = mill.sam.get("{ann}/days")
+    expect mill.take_back(order).status() == 204
+    expect mill.sam.get("/rounds/{mill.round}/sheets/2027-03-09").text_at("overdue.0.order")
+      == order.text_at("id")
+    expect mill.details_of(mill.ann).json_at("overdue") == "true"
+    expect mill.sam.get("{ann}/days").body == days.body
+    expect mill.ann.client.delete("{ann}/days/2027-03-20").status() == 204
+  })
+}
+
+test "a return can be taken back after its weaver has left" {
+  with_ann_alone(mill => {
+    order = mill.sam.post("/orders", plain_order(60))
+    move_clock(day * 4)
+    expect mill.record_return(order, `{"days_worked":3}`).status() == 204
+    expect mill.boss.delete("/accounts/{mill.ann.id}").status() == 204
+    expect mill.take_back(order).status() == 204
+    expect mill.sam.get("/rounds/{mill.round}/sheets/2027-03-09").int_at("collect.size") == 1
   })
 }
 

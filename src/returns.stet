@@ -1,14 +1,18 @@
-// The route that records cloth coming back to the mill.
+// The routes that record cloth coming back to the mill, and take back a wrong record.
 import error
 import json { Json }
 import time { Date }
 import server/http { Request, Response, Staff }
 import server/verbs { Verbs }
+import ./access { Manager }
+import ./days
+import ./job_rules
 import ./pace { DaysWorked }
-import ./state { database, Job, Return }
+import ./state { database, Job, JobKey, Return, State }
 
 pub fn add_routes(edit router: http.Router<Text>) {
   router.write("PUT /orders/:id/jobs/:weaver/return", record)
+  router.write("DELETE /orders/:id/jobs/:weaver/return", take_back)
 }
 
 data NewReturn is Json { days_worked: DaysWorked, date: Date? }
@@ -39,6 +43,38 @@ fn record(caller: Staff<Text>, request: Request, id: Str, weaver: Str, new: NewR
       returned: Return { date, days_worked: new.days_worked },
     })
 
+    http.empty(204)
+  })
+}
+
+fn cannot_reopen(why: error.Sentence) -> error.Error { error.conflict(why, code: "cannot_reopen") }
+
+// A return frees the job's loom and days, so any of them may have gone since.
+fn check_reopening(state: State, key: JobKey, job: Job, today: Date) {
+  order = state.orders.get(key.0) else panic("a job has an order")
+  weaver = state.weavers.get(key.1) else panic("a job has a weaver")
+  if not job_rules.has_loom_to_itself(state, key, job) {
+    fail cannot_reopen("Another job has the loom on this one's days.")
+  }
+
+  if not job_rules.offers_coming_days(state, key.1, job, today) {
+    fail cannot_reopen("One of the job's coming days is no longer offered.")
+  }
+
+  if not job_rules.suits(weaver, order, job) {
+    fail cannot_reopen("The weaver's round or loom no longer suits the job.")
+  }
+}
+
+fn take_back(manager: Manager, request: Request, id: Str, weaver: Str) -> Response {
+  database.write(request, manager.caller, (state, tx) => {
+    job = error.found(state.jobs.get((id, weaver)))
+    if job.returned is none { fail error.not_found() }
+
+    today = time.date(tx.now)
+    check_reopening(state, (id, weaver), job, today)
+    state.jobs.put((id, weaver), Job { ..job, returned: none })
+    days.restore_booked(edit state, access.writer(tx), weaver, today)
     http.empty(204)
   })
 }
