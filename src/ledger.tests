@@ -13,7 +13,7 @@ pub data Length { metres: Metres, matching_set: Text?, pieces: List<Piece> }
 pub data Job { weaver: Text, metres: Metres, delivery: Date, days: List<Date>, collection: Date }
 pub data Order is Json { id: Text, finishing_date: Date, lengths: List<Length>, jobs: List<Job> }
 
-pub data Return { weaver: Text, metres: Metres, days_worked: Int }
+pub data Return { order: Text, job: Job, days_worked: Int }
 
 // A test makes too few returns for any but the last ten to drop out of a weaver's pace.
 pub data Ledger {
@@ -27,9 +27,9 @@ fn is_van_day(date: Date) -> Bool { date.weekday() == 2 or date.weekday() == 5 }
 
 // In centimetres a day, for a starting pace of 10 m.
 pub fn Ledger.pace(self, weaver: Str) -> Int {
-  own = @returns.filter(returned => returned.weaver == weaver and returned.metres >= 5)
+  own = @returns.filter(returned => returned.job.weaver == weaver and returned.job.metres >= 5)
   days = own.sum(returned => returned.days_worked)
-  (own.sum(returned => returned.metres.units) + 1_000 * max(5 - days, 0)) / max(days, 5)
+  (own.sum(returned => returned.job.metres.units) + 1_000 * max(5 - days, 0)) / max(days, 5)
 }
 
 pub fn Ledger.booked(self, weaver: Str) -> List<Date> {
@@ -40,6 +40,13 @@ fn Ledger.is_loom_busy(self, weaver: Str, date: Date) -> Bool {
   @open.any(((_, job)) => {
     job.weaver == weaver and job.days.any(day => day <= date) and job.days.any(day => day >= date)
   })
+}
+
+// Whether a returned job could be open again, and keep rule 9.
+pub fn Ledger.could_reopen(self, job: Job) -> Bool {
+  span = job.days[0].through(job.days[job.days.size - 1])
+  not span.any(day => @is_loom_busy(job.weaver, day))
+    and job.days.all(day => day < march(@today) or @offered.has((job.weaver, day)))
 }
 
 pub fn Ledger.is_overdue(self, weaver: Str) -> Bool {

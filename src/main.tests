@@ -634,7 +634,8 @@ fn Mill.weavers(self) -> List<HomeWeaver> { [@ann, @bo] }
 
 // A session lasts 30 days.
 fn Mill.log_in_again(edit self) {
-  (@sam, @ann.client, @bo.client) = (log_in("sam"), log_in("ann"), log_in("bo"))
+  (@boss, @sam) = (log_in("boss"), log_in("sam"))
+  (@ann.client, @bo.client) = (log_in("ann"), log_in("bo"))
 }
 
 // Orders up to three lengths. It's only refused if neither weaver could have done it alone.
@@ -693,7 +694,7 @@ fn Mill.end_a_job(self, edit ledger: Ledger, edit rng: random.Rng) {
     days_worked = 1 + rng.below(days_held)
     body = json.object().put("days_worked", days_worked).finish()
     expect @sam.put("/orders/{id}/jobs/{job.weaver}/return", body).status() == 204
-    ledger.returns.push(Return { weaver: job.weaver, metres: job.metres, days_worked })
+    ledger.returns.push(Return { order: id, job, days_worked })
     _ = ledger.open.remove(at)
     return
   }
@@ -702,6 +703,18 @@ fn Mill.end_a_job(self, edit ledger: Ledger, edit rng: random.Rng) {
   has_left = jobs.any(other => other.delivery <= march(ledger.today))
   expect @sam.delete("/orders/{id}").status() == if has_left { 409 } else { 204 }
   if not has_left { ledger.open.retain(((other, _)) => other != id) }
+}
+
+fn Mill.take_back_something(self, edit ledger: Ledger, edit rng: random.Rng) {
+  if ledger.returns.is_empty() { return }
+  at = rng.below(ledger.returns.size)
+  Return { order, job, .. } = copy ledger.returns[at]
+  status = @boss.delete("/orders/{order}/jobs/{job.weaver}/return").status()
+  expect status == if ledger.could_reopen(job) { 204 } else { 409 }
+  if status == 204 {
+    _ = ledger.returns.remove(at)
+    ledger.open.push((order, job))
+  }
 }
 
 fn Mill.expect_to_agree_with(self, ledger: Ledger) {
@@ -740,11 +753,12 @@ test "the replies agree with a plain ledger, as orders, returns and days go by" 
       for date in march(1).through(march(31)) { ledger.offered.add((weaver.id, date)) }
     }
 
-    for _ in 0..60 {
-      match rng.below(10) {
+    for _ in 0..72 {
+      match rng.below(12) {
         0..=3 => mill.order_something(edit ledger, edit rng)
         4 | 5 => mill.change_days(edit ledger, edit rng)
-        6 | 7 => mill.end_a_job(edit ledger, edit rng)
+        6..=8 => mill.end_a_job(edit ledger, edit rng)
+        9 => mill.take_back_something(edit ledger, edit rng)
         else => {
           move_clock(day * 2)
           ledger.today += 2
@@ -862,6 +876,32 @@ test "a day that's withdrawn as an order comes in is either booked or withdrawn"
   })
 }
 
+test "a return that's taken back as its days are wanted elsewhere gets them, or stays returned" {
+  is_order = each(true, false)
+  with_ann_alone(mill => {
+    order = mill.sam.post("/orders", plain_order(60))
+    move_clock(day * 2)
+    expect mill.record_return(order, `{"days_worked":1}`).status() == 204
+    replies = simulate(only: [], () => tasks.map_index(2, at => {
+      if at == 0 {
+        mill.take_back(order)
+      } else if is_order {
+        mill.sam.post("/orders", plain_order(10))
+      } else {
+        mill.ann.client.delete("/weavers/{mill.ann.id}/days/2027-03-06")
+      }
+    }))
+
+    is_open = replies[0].status() == 204
+    expect is_open or replies[0].text_at("error") == "cannot_reopen"
+    if is_order {
+      expect replies[1].text_at("jobs.0.days.0") == "{march(if is_open { 9 } else { 6 })}"
+    } else {
+      expect replies[1].status() == if is_open { 409 } else { 204 }
+    }
+  })
+}
+
 // The next two tests keep weavers apart. Each has a job that's been returned and one that hasn't.
 fn set_up_weaver(name: Str) -> Customer {
   boss = log_in("boss")
@@ -880,10 +920,7 @@ fn set_up_weaver(name: Str) -> Customer {
   order = sam.post("/orders", plain_order(10))
   _ = sam.get("/rounds/{round}/sheets/{order.text_at("jobs.0.delivery")}")
   wait(day * 5)
-  _ = sam.put(
-    "/orders/{order.text_at("id")}/jobs/{order.text_at("jobs.0.weaver")}/return",
-    `{"days_worked":1}`,
-  )
+  _ = sam.put(return_path(order), `{"days_worked":1}`)
   Customer {
     people: [weaver.client],
     staff: [boss, sam],
