@@ -61,6 +61,8 @@
 - A manager may close the account of a manager who was added before them, but not their own or a
   later manager's. Nobody may reset a manager's password. Starting the server with a closed
   manager's name doesn't bring them back.
+- The order in which managers are added is saved. Any who were saved without it come first, in the
+  order that the clock gave them.
 - Weavers aren't shown the customer. A weaver may guess from their own jobs how busy the others are.
 - A session ends 30 days after its login.
 - Limits: 500 weavers, 1,000 rounds, days offered up to 366 days ahead, 200 lengths in an order,

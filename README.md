@@ -31,6 +31,16 @@ post /orders '{"customer": "Morrison", "cloth": "Moss 12", "width": "double", "w
 The reply has the `finishing_date`, each length's `pieces`, and each weaver's job with its
 `delivery`, `days` and `collection`.
 
+### Replacing a manager
+1. Restart the server on the same data, with a `MANAGER_NAME` that no account has ever had, and a
+   new `MANAGER_PASSWORD`. That adds a second manager.
+2. Log in as the new manager, and find the old one's `id` in `GET /accounts`.
+3. Send `DELETE /accounts/:id`. Their sessions end, and starting the server with their name doesn't
+   bring them back.
+
+A manager can only close the account of one who was added before them, so the newest always stays.
+Nobody can reset a manager's password, so replace one who has lost theirs in the same way.
+
 ## Routes
 Bodies are JSON, lengths are metres to two places, and dates look like 2027-03-01. The manager may
 do all that sales staff may. A write that repeats an `Idempotency-Key` header within a day is done
@@ -125,6 +135,11 @@ weavers do is only tested.
 
 The proof trusts each handler to pass on the real caller, and says nothing of timing. Which jobs a
 weaver is given does depend on the other weavers.
+
+### Managers
+**Proved** (src/access.stet): the test that lets one manager close another's account only passes if
+the caller is a different manager, whose own account is open (10). Which of two managers was added
+first, that the route follows that test, and that a closed manager stays out are only tested.
 
 ### Only tested
 - **Finding a fit when an order needs several looms,** and so its `earliest` date. Orders of up to

@@ -6,5 +6,7 @@ limits src/main.stet
   may read $BACKUP_SENT
   // `including` lets an operator link a subfolder to another disk, which they name in MORE_DATA.
   may edit ($DATA or data) including $MORE_DATA
+  // This permission covers any account, even that of the last manager.
+  only src/access may use members.allowed_by_app
   // A change that skipped its proof would leave `State.rules` only checked.
   nobody may use saved_state.Tx.skip_proof

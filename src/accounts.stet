@@ -21,6 +21,17 @@ pub fn add_routes(edit router: http.Router<Text>) {
   })
 }
 
+// Adds the manager that the settings name, unless that name has been used before.
+pub fn add_manager_from_env() {
+  members.add_admin_from_env_with(
+    "MANAGER_NAME",
+    "MANAGER_PASSWORD",
+    database,
+    access.manager_role,
+    (draft, manager) => draft.state.managers.insert(manager.id, draft.state.managers.size()),
+  )
+}
+
 // server/members limits the rate of logins itself.
 fn log_in(_: Anyone<NoLimit>, request: Request) -> Response {
   members.log_in_by_name(request, database)
@@ -80,9 +91,10 @@ fn reset_password(caller: Staff<Text>, request: Request, id: Str, new: NewPasswo
 fn close(caller: Staff<Text>, request: Request, id: Str) -> Response {
   access.require_manager(caller)
   database.write(request, caller, (state, tx) => {
-    members.disable(edit tx, id, members.as_staff(caller), database)
+    permission = access.permission_to_close(state, caller, tx, id)
+    members.disable(edit tx, id, permission, database)
 
-    // Sales staff have no row.
+    // Only a weaver has a row.
     _ = state.weavers.update(id, weaver => { weaver.is_active = false })
     http.empty(204)
   })

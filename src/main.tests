@@ -92,6 +92,69 @@ test "changing a password takes the old one" {
   })
 }
 
+fn restart_with_manager(name: Str) {
+  start(["MANAGER_NAME={name}", "MANAGER_PASSWORD={name} password"])
+}
+
+data Manager { account: Text, client: TestClient }
+
+// Adds a manager if the name is new. `account` is the path of their account.
+fn manager_named(name: Str) -> Manager {
+  restart_with_manager(name)
+  login = anonymous().post("/login", credentials(name))
+  Manager { account: "/accounts/{login.text_at("id")}", client: as_user(name).with_login(login) }
+}
+
+fn is_shut_out(name: Str) -> Bool {
+  login = anonymous().post("/login", credentials(name))
+  login.status() == 403 and login.text_at("error") == "shut_out"
+}
+
+test "a manager closes the account of an earlier one, who doesn't come back" {
+  with_server(() => {
+    (boss, kate) = (manager_named("boss"), manager_named("kate"))
+    sam = add_sales_staff(kate.client, "sam")
+    expect boss.client.delete(kate.account).status() == 403
+    expect kate.client.delete(kate.account).status() == 403
+    expect sam.delete(boss.account).status() == 403
+    expect kate.client.put("{boss.account}/password", `{"password":"another password"}`).status()
+      == 403
+
+    for _ in 0..2 { expect kate.client.delete(boss.account).status() == 204 }
+    expect boss.client.get("/rounds").status() == 401 and is_shut_out("boss")
+    for name in ["boss", "Boss"] {
+      restart_with_manager(name)
+      expect boss.client.get("/rounds").status() == 401 and is_shut_out("boss")
+      expect kate.client.get("/accounts").int_at("accounts.size") == 3
+    }
+  })
+}
+
+test "only the order in which managers were added counts, even if the clock goes back" {
+  (closer, closed) = (each(0..3), each(0..3))
+  with_server(() => {
+    managers = ["boss", "zoe", "amy"].map(name => {
+      move_clock(day * -1)
+      manager_named(name)
+    })
+
+    expect managers[closer].client.delete(managers[closed].account).status()
+      == if closed < closer { 204 } else { 403 }
+  })
+}
+
+test "managers who all close each other at once leave the newest" {
+  with_server(() => {
+    managers = ["boss", "kate", "lee"].map(name => manager_named(name))
+    _ = simulate(only: [], () => tasks.map_index(9, at => {
+      managers[at / 3].client.delete(managers[at % 3].account)
+    }))
+
+    expect is_shut_out("boss") and is_shut_out("kate")
+    expect log_in("lee").get("/accounts").status() == 200
+  })
+}
+
 // ## Weavers
 
 data HomeWeaver { id: Text, client: TestClient }

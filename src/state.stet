@@ -87,6 +87,9 @@ pub type State {
   pub offers: store.Table<Text, Offer> = store.Table(),  // by weaver
   pub orders: store.Table<Text, Order> = store.Table(),
   pub jobs: store.Table<JobKey, Job, store.InMemory, JobIndexes> = store.Table(),
+
+  // Numbers the managers' accounts as they're added. The oldest may have no row.
+  pub managers: store.Table<Text, Int> = store.Table(),
 }
 
 pub State is store.Tables
@@ -149,8 +152,12 @@ pub State is saved_state.Stored {
 
   fn rules(before: State, after: State, edit tx: Tx) {
     // A new table won't compile until it's listed here.
-    State { rounds, weavers, offers, orders, jobs } = after
+    State { rounds, weavers, offers, orders, jobs, managers } = after
     today = time.date(tx.now)
+
+    managers_are_fixed = managers.all_old_rows(before.managers, _ => false)
+    kept_managers_are_fixed = tx.keeps_rule("a manager's number never changes", managers_are_fixed)
+    proved require kept_managers_are_fixed
 
     // Bookings and quotes rest on a round's days.
     rounds_are_fixed = rounds.all_old_rows(before.rounds, _ => false)

@@ -36,6 +36,14 @@ test "rounds are fixed, and every weaver is on one" {
     == "a weaver is always on a round"
 }
 
+test "a manager keeps their place in the order" {
+  var state = mill()
+  state.managers.put("boss", 0)
+  expect broken_by_manager(state, after => after.managers.put("kate", 1)) == ""
+  expect broken_by_manager(state, after => after.managers.put("boss", 2))
+    == "a manager's number never changes"
+}
+
 test "only a weaver or the manager changes that weaver's days" {
   rule = "only a weaver or the manager changes their days"
   expect broken_by(mill(), "ann", 0, state => state.offers.remove("ann")) == ""
