@@ -89,8 +89,8 @@ a 500, and it takes the store library's word for what its tables do.
 - The yarn goes on a van day after today, once it's ready. Every weaving day is after that, and
   before a van day that collects the cloth by the quoted date (3 and 4).
 - A job is on days that its weaver offered, has the loom to itself, and has enough days at the pace
-  that they had when it was booked (5). Its days stay on offer until it's returned.
-- A job suits its weaver's loom and round until it's returned (6). Only an active weaver gets one.
+  that they had when it was booked (5). Its days stay on offer while it's open.
+- A job suits its weaver's loom and round while it's open (6). Only an active weaver gets a new one.
 - A weaver gets no new job while they have one that was due for collection before today (8).
 - A return is only taken back if the job has the loom to itself, still suits that loom and round,
   and its days from today on were already on offer (9).
@@ -129,9 +129,9 @@ that answer, or that refusal, is only tested.
 **Proved** (src/privacy.stet): what a weaver is told by `/weavers/:id/days` and `/weavers/:id/jobs`,
 for any id, including refusals and the replies to writes, depends only on their own details, days
 and jobs, and on each job's cloth and their pieces of it. So it doesn't depend on another weaver's
-rows, or on the customer. `GET /weavers/:id` depends only on their own details and two lists of
-jobs, which are proved to have none but their own. That those lists are the same whatever other
-weavers do is only tested.
+rows, or on the customer. `GET /weavers/:id` depends only on their own details, their open jobs
+and two other lists of jobs, which are proved to have none but their own. That those two are the
+same whatever other weavers do is only tested.
 
 The proof trusts each handler to pass on the real caller, and says nothing of timing. Which jobs a
 weaver is given does depend on the other weavers.
@@ -151,8 +151,9 @@ first, that the route follows that test, and that a closed manager stays out are
 - Fairness, and adding up a weaver's recent work.
 - Which dates are van days, and putting a weaver's returns into the formula for their pace. The
   planner and the store's rules share that code.
-- Reading requests and writing replies. One test follows weeks of orders, returns and changes of
-  days in a plain ledger.
+- Reading requests and writing replies. One test follows weeks of orders, returns, returns that are
+  taken back, and changes of days in a plain ledger.
+- That taking back a return is only refused for the reasons in NOTES.md.
 - Who may use each route, that closing an account makes its weaver inactive, the dates of returns,
   the van's sheets, and surviving crashes and races.
 

@@ -59,7 +59,7 @@ pub type JobKey = (Text, Text)  // the order and the weaver
 pub data JobIndexes {
   weaver: store.Index<(Text, Date)>,       // by weaver and day of collection
   open: store.Index<Text>,                 // those that aren't returned, by weaver
-  due: store.Index<(Text, Date)>,          // the same, by weaver and day of collection
+  due: store.Index<(Text, Date)>,          // the open jobs, by weaver and day of collection
   returns: store.Index<(Text, Date)>,      // those that set a pace, by weaver and day of return
   deliveries: store.Index<(Text, Date)>,   // the open jobs, by round and day
   collections: store.Index<(Text, Date)>,  // the same
