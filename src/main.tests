@@ -155,6 +155,18 @@ test "managers who all close each other at once leave the newest" {
   })
 }
 
+test "two managers who close each other at once leave the later" {
+  with_server(() => {
+    managers = ["boss", "kate"].map(name => manager_named(name))
+    replies = simulate(only: [], () => tasks.map_index(2, at => {
+      managers[at].client.delete(managers[1 - at].account)
+    }))
+
+    expect replies[1].status() == 204 and is_shut_out("boss")
+    expect log_in("kate").get("/accounts").status() == 200
+  })
+}
+
 // ## Weavers
 
 data HomeWeaver { id: Text, client: TestClient }
