@@ -1,22 +1,25 @@
 # Notes
 
 ## Open questions
-- **Should the server refuse to start with no manager?** A new store that's started without
-  `MANAGER_NAME` runs with no accounts at all, until it's started with one. Rule 10 is taken to
-  apply from the first manager on.
+- **Should cloth that came back early still hold up a rebooked order's date?** A returned job keeps
+  its dates, and `finishing_date` is the last collection among all of the order's jobs. So a job
+  that was returned before its booked collection still counts at that later date.
 
 ## Rules that must always hold
-1. The lengths given to the weavers add up exactly to what the customer ordered.
-2. A matching set is never woven on two looms.
+1. The lengths given to the weavers add up exactly to what the customer ordered, after any number of
+   rebookings.
+2. A matching set is always in one job, so it's never woven on two looms.
 3. I'm never booked to weave until the day after the van has brought my yarn.
-4. The date that we quote is never before the van has collected all of the cloth.
+4. The date that we quote, at first or on rebooking, is never before the van can collect all of the
+   cloth.
 5. I'm only booked on days that I offered, for one job at a time, and with enough days for my pace.
 6. I'm only given cloth that my loom can weave.
 7. No other weaver can see or change my days and my work.
 8. I'm never given new work while cloth of mine is overdue.
 9. Taking back a return never puts two jobs on my loom at once, or books me on a coming day that I
    don't offer.
-10. The mill always has a manager who can log in.
+10. Once the mill has been given a manager, it always has one who can log in.
+11. Rebooking one job never changes another, and a refused rebooking changes nothing.
 
 ## Other rules
 - Days change at midnight UTC. The van may call at any hour, so yarn never goes on today's van, and
@@ -31,7 +34,7 @@
   filled first, then the next, unless the order only fits when it's divided some other way. A tie
   goes to whoever joined first.
 - An order may finish up to 7 days later than it could have, so that its work goes to weavers who
-  have had little. The order's `wanted_by` date cuts that short.
+  have had little. A new order's `wanted_by` date cuts that short.
 - An unmarked length may be cut, into pieces of at least 5 m. To keep a length whole, mark it as a
   matching set of its own.
 - It's enough to fit nearly every order, with the limit that README.md gives.
@@ -43,14 +46,17 @@
 - A return is dated after its delivery and no later than today, which is the default. Its days
   worked may be fractions, and can't be more than the weaver had the yarn. Sending it again corrects
   it, and keeps its date unless another is given.
-- A return is of the whole job, at the length that was booked.
+- A return is of the whole job, at the length that it has now. Cloth that's short is rebooked.
 - The manager may take back a return, even if the weaver's account is closed. The job is then open
-  just as it was booked, and is no part of the pace. That's refused with `cannot_reopen` if another
-  open job holds the loom on any day from its first to its last, if one of its days from today on is
-  no longer offered, or if the weaver's round or loom no longer suits it.
-- Nothing is rebooked for illness, a weaver who has left or a van that doesn't run. A booked day
-  can't be withdrawn, and a quote never moves. Staff can cancel the order and enter it again, but
-  only until its first yarn goes out.
+  with the length and dates that it has, and is no part of the pace. That's refused with
+  `cannot_reopen` if another open job holds the loom on any day from its first to its last, if one
+  of its days from today on is no longer offered, or if the weaver's round or loom no longer suits
+  it.
+- A booked day can't be withdrawn, and a finishing date only moves when the manager rebooks a job.
+  `first_quoted` never does.
+- An order can be canceled until the yarn goes out for one of the jobs that it has now.
+- The jobs that an order starts with have their weaver's id. One that's made by rebooking has an id
+  that the order has never had, so a weaver may have several jobs on one order.
 - A matching set's name is lower-case letters, digits and hyphens, and only applies within its
   order.
 - A canceled order is removed, and no longer counts as anyone's work.
@@ -64,6 +70,29 @@
 - The order in which managers are added is saved. Any who were saved without it come first, in the
   order that the clock gave them.
 - Weavers aren't shown the customer. A weaver may guess from their own jobs how busy the others are.
+- A new store that's started without `MANAGER_NAME` runs with no manager until it's given one.
 - A session ends 30 days after its login.
 - Limits: 500 weavers, 1,000 rounds, days offered up to 366 days ahead, 200 lengths in an order,
   100,000 m in a length, a starting pace of 1,000 m, and 1,000 days worked on a job.
+
+### Rebooking
+- The manager may rebook an open or a returned job, even if the weaver's account is closed.
+- The weaver keeps a finished piece, but none of a matching set unless all of it is finished. Of any
+  other unfinished piece they keep what's woven, less whatever it takes to leave 5 m to rebook, or
+  none if that comes to under 5 m.
+- `woven` is about the job as it is now, and the default is none. So rebooking a job a second time
+  without it gives up what was kept the first time.
+- A job that keeps nothing is removed, along with any return, and counts toward nothing. Any other
+  shrinks to what's kept, for pace and recent work too. A returned one keeps its dates. An open one
+  gives up its days after today, and is collected by its round's first van after today, unless it
+  was due sooner. What it keeps is already woven, so it needn't have enough days for the pace.
+- `away_until` withdraws the weaver's days from today through that date, except those that an open
+  job still has afterwards. A date in the past withdraws none.
+- What's left of each piece is then planned as a length of a new order, and may go to the same
+  weaver. Anyone who was overdue before the call still counts as overdue. The yarn waits for both
+  the call's `yarn_ready` and the order's own, and a later rebooking doesn't remember the call's.
+- Fairness never takes the rest past the order's present `finishing_date`. If that date can't be
+  met, it finishes as early as it can. `wanted_by` plays no part.
+- `finishing_date` becomes the last collection among the order's jobs, which may be sooner than it
+  was. Overdue cloth counts as collected by its round's first van after today.
+- A rebooked length lists the other jobs' pieces first, then what was kept, and then the new ones.
