@@ -28,8 +28,8 @@ post /orders '{"customer": "Morrison", "cloth": "Moss 12", "width": "double", "w
               {"metres": 30}]}'
 ```
 
-The reply has the `finishing_date`, each length's `pieces`, and each weaver's job with its
-`delivery`, `days` and `collection`.
+The reply has the `finishing_date`, each length's `pieces`, and each job with its `delivery`,
+`days` and `collection`. A job's id is shown as `job`, there and on work lists and the van's sheets.
 
 ### Replacing a manager
 1. Restart the server on the same data, with a `MANAGER_NAME` that no account has ever had, and a
@@ -66,8 +66,8 @@ only once.
 | `POST /quotes` | sales | The same body. Returns the `finishing_date`, and books nothing |
 | `GET /orders`, `GET /orders/:id` | sales | Newest first. Pass a page's `next` as `?from=` |
 | `DELETE /orders/:id` | sales | Cancels an order whose yarn hasn't gone out |
-| `PUT /orders/:id/jobs/:weaver/return` | sales | `days_worked`, and optionally the `date` |
-| `DELETE /orders/:id/jobs/:weaver/return` | manager | Takes back a return, or gives 409 `cannot_reopen` |
+| `PUT /orders/:id/jobs/:job/return` | sales | `days_worked`, and optionally the `date` |
+| `DELETE /orders/:id/jobs/:job/return` | manager | Takes back a return, or gives 409 `cannot_reopen` |
 | `GET /healthz` | anyone | Whether the server is up |
 
 A loom's `width` is `single` or `double`, and its `weaves` are among `plain`, `twill`,

@@ -4,8 +4,8 @@ import ./cloth { Metres, Pace }
 import ./diary { Day, Diary }
 import ./job_rules
 import ./pace { Sample }
-import ./planning { Booking, Candidate, Plan, Wanted }
-import ./state { Job, JobKey, Name, Order, State, Weaver }
+import ./planning { Booking, Candidate, Piece, Plan, Wanted }
+import ./state { Job, JobKey, JobPiece, Name, Order, State, Weaver, weaver_of }
 import ./validity { is_valid }
 import ./van
 
@@ -13,7 +13,7 @@ import ./van
 const recent_days = 90
 
 pub fn recent_jobs(state: State, weaver: Str, today: Date) -> List<(JobKey, Job)> {
-  claim every (key, job) in result { key.1 == weaver and state.jobs.row(key) == job }
+  claim every (key, job) in result { state.own_job(key, weaver) == job }
 
   since = van.days_after(today, -recent_days)
   state.jobs.all_by(it => it.weaver).under(weaver).from((weaver, since)).to_list()
@@ -27,15 +27,14 @@ pub fn recent_work(state: State, weaver: Str, today: Date) -> Metres {
 pub fn latest_returns(state: State, weaver: Str) -> List<(JobKey, Job)> {
   claim result.size <= 10
   claim every (key, job) in result {
-    key.1 == weaver and state.jobs.row(key) == job and job.returned is not none
+    state.own_job(key, weaver) == job and job.returned is not none
   }
 
   claim every (_, job) in result { job.metres >= 5 }
 
   // A return of 5 m or more is only left out for ten that are at least as late.
   claim every key: JobKey {
-    if key.1 == weaver
-        and state.jobs.row(key) is some(job)
+    if state.own_job(key, weaver) is some(job)
         and job.metres >= 5
         and job.returned is some(returned)
         and not result.has((key, job)) {
@@ -64,8 +63,8 @@ spec fn is_on_loom(job: Job, date: Date) -> Bool {
 // The diary has just the days on offer, and each is taken just if an open job is on the loom then.
 spec fn are_days_of(days: [Day], state: State, id: Str) -> Bool {
   days.map(day => day.date) == state.offered_days(id) and every day in days {
-    day.is_taken == any order: Text {
-      state.open_job(order, id) is some(job) and is_on_loom(job, day.date)
+    day.is_taken == any key: JobKey {
+      state.open_job(key, id) is some(job) and is_on_loom(job, day.date)
     }
   }
 }
@@ -160,8 +159,8 @@ spec fn is_bookable(booking: Booking, wanted: Wanted, state: State) -> Bool {
 // The booking's days are on offer, and are apart from those of the weaver's open jobs.
 spec fn has_free_days(booking: Booking, state: State) -> Bool {
   (every day in booking.schedule.days { state.offers_day(booking.weaver, day) })
-    and every order: Text {
-      if state.open_job(order, booking.weaver) is some(job) {
+    and every key: JobKey {
+      if state.open_job(key, booking.weaver) is some(job) {
         job_rules.are_apart(booking.schedule, job.schedule)
       }
     }
@@ -184,12 +183,12 @@ proof fn diary_shows_free_days(state: State, candidate: Candidate, booking: Book
     booking.schedule.days[0] <= booking.schedule.days[j]
   }
 
-  prove every order: Text {
-    if state.open_job(order, booking.weaver) is some(job) {
+  prove every key: JobKey {
+    if state.open_job(key, booking.weaver) is some(job) {
       job_rules.are_apart(booking.schedule, job.schedule)
     }
   } by {
-    if state.open_job(order, booking.weaver) is some(job) {
+    if state.open_job(key, booking.weaver) is some(job) {
       prove state.offers_day(booking.weaver, job.schedule.days[0])
     }
   }
@@ -237,6 +236,7 @@ spec fn is_job_for(booking: Booking, job: Job, state: State) -> Bool {
   job.metres == booking.metres
     and job.schedule == booking.schedule
     and job.returned is none
+    and job.rebooked_to is none
     and state.weavers.row(booking.weaver) is some(weaver)
     and job.round == weaver.round
 }
@@ -254,6 +254,14 @@ spec fn only_adds(after: State, before: State, id: Str, bookings: [Booking]) -> 
   }
 }
 
+// The jobs that an order starts with have their weaver's id.
+fn first_pieces(pieces: [List<Piece>]) -> List<List<JobPiece>> {
+  pieces.map(of_length => of_length.map(piece => JobPiece {
+    job: piece.weaver,
+    metres: piece.metres,
+  }))
+}
+
 pub fn save(
   edit state: State,
   id: Str,
@@ -265,7 +273,7 @@ pub fn save(
   claim (old state).orders.row(id) is none and state.orders.differs_only_at((old state).orders, id)
   claim state.orders.row(id) is some(order)
     and order.wanted == wanted
-    and order.pieces == made.pieces
+    and order.pieces == first_pieces(made.pieces)
     and order.quote == made.quote
   claim every booking in made.bookings { state.jobs.row((id, booking.weaver)) is not none }
   claim only_adds(state, old state, id, made.bookings)
@@ -274,7 +282,7 @@ pub fn save(
     customer,
     cloth_name,
     wanted,
-    pieces: made.pieces,
+    pieces: first_pieces(made.pieces),
     quote: made.quote,
   })
 

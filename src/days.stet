@@ -5,7 +5,7 @@ import time { Date }
 import server/http { Request, Response, SignedIn }
 import server/verbs { Verbs }
 import ./access { User }
-import ./state { database, Offer, State }
+import ./state { database, JobKey, Offer, State }
 
 const max_days_ahead = 366
 
@@ -18,8 +18,8 @@ pub fn add_routes(edit router: http.Router<Text>) {
 pub data DaysView is Json { offered: List<Date>, booked: List<Date> }
 
 spec fn is_booked(state: State, id: Str, day: Date) -> Bool {
-  any order: Text {
-    state.open_job(order, id) is some(job) and job.schedule.days.has(day)
+  any key: JobKey {
+    state.open_job(key, id) is some(job) and job.schedule.days.has(day)
   }
 }
 

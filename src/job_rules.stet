@@ -3,26 +3,29 @@
 import time { Date }
 import ./cloth { Metres, Pace }
 import ./diary { Schedule }
-import ./planning
-import ./state { Job, JobKey, Order, State, Weaver }
+import ./state { Job, JobKey, JobPiece, Order, State, Weaver, weaver_of }
 import ./van
 
 // Whether an order's pieces make up its lengths, and each has a job.
 pub fn adds_up(state: State, id: Str, order: Order) -> Bool {
   every at, length in order.wanted.lengths {
     order.pieces[at].sum(piece => piece.metres) == length.metres
-      and order.pieces[at].all(piece => state.jobs.has((id, piece.weaver)))
+      and order.pieces[at].all(piece => state.jobs.has((id, piece.job)))
   }
 }
 
-// Whether a job is for some cloth, and for just its weaver's pieces.
-pub fn is_their_share(weaver: Str, order: Order, job: Job) -> Bool {
-  claim result == (job.metres > 0 and job.metres == planning.total_for(order.pieces, weaver))
+pub spec fn share_of(pieces: [List<JobPiece>], job: Str) -> Metres {
+  pieces.sum(of_length => of_length.sum(piece => if piece.job == job { piece.metres } else { 0 }))
+}
+
+// Whether a job is for some cloth, and for just its pieces.
+pub fn is_its_share(id: Str, order: Order, job: Job) -> Bool {
+  claim result == (job.metres > 0 and job.metres == share_of(order.pieces, id))
 
   var share: Metres = 0
   for of_length in order.pieces {
     for piece in of_length {
-      if piece.weaver == weaver { share += piece.metres }
+      if piece.job == id { share += piece.metres }
     }
   }
 
@@ -35,7 +38,7 @@ pub fn keeps_sets_together(order: Order) -> Bool {
       one.matching_set != other.matching_set
         or (order.pieces[a].size == 1
           and order.pieces[b].size == 1
-          and order.pieces[a][0].weaver == order.pieces[b][0].weaver)
+          and order.pieces[a][0].job == order.pieces[b][0].job)
     }
   }
 }
@@ -60,9 +63,9 @@ pub fn suits(weaver: Weaver, order: Order, job: Job) -> Bool {
 
 // Whether a weaver with these details could still do each job that they haven't returned.
 pub fn suits_open_jobs(state: State, id: Str, weaver: Weaver) -> Bool {
-  claim result == every order_id: Text {
-    if state.open_job(order_id, id) is some(job) {
-      state.orders.row(order_id) is some(order) and suits(weaver, order, job)
+  claim result == every key: JobKey {
+    if state.open_job(key, id) is some(job) {
+      state.orders.row(key.0) is some(order) and suits(weaver, order, job)
     }
   }
 
@@ -85,8 +88,8 @@ pub fn is_on_offered_days(job: Job, offered: [Date]) -> Bool {
 
 // Whether each job that a weaver hasn't returned is still on days that they offer.
 pub fn offers_booked_days(state: State, id: Str) -> Bool {
-  claim result == every order: Text {
-    if state.open_job(order, id) is some(job) {
+  claim result == every key: JobKey {
+    if state.open_job(key, id) is some(job) {
       every day in job.schedule.days { state.offers_day(id, day) }
     }
   }
@@ -109,14 +112,14 @@ pub spec fn are_apart(one: Schedule, other: Schedule) -> Bool {
 
 // Whether no other job is on the weaver's loom from this job's first day to its last.
 pub fn has_loom_to_itself(state: State, key: JobKey, job: Job) -> Bool {
-  claim result == every order: Text {
-    if order != key.0 and state.open_job(order, key.1) is some(other) {
+  claim result == every other_key: JobKey {
+    if other_key != key and state.open_job(other_key, weaver_of(key, job)) is some(other) {
       are_apart(job.schedule, other.schedule)
     }
   }
 
   (first, last) = (job.schedule.first_day(), job.schedule.last_day())
-  state.open_jobs(key.1).all(((other_key, other)) => {
+  state.open_jobs(weaver_of(key, job)).all(((other_key, other)) => {
     other_key == key or other.schedule.last_day() < first or last < other.schedule.first_day()
   })
 }

@@ -430,7 +430,7 @@ test "canceling frees an order's days, until its yarn goes out" {
 fn Mill.close_bo(self) { expect @boss.delete("/accounts/{@bo.id}").status() == 204 }
 
 fn return_path(order: Reply) -> Text {
-  "/orders/{order.text_at("id")}/jobs/{order.text_at("jobs.0.weaver")}/return"
+  "/orders/{order.text_at("id")}/jobs/{order.text_at("jobs.0.job")}/return"
 }
 
 fn Mill.record_return(self, order: Reply, body: Str) -> Reply { @sam.put(return_path(order), body) }
@@ -700,6 +700,22 @@ test "the van's sheet has the day's calls, and cloth that's overdue" {
     expect mill.sam.get("{sheets}/2027-03-09").int_at("overdue.size") == 1
     expect mill.record_return(order, `{"days_worked":2}`).status() == 204
     expect mill.sam.get("{sheets}/2027-03-09").int_at("overdue.size") == 0
+  })
+}
+
+test "the jobs that an order starts with are shown with their weaver's id" {
+  with_mill(mill => {
+    order = mill.sam.post("/orders", plain_order(40, `,"wanted_by":"2027-03-05"`))
+    sheet = mill.sam.get("/rounds/{mill.round}/sheets/2027-03-02")
+    for at, weaver in mill.weavers() {
+      for field in ["job", "weaver"] {
+        expect order.text_at("jobs.{at}.{field}") == weaver.id
+        expect order.text_at("lengths.0.pieces.{at}.{field}") == weaver.id
+        expect sheet.text_at("deliver.{at}.{field}") == weaver.id
+      }
+
+      expect weaver.client.get("/weavers/{weaver.id}/jobs").text_at("jobs.0.job") == weaver.id
+    }
   })
 }
 

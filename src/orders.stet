@@ -7,8 +7,8 @@ import server/verbs { Verbs }
 import ./booking
 import ./cloth { Metres, SetName, Weave, Width }
 import ./diary { Schedule }
-import ./planning { Lengths, Piece, Plan, Refusal, Wanted }
-import ./state { database, Name, Return, State }
+import ./planning { Lengths, Plan, Refusal, Wanted }
+import ./state { database, Name, Return, State, weaver_of }
 import ./van
 
 pub fn add_routes(edit router: http.Router<Text>) {
@@ -21,9 +21,11 @@ pub fn add_routes(edit router: http.Router<Text>) {
   })
 }
 
-data LengthView { metres: Metres, matching_set: SetName?, pieces: List<Piece> }
+data PieceView { job: Text, weaver: Text, metres: Metres }
+data LengthView { metres: Metres, matching_set: SetName?, pieces: List<PieceView> }
 
 data JobView {
+  job: Text,
   weaver: Text,
   metres: Metres,
   delivery: Date,
@@ -46,18 +48,31 @@ data OrderView is Json {
 
 fn view(state: State, id: Str) -> OrderView {
   order = error.found(state.orders.get(id))
+  jobs = state.jobs.all().under(id).to_list().map(((key, job)) => {
+    Schedule { delivery, days, collection } = job.schedule
+    JobView {
+      job: key.1,
+      weaver: weaver_of(key, job),
+      metres: job.metres,
+      delivery,
+      days,
+      collection,
+      returned: job.returned,
+    }
+  })
+
+  weavers = Map.of(jobs, each => (each.job, each.weaver))
   lengths = List.filled_by(order.pieces.size, at => {
     length = order.wanted.lengths[at]
     LengthView {
       metres: length.metres,
       matching_set: length.matching_set,
-      pieces: order.pieces[at],
+      pieces: order.pieces[at].map(piece => PieceView {
+        job: piece.job,
+        weaver: weavers[piece.job],
+        metres: piece.metres,
+      }),
     }
-  })
-
-  jobs = state.jobs.all().under(id).to_list().map((((_, weaver), job)) => {
-    Schedule { delivery, days, collection } = job.schedule
-    JobView { weaver, metres: job.metres, delivery, days, collection, returned: job.returned }
   })
 
   OrderView {

@@ -11,7 +11,7 @@ import ./access { User }
 import ./booking
 import ./days
 import ./sheets { own_pieces }
-import ./state { Order, State }
+import ./state { JobKey, Order, State }
 import ./weavers
 
 // The user is a weaver, and has the same details, days and jobs in both stores.
@@ -19,21 +19,21 @@ spec fn look_alike(one: State, other: State, user: User) -> Bool {
   user.role == 0
     and one.weavers.row(user.id) == other.weavers.row(user.id)
     and one.offers.row(user.id) == other.offers.row(user.id)
-    and every order: Text {
-      one.jobs.row((order, user.id)) == other.jobs.row((order, user.id))
-        and if one.jobs.row((order, user.id)) is not none {
-          ask_the_same(one.orders.row(order), other.orders.row(order), user.id)
+    and every key: JobKey {
+      one.own_job(key, user.id) == other.own_job(key, user.id)
+        and if one.own_job(key, user.id) is not none {
+          ask_the_same(one.orders.row(key.0), other.orders.row(key.0), key.1)
         }
     }
 }
 
-// The two orders are for the same cloth, and give the weaver the same pieces.
-spec fn ask_the_same(one: Order?, other: Order?, weaver: Str) -> Bool {
+// The two orders are for the same cloth, and give the job the same pieces.
+spec fn ask_the_same(one: Order?, other: Order?, job: Str) -> Bool {
   one is some(a)
     and other is some(b)
     and a.cloth_name == b.cloth_name
     and a.wanted.weave == b.wanted.weave
-    and own_pieces(a, weaver) == own_pieces(b, weaver)
+    and own_pieces(a, job) == own_pieces(b, job)
 }
 
 type Outcome<T> = replied(T) | refused(error.Error)
@@ -133,13 +133,11 @@ pub fn details_are_private(
 }
 
 proof fn same_open_jobs(one: State, other: State, weaver: Text) {
-  require every order: Text {
-    one.jobs.row((order, weaver)) == other.jobs.row((order, weaver))
-  }
+  require every key: JobKey { one.own_job(key, weaver) == other.own_job(key, weaver) }
 
   claim one.open_jobs(weaver) == other.open_jobs(weaver)
 
-  same_members_sorted(one.open_jobs(weaver), other.open_jobs(weaver), (a, b) => a.0.0 < b.0.0)
+  same_members_sorted(one.open_jobs(weaver), other.open_jobs(weaver), (a, b) => a.0 < b.0)
 }
 
 proof fn same_tickets(one: State, other: State, user: User) {

@@ -8,29 +8,30 @@ import ./access { Manager }
 import ./days
 import ./job_rules
 import ./pace { DaysWorked }
-import ./state { database, Job, JobKey, Return, State }
+import ./state { database, Job, JobKey, Return, State, weaver_of }
 
 pub fn add_routes(edit router: http.Router<Text>) {
-  router.write("PUT /orders/:id/jobs/:weaver/return", record)
-  router.write("DELETE /orders/:id/jobs/:weaver/return", take_back)
+  router.write("PUT /orders/:id/jobs/:job/return", record)
+  router.write("DELETE /orders/:id/jobs/:job/return", take_back)
 }
 
 data NewReturn is Json { days_worked: DaysWorked, date: Date? }
 
 // A second call replaces the first, which is how a slip is corrected.
-fn record(caller: Staff<Text>, request: Request, id: Str, weaver: Str, new: NewReturn) -> Response {
+fn record(caller: Staff<Text>, request: Request, id: Str, job: Str, new: NewReturn) -> Response {
+  key: JobKey = (id, job)
   database.write(request, caller, (state, tx) => {
-    job = error.found(state.jobs.get((id, weaver)))
+    stored = error.found(state.jobs.get(key))
     today = time.date(tx.now)
-    date = new.date else job.returned?.date else today
-    if date <= job.schedule.delivery or date > today {
+    date = new.date else stored.returned?.date else today
+    if date <= stored.schedule.delivery or date > today {
       fail error.conflict(
         "Cloth comes back after its yarn is delivered, and by today.",
         code: "bad_date",
       )
     }
 
-    days_held = time.days_between(job.schedule.delivery, date) + 1
+    days_held = time.days_between(stored.schedule.delivery, date) + 1
     if new.days_worked.units > days_held * 100 {
       fail error.conflict(
         "The weaver only had the yarn for {days_held} days.",
@@ -38,10 +39,7 @@ fn record(caller: Staff<Text>, request: Request, id: Str, weaver: Str, new: NewR
       )
     }
 
-    state.jobs.put((id, weaver), Job {
-      ..job,
-      returned: Return { date, days_worked: new.days_worked },
-    })
+    state.jobs.put(key, Job { ..stored, returned: Return { date, days_worked: new.days_worked } })
 
     http.empty(204)
   })
@@ -52,12 +50,12 @@ fn cannot_reopen(why: error.Sentence) -> error.Error { error.conflict(why, code:
 // A return frees the job's loom and days, so any of them may have gone since.
 fn check_reopening(state: State, key: JobKey, job: Job, today: Date) {
   order = state.orders.get(key.0) else panic("a job has an order")
-  weaver = state.weavers.get(key.1) else panic("a job has a weaver")
+  weaver = state.weavers.get(weaver_of(key, job)) else panic("a job has a weaver")
   if not job_rules.has_loom_to_itself(state, key, job) {
     fail cannot_reopen("Another job has the loom on this one's days.")
   }
 
-  if not job_rules.offers_coming_days(state, key.1, job, today) {
+  if not job_rules.offers_coming_days(state, weaver_of(key, job), job, today) {
     fail cannot_reopen("One of the job's coming days is no longer offered.")
   }
 
@@ -66,15 +64,16 @@ fn check_reopening(state: State, key: JobKey, job: Job, today: Date) {
   }
 }
 
-fn take_back(manager: Manager, request: Request, id: Str, weaver: Str) -> Response {
+fn take_back(manager: Manager, request: Request, id: Str, job: Str) -> Response {
+  key: JobKey = (id, job)
   database.write(request, manager.caller, (state, tx) => {
-    job = error.found(state.jobs.get((id, weaver)))
-    if job.returned is none { fail error.not_found() }
+    stored = error.found(state.jobs.get(key))
+    if stored.returned is none { fail error.not_found() }
 
     today = time.date(tx.now)
-    check_reopening(state, (id, weaver), job, today)
-    state.jobs.put((id, weaver), Job { ..job, returned: none })
-    days.restore_booked(edit state, access.writer(tx), weaver, today)
+    check_reopening(state, key, stored, today)
+    state.jobs.put(key, Job { ..stored, returned: none })
+    days.restore_booked(edit state, access.writer(tx), weaver_of(key, stored), today)
     http.empty(204)
   })
 }

@@ -6,7 +6,7 @@ import server/http { Request, SignedIn, Staff }
 import server/verbs { Verbs }
 import ./access { User }
 import ./cloth { Length, Metres, SetName, Weave }
-import ./state { database, Job, JobKey, Order, State }
+import ./state { database, Job, JobKey, Order, State, weaver_of }
 import ./van
 
 pub fn add_routes(edit router: http.Router<Text>) {
@@ -17,6 +17,7 @@ pub fn add_routes(edit router: http.Router<Text>) {
 // This leaves out the customer, and the other weavers' shares.
 pub data Ticket {
   order: Text,
+  job: Text,
   cloth: Text,
   weave: Weave,
   metres: Metres,
@@ -28,35 +29,36 @@ pub data Ticket {
 
 pub data WorkList is Json { jobs: List<Ticket> }
 
-// The size and the matching set of each of a weaver's pieces.
-pub spec fn own_pieces(order: Order, weaver: Str) -> [(Metres, SetName?)] {
+// The size and the matching set of each of a job's pieces.
+pub spec fn own_pieces(order: Order, job: Str) -> [(Metres, SetName?)] {
   range_list(0, order.pieces.size).flat_map(at => {
     order.pieces[at]
-      .filter(piece => piece.weaver == weaver)
+      .filter(piece => piece.job == job)
       .map(piece => (piece.metres, order.wanted.lengths[at].matching_set))
   })
 }
 
-fn pieces_for(order: Order, weaver: Str) -> List<Length> {
-  claim result.map(piece => (piece.metres, piece.matching_set)) == own_pieces(order, weaver)
+fn pieces_for(order: Order, job: Str) -> List<Length> {
+  claim result.map(piece => (piece.metres, piece.matching_set)) == own_pieces(order, job)
 
   var found = List<Length>()
   for at, length in order.wanted.lengths {
     for piece in order.pieces[at] {
-      if piece.weaver == weaver { found.push(Length { ..length, metres: piece.metres }) }
+      if piece.job == job { found.push(Length { ..length, metres: piece.metres }) }
     }
   }
 
   found
 }
 
-fn ticket(order_id: Str, order: Order, weaver: Str, job: Job) -> Ticket {
+fn ticket(key: JobKey, order: Order, job: Job) -> Ticket {
   Ticket {
-    order: order_id,
+    order: key.0,
+    job: key.1,
     cloth: order.cloth_name,
     weave: order.wanted.weave,
     metres: job.metres,
-    pieces: pieces_for(order, weaver),
+    pieces: pieces_for(order, key.1),
     delivery: job.schedule.delivery,
     days: job.schedule.days,
     collection: job.schedule.collection,
@@ -71,13 +73,14 @@ pub fn tickets(state: State, weaver: Str) -> List<Ticket> {
       and is_ticket_for(found, jobs[at].0, order, jobs[at].1)
   }
 
-  state.open_jobs(weaver).map((((order_id, _), job)) => {
-    ticket(order_id, state.orders.get(order_id) else panic("a job has an order"), weaver, job)
+  state.open_jobs(weaver).map(((key, job)) => {
+    ticket(key, state.orders.get(key.0) else panic("a job has an order"), job)
   })
 }
 
 pub spec fn is_ticket_for(found: Ticket, key: JobKey, order: Order, job: Job) -> Bool {
   found.order == key.0
+    and found.job == key.1
     and found.cloth == order.cloth_name
     and found.weave == order.wanted.weave
     and found.metres == job.metres
@@ -96,16 +99,17 @@ fn work_list(caller: SignedIn<Text>, request: Request, id: Str) -> WorkList {
   database.read(request, state => work_for(state, access.reader(caller), id))
 }
 
-data Stop { weaver: Text, name: Text, order: Text, cloth: Text, metres: Metres }
+data Stop { weaver: Text, name: Text, order: Text, job: Text, cloth: Text, metres: Metres }
 
 data Sheet is Json { deliver: List<Stop>, collect: List<Stop>, overdue: List<Stop> }
 
 fn stops(state: State, jobs: [(JobKey, Job)]) -> List<Stop> {
-  jobs.map((((order, weaver), job)) => Stop {
-    weaver,
-    name: state.weavers.get(weaver)?.name else panic("a job has a weaver"),
-    order,
-    cloth: state.orders.read(order, row => copy row.cloth_name) else panic("a job has an order"),
+  jobs.map(((key, job)) => Stop {
+    weaver: weaver_of(key, job),
+    name: state.weavers.get(weaver_of(key, job))?.name else panic("a job has a weaver"),
+    order: key.0,
+    job: key.1,
+    cloth: state.orders.read(key.0, row => copy row.cloth_name) else panic("a job has an order"),
     metres: job.metres,
   })
 }

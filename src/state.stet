@@ -8,7 +8,7 @@ import ./cloth { Loom, Metres }
 import ./diary { Schedule }
 import ./job_rules
 import ./pace { DaysWorked }
-import ./planning { Piece, Wanted }
+import ./planning { Wanted }
 import ./validity { is_valid }
 import ./van { Timetable }
 
@@ -37,24 +37,39 @@ pub WeaverIndexes is store.Indexes<Text, Weaver> {
 // The days on which a weaver can work, in order, including those that are booked.
 pub data Offer { days: List<Date> } where every i in 1..days.size { days[i - 1] < days[i] }
 
+// The part of one length that's in one job.
+pub data JobPiece { job: Text, metres: Metres }
+
+// This was saved under another name when every job had its weaver's id.
+pub JobPiece is store.Row { job as "weaver" }
+
 // `pieces` has a list for each of the wanted lengths.
 pub data Order {
   customer: Name,
   cloth_name: Name,
   wanted: Wanted,
-  pieces: List<List<Piece>>,
+  pieces: List<List<JobPiece>>,
   quote: Date,
 } where pieces.size == wanted.lengths.size
 
 pub data Return { date: Date, days_worked: DaysWorked }
 
-// One weaver's share of one order.
-pub data Job { round: Text, metres: Metres, schedule: Schedule, returned: Return? = none }
+// Some of one order's cloth, which one weaver weaves between two calls of the van.
+pub data Job {
+  round: Text,
+  metres: Metres,
+  schedule: Schedule,
+  returned: Return? = none,
+  rebooked_to: Text? = none,  // The weaver, if rebooking made this job. Read it with `weaver_of`.
+}
 
 // The van may leave at any hour of its day.
 pub fn Job.has_yarn_left(self, today: Date) -> Bool { @schedule.delivery <= today }
 
-pub type JobKey = (Text, Text)  // the order and the weaver
+pub type JobKey = (Text, Text)  // the ids of the order and the job
+
+// The jobs that an order starts with have their weaver's id.
+pub fn weaver_of(key: JobKey, job: Job) -> Text { job.rebooked_to else key.1 }
 
 pub data JobIndexes {
   weaver: store.Index<(Text, Date)>,       // by weaver and day of collection
@@ -67,7 +82,7 @@ pub data JobIndexes {
 
 pub JobIndexes is store.Indexes<JobKey, Job> {
   fn add_keys(edit self, key: JobKey, job: Job) {
-    (_, weaver) = key
+    weaver = weaver_of(key, job)
     @weaver.add((weaver, job.schedule.collection))
     if job.returned is some(returned) {
       if job.metres >= pace.shortest_counted { @returns.add((weaver, returned.date)) }
@@ -117,19 +132,24 @@ pub fn State.offered_days(self, weaver: Str) -> List<Date> {
   @offers.get(weaver)?.days else []
 }
 
-pub spec fn State.open_job(self, order: Text, weaver: Str) -> Job? {
-  if @jobs.row((order, weaver)) is some(job) and job.returned is none { job } else { none }
+// The job with this key, if it's this weaver's.
+pub spec fn State.own_job(self, key: JobKey, weaver: Str) -> Job? {
+  if @jobs.row(key) is some(job) and weaver_of(key, job) == weaver { job } else { none }
 }
 
-// The jobs that a weaver hasn't returned, in the order of their orders' ids.
+pub spec fn State.open_job(self, key: JobKey, weaver: Str) -> Job? {
+  if @own_job(key, weaver) is some(job) and job.returned is none { job } else { none }
+}
+
+// The jobs that a weaver hasn't returned, in the order of their keys.
 pub fn State.open_jobs(self, weaver: Str) -> List<(JobKey, Job)> {
-  claim every (key, job) in result { key.1 == weaver and @open_job(key.0, weaver) == job }
-  claim every order: Text {
-    if @open_job(order, weaver) is some(job) { result.has(((order, weaver), job)) }
+  claim every (key, job) in result { @open_job(key, weaver) == job }
+  claim every key: JobKey {
+    if @open_job(key, weaver) is some(job) { result.has((key, job)) }
   }
 
   claim every second in 0..result.size {
-    every first in 0..second { result[first].0.0 < result[second].0.0 }
+    every first in 0..second { result[first].0 < result[second].0 }
   }
 
   @jobs.all_with_key(it => it.open, weaver).to_list()
@@ -137,8 +157,8 @@ pub fn State.open_jobs(self, weaver: Str) -> List<(JobKey, Job)> {
 
 // Whether the weaver still has cloth that the van should have collected before today.
 pub fn State.is_overdue(self, weaver: Str, today: Date) -> Bool {
-  claim result == any order: Text {
-    @open_job(order, weaver) is some(job) and job.schedule.collection < today
+  claim result == any key: JobKey {
+    @open_job(key, weaver) is some(job) and job.schedule.collection < today
   }
 
   due_first = @jobs.all_by(it => it.due).under(weaver).limit(1).to_list()
@@ -229,7 +249,7 @@ pub State is saved_state.Stored {
       and all_new_jobs(
         before,
         after,
-        ((_, id), order, job) => job_rules.is_their_share(id, order, job),
+        ((_, id), order, job) => job_rules.is_its_share(id, order, job),
       )
     kept_add_up = tx.keeps_rule("the assigned lengths add up to the order", add_up)
     proved require kept_add_up
@@ -252,7 +272,7 @@ pub State is saved_state.Stored {
     looms_suit = all_opened_jobs(
       before,
       after,
-      ((_, id), order, job) => weavers.get(id) is some(weaver)
+      (key, order, job) => weavers.get(weaver_of(key, job)) is some(weaver)
         and job_rules.suits(weaver, order, job),
     )
       and weavers.all_changes(
@@ -264,13 +284,14 @@ pub State is saved_state.Stored {
     days_are_offered = all_opened_jobs(
       before,
       after,
-      ((_, id), _, job) => job_rules.is_on_offered_days(job, after.offered_days(id)),
+      (key, _, job) => job_rules.is_on_offered_days(job, after.offered_days(weaver_of(key, job))),
     ) and offers.all_changes(before.offers, (id, _, _) => job_rules.offers_booked_days(after, id))
     tx.guard_rule("a booked day is on offer", days_are_offered)
 
     // Taking back a return puts the job's past days back on offer. It mustn't do that to the rest.
     were_offered = all_opened_jobs(before, after, (key, _, job) => {
-      not before.jobs.has(key) or job_rules.offers_coming_days(before, key.1, job, today)
+      not before.jobs.has(key)
+        or job_rules.offers_coming_days(before, weaver_of(key, job), job, today)
     })
 
     kept_were_offered =
@@ -282,7 +303,8 @@ pub State is saved_state.Stored {
     tx.guard_rule("a loom has one job at a time", are_alone)
 
     // A later return may change the pace, but that doesn't move a booking.
-    have_time = all_new_jobs(before, after, ((_, id), _, job) => {
+    have_time = all_new_jobs(before, after, (key, _, job) => {
+      id = weaver_of(key, job)
       before.weavers.get(id) is some(weaver)
         and job_rules.has_enough_days(job, booking.pace_of(before, id, weaver))
     })
@@ -290,12 +312,19 @@ pub State is saved_state.Stored {
     kept_have_time = tx.keeps_rule("a job has enough days for its weaver's pace", have_time)
     proved require kept_have_time
 
-    are_active = all_new_jobs(before, after, ((_, id), _, _) => weavers.get(id)?.is_active == true)
+    are_active = all_new_jobs(
+      before,
+      after,
+      (key, _, job) => weavers.get(weaver_of(key, job))?.is_active == true,
+    )
     kept_are_active = tx.keeps_rule("a closed account gets no new work", are_active)
     proved require kept_are_active
 
-    none_is_overdue =
-      all_new_jobs(before, after, ((_, id), _, _) => not before.is_overdue(id, today))
+    none_is_overdue = all_new_jobs(
+      before,
+      after,
+      (key, _, job) => not before.is_overdue(weaver_of(key, job), today),
+    )
     kept_none_is_overdue = tx.keeps_rule("an overdue weaver gets no new work", none_is_overdue)
     proved require kept_none_is_overdue
 

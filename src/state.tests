@@ -67,9 +67,9 @@ fn job_of(metres: Metres) -> Job {
 fn sound_draft() -> Draft {
   lengths = [marked(10, "suit"), marked(5, "suit")]
   wanted = Wanted { width: :double, weave: :twill, lengths, yarn_ready: march(1), wanted_by: none }
-  pieces: List<List<Piece>> = [
-    [Piece { weaver: "ann", metres: 10 }],
-    [Piece { weaver: "ann", metres: 5 }],
+  pieces: List<List<JobPiece>> = [
+    [JobPiece { job: "ann", metres: 10 }],
+    [JobPiece { job: "ann", metres: 5 }],
   ]
   Draft {
     order: Order { customer: "Morrison", cloth_name: "Moss", wanted, pieces, quote: march(5) },
@@ -96,13 +96,13 @@ test "the lengths have to add up, with each set on one loom" {
   expect broken_by_booking(draft => draft.jobs["bo"] = job_of(0)) == rule
   expect broken_by_booking(draft => draft.jobs["ann"].metres = 15.01) == rule
   expect broken_by_booking(draft => {
-    draft.order.pieces[1][0].weaver = "bo"
+    draft.order.pieces[1][0].job = "bo"
     draft.jobs["ann"].metres = 10
   }) == rule
 
   expect broken_by_booking(draft => draft.order.wanted.lengths[0].metres = 10.01) == rule
   expect broken_by_booking(draft => {
-    draft.order.pieces[1][0].weaver = "bo"
+    draft.order.pieces[1][0].job = "bo"
     draft.jobs = Map.of_pairs([("ann", job_of(10)), ("bo", job_of(5))])
   }) == "a matching set is on one loom"
 }
@@ -315,4 +315,15 @@ test "a job that's opened again can put its past days back on offer, but no othe
     } else {
       "a job is only opened again if its coming days were on offer"
     }
+}
+
+test "a job with an id of its own is still held to its weaver's loom" {
+  var booked = mill()
+  draft_on([5, 7]).save(edit booked)
+  day = each(4..=8)
+  var draft = draft_on([day])
+  for edit of_length in draft.order.pieces { of_length[0].job = "new" }
+  draft.jobs = Map.of_pairs([("new", Job { ..draft.jobs["ann"], rebooked_to: "ann" })])
+  expect broken_by_manager(booked, state => draft.save(edit state, "2"))
+    == if 5 <= day <= 7 { "a loom has one job at a time" } else { "" }
 }

@@ -1,6 +1,6 @@
 // What's true of all the stored rows, which the proofs of some rules need. `State.rules` proves
 // that every change keeps it true. Nothing checks it as the server runs.
-import ./state { Job, JobKey, State }
+import ./state { Job, JobKey, State, weaver_of }
 
 pub spec fn is_valid(state: State) -> Bool {
   (every id: Text {
@@ -15,13 +15,13 @@ pub spec fn is_valid(state: State) -> Bool {
 // that weaver's loom and round, and its days are on offer.
 spec fn is_supported(state: State, key: JobKey, job: Job) -> Bool {
   state.orders.row(key.0) is some(order)
-    and state.weavers.row(key.1) is some(weaver)
+    and state.weavers.row(weaver_of(key, job)) is some(weaver)
     and job.schedule.days[0] <= job.schedule.days[job.schedule.days.size - 1]
     and if job.returned is none {
       job.round == weaver.round
         and weaver.loom.width == order.wanted.width
         and weaver.loom.weaves.has(order.wanted.weave)
-        and every day in job.schedule.days { state.offers_day(key.1, day) }
+        and every day in job.schedule.days { state.offers_day(weaver_of(key, job), day) }
     }
 }
 
