@@ -401,7 +401,7 @@ test "a quote books nothing, and orders are listed newest first" {
     expect mill.sam.post("/quotes", plain_order(581)).text_at("error") == "no_room"
     expect mill.sam.get("/orders").int_at("orders.size") == 0
     first = mill.sam.post("/orders", plain_order(200))
-    expect first.text_at("finishing_date") == quoted
+    expect first.text_at("finishing_date") == quoted and first.text_at("first_quoted") == quoted
     second = mill.sam.post("/orders", plain_order(10))
 
     page = mill.sam.get("/orders?limit=1")
@@ -409,6 +409,7 @@ test "a quote books nothing, and orders are listed newest first" {
     rest = mill.sam.get("/orders?from={page.text_at("next")}")
     expect rest.text_at("orders.0.id") == first.text_at("id")
       and rest.int_at("orders.0.jobs_out") == 1
+    expect rest.text_at("orders.0.first_quoted") == quoted
   })
 }
 

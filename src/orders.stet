@@ -42,6 +42,7 @@ data OrderView is Json {
   weave: Weave,
   wanted_by: Date?,
   finishing_date: Date,
+  first_quoted: Date,
   lengths: List<LengthView>,
   jobs: List<JobView>,
 }
@@ -83,6 +84,7 @@ fn view(state: State, id: Str) -> OrderView {
     weave: order.wanted.weave,
     wanted_by: order.wanted.wanted_by,
     finishing_date: order.quote,
+    first_quoted: order.first_quoted(),
     lengths,
     jobs,
   }
@@ -95,7 +97,15 @@ fn show(_: Staff<Text>, request: Request, id: Str) -> OrderView {
 type PageSize = Int where 1 <= it <= 200
 data PageWanted is http.Query { from: Text = "", limit: PageSize = 50 }
 
-data OrderSummary { id: Text, customer: Text, cloth: Text, finishing_date: Date, jobs_out: Int }
+data OrderSummary {
+  id: Text,
+  customer: Text,
+  cloth: Text,
+  finishing_date: Date,
+  first_quoted: Date,
+  jobs_out: Int,
+}
+
 data OrderList is Json { orders: List<OrderSummary>, next: Text? }
 
 fn list(_: Staff<Text>, request: Request, wanted: PageWanted) -> OrderList {
@@ -107,6 +117,7 @@ fn list(_: Staff<Text>, request: Request, wanted: PageWanted) -> OrderList {
         customer: order.customer,
         cloth: order.cloth_name,
         finishing_date: order.quote,
+        first_quoted: order.first_quoted(),
         jobs_out,
       }
     })

@@ -50,7 +50,10 @@ pub data Order {
   wanted: Wanted,
   pieces: List<List<JobPiece>>,
   quote: Date,
+  first_quote: Date? = none,  // This is set once the order has been rebooked.
 } where pieces.size == wanted.lengths.size
+
+pub fn Order.first_quoted(self) -> Date { @first_quote else @quote }
 
 pub data Return { date: Date, days_worked: DaysWorked }
 
