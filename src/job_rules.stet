@@ -32,6 +32,25 @@ pub fn is_its_share(id: Str, order: Order, job: Job) -> Bool {
   job.metres > 0 and job.metres == share
 }
 
+// The same for each of an order's jobs, of which rebooking can make very many.
+pub fn jobs_have_their_shares(state: State, id: Str, order: Order) -> Bool {
+  claim result == every key: JobKey {
+    if key.0 == id and state.jobs.row(key) is some(job) {
+      job.metres > 0 and job.metres == share_of(order.pieces, key.1)
+    }
+  }
+
+  var shares = Map<Text, Metres>()
+  for of_length in order.pieces {
+    for piece in of_length { shares.get_or_insert(piece.job, 0) += piece.metres }
+  }
+
+  state.jobs.all()
+    .under(id)
+    .to_list()
+    .all(((key, job)) => job.metres > 0 and shares.get(key.1) == job.metres)
+}
+
 pub fn keeps_sets_together(order: Order) -> Bool {
   every a, one in order.wanted.lengths {
     one.matching_set is none or every b, other in order.wanted.lengths {
@@ -54,6 +73,36 @@ pub fn fits_the_van(state: State, order: Order, job: Job, today: Date) -> Bool {
     and order.wanted.yarn_ready <= delivery
     and job.schedule.days.all(day => delivery < day < collection)
     and collection <= order.quote
+}
+
+// Whether a job has only shrunk. An open one also gives up its days after today, and may go on an
+// earlier van that's still to come.
+pub fn is_cut_short(state: State, was: Job, job: Job, today: Date) -> Bool {
+  if job != Job { ..was, metres: job.metres, schedule: job.schedule } or job.metres >= was.metres {
+    return false
+  }
+
+  if was.returned is not none { return job.schedule == was.schedule }
+
+  round = state.rounds.get(job.round) else return false
+  Schedule { delivery, days, collection } = job.schedule
+  delivery == was.schedule.delivery
+    and days == was.schedule.days.filter(day => day <= today)
+    and (collection == was.schedule.collection
+      or (today < collection < was.schedule.collection
+        and van.calls_on(round.weekdays, collection)))
+}
+
+// Whether each of an order's jobs is due by `date`, and a van that's still to come can fetch any
+// that's overdue by then.
+pub fn is_all_collected_by(state: State, id: Str, date: Date, today: Date) -> Bool {
+  state.jobs.all().under(id).to_list().all(((_, job)) => {
+    round = state.rounds.get(job.round) else return false
+    job.schedule.collection <= date
+      and (job.returned is not none
+        or today <= job.schedule.collection
+        or van.first_call_after(round.weekdays, today) <= date)
+  })
 }
 
 // Whether a job is on the weaver's round, and is for cloth that their loom can weave.

@@ -201,7 +201,7 @@ pub State is saved_state.Stored {
       tx.keeps_rule("only a weaver or the manager changes their days", are_own_days)
     proved require kept_are_own_days
 
-    // These three are only checked, since a proof doesn't know that `tx.role` is the route's
+    // These four are only checked, since a proof doesn't know that `tx.role` is the route's
     // caller's.
     is_same_work = orders.all_changes(before.orders, (_, _, _) => false)
       and jobs.all_changes(before.jobs, (_, _, _) => false)
@@ -223,43 +223,93 @@ pub State is saved_state.Stored {
       tx.role >= access.manager_role or keeps_returns,
     )
 
-    // The rules below look at an order as it's made, and at a job as it's made or opened again,
-    // which is enough given these two.
+    rebooks_nothing = all_rebooked_orders(before, after, (_, _) => false)
+    tx.guard_rule(
+      "only the manager rebooks a job",
+      tx.role >= access.manager_role or rebooks_nothing,
+    )
+
+    // The rules below look at an order as it's made or rebooked, and at a job as it's made or
+    // opened again, which is enough given these two.
     orders_are_fixed = orders.all_changes(
       before.orders,
-      (id, old_order, new_order) => old_order is none
-        or (new_order is none and jobs.count_under(id) == 0),
+      (id, old_order, new_order) => match (old_order, new_order) {
+        (some(was), some(order)) => order == Order {
+          ..was,
+          pieces: order.pieces,
+          quote: order.quote,
+          first_quote: was.first_quoted(),
+        }
+        (none, _) => new_order?.first_quote is none
+        (some(_), none) => jobs.count_under(id) == 0
+      },
     )
-    kept_orders_are_fixed =
-      tx.keeps_rule("an order never changes, and is only removed with its jobs", orders_are_fixed)
+    kept_orders_are_fixed = tx.keeps_rule(
+      "only an order's pieces and date change, and it's only removed with its jobs",
+      orders_are_fixed,
+    )
     proved require kept_orders_are_fixed
 
     jobs_are_fixed = jobs.all_changes(
       before.jobs,
       ((id, _), old_job, new_job) => match (old_job, new_job) {
         (some(was), some(job)) => job == Job { ..was, returned: job.returned }
-        (none, _) => orders.has(id) and not before.orders.has(id) and new_job?.returned is none
-        (some(was), none) => not orders.has(id) and today < was.schedule.delivery
+          or (is_rebooked(before, after, id) and job_rules.is_cut_short(after, was, job, today))
+        (none, _) => orders.has(id)
+          and new_job?.returned is none
+          and (not before.orders.has(id) or is_rebooked(before, after, id))
+        (some(was), none) =>
+          (not orders.has(id) and today < was.schedule.delivery) or is_rebooked(before, after, id)
       },
     )
     kept_jobs_are_fixed = tx.keeps_rule(
-      "a job comes and goes with its order, and only its return changes",
+      "unless its order is rebooked, a job comes and goes with it, and only its return changes",
       jobs_are_fixed,
     )
     proved require kept_jobs_are_fixed
+
+    others_stay = jobs.all_changes(before.jobs, (key, old_job, _) => {
+      old_job is none
+        or not is_rebooked(before, after, key.0)
+        or jobs.all_changes(before.jobs, (other_key, other, _) => other is none or other_key == key)
+    })
+
+    kept_others_stay = tx.keeps_rule("rebooking one job never changes another", others_stay)
+    proved require kept_others_stay
 
     add_up = all_new_orders(before, after, (id, order) => job_rules.adds_up(after, id, order))
       and all_new_jobs(
         before,
         after,
-        ((_, id), order, job) => job_rules.is_its_share(id, order, job),
+        (key, order, job) => before.orders.has(key.0) or job_rules.is_its_share(key.1, order, job),
       )
     kept_add_up = tx.keeps_rule("the assigned lengths add up to the order", add_up)
     proved require kept_add_up
 
+    still_add_up = all_rebooked_orders(before, after, (id, order) => {
+      job_rules.adds_up(after, id, order) and job_rules.jobs_have_their_shares(after, id, order)
+    })
+
+    tx.guard_rule("a rebooked order still adds up", still_add_up)
+
     sets_match = all_new_orders(before, after, (_, order) => job_rules.keeps_sets_together(order))
     kept_sets_match = tx.keeps_rule("a matching set is on one loom", sets_match)
     proved require kept_sets_match
+
+    sets_still_match =
+      all_rebooked_orders(before, after, (_, order) => job_rules.keeps_sets_together(order))
+    tx.guard_rule("a rebooked matching set is in one job", sets_still_match)
+
+    wait_for_cloth = all_rebooked_orders(
+      before,
+      after,
+      (id, order) => job_rules.is_all_collected_by(after, id, order.quote, today),
+    )
+    kept_wait_for_cloth = tx.keeps_rule(
+      "a new date is never before the van can collect all of the cloth",
+      wait_for_cloth,
+    )
+    proved require kept_wait_for_cloth
 
     fit_the_van = all_new_jobs(
       before,
@@ -305,11 +355,12 @@ pub State is saved_state.Stored {
       all_opened_jobs(before, after, (key, _, job) => job_rules.has_loom_to_itself(after, key, job))
     tx.guard_rule("a loom has one job at a time", are_alone)
 
-    // A later return may change the pace, but that doesn't move a booking.
+    // A later return may change the pace, but that doesn't move a booking. Rebooking may change it
+    // too, and plans with the new one.
     have_time = all_new_jobs(before, after, (key, _, job) => {
       id = weaver_of(key, job)
-      before.weavers.get(id) is some(weaver)
-        and job_rules.has_enough_days(job, booking.pace_of(before, id, weaver))
+      after.weavers.get(id) is some(weaver)
+        and job_rules.has_enough_days(job, booking.pace_of(after, id, weaver))
     })
 
     kept_have_time = tx.keeps_rule("a job has enough days for its weaver's pace", have_time)
@@ -332,7 +383,8 @@ pub State is saved_state.Stored {
     proved require kept_none_is_overdue
 
     are_in_time = all_new_orders(before, after, (_, order) => job_rules.is_in_time(order))
-    kept_are_in_time = tx.keeps_rule("an order is quoted by the date that it's wanted", are_in_time)
+    kept_are_in_time =
+      tx.keeps_rule("an order is first quoted by the date that it's wanted", are_in_time)
     proved require kept_are_in_time
 
     // These rules' proofs rest on the rows that a change doesn't read.
@@ -342,12 +394,29 @@ pub State is saved_state.Stored {
       proved require if is_valid(before) { looms_suit }
       proved require if is_valid(before) { days_are_offered }
       proved require if is_valid(before) { are_alone }
+      proved require if is_valid(before) { still_add_up }
+      proved require if is_valid(before) { sets_still_match }
     }
   }
 }
 
 fn all_new_orders(before: State, after: State, rule: fn(Str, Order) -> Bool) -> Bool {
-  after.orders.all_changes(before.orders, (id, _, row) => row is not some(order) or rule(id, order))
+  after.orders.all_changes(before.orders, (id, old_order, new_order) => {
+    (none, some(order)) = (old_order, new_order) else return true
+    rule(id, order)
+  })
+}
+
+// An order only changes by being rebooked.
+fn is_rebooked(before: State, after: State, id: Str) -> Bool {
+  before.orders.read(id, was => after.orders.read(id, order => order != was) == true) == true
+}
+
+fn all_rebooked_orders(before: State, after: State, rule: fn(Str, Order) -> Bool) -> Bool {
+  after.orders.all_changes(before.orders, (id, old_order, new_order) => {
+    (some(_), some(order)) = (old_order, new_order) else return true
+    rule(id, order)
+  })
 }
 
 // `rule` is given each new job's key, its order and the job.
@@ -360,8 +429,11 @@ fn all_new_jobs(before: State, after: State, rule: fn(JobKey, Order, Job) -> Boo
 
 // The same for each job that's new, or whose return is taken back.
 fn all_opened_jobs(before: State, after: State, rule: fn(JobKey, Order, Job) -> Bool) -> Bool {
-  after.jobs.all_changes(before.jobs, (key, _, row) => {
-    job = row else return true
-    job.returned is not none or after.orders.read(key.0, order => rule(key, order, job)) == true
+  after.jobs.all_changes(before.jobs, (key, old_job, new_job) => {
+    job = new_job else return true
+    was_open = old_job is some(was) and was.returned is none
+    was_open
+      or job.returned is not none
+      or after.orders.read(key.0, order => rule(key, order, job)) == true
   })
 }

@@ -1,6 +1,6 @@
 // These tests break each rule in `State.rules` on purpose. The routes never do, so nothing else
 // would notice if a rule were weakened or removed.
-import ./samples { march, marked }
+import ./samples { march, marked, unmarked }
 
 // Ann weaves 15 m of twill a day, and offers March 1 to 20. Her van calls on Tuesdays and Fridays.
 fn mill() -> State {
@@ -132,8 +132,9 @@ test "a job has to fit the van, the loom and the offered days" {
 test "what's booked stays booked" {
   var booked = mill()
   sound_draft().save(edit booked)
-  order_rule = "an order never changes, and is only removed with its jobs"
-  job_rule = "a job comes and goes with its order, and only its return changes"
+  order_rule = "only an order's pieces and date change, and it's only removed with its jobs"
+  job_rule =
+    "unless its order is rebooked, a job comes and goes with it, and only its return changes"
   expect broken_by_manager(booked, state => state.jobs.put(("1", "ann"), job_of(14))) == job_rule
   expect broken_by_manager(booked, state => state.jobs.put(("1", "bo"), job_of(1))) == job_rule
   expect broken_by_manager(booked, state => state.jobs.remove(("1", "ann"))) == job_rule
@@ -205,7 +206,7 @@ test "the pace that counts is the one from the weaver's returns" {
 test "a booking can't be late, or go to someone who has left" {
   expect broken_by_booking(draft => draft.order.wanted.wanted_by = march(5)) == ""
   expect broken_by_booking(draft => draft.order.wanted.wanted_by = march(4))
-    == "an order is quoted by the date that it's wanted"
+    == "an order is first quoted by the date that it's wanted"
 
   var closed = mill()
   closed.weavers.put("ann", Weaver { ..weaver_on("west"), is_active: false })
@@ -240,7 +241,7 @@ test "an order can't be removed once its yarn may have left" {
     == if day > 1 {
       ""
     } else {
-      "a job comes and goes with its order, and only its return changes"
+      "unless its order is rebooked, a job comes and goes with it, and only its return changes"
     }
 }
 
@@ -284,7 +285,7 @@ test "only the manager takes back a return, and the rest of the job stays as it 
   expect broken_by(returned, "sam", access.sales_role, reopen)
     == "only the manager takes back a return"
   expect broken_by_manager(returned, state => state.jobs.put(("1", "ann"), job_of(15)))
-    == "a job comes and goes with its order, and only its return changes"
+    == "unless its order is rebooked, a job comes and goes with it, and only its return changes"
 }
 
 test "a job that's opened again can't share a loom, or be on one that doesn't suit it" {
@@ -326,4 +327,136 @@ test "a job with an id of its own is still held to its weaver's loom" {
   draft.jobs = Map.of_pairs([("new", Job { ..draft.jobs["ann"], rebooked_to: "ann" })])
   expect broken_by_manager(booked, state => draft.save(edit state, "2"))
     == if 5 <= day <= 7 { "a loom has one job at a time" } else { "" }
+}
+
+// Ann is part of the way through a suit and a 45 m length, which are due on March 5. Bo has the
+// same loom and days, and a 5 m length of the same order.
+fn draft_under_way() -> Draft {
+  var draft = sound_draft()
+  draft.order = Order {
+    ..draft.order,
+    wanted: Wanted {
+      ..draft.order.wanted,
+      lengths: draft.order.wanted.lengths + [unmarked(45), unmarked(5)],
+    },
+    pieces: draft.order.pieces + [[piece_of("ann", 45)], [piece_of("bo", 5)]],
+  }
+
+  schedule = Schedule {
+    delivery: march(-2),
+    days: march(0).through(march(3)),
+    collection: march(5),
+  }
+
+  draft.jobs = Map.of_pairs([("ann", Job { ..job_of(60), schedule }), ("bo", job_of(5))])
+  draft
+}
+
+fn piece_of(job: Str, metres: Metres) -> JobPiece { JobPiece { job, metres } }
+
+// Ann keeps the suit and 20 m, and Bo gets the other 25 m.
+fn Draft.rebooked(self) -> Draft {
+  var draft = copy self
+  draft.order.pieces[2] = [piece_of("ann", 20), piece_of("new", 25)]
+  (draft.order.first_quote, draft.order.quote) = (march(5), march(9))
+  draft.jobs["ann"].metres = 35
+  draft.jobs["ann"].schedule = Schedule {
+    delivery: march(-2),
+    days: [march(0), march(1)],
+    collection: march(2),
+  }
+
+  schedule = Schedule { delivery: march(5), days: [march(6), march(7)], collection: march(9) }
+  draft.jobs["new"] = Job { ..job_of(25), schedule, rebooked_to: "bo" }
+  draft
+}
+
+fn broken_by_rebooking(
+  spoil: fn(edit Draft),
+  was: Draft = draft_under_way(),
+  role: Int = access.manager_role,
+) -> Text {
+  var before = mill(), draft = was.rebooked()
+  before.weavers.put("bo", weaver_on("west"))
+  for weaver in ["ann", "bo"] {
+    before.offers.put(weaver, Offer { days: march(0).through(march(20)) })
+  }
+
+  was.save(edit before)
+  spoil(edit draft)
+  broken_by(before, "boss", role, state => {
+    _ = state.jobs.remove_range(:under("1"))
+    draft.save(edit state)
+  })
+}
+
+test "only the manager rebooks, and that changes just one job, the pieces and the date" {
+  expect broken_by_rebooking(_ => {}) == ""
+  expect broken_by_rebooking(_ => {}, role: access.sales_role) == "only the manager rebooks a job"
+  expect broken_by_rebooking(draft => _ = draft.jobs.swap_remove("bo"))
+    == "rebooking one job never changes another"
+
+  rule = "only an order's pieces and date change, and it's only removed with its jobs"
+  expect broken_by_rebooking(draft => draft.order.first_quote = none) == rule
+  expect broken_by_rebooking(draft => draft.order.first_quote = march(9)) == rule
+  expect broken_by_rebooking(draft => draft.order.wanted.lengths[2].metres = 44) == rule
+  expect broken_by_booking(draft => draft.order.first_quote = march(2)) == rule
+}
+
+test "a rebooked job only gives up cloth and its coming days" {
+  rule = "unless its order is rebooked, a job comes and goes with it, and only its return changes"
+  expect broken_by_rebooking(draft => draft.jobs["ann"].metres = 60) == rule
+  expect broken_by_rebooking(draft => draft.jobs["ann"].rebooked_to = "bo") == rule
+  expect broken_by_rebooking(draft => draft.jobs["ann"].schedule.delivery = march(-5)) == rule
+  expect broken_by_rebooking(draft => draft.jobs["ann"].schedule.days.push(march(2))) == rule
+  for day in [-2, 1, 3, 9] {
+    expect broken_by_rebooking(draft => draft.jobs["ann"].schedule.collection = march(day)) == rule
+  }
+
+  var returned = draft_under_way()
+  returned.jobs["ann"].returned = Return { date: march(1), days_worked: 2 }
+  expect broken_by_rebooking(_ => {}, returned) == rule
+  expect broken_by_rebooking(
+    draft => draft.jobs["ann"].schedule = returned.jobs["ann"].schedule,
+    returned,
+  ) == ""
+}
+
+test "a rebooked order still adds up, with each set in one job" {
+  rule = "a rebooked order still adds up"
+  expect broken_by_rebooking(draft => draft.order.pieces[2][1].metres = 24.99) == rule
+  expect broken_by_rebooking(draft => draft.jobs["new"].metres = 24.99) == rule
+  expect broken_by_rebooking(draft => draft.jobs["ann"].metres = 35.01) == rule
+  expect broken_by_rebooking(draft => _ = draft.jobs.swap_remove("ann")) == rule
+  expect broken_by_rebooking(draft => {
+    draft.order.pieces[3][0].job = "new"
+    draft.jobs["new"].metres = 30
+  }) == rule
+
+  expect broken_by_rebooking(draft => {
+    draft.order.pieces[1][0].job = "new"
+    for job in ["ann", "new"] { draft.jobs[job].metres = 30 }
+  }) == "a rebooked matching set is in one job"
+}
+
+test "a new job is held to the rules of any other, and the new date waits for it" {
+  expect broken_by_rebooking(draft => draft.order.quote = march(8))
+    == "a new date is never before the van can collect all of the cloth"
+  expect broken_by_rebooking(draft => draft.jobs["new"].schedule.days = [march(6)])
+    == "a job has enough days for its weaver's pace"
+  expect broken_by_rebooking(draft => draft.jobs["new"].schedule = job_of(25).schedule)
+    == "a loom has one job at a time"
+}
+
+test "a new date waits for the next van to overdue cloth" {
+  var state = mill(), draft = draft_on([-3])
+  (due, is_back, date) = (each(0..=2), each(false, true), each(0..=2))
+  draft.jobs["ann"].schedule.collection = march(due)
+  if is_back {
+    draft.jobs["ann"].returned = Return { date: march(1), days_worked: 1 }
+  }
+
+  draft.save(edit state)
+  expect job_rules.is_all_collected_by(state, "1", march(date), march(1))
+    == (date >= if due < 1 and not is_back { 2 } else { due })
 }
