@@ -96,3 +96,4 @@
 - `finishing_date` becomes the last collection among the order's jobs, which may be sooner than it
   was. Overdue cloth counts as collected by its round's first van after today.
 - A rebooked length lists the other jobs' pieces first, then what was kept, and then the new ones.
+  An order lists the jobs that it started with first, and then the rest as they were made.

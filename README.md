@@ -68,6 +68,7 @@ only once.
 | `DELETE /orders/:id` | sales | Cancels an order whose yarn hasn't gone out |
 | `PUT /orders/:id/jobs/:job/return` | sales | `days_worked`, and optionally the `date` |
 | `DELETE /orders/:id/jobs/:job/return` | manager | Takes back a return, or gives 409 `cannot_reopen` |
+| `POST /orders/:id/jobs/:job/rebook` | manager | Optionally `woven`, `away_until` and `yarn_ready`. Returns the order |
 | `GET /healthz` | anyone | Whether the server is up |
 
 A loom's `width` is `single` or `double`, and its `weaves` are among `plain`, `twill`,

@@ -90,24 +90,30 @@ fn days_of(state: State, id: Str) -> List<Day> {
 }
 
 // The candidate has the loom, the round and the pace of an active weaver, and has their days unless
-// they're overdue.
-spec fn is_stored(candidate: Candidate, state: State, today: Date) -> Bool {
+// they count as overdue.
+spec fn is_stored(candidate: Candidate, state: State, today: Date, still_overdue: Text?) -> Bool {
   state.weavers.row(candidate.weaver) is some(weaver)
     and weaver.is_active
     and candidate.loom == weaver.loom
     and state.rounds.row(weaver.round) is some(round)
     and candidate.diary.timetable == round.weekdays
     and candidate.diary.pace == pace_of(state, candidate.weaver, weaver)
-    and if state.is_overdue(candidate.weaver, today) {
+    and if still_overdue == candidate.weaver or state.is_overdue(candidate.weaver, today) {
       candidate.diary.days.is_empty()
     } else {
       are_days_of(candidate.diary.days, state, candidate.weaver)
     }
 }
 
-fn candidate_for(state: State, id: Str, weaver: Weaver, today: Date) -> Candidate {
+fn candidate_for(
+  state: State,
+  id: Str,
+  weaver: Weaver,
+  today: Date,
+  still_overdue: Text?,
+) -> Candidate {
   proved require state.weavers.row(id) == weaver and weaver.is_active
-  claim result.weaver == id and is_stored(result, state, today)
+  claim result.weaver == id and is_stored(result, state, today, still_overdue)
 
   round = state.rounds.get(weaver.round) else panic("a weaver is always on a round")
   Candidate {
@@ -118,21 +124,26 @@ fn candidate_for(state: State, id: Str, weaver: Weaver, today: Date) -> Candidat
       timetable: round.weekdays,
       pace: pace_of(state, id, weaver),
       // Nobody knows when an overdue weaver's loom will be free.
-      days: if state.is_overdue(id, today) { [] } else { days_of(state, id) },
+      days: if still_overdue == id or state.is_overdue(id, today) {
+        []
+      } else {
+        days_of(state, id)
+      },
     },
   }
 }
 
-fn candidates(state: State, today: Date) -> List<Candidate> {
+fn candidates(state: State, today: Date, still_overdue: Text?) -> List<Candidate> {
   claim planning.are_different(result)
-    and every candidate in result { is_stored(candidate, state, today) }
+    and every candidate in result { is_stored(candidate, state, today, still_overdue) }
   claim every id: Text {
     if state.weavers.row(id) is some(weaver) and weaver.is_active {
       any candidate in result { candidate.weaver == id }
     }
   }
 
-  state.active_weavers().map(((id, weaver)) => candidate_for(state, id, weaver, today))
+  state.active_weavers()
+    .map(((id, weaver)) => candidate_for(state, id, weaver, today, still_overdue))
 }
 
 // The stored weaver could keep this booking.
@@ -194,9 +205,15 @@ proof fn diary_shows_free_days(state: State, candidate: Candidate, booking: Book
   }
 }
 
-pub fn plan(state: State, wanted: Wanted, today: Date) -> Plan {
+// Today's van may have left, so yarn waits until tomorrow even if it's ready.
+pub fn first_yarn_day(ready: Date?, today: Date) -> Date {
+  van.later(van.next_day(today), ready else today)
+}
+
+// `still_overdue` is a weaver who counts as overdue, though rebooking may have removed that job.
+pub fn plan(state: State, wanted: Wanted, today: Date, still_overdue: Text? = none) -> Plan {
   claim before planning.plan(asked, given) {
-    asked == wanted and identical(given, candidates(state, today))
+    asked == wanted and identical(given, candidates(state, today, still_overdue))
   }
 
   claim if succeeds {
@@ -210,14 +227,16 @@ pub fn plan(state: State, wanted: Wanted, today: Date) -> Plan {
   }
 
   claim if succeeds {
-    every booking in result.bookings { not state.is_overdue(booking.weaver, today) }
+    every booking in result.bookings {
+      still_overdue != booking.weaver and not state.is_overdue(booking.weaver, today)
+    }
   }
 
   claim if succeeds and is_valid(state) {
     every booking in result.bookings { has_free_days(booking, state) }
   }
 
-  all = candidates(state, today)
+  all = candidates(state, today, still_overdue)
   made = planning.plan(wanted, all)
   prove every booking in made.bookings {
     every candidate in all {

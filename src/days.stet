@@ -97,6 +97,14 @@ pub fn remove_day(edit state: State, user: User, id: Str, day: Date) {
   state.offers.put(id, Offer { days: days.filter(other => other != day) })
 }
 
+// Withdraws the days from today through `last`, apart from those that are booked.
+pub fn withdraw_through(edit state: State, user: User, id: Str, today: Date, last: Date) {
+  access.require_own_days(state, user, id)
+  booked = booked_days(state, id)
+  days = state.offered_days(id).filter(day => day < today or last < day or booked.has(day))
+  state.offers.put(id, Offer { days })
+}
+
 fn withdraw(caller: SignedIn<Text>, request: Request, id: Str, day: Date) -> Response {
   database.write(request, caller, (state, tx) => {
     remove_day(edit state, access.writer(tx), id, day)

@@ -8,9 +8,18 @@ import ./samples { march }
 pub type Metres = Decimal(2)
 
 pub data Line is Json { metres: Metres, matching_set: Text? = none }
-pub data Piece { weaver: Text, metres: Metres }
+pub data Piece { job: Text, weaver: Text, metres: Metres }
 pub data Length { metres: Metres, matching_set: Text?, pieces: List<Piece> }
-pub data Job { weaver: Text, metres: Metres, delivery: Date, days: List<Date>, collection: Date }
+
+pub data Job {
+  job: Text,
+  weaver: Text,
+  metres: Metres,
+  delivery: Date,
+  days: List<Date>,
+  collection: Date,
+}
+
 pub data Order is Json { id: Text, finishing_date: Date, lengths: List<Length>, jobs: List<Job> }
 
 pub data Return { order: Text, job: Job, days_worked: Int }

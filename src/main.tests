@@ -720,6 +720,95 @@ test "the jobs that an order starts with are shown with their weaver's id" {
   })
 }
 
+// ## Rebooking
+
+const away = `"away_until":"2027-03-21"`
+
+// Ann and Bo offer every day to the end of April.
+fn with_long_mill(scene: fn(Mill)) {
+  with_mill(mill => {
+    for weaver in mill.weavers() { expect offer(weaver, 32, 61).status() == 200 }
+    scene(mill)
+  })
+}
+
+fn rebook_path(order: Reply, job: Str) -> Text { "/orders/{order.text_at("id")}/jobs/{job}/rebook" }
+
+// Rebooks the order's first job.
+fn Mill.rebook(self, order: Reply, fields: Str) -> Reply {
+  @boss.post(rebook_path(order, order.text_at("jobs.0.job")), "\{{fields}}")
+}
+
+// Gives each job's weaver, pieces, first and last days and collection, and then the order's date.
+// Days are counted as `march` does.
+fn Mill.outline(self, reply: Reply) -> Text {
+  order = json.decode<Order>(reply.body)
+  pieces = order.lengths.flat_map(length => length.pieces)
+  jobs = order.jobs.map(job => {
+    name = @sam.get("/weavers/{job.weaver}").text_at("name")
+    metres = pieces
+      .filter(piece => piece.job == job.job)
+      .map(piece => piece.metres.text().without_trailing_zeros())
+    days = "{day_of(job.days[0])}-{day_of(job.days[job.days.size - 1])}"
+    "{name} {metres.join("+")} m on {days} for {day_of(job.collection)}"
+  })
+
+  "{jobs.join(", ")}, by {day_of(order.finishing_date)}"
+}
+
+fn day_of(date: time.Date) -> Int { time.days_between(march(0), date) }
+
+test "a job that hasn't started is removed, and goes to someone else" {
+  with_long_mill(mill => {
+    order = mill.sam.post("/orders", plain_order(60))
+    expect mill.outline(order) == "ann 60 m on 3-8 for 9, by 9"
+    for client in [mill.sam, mill.ann.client] {
+      expect client.post(rebook_path(order, mill.ann.id), "\{{away}}").status() == 403
+    }
+
+    rebooked = mill.rebook(order, away)
+    expect rebooked.status() == 200 and mill.outline(rebooked) == "bo 60 m on 3-8 for 9, by 9"
+    expect rebooked.text_at("jobs.0.delivery") == "2027-03-02"
+    expect not [mill.ann.id, mill.bo.id].has(rebooked.text_at("jobs.0.job"))
+
+    kill()
+    start([])
+    expect mill.sam.get("/orders/{order.text_at("id")}").body == rebooked.body
+    expect mill.sam.get("/weavers/{mill.ann.id}/jobs").int_at("jobs.size") == 0
+    expect mill.details_of(mill.ann).json_at("recent_work") == "0.00"
+    expect mill.sam.get("/weavers/{mill.ann.id}/days").text_at("offered.0") == "2027-03-22"
+    expect mill.rebook(order, away).status() == 404
+  })
+}
+
+test "an open job shrinks to what's woven, and goes on the next van" {
+  with_long_mill(mill => {
+    order = mill.sam.post("/orders", plain_order(100))
+    move_clock(day)
+    early = mill.rebook(order, `"woven":[25]`)
+    expect early.status() == 409 and early.text_at("error") == "not_started"
+
+    move_clock(day * 3)
+    for woven in ["[100]", "[100.01]", "[25,0]", "[]", "[-0.01]"] {
+      expect mill.rebook(order, "\"woven\":{woven}").status() == 400
+    }
+
+    rebooked = mill.rebook(order, `"woven":[25],` + away)
+    expect mill.outline(rebooked) == "ann 25 m on 3-5 for 9, bo 75 m on 10-17 for 19, by 19"
+    expect rebooked.text_at("first_quoted") == "2027-03-16"
+    listed = mill.sam.get("/orders")
+    expect listed.text_at("orders.0.first_quoted") == "2027-03-16"
+    expect listed.text_at("orders.0.finishing_date") == "2027-03-19"
+
+    sheet = mill.sam.get("/rounds/{mill.round}/sheets/2027-03-09")
+    expect sheet.text_at("deliver.0.name") == "bo" and sheet.json_at("deliver.0.metres") == "75.00"
+    expect sheet.text_at("deliver.0.job") == rebooked.text_at("jobs.1.job")
+    expect sheet.text_at("collect.0.name") == "ann" and sheet.json_at("collect.0.metres") == "25.00"
+    days = mill.sam.get("/weavers/{mill.ann.id}/days")
+    expect days.text_at("offered.0") == "2027-03-05" and days.text_at("offered.1") == "2027-03-22"
+  })
+}
+
 // ## A few weeks at the mill
 
 fn Mill.weavers(self) -> List<HomeWeaver> { [@ann, @bo] }

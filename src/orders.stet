@@ -4,12 +4,13 @@ import json { Json }
 import time { Date }
 import server/http { Created, Reply, Request, Response, Staff }
 import server/verbs { Verbs }
+import ./access { Manager }
 import ./booking
 import ./cloth { Metres, SetName, Weave, Width }
 import ./diary { Schedule }
 import ./planning { Lengths, Plan, Refusal, Wanted }
+import ./rebooking { Rebooking }
 import ./state { database, Name, Return, State, weaver_of }
-import ./van
 
 pub fn add_routes(edit router: http.Router<Text>) {
   router.read("GET /orders", list)
@@ -18,6 +19,7 @@ pub fn add_routes(edit router: http.Router<Text>) {
     group.read("POST /quotes", quote)
     group.write("POST /orders", create)
     group.write("DELETE /orders/:id", cancel)
+    group.write("POST /orders/:id/jobs/:job/rebook", rebook)
   })
 }
 
@@ -49,7 +51,9 @@ data OrderView is Json {
 
 fn view(state: State, id: Str) -> OrderView {
   order = error.found(state.orders.get(id))
-  jobs = state.jobs.all().under(id).to_list().map(((key, job)) => {
+  oldest_first =
+    state.jobs.all().under(id).to_list().sorted_by(((_, job)) => job.rebooked_to is not none)
+  jobs = oldest_first.map(((key, job)) => {
     Schedule { delivery, days, collection } = job.schedule
     JobView {
       job: key.1,
@@ -137,23 +141,25 @@ data NewOrder is Json {
 }
 
 fn NewOrder.wanted(self, today: Date) -> Wanted {
-  tomorrow = van.days_after(today, 1)  // Today's van may have left.
-  yarn_ready = if @yarn_ready is some(day) and day > tomorrow { day } else { tomorrow }
+  yarn_ready = booking.first_yarn_day(@yarn_ready, today)
   Wanted { width: @width, weave: @weave, lengths: @lengths, yarn_ready, wanted_by: @wanted_by }
 }
 
 // This has the shape of the server's other errors, and a date if the order could be woven later.
 data RefusalView is Json { error: Text, message: Text, earliest: Date? }
 
-fn refuse(refusal: Refusal) -> Response {
-  (code, message) = match refusal {
+fn code_and_message(refusal: Refusal) -> (error.Sentence, error.Sentence) {
+  match refusal {
     :no_suitable_loom => ("no_suitable_loom", "No loom can weave that cloth.")
     :no_room => ("no_room", "No way was found to fit that into the weavers' free days.")
     :too_late(_) => ("too_late", "That can't be finished by the date that it's wanted.")
   }
+}
 
+fn refuse(refusal: Refusal) -> Response {
+  (code, message) = code_and_message(refusal)
   earliest: Date? = if refusal is :too_late(day) { day } else { none }
-  http.json(409, json.encode(RefusalView { error: code, message, earliest }))
+  http.json(409, json.encode(RefusalView { error: "{code}", message: "{message}", earliest }))
 }
 
 data Quote is Json { finishing_date: Date }
@@ -175,6 +181,17 @@ fn create(caller: Staff<Text>, request: Request, new: NewOrder) -> Response {
     made = booking.plan(state, wanted, today) catch refusal { return refuse(refusal) }
     booking.save(edit state, id, new.customer, new.cloth, wanted, made)
     Created(view(state, id)).respond()
+  })
+}
+
+fn rebook(manager: Manager, request: Request, id: Str, job: Str, asked: Rebooking) -> Response {
+  database.write(request, manager.caller, (state, tx) => {
+    rebooking.rebook(edit state, edit tx, (id, job), asked) catch Refusal(refusal) {
+      (code, message) = code_and_message(refusal)
+      fail error.conflict(message, code)
+    }
+
+    http.json_of(200, view(state, id))
   })
 }
 

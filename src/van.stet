@@ -20,6 +20,10 @@ pub fn days_after(day: Date, count: Int) -> Date {
   day.plus_days(count) else panic("the mill's dates are far from the calendar's ends")
 }
 
+pub fn later(one: Date, other: Date) -> Date {
+  if one < other { other } else { one }
+}
+
 pub fn next_day(day: Date) -> Date {
   claim day < result and every other: Date { other <= day or result <= other }
 
