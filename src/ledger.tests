@@ -20,7 +20,13 @@ pub data Job {
   collection: Date,
 }
 
-pub data Order is Json { id: Text, finishing_date: Date, lengths: List<Length>, jobs: List<Job> }
+pub data Order is Json {
+  id: Text,
+  finishing_date: Date,
+  first_quoted: Date,
+  lengths: List<Length>,
+  jobs: List<Job>,
+}
 
 pub data Return { order: Text, job: Job, days_worked: Int }
 
@@ -30,6 +36,7 @@ pub data Ledger {
   offered: Set<(Text, Date)> = Set(),
   open: List<(Text, Job)> = [],  // each with its order's id
   returns: List<Return> = [],
+  yarn_ready: Map<Text, Int> = Map(),  // by order
 }
 
 fn is_van_day(date: Date) -> Bool { date.weekday() == 2 or date.weekday() == 5 }
@@ -83,35 +90,125 @@ pub fn Ledger.could_finish(self, weaver: Str, metres: Metres, yarn_ready: Int) -
   none
 }
 
-// Expects an order's reply to keep rules 1 to 5 and 8 in NOTES.md, and records its jobs.
-pub fn Ledger.book(edit self, order: Order, lines: [Line], yarn_ready: Int) {
-  expect order.lengths.map(length => Line {
-    metres: length.metres,
-    matching_set: length.matching_set,
-  }) == lines
-
-  for length in order.lengths {
+// Expects an order's reply to keep rules 1 and 2 in NOTES.md.
+fn Order.expect_to_make_up(self, lines: [Line]) {
+  expect @lines() == lines
+  for length in @lengths {
     expect length.pieces.sum(piece => piece.metres) == length.metres
+    expect length.pieces.size == 1 or length.pieces.all(piece => piece.metres >= 5)
     if length.matching_set is none { continue }
-    same_set = order.lengths.filter(other => other.matching_set == length.matching_set)
-    expect same_set.all(other => other.pieces.all(piece => piece.weaver == length.pieces[0].weaver))
+    same_set = @lengths.filter(other => other.matching_set == length.matching_set)
+    expect same_set.all(other => other.pieces.all(piece => piece.job == length.pieces[0].job))
   }
 
-  pieces = order.lengths.flat_map(length => length.pieces)
-  expect order.jobs.sum(job => job.metres) == lines.sum(line => line.metres)
-  expect order.jobs.map(job => job.collection).max() == order.finishing_date
-  for job in order.jobs {
-    expect job.metres
-      == pieces.filter(piece => piece.weaver == job.weaver).sum(piece => piece.metres)
-    expect not @is_overdue(job.weaver)
-    expect is_van_day(job.delivery) and is_van_day(job.collection)
-    expect job.delivery > march(@today) and job.delivery >= march(yarn_ready)
-    expect job.days.all(
-      day => job.delivery < day < job.collection and @offered.has((job.weaver, day))
+  expect @jobs.sum(job => job.metres) == lines.sum(line => line.metres)
+  for job in @jobs {
+    expect job.metres == @pieces_of(job).sum(piece => piece.metres)
+    expect @lengths.all(
+      length => length.pieces.all(piece => piece.job != job.job or piece.weaver == job.weaver)
     )
-    expect Set.of(job.days).size == job.metres.units.ceil_div(@pace(job.weaver))
-    span = job.days[0].through(job.days[job.days.size - 1])
-    expect job.days.is_sorted() and not span.any(day => @is_loom_busy(job.weaver, day))
-    @open.push((order.id, job))
   }
+}
+
+fn Order.lines(self) -> List<Line> {
+  @lengths.map(length => Line { metres: length.metres, matching_set: length.matching_set })
+}
+
+pub fn Order.pieces_of(self, job: Job) -> List<Line> {
+  @lengths.flat_map(
+    length => length.pieces
+      .filter(piece => piece.job == job.job)
+      .map(piece => Line { metres: piece.metres, matching_set: length.matching_set })
+  )
+}
+
+// Expects a new job to keep rules 3, 5 and 8, and records it.
+fn Ledger.add_job(edit self, order: Str, job: Job, yarn_ready: Int) {
+  expect not @is_overdue(job.weaver)
+  expect is_van_day(job.delivery) and is_van_day(job.collection)
+  expect job.delivery > march(@today) and job.delivery >= march(yarn_ready)
+  expect job.days.all(
+    day => job.delivery < day < job.collection and @offered.has((job.weaver, day))
+  )
+  expect Set.of(job.days).size == job.metres.units.ceil_div(@pace(job.weaver))
+  span = job.days[0].through(job.days[job.days.size - 1])
+  expect job.days.is_sorted() and not span.any(day => @is_loom_busy(job.weaver, day))
+  @open.push((order, job))
+}
+
+pub fn Ledger.book(edit self, order: Order, lines: [Line], yarn_ready: Int) {
+  order.expect_to_make_up(lines)
+  expect order.jobs.map(job => job.collection).max() == order.finishing_date
+  expect order.first_quoted == order.finishing_date
+  for job in order.jobs { @add_job(order.id, job, yarn_ready) }
+  @yarn_ready[order.id] = yarn_ready
+}
+
+fn Ledger.next_van(self) -> Date {
+  march(@today + 1).through(march(@today + 7)).first_where(date => is_van_day(date))
+    else panic("the van calls every week")
+}
+
+// The pieces that a weaver keeps, given how much of each is woven.
+pub fn kept_pieces(pieces: [Line], woven: [Metres]) -> List<Line> {
+  var spoiled = Set<Text>(), kept = List<Line>()
+  for at, piece in pieces {
+    if piece.matching_set is some(name) and woven[at] < piece.metres { spoiled.add(name) }
+  }
+
+  for at, piece in pieces {
+    if piece.matching_set is some(name) and spoiled.has(name) { continue }
+    var metres = woven[at]
+    if metres < piece.metres {
+      while piece.metres - metres < 5 { metres -= 0.01 }
+      if metres < 5 { continue }
+    }
+
+    kept.push(Line { ..piece, metres })
+  }
+
+  kept
+}
+
+// Shrinks a job, and returns what's left of it.
+pub fn Ledger.shrink(edit self, order: Str, job: Job, metres: Metres) -> Job? {
+  var shrunk = Job { ..job, metres }
+  if @returns.find_where(each => each.order == order and each.job == job) is some(at) {
+    @returns[at].job = shrunk
+    if metres == 0 { _ = @returns.remove(at) }
+  } else {
+    shrunk.days.retain(day => day <= march(@today))
+    if @next_van() < job.collection { shrunk.collection = @next_van() }
+    @open.retain(((id, other)) => id != order or other != job)
+    if metres > 0 { @open.push((order, shrunk)) }
+  }
+
+  if metres > 0 { shrunk } else { none }
+}
+
+pub fn Ledger.go_away(edit self, weaver: Str, last: Int) {
+  (first, booked) = (march(@today), @booked(weaver))
+  @offered.retain(
+    ((id, day)) => id != weaver or not (first <= day <= march(last)) or booked.has(day)
+  )
+}
+
+// Expects a rebooking's reply to keep the rules, and records and returns its new jobs.
+pub fn Ledger.rebook(edit self, was: Order, order: Order, job: Job, yarn_ready: Int) -> List<Job> {
+  order.expect_to_make_up(was.lines())
+  expect order.first_quoted == was.first_quoted
+  for other in was.jobs.filter(other => other != job) {
+    expect order.jobs.has(other) and order.pieces_of(other) == was.pieces_of(other)
+  }
+
+  added = order.jobs.filter(new => was.jobs.all(other => other.job != new.job))
+  for new in added { @add_job(order.id, new, yarn_ready) }
+
+  collections = order.jobs.map(each => {
+    is_overdue = @open.has((order.id, each)) and each.collection < march(@today)
+    if is_overdue { @next_van() } else { each.collection }
+  })
+
+  expect collections.max() == order.finishing_date
+  added
 }

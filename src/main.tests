@@ -10,7 +10,7 @@ import server/scenarios {
   Reply, TestClient, anonymous, as_user, day, kill, move_clock, start, wait,
 }
 import server/two_worlds
-import ./ledger as ledgers { Ledger, Line, Metres, Order, Return }
+import ./ledger as ledgers { Job, Ledger, Line, Metres, Order, Return }
 import ./samples { march }
 
 with scenarios
@@ -1043,7 +1043,7 @@ fn Mill.end_a_job(self, edit ledger: Ledger, edit rng: random.Rng) {
   if days_held > 0 {
     days_worked = 1 + rng.below(days_held)
     body = json.object().put("days_worked", days_worked).finish()
-    expect @sam.put("/orders/{id}/jobs/{job.weaver}/return", body).status() == 204
+    expect @sam.put("/orders/{id}/jobs/{job.job}/return", body).status() == 204
     ledger.returns.push(Return { order: id, job, days_worked })
     _ = ledger.open.remove(at)
     return
@@ -1059,11 +1059,70 @@ fn Mill.take_back_something(self, edit ledger: Ledger, edit rng: random.Rng) {
   if ledger.returns.is_empty() { return }
   at = rng.below(ledger.returns.size)
   Return { order, job, .. } = copy ledger.returns[at]
-  status = @boss.delete("/orders/{order}/jobs/{job.weaver}/return").status()
+  status = @boss.delete("/orders/{order}/jobs/{job.job}/return").status()
   expect status == if ledger.could_reopen(job) { 204 } else { 409 }
   if status == 204 {
     _ = ledger.returns.remove(at)
     ledger.open.push((order, job))
+  }
+}
+
+fn woven_at_random(pieces: [Line], edit rng: random.Rng) -> List<Metres> {
+  pieces.map(piece => match rng.below(4) {
+    0 => 0
+    1 => piece.metres
+    else => Metres.units(rng.below(piece.metres.units))
+  })
+}
+
+// Rebooks an open or a returned job. There's only no room if neither weaver could do the rest
+// alone.
+fn Mill.rebook_something(self, edit ledger: Ledger, edit rng: random.Rng) {
+  jobs: List<(Text, Job)> = ledger.open + ledger.returns.map(each => (each.order, each.job))
+  (id, job) = rng.choice(jobs) else return
+  was = json.decode<Order>(@sam.get("/orders/{id}").body)
+  pieces = was.pieces_of(job)
+  is_waiting = ledger.open.has((id, job)) and job.days[0] > march(ledger.today)
+  woven = if is_waiting and rng.below(4) > 0 {
+    pieces.map(_ => Metres.units(0))
+  } else {
+    woven_at_random(pieces, edit rng)
+  }
+
+  (away_until, yarn_ready) = (ledger.today - 3 + rng.below(8), ledger.today - 2 + rng.below(8))
+  body = json.object()
+    .put("woven", woven)
+    .put("away_until", march(away_until))
+    .put("yarn_ready", march(yarn_ready))
+  reply = @boss.post("/orders/{id}/jobs/{job.job}/rebook", body.finish())
+
+  var then = copy ledger
+  kept = ledgers.kept_pieces(pieces, woven)
+  shrunk = then.shrink(id, job, kept.sum(piece => piece.metres))
+  then.go_away(job.weaver, away_until)
+  (rest, ready) = (job.metres - (shrunk?.metres else 0), max(yarn_ready, ledger.yarn_ready[id]))
+  able = @weavers().filter(weaver => not ledger.is_overdue(weaver.id))
+  alone = able.filter_map(weaver => then.could_finish(weaver.id, rest, ready)).min()
+
+  if woven.sum() == job.metres {
+    expect reply.status() == 400
+  } else if is_waiting and woven.sum() > 0 {
+    expect reply.text_at("error") == "not_started"
+  } else if reply.status() != 200 {
+    expect reply.text_at("error") == "no_room" and alone is none
+  } else {
+    order = json.decode<Order>(reply.body)
+    expect order.jobs.first_where(each => each.job == job.job) == shrunk
+      and order.pieces_of(job) == kept
+    for new in then.rebook(was, order, job, ready) {
+      expect not ledger.is_overdue(new.weaver)
+      if alone is some(date) {
+        expect new.collection <= was.finishing_date or new.collection <= date
+        expect time.days_between(date, new.collection) <= 7
+      }
+    }
+
+    ledger = then
   }
 }
 
@@ -1087,6 +1146,7 @@ fn Mill.expect_to_agree_with(self, ledger: Ledger) {
     for at, (id, job) in jobs {
       expect work.text_at("jobs.{at}.order") == id
         and work.json_at("jobs.{at}.metres") == "{job.metres}"
+      expect work.text_at("jobs.{at}.job") == job.job
       expect work.json_at("jobs.{at}.days") == json.encode(job.days)
       expect work.text_at("jobs.{at}.delivery") == "{job.delivery}"
       expect work.text_at("jobs.{at}.collection") == "{job.collection}"
@@ -1094,7 +1154,7 @@ fn Mill.expect_to_agree_with(self, ledger: Ledger) {
   }
 }
 
-test "the replies agree with a plain ledger, as orders, returns and days go by" {
+test "the replies agree with a plain ledger, as orders, returns, rebookings and days go by" {
   set_time_limit(5m)
   var rng = random.new(each(0..12)), ledger = Ledger {}
   with_mill(opened => {
@@ -1103,12 +1163,13 @@ test "the replies agree with a plain ledger, as orders, returns and days go by" 
       for date in march(1).through(march(31)) { ledger.offered.add((weaver.id, date)) }
     }
 
-    for _ in 0..72 {
-      match rng.below(12) {
+    for _ in 0..90 {
+      match rng.below(15) {
         0..=3 => mill.order_something(edit ledger, edit rng)
         4 | 5 => mill.change_days(edit ledger, edit rng)
         6..=8 => mill.end_a_job(edit ledger, edit rng)
         9 => mill.take_back_something(edit ledger, edit rng)
+        10..=12 => mill.rebook_something(edit ledger, edit rng)
         else => {
           move_clock(day * 2)
           ledger.today += 2
@@ -1252,7 +1313,50 @@ test "a return that's taken back as its days are wanted elsewhere gets them, or 
   })
 }
 
-// The next two tests keep weavers apart. Each has a job that's been returned and one that hasn't.
+test "a job that two calls rebook at once is only booked again once" {
+  with_long_mill(mill => {
+    order = mill.sam.post("/orders", plain_order(60))
+    replies = simulate(only: [], () => tasks.map_index(2, _ => mill.rebook(order, away)))
+    expect replies.map(reply => reply.status()).sorted() == [200, 404]
+    expect mill.outline(mill.sam.get("/orders/{order.text_at("id")}"))
+      == "bo 60 m on 3-8 for 9, by 9"
+  })
+}
+
+test "a rebooking and an order at once don't share the same days" {
+  with_long_mill(mill => {
+    order = mill.sam.post("/orders", plain_order(60))
+    replies = simulate(only: [], () => tasks.map_index(2, at => {
+      if at == 0 {
+        mill.rebook(order, `"away_until":"2027-04-30"`)
+      } else {
+        mill.sam.post("/orders", plain_order(60))
+      }
+    }))
+
+    expect replies.map(reply => mill.outline(reply)).sorted()
+      == ["bo 60 m on 3-8 for 9, by 9", "bo 60 m on 9-14 for 16, by 16"]
+  })
+}
+
+test "whatever fails, a rebooking is done whole, and a retry doesn't do it twice" {
+  set_time_limit(5m)
+  with_long_mill(mill => {
+    order = mill.sam.post("/orders", plain_order(100))
+    move_clock(day * 4)
+    keyed = Mill { ..mill, boss: mill.boss.with_header("idempotency-key", "key") }
+    reply = simulate(() => keyed.rebook(order, `"woven":[25],` + away))
+
+    rebooked = "ann 25 m on 3-5 for 9, bo 75 m on 10-17 for 19, by 19"
+    stored = mill.sam.get("/orders/{order.text_at("id")}")
+    expect mill.outline(stored) == rebooked
+      or (stored.body == order.body and reply.end is not :status(200))
+    expect mill.outline(keyed.rebook(order, `"woven":[25],` + away)) == rebooked
+  })
+}
+
+// The next two tests keep weavers apart. Each has a job that's been returned and rebooked, and one
+// that hasn't.
 fn set_up_weaver(name: Str) -> Customer {
   boss = log_in("boss")
   (round, sam) = (add_round(boss), add_sales_staff(boss, "sales-{name}"))
@@ -1271,6 +1375,11 @@ fn set_up_weaver(name: Str) -> Customer {
   _ = sam.get("/rounds/{round}/sheets/{order.text_at("jobs.0.delivery")}")
   wait(day * 5)
   _ = sam.put(return_path(order), `{"days_worked":1}`)
+  rest = json.object()
+    .put("woven", [5])
+    .put("away_until", march(today + 6))
+    .put("yarn_ready", march(today + 11))
+  expect boss.post(rebook_path(order, order.text_at("jobs.0.job")), rest.finish()).status() == 200
   Customer {
     people: [weaver.client],
     staff: [boss, sam],
