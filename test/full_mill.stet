@@ -15,8 +15,18 @@ data Login is Json { name: Text, password: Text }
 data Session is Json { token: Text }
 data Made is Json { id: Text }
 data Length is Json { metres: Metres, matching_set: Text? = none }
-data Job { weaver: Text, metres: Metres, delivery: Date, days: List<Date>, collection: Date }
+
+data Job {
+  job: Text,
+  weaver: Text,
+  metres: Metres,
+  delivery: Date,
+  days: List<Date>,
+  collection: Date,
+}
+
 data Order is Json { id: Text, finishing_date: Date, jobs: List<Job> }
+data Rebooking is Json { away_until: Date? }
 
 const manager = Login { name: "boss", password: "a long password" }
 
@@ -53,8 +63,20 @@ fn add_weaver(api: web.Client, number: Int, round: Str, days: [Date]) -> Text {
     .object("loom", json.object().put("width", "double").put("weaves", ["twill"]))
     .put("starting_pace", 10)
   id = api.post_json<Made>("/weavers", details.finish()).id
-  _ = api.post_json<json.RawJson>("/weavers/{id}/days", json.object().put("days", days).finish())
+  offer(api, id, days)
   id
+}
+
+fn offer(api: web.Client, id: Str, days: [Date]) {
+  _ = api.post_json<json.RawJson>("/weavers/{id}/days", json.object().put("days", days).finish())
+}
+
+fn set_loom(api: web.Client, id: Str, round: Str, weave: Str, pace: Int) {
+  details = json.object()
+    .put("round", round)
+    .object("loom", json.object().put("width", "double").put("weaves", [weave]))
+    .put("starting_pace", pace)
+  _ = api.request("/weavers/{id}", web.Request { method: "PUT", body: :json(details.finish()) })
 }
 
 fn order_of(lengths: [Length]) -> Text {
@@ -68,7 +90,18 @@ fn order_of(lengths: [Length]) -> Text {
 }
 
 fn place(api: web.Client, lengths: [Length]) -> Order {
-  order = api.post_json<Order>("/orders", order_of(lengths))
+  checked(api.post_json<Order>("/orders", order_of(lengths)), lengths)
+}
+
+// Rebooks the whole of an order's first job.
+fn rebook(api: web.Client, order: Order, lengths: [Length], away_until: Date?) -> Order {
+  (job, body) = (order.jobs[0].job, json.encode(Rebooking { away_until }))
+  rebooked = api.post_json<Order>("/orders/{order.id}/jobs/{job}/rebook", body)
+  if rebooked.jobs.any(other => other.job == job) { panic("the job is still there") }
+  checked(rebooked, lengths)
+}
+
+fn checked(take order: Order, lengths: [Length]) -> Order {
   if order.jobs.sum(job => job.metres) != lengths.sum(length => length.metres) {
     panic("the jobs don't add up to the order")
   }
@@ -113,7 +146,20 @@ fn main() {
   // This takes nearly every day of every loom.
   year = List.filled(200, Length { metres: 9_000 })
   whole_year = timed("the largest order", () => place(api, year))
+  _ = timed("rebooking one of its jobs", () => rebook(api, whole_year, year, none))
   timed("canceling it", () => cancel(api, whole_year))
+
+  // The largest job is a year on the fastest loom, which gets it while no other can weave twill.
+  (all, huge) = (weavers.flat_map(part => part), List.filled(200, Length { metres: 1_750 }))
+  set_loom(api, all[0], round, "twill", 1_000)
+  for id in all[1..] { set_loom(api, id, round, "plain", 1) }
+  one_job = place(api, huge)
+  for id in all[1..] { set_loom(api, id, round, "twill", 2) }
+  spread = timed("rebooking the largest job", () => rebook(api, one_job, huge, days.last()))
+  if spread.jobs.size < 480 { panic("the job wasn't spread over the other looms") }
+  cancel(api, spread)
+  for id in all { set_loom(api, id, round, "twill", 10) }
+  offer(api, all[0], days)
 
   // Twelve jobs on each loom, which later requests have to read.
   month = List.filled(200, Length { metres: 700 })
