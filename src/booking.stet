@@ -1,12 +1,12 @@
 // Turns the stored weavers and jobs into a plan's candidates, and a plan into stored jobs.
 import time { Date }
-import ./cloth { Metres, Pace }
+import ./cloth { Length, Metres, Pace }
 import ./diary { Day, Diary }
-import ./job_rules
+import ./job_rules { share_of }
 import ./pace { Sample }
-import ./planning { Booking, Candidate, Piece, Plan, Wanted }
+import ./planning { Booking, Candidate, Lengths, Piece, Plan, Wanted }
 import ./state { Job, JobKey, JobPiece, Name, Order, State, Weaver, weaver_of }
-import ./validity { is_valid }
+import ./validity { are_supported }
 import ./van
 
 // How far back work counts when deciding who has had little.
@@ -98,7 +98,7 @@ spec fn is_stored(candidate: Candidate, state: State, today: Date, still_overdue
     and state.rounds.row(weaver.round) is some(round)
     and candidate.diary.timetable == round.weekdays
     and candidate.diary.pace == pace_of(state, candidate.weaver, weaver)
-    and if still_overdue == candidate.weaver or state.is_overdue(candidate.weaver, today) {
+    and if still_overdue == candidate.weaver or state.has_late_job(candidate.weaver, today) {
       candidate.diary.days.is_empty()
     } else {
       are_days_of(candidate.diary.days, state, candidate.weaver)
@@ -147,7 +147,7 @@ fn candidates(state: State, today: Date, still_overdue: Text?) -> List<Candidate
 }
 
 // The stored weaver could keep this booking.
-spec fn is_bookable(booking: Booking, wanted: Wanted, state: State) -> Bool {
+pub spec fn is_bookable(booking: Booking, wanted: Wanted, state: State) -> Bool {
   state.weavers.row(booking.weaver) is some(weaver)
     and weaver.is_active
     and weaver.loom.width == wanted.width
@@ -167,8 +167,24 @@ spec fn is_bookable(booking: Booking, wanted: Wanted, state: State) -> Bool {
       <= booking.schedule.days.size * pace_of(state, booking.weaver, weaver).units
 }
 
+// The job has enough different days for the pace that its weaver has in this state.
+pub spec fn keeps_pace(state: State, key: JobKey, job: Job) -> Bool {
+  (id, days) = (weaver_of(key, job), job.schedule.days)
+  state.weavers.row(id) is some(weaver)
+    and (every at in 1..days.size { days[at - 1] < days[at] })
+    and job.metres.units <= days.size * pace_of(state, id, weaver).units
+}
+
+pub spec fn new_jobs_keep_pace(after: State, before: State) -> Bool {
+  every key: JobKey {
+    if before.jobs.row(key) is none and after.jobs.row(key) is some(job) {
+      keeps_pace(before, key, job)
+    }
+  }
+}
+
 // The booking's days are on offer, and are apart from those of the weaver's open jobs.
-spec fn has_free_days(booking: Booking, state: State) -> Bool {
+pub spec fn has_free_days(booking: Booking, state: State) -> Bool {
   (every day in booking.schedule.days { state.offers_day(booking.weaver, day) })
     and every key: JobKey {
       if state.open_job(key, booking.weaver) is some(job) {
@@ -180,7 +196,7 @@ spec fn has_free_days(booking: Booking, state: State) -> Bool {
 // If two jobs overlap, then one starts during the other. That day is on offer, so it's taken in the
 // diary.
 proof fn diary_shows_free_days(state: State, candidate: Candidate, booking: Booking) {
-  require is_valid(state) and candidate.weaver == booking.weaver
+  require are_supported(state) and candidate.weaver == booking.weaver
   require are_days_of(candidate.diary.days, state, booking.weaver)
   require candidate.diary.has_time_for(booking.schedule, booking.metres)
   claim has_free_days(booking, state)
@@ -228,11 +244,11 @@ pub fn plan(state: State, wanted: Wanted, today: Date, still_overdue: Text? = no
 
   claim if succeeds {
     every booking in result.bookings {
-      still_overdue != booking.weaver and not state.is_overdue(booking.weaver, today)
+      still_overdue != booking.weaver and not state.has_late_job(booking.weaver, today)
     }
   }
 
-  claim if succeeds and is_valid(state) {
+  claim if succeeds and are_supported(state) {
     every booking in result.bookings { has_free_days(booking, state) }
   }
 
@@ -240,7 +256,7 @@ pub fn plan(state: State, wanted: Wanted, today: Date, still_overdue: Text? = no
   made = planning.plan(wanted, all)
   prove every booking in made.bookings {
     every candidate in all {
-      if is_valid(state) and candidate.can_keep(booking, wanted.yarn_ready) {
+      if are_supported(state) and candidate.can_keep(booking, wanted.yarn_ready) {
         has_free_days(booking, state)
       }
     }
@@ -251,34 +267,215 @@ pub fn plan(state: State, wanted: Wanted, today: Date, still_overdue: Text? = no
   made
 }
 
-spec fn is_job_for(booking: Booking, job: Job, state: State) -> Bool {
-  job.metres == booking.metres
+pub spec fn is_job_for(booking: Booking, key: JobKey, job: Job, state: State) -> Bool {
+  weaver_of(key, job) == booking.weaver
+    and job.metres == booking.metres
     and job.schedule == booking.schedule
     and job.returned is none
-    and job.rebooked_to is none
     and state.weavers.row(booking.weaver) is some(weaver)
     and job.round == weaver.round
 }
 
 // The only jobs that differ are new ones, for this order's bookings.
-spec fn only_adds(after: State, before: State, id: Str, bookings: [Booking]) -> Bool {
+pub spec fn only_adds(
+  after: State,
+  before: State,
+  order: Str,
+  bookings: [Booking],
+  ids: Map<Text, Text>,
+) -> Bool {
   every key: JobKey {
     identical(after.jobs.row(key), before.jobs.row(key))
       or (before.jobs.row(key) is none
-        and key.0 == id
+        and key.0 == order
         and after.jobs.row(key) is some(job)
         and any booking in bookings {
-          booking.weaver == key.1 and is_job_for(booking, job, before)
+          ids.get(booking.weaver) == key.1 and is_job_for(booking, key, job, before)
         })
   }
 }
 
-// The jobs that an order starts with have their weaver's id.
-fn first_pieces(pieces: [List<Piece>]) -> List<List<JobPiece>> {
+pub proof fn are_booked_at_pace(
+  after: State,
+  before: State,
+  order: Str,
+  wanted: Wanted,
+  bookings: [Booking],
+  ids: Map<Text, Text>,
+) {
+  require only_adds(after, before, order, bookings, ids)
+  require every booking in bookings { is_bookable(booking, wanted, before) }
+  claim new_jobs_keep_pace(after, before)
+
+  prove every key: JobKey {
+    if before.jobs.row(key) is none and after.jobs.row(key) is some(job) {
+      keeps_pace(before, key, job)
+    }
+  } by {
+    if after.jobs.row(key) is some(job)
+        and bookings.first_where(booking => is_job_for(booking, key, job, before)) is some(own) {
+      prove is_bookable(own, wanted, before) and identical(weaver_of(key, job), own.weaver)
+      prove keeps_pace(before, key, job)
+    }
+  }
+}
+
+pub spec fn are_new_jobs_alone(after: State, before: State) -> Bool {
+  every key: JobKey {
+    if before.jobs.row(key) is none and after.jobs.row(key) is some(job) {
+      every other_key: JobKey {
+        if other_key != key and after.open_job(other_key, weaver_of(key, job)) is some(other) {
+          job_rules.are_apart(job.schedule, other.schedule)
+        }
+      }
+    }
+  }
+}
+
+pub proof fn stay_supported(
+  after: State,
+  before: State,
+  id: Text,
+  wanted: Wanted,
+  bookings: [Booking],
+  ids: Map<Text, Text>,
+) {
+  require are_supported(before) and only_adds(after, before, id, bookings, ids)
+  require identical(after, State { ..before, orders: after.orders, jobs: after.jobs })
+  require after.orders.differs_only_at(before.orders, id)
+    and after.orders.row(id) is some(order)
+    and order.wanted.width == wanted.width
+    and order.wanted.weave == wanted.weave
+    and (before.orders.row(id) is not some(was) or was.wanted == order.wanted)
+  require every booking in bookings {
+    is_bookable(booking, wanted, before) and has_free_days(booking, before)
+  }
+
+  claim are_supported(after)
+  claim are_new_jobs_alone(after, before)
+
+  prove every booking in bookings { validity.are_in_order(booking.schedule.days) } by {
+    validity.neighbors_suffice(booking.schedule.days)
+  }
+}
+
+// Saves a plan's jobs, and returns their pieces. `ids` has the id of each weaver's job.
+pub fn add_jobs(
+  edit state: State,
+  order: Text,
+  made: Plan,
+  ids: Map<Text, Text>,
+) -> List<List<JobPiece>> {
+  claim identical(state, State { ..old state, jobs: state.jobs })
+  claim only_adds(state, old state, order, made.bookings, ids)
+  claim every lengths: Lengths {
+    if made.adds_up(lengths) and made.keeps_sets_together(lengths) {
+      validity.make_up(result, lengths) and every job: Text {
+        share_of(result, job) == state.metres_of((order, job)) - (old state).metres_of((order, job))
+      }
+    }
+  }
+
+  for done, booking in made.bookings {
+    invariant only_adds(state, old state, order, made.bookings, ids)
+    invariant every i in 0..done { is_saved(made.bookings[i], state, old state, order, ids) }
+
+    weaver = state.weavers.get(booking.weaver) else panic("a plan books stored weavers")
+    id = ids[booking.weaver]
+    rebooked_to: Text? = if id == booking.weaver { none } else { booking.weaver }
+    job = Job {
+      round: weaver.round,
+      metres: booking.metres,
+      schedule: booking.schedule,
+      rebooked_to,
+    }
+
+    state.jobs.insert((order, id), job)
+  }
+
+  pieces = in_jobs(made.pieces, ids)
+  prove every lengths: Lengths {
+    if made.adds_up(lengths) {
+      every job: Text {
+        share_of(pieces, job) == state.metres_of((order, job)) - (old state).metres_of((order, job))
+      }
+    }
+  } by {
+    prove every job: Text {
+      share_of(pieces, job) == state.metres_of((order, job)) - (old state).metres_of((order, job))
+    } by {
+      has_its_share(state, old state, (order, job), made, lengths, ids, pieces)
+    }
+  }
+
+  pieces
+}
+
+spec fn is_saved(
+  booking: Booking,
+  after: State,
+  before: State,
+  order: Text,
+  ids: Map<Text, Text>,
+) -> Bool {
+  ids.get(booking.weaver) is some(id)
+    and before.jobs.row((order, id)) is none
+    and after.jobs.row((order, id)) is some(job)
+    and is_job_for(booking, (order, id), job, before)
+}
+
+// Two weavers can't have been given the same id, since its job only has one of them.
+proof fn has_its_share(
+  after: State,
+  before: State,
+  key: JobKey,
+  made: Plan,
+  lengths: [Length],
+  ids: Map<Text, Text>,
+  pieces: [List<JobPiece>],
+) {
+  require made.adds_up(lengths) and are_in_jobs(pieces, made.pieces, ids)
+  require only_adds(after, before, key.0, made.bookings, ids)
+  require every booking in made.bookings { is_saved(booking, after, before, key.0, ids) }
+  claim share_of(pieces, key.1) == after.metres_of(key) - before.metres_of(key)
+
+  if made.bookings.first_where(booking => ids.get(booking.weaver) == key.1) is some(own) {
+    prove every at, of_length in made.pieces {
+      every i, piece in of_length { (pieces[at][i].job == key.1) == (piece.weaver == own.weaver) }
+    }
+
+    prove share_of(pieces, key.1) == planning.total_for(made.pieces, own.weaver)
+  } else {
+    prove every at, of_length in pieces {
+      every i, piece in of_length { piece.job != key.1 }
+    }
+
+    prove share_of(pieces, key.1) == 0
+  }
+}
+
+spec fn are_in_jobs(named: [List<JobPiece>], pieces: [List<Piece>], ids: Map<Text, Text>) -> Bool {
+  named.size == pieces.size and every at, of_length in named {
+    of_length.size == pieces[at].size
+      and of_length.sum(piece => piece.metres) == pieces[at].sum(piece => piece.metres)
+      and every i, piece in of_length {
+        piece.metres == pieces[at][i].metres and ids.get(pieces[at][i].weaver) == piece.job
+      }
+  }
+}
+
+fn in_jobs(pieces: [List<Piece>], ids: Map<Text, Text>) -> List<List<JobPiece>> {
+  claim are_in_jobs(result, pieces, ids)
+
   pieces.map(of_length => of_length.map(piece => JobPiece {
-    job: piece.weaver,
+    job: ids[piece.weaver],
     metres: piece.metres,
   }))
+}
+
+// The jobs that an order starts with have their weaver's id.
+fn own_ids(made: Plan) -> Map<Text, Text> {
+  Map.of(made.bookings, booking => (booking.weaver, booking.weaver))
 }
 
 pub fn save(
@@ -289,25 +486,36 @@ pub fn save(
   wanted: Wanted,
   made: Plan,
 ) {
+  proved require made.adds_up(wanted.lengths) and made.keeps_sets_together(wanted.lengths)
+  proved require every booking in made.bookings {
+    is_bookable(booking, wanted, state)
+      and if are_supported(state) { has_free_days(booking, state) }
+  }
+
+  claim identical(state, State { ..old state, orders: state.orders, jobs: state.jobs })
   claim (old state).orders.row(id) is none and state.orders.differs_only_at((old state).orders, id)
   claim state.orders.row(id) is some(order)
     and order.wanted == wanted
-    and order.pieces == first_pieces(made.pieces)
     and order.quote == made.quote
-  claim every booking in made.bookings { state.jobs.row((id, booking.weaver)) is not none }
-  claim only_adds(state, old state, id, made.bookings)
+    and order.first_quote is none
+    and validity.make_up(order.pieces, wanted.lengths)
+    and job_rules.is_all_in_jobs(state, id, order)
+    and every job: Text {
+      share_of(order.pieces, job) == state.metres_of((id, job)) - (old state).metres_of((id, job))
+    }
 
-  state.orders.insert(id, Order {
-    customer,
-    cloth_name,
-    wanted,
-    pieces: first_pieces(made.pieces),
-    quote: made.quote,
-  })
+  claim only_adds(state, old state, id, made.bookings, own_ids(made))
+  claim new_jobs_keep_pace(state, old state)
+  claim if validity.is_valid(old state) {
+    validity.is_valid(state) and are_new_jobs_alone(state, old state)
+  }
 
-  for booking in made.bookings {
-    weaver = state.weavers.get(booking.weaver) else panic("a plan books stored weavers")
-    job = Job { round: weaver.round, metres: booking.metres, schedule: booking.schedule }
-    state.jobs.insert((id, booking.weaver), job)
+  ids = own_ids(made)
+  pieces = add_jobs(edit state, id, made, ids)
+  proof validity.all_have_a_share(pieces)
+  state.orders.insert(id, Order { customer, cloth_name, wanted, pieces, quote: made.quote })
+  proof are_booked_at_pace(state, old state, id, wanted, made.bookings, ids)
+  proof if are_supported(old state) {
+    stay_supported(state, old state, id, wanted, made.bookings, ids)
   }
 }

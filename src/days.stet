@@ -6,6 +6,7 @@ import server/http { Request, Response, SignedIn }
 import server/verbs { Verbs }
 import ./access { User }
 import ./state { database, JobKey, Offer, State }
+import ./validity { are_supported }
 
 const max_days_ahead = 366
 
@@ -99,6 +100,24 @@ pub fn remove_day(edit state: State, user: User, id: Str, day: Date) {
 
 // Withdraws the days from today through `last`, apart from those that are booked.
 pub fn withdraw_through(edit state: State, user: User, id: Str, today: Date, last: Date) {
+  claim identical(state, State { ..old state, offers: state.offers })
+    and state.offers.differs_only_at((old state).offers, id)
+  claim if succeeds {
+    access.may_set_days(user.id, user.role, id)
+  } else {
+    identical(state, old state)
+  }
+
+  claim every day: Date {
+    if succeeds {
+      state.offers_day(id, day)
+        == ((old state).offers_day(id, day)
+          and (is_booked(old state, id, day) or not (today <= day <= last)))
+    }
+  }
+
+  claim if are_supported(old state) { are_supported(state) }
+
   access.require_own_days(state, user, id)
   booked = booked_days(state, id)
   days = state.offered_days(id).filter(day => day < today or last < day or booked.has(day))

@@ -6,16 +6,29 @@ import ./diary { Schedule }
 import ./state { Job, JobKey, JobPiece, Order, State, Weaver, weaver_of }
 import ./van
 
+pub spec fn is_all_in_jobs(state: State, id: Str, order: Order) -> Bool {
+  every at, length in order.wanted.lengths {
+    order.pieces[at].sum(piece => piece.metres) == length.metres
+      and every piece in order.pieces[at] { state.jobs.row((id, piece.job)) is not none }
+  }
+}
+
 // Whether an order's pieces make up its lengths, and each has a job.
 pub fn adds_up(state: State, id: Str, order: Order) -> Bool {
+  claim result == is_all_in_jobs(state, id, order)
+
   every at, length in order.wanted.lengths {
     order.pieces[at].sum(piece => piece.metres) == length.metres
       and order.pieces[at].all(piece => state.jobs.has((id, piece.job)))
   }
 }
 
+pub spec fn part_of(pieces: [JobPiece], job: Str) -> Metres {
+  pieces.sum(piece => if piece.job == job { piece.metres } else { 0 })
+}
+
 pub spec fn share_of(pieces: [List<JobPiece>], job: Str) -> Metres {
-  pieces.sum(of_length => of_length.sum(piece => if piece.job == job { piece.metres } else { 0 }))
+  pieces.sum(of_length => part_of(of_length, job))
 }
 
 // Whether a job is for some cloth, and for just its pieces.
@@ -32,17 +45,32 @@ pub fn is_its_share(id: Str, order: Order, job: Job) -> Bool {
   job.metres > 0 and job.metres == share
 }
 
-// The same for each of an order's jobs, of which rebooking can make very many.
-pub fn jobs_have_their_shares(state: State, id: Str, order: Order) -> Bool {
-  claim result == every key: JobKey {
+pub spec fn are_shared_out(state: State, id: Str, order: Order) -> Bool {
+  every key: JobKey {
     if key.0 == id and state.jobs.row(key) is some(job) {
       job.metres > 0 and job.metres == share_of(order.pieces, key.1)
     }
   }
+}
+
+// `is_its_share` for each of an order's jobs, of which rebooking can make very many.
+pub fn jobs_have_their_shares(state: State, id: Str, order: Order) -> Bool {
+  claim result == are_shared_out(state, id, order)
 
   var shares = Map<Text, Metres>()
-  for of_length in order.pieces {
-    for piece in of_length { shares.get_or_insert(piece.job, 0) += piece.metres }
+  for at, of_length in order.pieces {
+    invariant every job: Text {
+      (shares.get(job) else 0) == share_of(order.pieces[..at], job)
+    }
+
+    for done, piece in of_length {
+      invariant every job: Text {
+        (shares.get(job) else 0)
+          == share_of(order.pieces[..at], job) + part_of(of_length[..done], job)
+      }
+
+      shares.get_or_insert(piece.job, 0) += piece.metres
+    }
   }
 
   state.jobs.all()
@@ -93,16 +121,36 @@ pub fn is_cut_short(state: State, was: Job, job: Job, today: Date) -> Bool {
         and van.calls_on(round.weekdays, collection)))
 }
 
-// Whether each of an order's jobs is due by `date`, and a van that's still to come can fetch any
-// that's overdue by then.
-pub fn is_all_collected_by(state: State, id: Str, date: Date, today: Date) -> Bool {
-  state.jobs.all().under(id).to_list().all(((_, job)) => {
-    round = state.rounds.get(job.round) else return false
+// The job is due by `date`. If it's overdue, a van that's still to come calls by then.
+pub spec fn is_back_by(state: State, job: Job, date: Date, today: Date) -> Bool {
+  if job.returned is not none or today <= job.schedule.collection {
     job.schedule.collection <= date
-      and (job.returned is not none
-        or today <= job.schedule.collection
-        or van.first_call_after(round.weekdays, today) <= date)
-  })
+  } else {
+    state.rounds.row(job.round) is some(round)
+      and any day: Date { today < day <= date and van.calls_on(round.weekdays, day) }
+  }
+}
+
+pub spec fn are_back_by(state: State, id: Str, date: Date, today: Date) -> Bool {
+  every key: JobKey {
+    if key.0 == id and state.jobs.row(key) is some(job) { is_back_by(state, job, date, today) }
+  }
+}
+
+pub fn is_all_collected_by(state: State, id: Str, date: Date, today: Date) -> Bool {
+  claim result == are_back_by(state, id, date, today)
+
+  state.jobs.all().under(id).to_list().all(((_, job)) => is_collected_by(state, job, date, today))
+}
+
+fn is_collected_by(state: State, job: Job, date: Date, today: Date) -> Bool {
+  claim result == is_back_by(state, job, date, today)
+
+  if job.returned is not none or today <= job.schedule.collection {
+    return job.schedule.collection <= date
+  }
+
+  state.rounds.get(job.round) is some(round) and van.first_call_after(round.weekdays, today) <= date
 }
 
 // Whether a job is on the weaver's round, and is for cloth that their loom can weave.
@@ -124,7 +172,7 @@ pub fn suits_open_jobs(state: State, id: Str, weaver: Weaver) -> Bool {
 }
 
 // Whether each of a job's days is among `offered`, which is in order.
-pub fn is_on_offered_days(job: Job, offered: [Date]) -> Bool {
+fn is_on_offered_days(job: Job, offered: [Date]) -> Bool {
   proved require every i in 1..offered.size { offered[i - 1] < offered[i] }
   claim result == every day in job.schedule.days { offered.has(day) }
 
@@ -133,6 +181,12 @@ pub fn is_on_offered_days(job: Job, offered: [Date]) -> Bool {
   }
 
   job.schedule.days.all(day => offered.get(offered.partition_point(other => other < day)) == day)
+}
+
+pub fn offers_all_days(state: State, id: Str, job: Job) -> Bool {
+  claim result == every day in job.schedule.days { state.offers_day(id, day) }
+
+  is_on_offered_days(job, state.offered_days(id))
 }
 
 // Whether each job that a weaver hasn't returned is still on days that they offer.

@@ -4,74 +4,154 @@ import json { Json }
 import time { Date }
 import server/saved_state { Tx }
 import ./access
-import ./booking
-import ./cloth { Length, Metres }
+import ./booking { are_new_jobs_alone, has_free_days, is_bookable }
+import ./cloth { Metres }
 import ./days
-import ./diary { Schedule }
+import ./job_rules { are_back_by, is_back_by, is_cut_short, share_of }
 import ./keeping { Progress }
-import ./planning { Booking, Piece, Plan, Refusal, Wanted }
-import ./state { Job, JobKey, JobPiece, Order, State, weaver_of }
+import ./planning { Booking, Plan, Wanted }
+import ./remainder { is_rest_of }
+import ./state { Job, JobKey, Order, State, weaver_of }
+import ./validity { are_supported, is_valid, make_up }
 import ./van { Timetable }
 
 pub data Rebooking is Json { woven: List<Metres>?, away_until: Date?, yarn_ready: Date? }
 
 // A refusal may come after some edits, so the caller has to fail its change.
 pub fn rebook(edit state: State, edit tx: Tx, key: JobKey, asked: Rebooking) {
+  spec before = old state
+  spec now = time.date(old tx.now)
+  claim tx.now == old tx.now and tx.user_id == old tx.user_id and tx.role == old tx.role
+  claim identical(state, State {
+    ..before,
+    offers: state.offers,
+    orders: state.orders,
+    jobs: state.jobs,
+  })
+
+  claim every id: Text {
+    identical(state.offers.row(id), before.offers.row(id))
+      or access.may_set_days(tx.user_id, tx.role, id)
+  }
+
+  claim if succeeds {
+    is_requoted(state, before, key.0, now) and state.orders.row(key.0) != before.orders.row(key.0)
+  }
+
+  claim if succeeds {
+    before.jobs.row(key) is some(was)
+      and (state.jobs.row(key) is not some(job) or is_cut_short(state, was, job, now))
+  }
+
+  // No other job changes, and nor do its pieces.
+  claim if succeeds {
+    every other: JobKey {
+      other == key
+        or identical(state.jobs.row(other), before.jobs.row(other))
+        or (before.jobs.row(other) is none
+          and other.0 == key.0
+          and is_sound(state, other, now)
+          and state.jobs.row(other) is some(job)
+          and not before.has_late_job(weaver_of(other, job), now))
+    }
+  }
+
+  claim if succeeds { keeps_other_pieces(state, before, key) }
+  claim if succeeds and is_valid(before) { is_valid(state) }
+  claim if succeeds and is_valid(before) { validity.passes_the_checks(state, key.0) }
+
+  claim if succeeds and is_valid(before) { are_new_jobs_alone(state, before) }
+
   today = time.date(tx.now)
   job = error.found(state.jobs.get(key))
   order = state.orders.get(key.0) else panic("a job has an order")
-  progress = progress_of(order, key.1, asked.woven)
-  if job.returned is none
-      and today < job.schedule.first_day()
-      and progress.any(piece => piece.woven > 0) {
-    fail error.conflict("That job's first day is still to come.", code: "not_started")
-  }
+  left = left_of(order, key, job, asked.woven, today)
 
   weaver = weaver_of(key, job)
   still_overdue: Text? = if state.is_overdue(weaver, today) { weaver } else { none }
-  left = progress.map(piece => piece.metres - keeping.kept_of(piece, progress))
   shrink(edit state, key, job, job.metres - left.sum(), today)
   if asked.away_until is some(last) {
     days.withdraw_through(edit state, access.writer(tx), weaver, today, last)
   }
 
-  places = List.filled_by(left.size, at => at).filter(at => left[at] > 0)
-  rest = Wanted {
-    ..order.wanted,
-    lengths: places.map(at => Length { ..order.wanted.lengths[at], metres: left[at] }),
-    yarn_ready: van.later(order.wanted.yarn_ready, booking.first_yarn_day(asked.yarn_ready, today)),
-    wanted_by: order.quote,
+  spec shrunk = state
+  proof remainder.is_within_share(left, order, key.1)
+  prove every id: Text {
+    if before.has_late_job(id, today) { still_overdue == id or shrunk.has_late_job(id, today) }
   }
 
-  made = plan_rest(state, rest, today, still_overdue)
-  ids = add_jobs(edit state, edit tx, key, made.bookings)
-  state.orders.put(key.0, Order {
-    ..order,
-    pieces: with_added(without_rest(order.pieces, key.1, left), places, in_jobs(made.pieces, ids)),
-    quote: last_collection(state, key.0, today),
-    first_quote: order.first_quoted(),
-  })
+  prove if is_valid(before) {
+    are_supported(shrunk) and make_up(order.pieces, order.wanted.lengths)
+  }
+
+  yarn_ready = booking.first_yarn_day(asked.yarn_ready, today)
+  book_rest(edit state, edit tx, key, order, left, yarn_ready, today, still_overdue)
+  prove if is_valid(before) { validity.orders_add_up(state) }
+  proof if is_valid(before) { validity.implies_the_checks(state, key.0) }
+}
+
+// Only this order has changed, and only in its pieces and date, which waits for all of its cloth.
+spec fn is_requoted(after: State, before: State, id: Text, today: Date) -> Bool {
+  after.orders.differs_only_at(before.orders, id)
+    and before.orders.row(id) is some(was)
+    and after.orders.row(id) is some(order)
+    and order
+      == Order { ..was, pieces: order.pieces, quote: order.quote, first_quote: was.first_quoted() }
+    and are_back_by(after, id, order.quote, today)
+}
+
+spec fn keeps_other_pieces(after: State, before: State, key: JobKey) -> Bool {
+  before.orders.row(key.0) is some(was)
+    and after.orders.row(key.0) is some(order)
+    and remainder.keeps_other_pieces(order.pieces, was.pieces, key.1)
+}
+
+// The job is open, fits the van, and suits an active weaver.
+spec fn is_sound(state: State, key: JobKey, today: Date) -> Bool {
+  state.jobs.row(key) is some(job)
+    and job.returned is none
+    and state.orders.row(key.0) is some(order)
+    and job_rules.fits_the_van(state, order, job, today)
+    and state.weavers.row(weaver_of(key, job)) is some(weaver)
+    and weaver.is_active
+    and job_rules.suits(weaver, order, job)
+}
+
+// Returns how much of each of the order's lengths has to be woven again.
+fn left_of(order: Order, key: JobKey, job: Job, woven: List<Metres>?, today: Date) -> List<Metres> {
+  claim if succeeds { is_rest_of(result, order, key.1) }
+
+  progress = progress_of(order, key.1, woven)
+  is_waiting = job.returned is none and today < job.schedule.first_day()
+  if is_waiting and progress.any(piece => piece.woven > 0) {
+    fail error.conflict("That job's first day is still to come.", code: "not_started")
+  }
+
+  progress.map(piece => piece.metres - keeping.kept_of(piece, progress))
 }
 
 fn bad_woven(why: error.Sentence) -> error.Error { error.bad_request(why, code: "bad_woven") }
 
-fn part_in(pieces: [JobPiece], job: Str) -> Metres {
-  pieces.sum(piece => if piece.job == job { piece.metres } else { 0 })
-}
-
 // Returns the job's progress on each of the order's lengths. `woven` only has a figure for those
 // that the job has a piece of.
 fn progress_of(order: Order, job: Str, woven: List<Metres>?) -> List<Progress> {
+  claim if succeeds {
+    result.size == order.pieces.size and every at, piece in result {
+      piece.metres == job_rules.part_of(order.pieces[at], job)
+        and piece.matching_set == order.wanted.lengths[at].matching_set
+    }
+  }
+
   var progress = List.filled_by(order.pieces.size, at => Progress {
-    metres: part_in(order.pieces[at], job),
+    metres: remainder.part_in(order.pieces[at], job),
     matching_set: order.wanted.lengths[at].matching_set,
     woven: 0,
   })
 
   figures = woven else return progress
-  places = List.filled_by(progress.size, at => at).filter(at => progress[at].metres > 0)
+  places = remainder.places_of(progress.map(piece => piece.metres))
   if figures.size != places.size {
-    fail bad_woven("Give a figure for each of the job's {places.size} pieces.")
+    fail bad_woven("Give one figure for each of the job's pieces.")
   }
 
   for i, at in places {
@@ -87,6 +167,15 @@ fn progress_of(order: Order, job: Str, woven: List<Metres>?) -> List<Progress> {
 }
 
 fn shrink(edit state: State, key: JobKey, job: Job, kept: Metres, today: Date) {
+  proved require state.jobs.row(key) == job
+  claim identical(state, State { ..old state, jobs: state.jobs })
+  claim state.jobs.differs_only_at((old state).jobs, key) and state.metres_of(key) == kept
+  claim if state.jobs.row(key) is some(shrunk) and kept < job.metres {
+    is_cut_short(state, job, shrunk, today)
+  }
+
+  claim if are_supported(old state) and kept >= 0 { are_supported(state) }
+
   if kept == 0 { return state.jobs.remove(key) }
 
   var schedule = job.schedule
@@ -103,77 +192,155 @@ fn timetable_of(state: State, job: Job) -> Timetable {
   state.rounds.get(job.round)?.weekdays else panic("a round is never removed")
 }
 
+// Plans what's `left` of the job at `key`, and saves the new jobs and the order.
+fn book_rest(
+  edit state: State,
+  edit tx: Tx,
+  key: JobKey,
+  order: Order,
+  left: [Metres],
+  yarn_ready: Date,
+  today: Date,
+  still_overdue: Text?,
+) {
+  proved require state.orders.row(key.0) == order
+    and is_rest_of(left, order, key.1)
+    and today < yarn_ready
+  spec before = old state
+  claim tx.now == old tx.now and tx.user_id == old tx.user_id and tx.role == old tx.role
+  claim identical(state, State { ..before, orders: state.orders, jobs: state.jobs })
+  claim if succeeds {
+    is_requoted(state, before, key.0, today)
+      and keeps_other_pieces(state, before, key)
+      and left.sum() > 0
+  }
+
+  claim if succeeds {
+    every other: JobKey {
+      identical(state.jobs.row(other), before.jobs.row(other))
+        or (before.jobs.row(other) is none
+          and other.0 == key.0
+          and other != key
+          and is_sound(state, other, today)
+          and state.jobs.row(other) is some(job)
+          and still_overdue != weaver_of(other, job)
+          and not before.has_late_job(weaver_of(other, job), today))
+    }
+  }
+
+  // Each new job has enough days for the pace that's left once the old one has shrunk.
+  claim if succeeds { booking.new_jobs_keep_pace(state, before) }
+  claim if succeeds and are_supported(before) {
+    are_supported(state) and are_new_jobs_alone(state, before)
+  }
+
+  claim if succeeds and state.orders.row(key.0) is some(new) {
+    (if make_up(order.pieces, order.wanted.lengths) { make_up(new.pieces, order.wanted.lengths) })
+      and every job: Text {
+        share_of(new.pieces, job) + (if job == key.1 { left.sum() } else { 0 })
+          == share_of(order.pieces, job)
+            + state.metres_of((key.0, job))
+            - before.metres_of((key.0, job))
+      }
+  }
+
+  rest = Wanted {
+    ..order.wanted,
+    lengths: remainder.lengths_of(order.wanted.lengths, left),
+    yarn_ready: van.later(order.wanted.yarn_ready, yarn_ready),
+    wanted_by: order.quote,
+  }
+
+  made = plan_rest(state, rest, today, still_overdue)
+  ids = new_ids(edit tx, made.bookings, key.1)
+  added = booking.add_jobs(edit state, key.0, made, ids)
+  prove left.sum() > 0 by { prove left[remainder.places_of(left)[0]] > 0 }
+  state.orders.put(key.0, Order {
+    ..order,
+    pieces: remainder.replace(order, key.1, left, added),
+    quote: last_collection(state, key.0, today),
+    first_quote: order.first_quoted(),
+  })
+
+  proof booking.are_booked_at_pace(state, before, key.0, rest, made.bookings, ids)
+  proof if are_supported(before) {
+    booking.stay_supported(state, before, key.0, rest, made.bookings, ids)
+  }
+}
+
 // If the rest can't be back by `wanted_by`, it's planned to finish as early as it can.
 fn plan_rest(state: State, rest: Wanted, today: Date, still_overdue: Text?) -> Plan {
+  claim if succeeds {
+    result.adds_up(rest.lengths) and result.keeps_sets_together(rest.lengths)
+  }
+
+  claim if succeeds {
+    every each in result.bookings {
+      is_bookable(each, rest, state)
+        and still_overdue != each.weaver
+        and not state.has_late_job(each.weaver, today)
+        and if are_supported(state) { has_free_days(each, state) }
+    }
+  }
+
   booking.plan(state, rest, today, still_overdue) catch :too_late(earliest) {
     booking.plan(state, Wanted { ..rest, wanted_by: earliest }, today, still_overdue)
   }
 }
 
-// Returns the id of each weaver's new job.
-fn add_jobs(
-  edit state: State,
-  edit tx: Tx,
-  rebooked: JobKey,
-  bookings: [Booking],
-) -> Map<Text, Text> {
+// A removed job's id isn't in the table, but mustn't be given again either.
+fn new_ids(edit tx: Tx, bookings: [Booking], old_id: Str) -> Map<Text, Text> {
+  claim tx.now == old tx.now and tx.user_id == old tx.user_id and tx.role == old tx.role
+  claim every weaver: Text { result.get(weaver) != old_id }
+
   ids = Map.of(bookings, each => (each.weaver, tx.new_id()))
-  for each in bookings {
-    weaver = state.weavers.get(each.weaver) else panic("a plan books stored weavers")
-    job = Job {
-      round: weaver.round,
-      metres: each.metres,
-      schedule: each.schedule,
-      rebooked_to: each.weaver,
-    }
-
-    state.jobs.insert((rebooked.0, ids[each.weaver]), job)
-  }
-
+  if ids.any((_, id) => id == old_id) { panic("a new id has never been used") }
   ids
 }
 
-fn in_jobs(pieces: [List<Piece>], ids: Map<Text, Text>) -> List<List<JobPiece>> {
-  pieces.map(of_length => of_length.map(piece => JobPiece {
-    job: ids[piece.weaver],
-    metres: piece.metres,
-  }))
-}
+// Overdue cloth can't come back before the next van.
+fn expected_on(state: State, job: Job, today: Date) -> Date {
+  claim every date: Date { is_back_by(state, job, date, today) == (result <= date) }
 
-// Takes what's `left` of each length out of the job's piece of it.
-fn without_rest(pieces: [List<JobPiece>], job: Str, left: [Metres]) -> List<List<JobPiece>> {
-  List.filled_by(pieces.size, at => shortened(pieces[at], job, left[at]))
-}
-
-fn shortened(pieces: [JobPiece], job: Str, by: Metres) -> List<JobPiece> {
-  if by == 0 { return copy pieces }
-
-  var others = pieces.filter(piece => piece.job != job)
-  kept = part_in(pieces, job) - by
-  if kept != 0 { others.push(JobPiece { job, metres: kept }) }
-  others
-}
-
-// `places` says which length each list in `added` belongs to.
-fn with_added(
-  take pieces: List<List<JobPiece>>,
-  places: [Int],
-  added: [List<JobPiece>],
-) -> List<List<JobPiece>> {
-  for i, at in places { pieces[at].extend(added[i]) }
-
-  pieces
+  is_overdue = job.returned is none and job.schedule.collection < today
+  if is_overdue {
+    van.first_call_after(timetable_of(state, job), today)
+  } else {
+    job.schedule.collection
+  }
 }
 
 fn last_collection(state: State, id: Str, today: Date) -> Date {
-  collections = state.jobs.all().under(id).to_list().map(((_, job)) => {
-    is_overdue = job.returned is none and job.schedule.collection < today
-    if is_overdue {
-      van.first_call_after(timetable_of(state, job), today)
-    } else {
-      job.schedule.collection
-    }
-  })
+  claim every date: Date { are_back_by(state, id, date, today) == (result <= date) }
 
-  collections.max() else panic("an order has a job")
+  jobs = state.jobs.all().under(id).to_list()
+  dates = jobs.map(((_, job)) => expected_on(state, job, today))
+  last = dates.max() else panic("an order has a job")
+  prove every (key, job) in jobs { key.0 == id and state.jobs.row(key) == job }
+  prove every date: Date {
+    if are_back_by(state, id, date, today) {
+      every at in 0..jobs.size {
+        is_back_by(state, jobs[at].1, date, today) and dates[at] <= date
+      }
+    }
+  }
+
+  prove every at in 0..jobs.size {
+    dates[at] <= last and is_back_by(state, jobs[at].1, last, today)
+  }
+
+  prove every date: Date {
+    if last <= date { are_back_by(state, id, date, today) }
+  } by {
+    prove every at in 0..jobs.size {
+      dates[at] <= date and is_back_by(state, jobs[at].1, date, today)
+    }
+
+    prove every (_, job) in jobs { is_back_by(state, job, date, today) }
+    prove every key: JobKey {
+      if key.0 == id and state.jobs.row(key) is some(job) { jobs.has((key, job)) }
+    }
+  }
+
+  last
 }

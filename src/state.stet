@@ -140,6 +140,10 @@ pub spec fn State.own_job(self, key: JobKey, weaver: Str) -> Job? {
   if @jobs.row(key) is some(job) and weaver_of(key, job) == weaver { job } else { none }
 }
 
+pub spec fn State.metres_of(self, key: JobKey) -> Metres {
+  if @jobs.row(key) is some(job) { job.metres } else { 0 }
+}
+
 pub spec fn State.open_job(self, key: JobKey, weaver: Str) -> Job? {
   if @own_job(key, weaver) is some(job) and job.returned is none { job } else { none }
 }
@@ -158,13 +162,24 @@ pub fn State.open_jobs(self, weaver: Str) -> List<(JobKey, Job)> {
   @jobs.all_with_key(it => it.open, weaver).to_list()
 }
 
-// Whether the weaver still has cloth that the van should have collected before today.
-pub fn State.is_overdue(self, weaver: Str, today: Date) -> Bool {
-  claim result == any key: JobKey {
+// The weaver still has cloth that the van should have collected before today.
+pub spec fn State.has_late_job(self, weaver: Str, today: Date) -> Bool {
+  any key: JobKey {
     @open_job(key, weaver) is some(job) and job.schedule.collection < today
   }
+}
+
+pub fn State.is_overdue(self, weaver: Str, today: Date) -> Bool {
+  claim result == @has_late_job(weaver, today)
 
   due_first = @jobs.all_by(it => it.due).under(weaver).limit(1).to_list()
+  prove every (key, job) in due_first { @open_job(key, weaver) == job }
+  prove every key: JobKey {
+    if @open_job(key, weaver) is some(job) {
+      due_first.size == 1 and due_first[0].1.schedule.collection <= job.schedule.collection
+    }
+  }
+
   due_first.any(((_, job)) => job.schedule.collection < today)
 }
 
@@ -337,7 +352,7 @@ pub State is saved_state.Stored {
     days_are_offered = all_opened_jobs(
       before,
       after,
-      (key, _, job) => job_rules.is_on_offered_days(job, after.offered_days(weaver_of(key, job))),
+      (key, _, job) => job_rules.offers_all_days(after, weaver_of(key, job), job),
     ) and offers.all_changes(before.offers, (id, _, _) => job_rules.offers_booked_days(after, id))
     tx.guard_rule("a booked day is on offer", days_are_offered)
 
@@ -355,16 +370,23 @@ pub State is saved_state.Stored {
       all_opened_jobs(before, after, (key, _, job) => job_rules.has_loom_to_itself(after, key, job))
     tx.guard_rule("a loom has one job at a time", are_alone)
 
-    // A later return may change the pace, but that doesn't move a booking. Rebooking may change it
-    // too, and plans with the new one.
-    have_time = all_new_jobs(before, after, (key, _, job) => {
-      id = weaver_of(key, job)
-      after.weavers.get(id) is some(weaver)
-        and job_rules.has_enough_days(job, booking.pace_of(after, id, weaver))
-    })
-
+    // A later return may change the pace, but that doesn't move a booking.
+    have_time = all_new_jobs(
+      before,
+      after,
+      (key, _, job) => before.orders.has(key.0) or has_time(before, key, job),
+    )
     kept_have_time = tx.keeps_rule("a job has enough days for its weaver's pace", have_time)
     proved require kept_have_time
+
+    // Rebooking plans with the pace that's left once the old job has shrunk. This is only checked,
+    // since a proof doesn't know that adding jobs leaves a walk over the returns as it was.
+    still_have_time = all_new_jobs(
+      before,
+      after,
+      (key, _, job) => not before.orders.has(key.0) or has_time(after, key, job),
+    )
+    tx.guard_rule("a job has enough days for its weaver's pace", still_have_time)
 
     are_active = all_new_jobs(
       before,
@@ -398,6 +420,14 @@ pub State is saved_state.Stored {
       proved require if is_valid(before) { sets_still_match }
     }
   }
+}
+
+fn has_time(state: State, key: JobKey, job: Job) -> Bool {
+  claim result == booking.keeps_pace(state, key, job)
+
+  id = weaver_of(key, job)
+  state.weavers.get(id) is some(weaver)
+    and job_rules.has_enough_days(job, booking.pace_of(state, id, weaver))
 }
 
 fn all_new_orders(before: State, after: State, rule: fn(Str, Order) -> Bool) -> Bool {
