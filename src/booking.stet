@@ -306,18 +306,6 @@ pub proof fn are_booked_at_pace(
   require only_adds(after, before, order, bookings, ids)
   require every booking in bookings { is_bookable(booking, wanted, before) }
   claim new_jobs_keep_pace(after, before)
-
-  prove every key: JobKey {
-    if before.jobs.row(key) is none and after.jobs.row(key) is some(job) {
-      keeps_pace(before, key, job)
-    }
-  } by {
-    if after.jobs.row(key) is some(job)
-        and bookings.first_where(booking => is_job_for(booking, key, job, before)) is some(own) {
-      prove is_bookable(own, wanted, before) and identical(weaver_of(key, job), own.weaver)
-      prove keeps_pace(before, key, job)
-    }
-  }
 }
 
 pub spec fn are_new_jobs_alone(after: State, before: State) -> Bool {
@@ -376,9 +364,8 @@ pub fn add_jobs(
     }
   }
 
-  for done, booking in made.bookings {
+  for booking in made.bookings {
     invariant only_adds(state, old state, order, made.bookings, ids)
-    invariant every i in 0..done { is_saved(made.bookings[i], state, old state, order, ids) }
 
     weaver = state.weavers.get(booking.weaver) else panic("a plan books stored weavers")
     id = ids[booking.weaver]
@@ -449,8 +436,6 @@ proof fn has_its_share(
     prove every at, of_length in pieces {
       every i, piece in of_length { piece.job != key.1 }
     }
-
-    prove share_of(pieces, key.1) == 0
   }
 }
 
@@ -514,7 +499,6 @@ pub fn save(
   pieces = add_jobs(edit state, id, made, ids)
   proof validity.all_have_a_share(pieces)
   state.orders.insert(id, Order { customer, cloth_name, wanted, pieces, quote: made.quote })
-  proof are_booked_at_pace(state, old state, id, wanted, made.bookings, ids)
   proof if are_supported(old state) {
     stay_supported(state, old state, id, wanted, made.bookings, ids)
   }

@@ -140,7 +140,15 @@ pub spec fn are_back_by(state: State, id: Str, date: Date, today: Date) -> Bool 
 pub fn is_all_collected_by(state: State, id: Str, date: Date, today: Date) -> Bool {
   claim result == are_back_by(state, id, date, today)
 
-  state.jobs.all().under(id).to_list().all(((_, job)) => is_collected_by(state, job, date, today))
+  jobs = state.jobs.all().under(id).to_list()
+
+  // The proof is much quicker when it's told that these are just the order's jobs.
+  prove every (key, job) in jobs { key.0 == id and state.jobs.row(key) == job }
+  prove if are_back_by(state, id, date, today) {
+    every (_, job) in jobs { is_back_by(state, job, date, today) }
+  }
+
+  jobs.all(((_, job)) => is_collected_by(state, job, date, today))
 }
 
 fn is_collected_by(state: State, job: Job, date: Date, today: Date) -> Bool {

@@ -147,7 +147,4 @@ proof fn same_tickets(one: State, other: State, user: User) {
   }
 
   same_open_jobs(one, other, user.id)
-  if sheets.tickets(one, user.id) returns a and sheets.tickets(other, user.id) returns b {
-    prove every at in 0..a.size { identical(a[at], b[at]) }
-  }
 }

@@ -317,17 +317,6 @@ fn last_collection(state: State, id: Str, today: Date) -> Date {
   dates = jobs.map(((_, job)) => expected_on(state, job, today))
   last = dates.max() else panic("an order has a job")
   prove every (key, job) in jobs { key.0 == id and state.jobs.row(key) == job }
-  prove every date: Date {
-    if are_back_by(state, id, date, today) {
-      every at in 0..jobs.size {
-        is_back_by(state, jobs[at].1, date, today) and dates[at] <= date
-      }
-    }
-  }
-
-  prove every at in 0..jobs.size {
-    dates[at] <= last and is_back_by(state, jobs[at].1, last, today)
-  }
 
   prove every date: Date {
     if last <= date { are_back_by(state, id, date, today) }
@@ -336,7 +325,6 @@ fn last_collection(state: State, id: Str, today: Date) -> Date {
       dates[at] <= date and is_back_by(state, jobs[at].1, date, today)
     }
 
-    prove every (_, job) in jobs { is_back_by(state, job, date, today) }
     prove every key: JobKey {
       if key.0 == id and state.jobs.row(key) is some(job) { jobs.has((key, job)) }
     }

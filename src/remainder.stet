@@ -115,16 +115,7 @@ fn without_rest(pieces: [List<JobPiece>], job: Str, left: [Metres]) -> List<List
   }
 
   var kept = List<List<JobPiece>>()
-  for at, of_length in pieces {
-    invariant kept.size == at
-      and every i in 0..at { is_shortened(kept[i], pieces[i], job, left[i]) }
-    invariant every id: Text {
-      share_of(kept, id) + (if id == job { left[..at].sum() } else { 0 })
-        == share_of(pieces[..at], id)
-    }
-
-    kept.push(shortened(of_length, job, left[at]))
-  }
+  for at, of_length in pieces { kept.push(shortened(of_length, job, left[at])) }
 
   kept
 }
@@ -175,19 +166,7 @@ fn with_added(
   }
 
   var pieces = copy kept
-  for i, at in places {
-    invariant pieces.size == kept.size
-      and every done in 0..i { pieces[places[done]] == kept[places[done]] + added[done] }
-    invariant every other, of_length in kept {
-      places[..i].has(other) or pieces[other] == of_length
-    }
-
-    invariant every id: Text {
-      share_of(pieces, id) == share_of(kept, id) + share_of(added[..i], id)
-    }
-
-    pieces[at].extend(added[i])
-  }
+  for i, at in places { pieces[at].extend(added[i]) }
 
   pieces
 }

@@ -88,8 +88,6 @@ pub spec fn passes_the_checks(state: State, id: Text) -> Bool {
 pub proof fn implies_the_checks(state: State, id: Text) {
   require is_valid(state)
   claim passes_the_checks(state, id)
-
-  if state.orders.row(id) is some(order) { all_have_a_share(order.pieces) }
 }
 
 pub proof fn a_new_store_is_valid() { claim is_valid(State {}) }
