@@ -31,6 +31,29 @@ post /orders '{"customer": "Morrison", "cloth": "Moss 12", "width": "double", "w
 The reply has the `finishing_date`, each length's `pieces`, and each job with its `delivery`,
 `days` and `collection`. A job's id is shown as `job`, there and on work lists and the van's sheets.
 
+### Rebooking a job
+If a weaver falls ill, leaves or returns cloth short, the manager can have the rest woven again:
+
+    post /orders/$order/jobs/$job/rebook '{"woven": [12.5, 4, 10], "away_until": "2027-03-21"}'
+
+| Field | What |
+|-|-|
+| `woven` | The good metres made of each of the job's pieces, in the order of the order's lengths. The default is none |
+| `away_until` | Withdraws the weaver's days from today through this date, except those that an open job still has |
+| `yarn_ready` | Fresh yarn doesn't go out before this date, or before the order's own |
+
+Each is optional, so `{}` rebooks the whole job. The job shrinks to what its weaver keeps, or is
+removed, and the rest joins the order as new jobs. NOTES.md has the rules. The reply is the order,
+with its new `finishing_date`. Every order also shows `first_quoted`, in the list too, so staff can
+see which customers to phone.
+
+The refusals, in order, are 404 if there's no such job, 400 `bad_woven` if the figures don't fit the
+pieces or leave nothing to rebook, 409 `not_started` if anything is woven on an open job whose first
+day is still to come, and 409 `no_suitable_loom` or `no_room`.
+
+**Fetching unused yarn is left to staff.** No sheet lists it, and a job that's removed leaves the
+van's sheets even if its yarn has gone out.
+
 ### Replacing a manager
 1. Restart the server on the same data, with a `MANAGER_NAME` that no account has ever had, and a
    new `MANAGER_PASSWORD`. That adds a second manager.
@@ -86,26 +109,33 @@ a 500, and it takes the store library's word for what its tables do.
 ### Saved data
 **Proved for every route,** and checked again on every write (`State.rules` in src/state.stet):
 - An order's pieces add up to its lengths, and its jobs are for just those pieces (rule 1).
-- A matching set is on one loom (2).
+- A matching set is in one job (2).
 - The yarn goes on a van day after today, once it's ready. Every weaving day is after that, and
   before a van day that collects the cloth by the quoted date (3 and 4).
-- A job is on days that its weaver offered, has the loom to itself, and has enough days at the pace
-  that they had when it was booked (5). Its days stay on offer while it's open.
+- A rebooked order's date is no sooner than any of its jobs' collections, or than the next van to
+  any of its cloth that's overdue (4).
+- A job is on days that its weaver offered, and has the loom to itself. Each job that an order
+  starts with has enough days at the pace that they had when it was booked (5). A job's days stay on
+  offer while it's open.
 - A job suits its weaver's loom and round while it's open (6). Only an active weaver gets a new one.
 - A weaver gets no new job while they have one that was due for collection before today (8).
 - A return is only taken back if the job has the loom to itself, still suits that loom and round,
   and its days from today on were already on offer (9).
-- The quoted date is no later than `wanted_by`.
-- Rounds and orders never change. Nothing about a job changes but its return, and it only goes with
-  its order, before its yarn has left.
+- The first quoted date is no later than `wanted_by`.
+- Rounds never change, and nothing about an order does but its pieces and its finishing date.
+- Apart from rebooking, nothing about a job changes but its return, and it only goes with its order,
+  before its yarn has left.
+- Rebooking changes no more than one of the jobs that were there (11). It removes that job or
+  shrinks it, and an open one gives up just its days after today, and is due no later than it was.
 - Only a weaver or the manager changes that weaver's days (7).
 
-The proofs about offered days, overlapping jobs, and suiting the loom and round suppose that the
-stored rows agree with each other (src/validity.stet). That's proved of a new store and kept by
-every change, but nothing checks it of a store that was written some other way.
+The proofs about offered days, overlapping jobs, suiting the loom and round, and rules 1 and 2 after
+a rebooking suppose that the stored rows agree with each other (src/validity.stet). That's proved of
+a new store and kept by every change, but nothing checks it of a store that was written some other
+way.
 
 **Only checked, on every write:** only staff change orders and jobs, and only the manager changes
-weavers and rounds or takes back a return.
+weavers and rounds, takes back a return or rebooks a job.
 
 ### Plans
 **Proved of every plan,** as well as the above (`plan` in src/planning.stet):
@@ -118,13 +148,27 @@ weavers and rounds or takes back a return.
 - If one weaver could finish the whole order by some day, it doesn't get `no_room`, `earliest` is no
   later than that day, and the quote is at most a week after it.
 - The planner is given every active weaver, with their stored loom, round and offered days, or no
-  days if they're overdue. A day is taken just when an open job has the loom.
+  days if they count as overdue. A day is taken just when an open job has the loom.
 - The formula for a pace is the one in NOTES.md. Looking up a weaver's returns finds just their
   last ten of 5 m or more.
 
 That no loom is given more than its room is checked on every call, and the proofs of the quote's
 limits rest on that check. This list is about the planner's answer. That the routes save and send
 that answer, or that refusal, is only tested.
+
+### Rebooking
+**Proved** (src/keeping.stet and src/rebooking.stet), as well as the above:
+- Given how much of each piece is woven, what a weaver keeps is just what NOTES.md says. Matching
+  `woven`'s figures to the pieces, and shrinking the job by that answer, are only tested.
+- Every other job still has its pieces (11).
+- Each new job has enough days at the pace that's left once the old job has shrunk (5). The store
+  checks that again on every write.
+- Being away withdraws just the days from today through that date that no open job has. That the
+  route asks for this, and with that date, is only tested.
+
+**Only tested:** the refusals and their order, that a refusal changes nothing (11), that a job's id
+is never given twice, that the yarn waits for the call's `yarn_ready`, that a shrunk job goes on the
+next van, and that fairness stops at the order's date.
 
 ### Privacy
 **Proved** (src/privacy.stet): what a weaver is told by `/weavers/:id/days` and `/weavers/:id/jobs`,
@@ -153,10 +197,11 @@ first, that the route follows that test, and that a closed manager stays out are
 - Which dates are van days, and putting a weaver's returns into the formula for their pace. The
   planner and the store's rules share that code.
 - Reading requests and writing replies. One test follows weeks of orders, returns, returns that are
-  taken back, and changes of days in a plain ledger.
+  taken back, rebookings and changes of days in a plain ledger.
 - That taking back a return is only refused for the reasons in NOTES.md.
 - Who may use each route, that closing an account makes its weaver inactive, the dates of returns,
   the van's sheets, and surviving crashes and races.
 
 test/full_mill.stet runs the built server with 500 weavers, where the largest order takes about
-0.1 s. With 85,000 jobs still open, an order took up to 0.4 s.
+0.1 s, and rebooking the largest job onto nearly all the other looms about 0.2 s. With 85,000
+jobs still open, an order took up to 0.4 s.
