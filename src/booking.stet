@@ -356,6 +356,8 @@ pub fn add_jobs(
 ) -> List<List<JobPiece>> {
   claim identical(state, State { ..old state, jobs: state.jobs })
   claim only_adds(state, old state, order, made.bookings, ids)
+  claim are_in_jobs(result, made.pieces, ids)
+  claim every booking in made.bookings { is_saved(booking, state, old state, order, ids) }
   claim every lengths: Lengths {
     if made.adds_up(lengths) and made.keeps_sets_together(lengths) {
       validity.make_up(result, lengths) and every job: Text {
@@ -460,6 +462,8 @@ fn in_jobs(pieces: [List<Piece>], ids: Map<Text, Text>) -> List<List<JobPiece>> 
 
 // The jobs that an order starts with have their weaver's id.
 fn own_ids(made: Plan) -> Map<Text, Text> {
+  claim every weaver: Text { result.get(weaver) is not some(id) or id == weaver }
+
   Map.of(made.bookings, booking => (booking.weaver, booking.weaver))
 }
 
@@ -483,12 +487,14 @@ pub fn save(
     and order.wanted == wanted
     and order.quote == made.quote
     and order.first_quote is none
+    and are_in_jobs(order.pieces, made.pieces, own_ids(made))
     and validity.make_up(order.pieces, wanted.lengths)
     and job_rules.is_all_in_jobs(state, id, order)
     and every job: Text {
       share_of(order.pieces, job) == state.metres_of((id, job)) - (old state).metres_of((id, job))
     }
 
+  claim every booking in made.bookings { state.jobs.row((id, booking.weaver)) is not none }
   claim only_adds(state, old state, id, made.bookings, own_ids(made))
   claim new_jobs_keep_pace(state, old state)
   claim if validity.is_valid(old state) {
