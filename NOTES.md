@@ -1,9 +1,11 @@
 # Notes
 
 ## Open questions
-- **Should cloth that came back early still hold up a rebooked order's date?** A returned job keeps
-  its dates, and `finishing_date` is the last collection among all of the order's jobs. So a job
-  that was returned before its booked collection still counts at that later date.
+- **How should a busy round drop a day?** The ticket for changing a round says that booked jobs keep
+  their dates, and that a dropped day has no van. A job that's still to be delivered or collected on
+  that day would then break rule 3 or 4, so that change is refused (Changing a round, below). But
+  new orders go on using the day until it's dropped, so a busy round may never be free of it. That
+  would take a change that starts on a later date, or one last van for the calls that are booked.
 
 ## Rules that must always hold
 1. The lengths given to the weavers add up exactly to what the customer ordered, after any number of
@@ -20,6 +22,8 @@
    don't offer.
 10. Once the mill has been given a manager, it always has one who can log in.
 11. Rebooking one job never changes another, and a refused rebooking changes nothing.
+12. Only the manager can change a round.
+13. Changing a round changes no other round, and no order, job or offered day.
 
 ## Other rules
 - Days change at midnight UTC. The van may call at any hour, so yarn never goes on today's van, and
@@ -51,7 +55,7 @@
   with the length and dates that it has, and is no part of the pace. That's refused with
   `cannot_reopen` if another open job holds the loom on any day from its first to its last, if one
   of its days from today on is no longer offered, or if the weaver's round or loom no longer suits
-  it.
+  it. That includes a round that has dropped the day of its delivery or collection, from today on.
 - A booked day can't be withdrawn, and a finishing date only moves when the manager rebooks a job.
   `first_quoted` never does.
 - An order can be canceled until the yarn goes out for one of the jobs that it has now.
@@ -60,8 +64,8 @@
 - A matching set's name is lower-case letters, digits and hyphens, and only applies within its
   order.
 - A canceled order is removed, and no longer counts as anyone's work.
-- A round can't be changed or removed. A weaver can't move to another, or change their loom so that
-  it no longer suits a job, until those jobs are returned.
+- A round can't be removed. A weaver can't move to another, or change their loom so that it no
+  longer suits a job, until those jobs are returned.
 - Closing a weaver's account is final. They get no new work, and their open jobs stay on the van's
   sheets.
 - A manager may close the account of a manager who was added before them, but not their own or a
@@ -74,6 +78,15 @@
 - A session ends 30 days after its login.
 - Limits: 500 weavers, 1,000 rounds, days offered up to 366 days ahead, 200 lengths in an order,
   100,000 m in a length, a starting pace of 1,000 m, and 1,000 days worked on a job.
+
+### Changing a round
+- Quotes, orders and rebookings go by the new weekdays at once, and so do the van's sheets, even for
+  past dates. What's booked keeps its dates, even if an added day could bring it back sooner.
+- A weekday can't be dropped while an open job is to be delivered or collected on it, today or later
+  (rules 3 and 4). That's refused with `has_jobs`, and the name doesn't change either.
+- Overdue cloth has no booked van, and only needs one by its order's `finishing_date` (rule 4). So a
+  van from today through that date can only be dropped if the round will still have one after today
+  and by that date. The refusal is the same.
 
 ### Rebooking
 - The manager may rebook an open or a returned job, even if the weaver's account is closed.
@@ -94,6 +107,7 @@
 - Fairness never takes the rest past the order's present `finishing_date`. If that date can't be
   met, it finishes as early as it can. `wanted_by` plays no part.
 - `finishing_date` becomes the last collection among the order's jobs, which may be sooner than it
-  was. Overdue cloth counts as collected by its round's first van after today.
+  was. Overdue cloth counts as collected by its round's first van after today. Cloth that came back
+  early still counts at its booked collection.
 - A rebooked length lists the other jobs' pieces first, then what was kept, and then the new ones.
   An order lists the jobs that it started with first, and then the rest as they were made.
