@@ -4,7 +4,7 @@ import time { Date }
 import ./cloth { Metres, Pace }
 import ./diary { Schedule }
 import ./state { Job, JobKey, JobPiece, Order, State, Weaver, weaver_of }
-import ./van
+import ./van { Timetable }
 
 pub spec fn is_all_in_jobs(state: State, id: Str, order: Order) -> Bool {
   every at, length in order.wanted.lengths {
@@ -159,6 +159,35 @@ fn is_collected_by(state: State, job: Job, date: Date, today: Date) -> Bool {
   }
 
   state.rounds.get(job.round) is some(round) and van.first_call_after(round.weekdays, today) <= date
+}
+
+// Whether a round could change to these weekdays, and drop no van that an open job needs.
+pub fn keeps_needed_vans(state: State, id: Str, weekdays: Timetable, today: Date) -> Bool {
+  round = state.rounds.get(id) else return false
+  state.jobs.all_by(it => it.collections).under(id).to_list().all(((key, job)) => {
+    quote = state.orders.read(key.0, order => order.quote) else panic("a job has an order")
+    needed_days(job.schedule, quote, weekdays, today)
+      .all(day => van.calls_on(weekdays, day) or not van.calls_on(round.weekdays, day))
+  })
+}
+
+// The days on which an open job can't lose a van, if its round changes to these weekdays. Today's
+// van may not have called yet. But it may have, so overdue cloth can only count on a later one.
+fn needed_days(schedule: Schedule, quote: Date, weekdays: Timetable, today: Date) -> List<Date> {
+  var days = [schedule.delivery, schedule.collection].filter(day => day >= today)
+  if schedule.collection < today and quote < van.first_call_after(weekdays, today) {
+    days.extend(today.through(quote))
+  }
+
+  days
+}
+
+// Whether the job's round calls for its delivery and its collection, unless they've passed.
+pub fn has_coming_vans(state: State, job: Job, today: Date) -> Bool {
+  round = state.rounds.get(job.round) else return false
+  (delivery, collection) = (job.schedule.delivery, job.schedule.collection)
+  (delivery < today or van.calls_on(round.weekdays, delivery))
+    and (collection < today or van.calls_on(round.weekdays, collection))
 }
 
 // Whether a job is on the weaver's round, and is for cloth that their loom can weave.

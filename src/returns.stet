@@ -47,7 +47,7 @@ fn record(caller: Staff<Text>, request: Request, id: Str, job: Str, new: NewRetu
 
 fn cannot_reopen(why: error.Sentence) -> error.Error { error.conflict(why, code: "cannot_reopen") }
 
-// A return frees the job's loom and days, so any of them may have gone since.
+// A return frees the job's loom, days and vans, so any of them may have gone since.
 fn check_reopening(state: State, key: JobKey, job: Job, today: Date) {
   order = state.orders.get(key.0) else panic("a job has an order")
   weaver = state.weavers.get(weaver_of(key, job)) else panic("a job has a weaver")
@@ -61,6 +61,10 @@ fn check_reopening(state: State, key: JobKey, job: Job, today: Date) {
 
   if not job_rules.suits(weaver, order, job) {
     fail cannot_reopen("The weaver's round or loom no longer suits the job.")
+  }
+
+  if not job_rules.has_coming_vans(state, job, today) {
+    fail cannot_reopen("The van no longer calls on a day that the job needs.")
   }
 }
 

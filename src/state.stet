@@ -197,10 +197,30 @@ pub State is saved_state.Stored {
     kept_managers_are_fixed = tx.keeps_rule("a manager's number never changes", managers_are_fixed)
     proved require kept_managers_are_fixed
 
-    // Bookings and quotes rest on a round's days.
-    rounds_are_fixed = rounds.all_old_rows(before.rounds, _ => false)
-    kept_rounds_are_fixed = tx.keeps_rule("a round never changes", rounds_are_fixed)
-    proved require kept_rounds_are_fixed
+    rounds_stay = rounds.all_changes(before.rounds, (_, _, row) => row is not none)
+    kept_rounds_stay = tx.keeps_rule("a round is never removed", rounds_stay)
+    proved require kept_rounds_stay
+
+    is_same_work = orders.all_changes(before.orders, (_, _, _) => false)
+      and jobs.all_changes(before.jobs, (_, _, _) => false)
+    are_same_weavers = weavers.all_changes(before.weavers, (_, _, _) => false)
+    change_alone = all_changed_rounds(before, after, (id, _) => {
+      is_same_work
+        and are_same_weavers
+        and offers.all_changes(before.offers, (_, _, _) => false)
+        and rounds.all_changes(before.rounds, (other, _, _) => other == id)
+    })
+
+    kept_change_alone = tx.keeps_rule("changing a round changes nothing else", change_alone)
+    proved require kept_change_alone
+
+    vans_stay = all_changed_rounds(
+      before,
+      after,
+      (id, round) => job_rules.keeps_needed_vans(before, id, round.weekdays, today),
+    )
+    kept_vans_stay = tx.keeps_rule("a round keeps the vans that its open jobs need", vans_stay)
+    proved require kept_vans_stay
 
     is_on_a_round = weavers.all_changes(
       before.weavers,
@@ -218,12 +238,9 @@ pub State is saved_state.Stored {
 
     // These four are only checked, since a proof doesn't know that `tx.role` is the route's
     // caller's.
-    is_same_work = orders.all_changes(before.orders, (_, _, _) => false)
-      and jobs.all_changes(before.jobs, (_, _, _) => false)
     tx.guard_rule("only staff change orders and jobs", tx.role >= access.sales_role or is_same_work)
 
-    is_same_mill = weavers.all_changes(before.weavers, (_, _, _) => false)
-      and rounds.all_changes(before.rounds, (_, _, _) => false)
+    is_same_mill = are_same_weavers and rounds.all_changes(before.rounds, (_, _, _) => false)
     tx.guard_rule(
       "only the manager changes weavers and rounds",
       tx.role >= access.manager_role or is_same_mill,
@@ -337,6 +354,11 @@ pub State is saved_state.Stored {
     )
     proved require kept_fit_the_van
 
+    have_vans =
+      all_opened_jobs(before, after, (_, _, job) => job_rules.has_coming_vans(after, job, today))
+    kept_have_vans = tx.keeps_rule("a job is only opened if its coming vans still run", have_vans)
+    proved require kept_have_vans
+
     looms_suit = all_opened_jobs(
       before,
       after,
@@ -428,6 +450,13 @@ fn has_time(state: State, key: JobKey, job: Job) -> Bool {
   id = weaver_of(key, job)
   state.weavers.get(id) is some(weaver)
     and job_rules.has_enough_days(job, booking.pace_of(state, id, weaver))
+}
+
+fn all_changed_rounds(before: State, after: State, rule: fn(Str, Round) -> Bool) -> Bool {
+  after.rounds.all_changes(before.rounds, (id, old_round, new_round) => {
+    (some(_), some(round)) = (old_round, new_round) else return true
+    rule(id, round)
+  })
 }
 
 fn all_new_orders(before: State, after: State, rule: fn(Str, Order) -> Bool) -> Bool {

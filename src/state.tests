@@ -27,11 +27,12 @@ fn broken_by_manager(before: State, make_edit: fn(edit State)) -> Text {
   broken_by(before, "boss", access.manager_role, make_edit)
 }
 
-test "rounds are fixed, and every weaver is on one" {
+test "a round is never removed, and every weaver is on one" {
   changed = Round { name: "West Side", weekdays: [:monday] }
   expect broken_by_manager(mill(), state => state.rounds.put("east", changed)) == ""
-  expect broken_by_manager(mill(), state => state.rounds.put("west", changed))
-    == "a round never changes"
+  expect broken_by_manager(mill(), state => state.rounds.put("west", changed)) == ""
+  expect broken_by_manager(mill(), state => state.rounds.remove("west"))
+    == "a round is never removed"
   expect broken_by_manager(mill(), state => state.weavers.put("bo", weaver_on("east")))
     == "a weaver is always on a round"
 }
@@ -459,4 +460,77 @@ test "a new date waits for the next van to overdue cloth" {
   draft.save(edit state)
   expect job_rules.is_all_collected_by(state, "1", march(date), march(1))
     == (date >= if due < 1 and not is_back { 2 } else { due })
+}
+
+fn change_west(edit state: State, weekdays: Timetable) {
+  state.rounds.put("west", Round { name: "West", weekdays })
+}
+
+test "only the manager changes a round, and nothing else changes with it" {
+  expect broken_by(mill(), "sam", access.sales_role, state => change_west(edit state, [:monday]))
+    == "only the manager changes weavers and rounds"
+
+  broken = broken_by_manager(mill_with_return([5, 7]), state => {
+    change_west(edit state, [:tuesday, :friday])
+    match each(0..5) {
+      0 => state.rounds.put("east", Round { name: "East", weekdays: [:monday] })
+      1 => state.weavers.put("bo", weaver_on("west"))
+      2 => state.offers.remove("ann")
+      3 => _ = state.orders.update("1", order => order.first_quote = order.quote)
+      else => reopen(edit state)
+    }
+  })
+
+  expect broken == "changing a round changes nothing else"
+}
+
+const vans_rule = "a round keeps the vans that its open jobs need"
+
+// Ann's van calls on Mondays and Fridays, which include today and the 5th.
+fn mill_with_job(delivery: Int, collection: Int, quote: Int) -> State {
+  var state = mill(), draft = draft_on([delivery + 1])
+  change_west(edit state, [:monday, :friday])
+  state.offers.put("ann", Offer { days: [march(delivery + 1)] })
+  draft.order.quote = march(quote)
+  draft.jobs["ann"].schedule.delivery = march(delivery)
+  draft.jobs["ann"].schedule.collection = march(collection)
+  draft.save(edit state)
+  state
+}
+
+test "an open job keeps its vans from today on, whether its round changes or it's opened again" {
+  (delivery, collection, needs_monday, needs_friday) = each(
+    (-6, -2, false, false),
+    (-2, 1, true, false),
+    (-6, 5, false, true),
+    (1, 5, true, true),
+    (355, 362, false, true),
+  )
+  (kept, is_refused) = each((van.Weekday.friday, needs_monday), (van.Weekday.monday, needs_friday))
+  var state = mill_with_job(delivery, collection, quote: collection)
+  expect broken_by_manager(state, after => change_west(edit after, [kept]))
+    == if is_refused { vans_rule } else { "" }
+
+  returned = Return { date: march(1), days_worked: 1 }
+  _ = state.jobs.update(("1", "ann"), job => job.returned = returned)
+  expect broken_by_manager(state, after => change_west(edit after, [kept])) == ""
+  change_west(edit state, [kept])
+  expect broken_by_manager(state, reopen)
+    == if is_refused { "a job is only opened if its coming vans still run" } else { "" }
+}
+
+fn broken_with_overdue_cloth(quote: Int, weekdays: Timetable) -> Text {
+  broken_by_manager(mill_with_job(-6, -2, quote), state => change_west(edit state, weekdays))
+}
+
+test "overdue cloth keeps a van by its order's date, if it had one" {
+  expect broken_with_overdue_cloth(5, [:thursday]) == ""
+  expect broken_with_overdue_cloth(6, [:saturday]) == ""
+  expect broken_with_overdue_cloth(5, [:saturday]) == vans_rule
+  expect broken_with_overdue_cloth(0, [:saturday]) == ""
+
+  // Today's van may or may not have called.
+  expect broken_with_overdue_cloth(5, [:monday]) == vans_rule
+  expect broken_with_overdue_cloth(1, [:friday]) == vans_rule
+  expect broken_with_overdue_cloth(4, [:monday]) == ""
 }
