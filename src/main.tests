@@ -862,8 +862,7 @@ test "a short return is made up by a second job, which has its own pieces and re
 }
 
 fn Mill.move_to_new_round(self, weaver: HomeWeaver, weekdays: [Text]) {
-  body = json.object().put("name", "Ness").put("weekdays", weekdays).finish()
-  round = @boss.post("/rounds", body).text_at("id")
+  round = @boss.post("/rounds", round_body("Ness", weekdays)).text_at("id")
   expect @boss.put("/weavers/{weaver.id}", "\{{details(round, "double")}}").status() == 200
 }
 
@@ -975,6 +974,125 @@ test "a rebooking's refusals come in order" {
     expect mill.rebook(order, `"woven":[20]`).status() == 400
     expect mill.rebook(order, `"woven":[0.01]`).text_at("error") == "not_started"
     expect mill.rebook(order, `"woven":[0]`).text_at("error") == "no_suitable_loom"
+  })
+}
+
+// ## Changing a round
+
+fn round_body(name: Str, weekdays: [Text]) -> Text {
+  json.object().put("name", name).put("weekdays", weekdays).finish()
+}
+
+fn Mill.change_round(self, weekdays: [Text], name: Str = "West") -> Reply {
+  @boss.put("/rounds/{@round}", round_body(name, weekdays))
+}
+
+fn Mill.sheet(self, date: Int) -> Reply { @sam.get("/rounds/{@round}/sheets/{march(date)}") }
+
+fn Mill.is_as_it_was(self, order: Reply) -> Bool {
+  @sam.get("/orders/{order.text_at("id")}").body == order.body
+}
+
+test "a changed round keeps its id and weavers, and its new days count at once" {
+  with_ann_alone(mill => {
+    expect mill.quote_for(20) == "2027-03-05"
+    changed = mill.change_round(["wednesday"])
+    shown = json.object().put("id", mill.round).put("name", "West").put("weekdays", ["wednesday"])
+    expect changed.status() == 200 and changed.body == shown.finish()
+    expect mill.sam.get("/rounds").json_at("rounds") == "[{changed.body}]"
+    expect mill.details_of(mill.ann).text_at("round") == mill.round
+
+    expect mill.quote_for(20) == "2027-03-10"
+    order = mill.sam.post("/orders", plain_order(20))
+    expect mill.outline(order) == "ann 20 m on 4-5 for 10, by 10"
+    expect order.text_at("jobs.0.delivery") == "2027-03-03"
+    expect mill.sheet(3).text_at("deliver.0.order") == order.text_at("id")
+    expect mill.sheet(-4).status() == 200
+    for friday in [mill.sheet(5), mill.sheet(-2)] {
+      expect friday.status() == 404 and friday.text_at("error") == "not_a_van_day"
+    }
+  })
+}
+
+test "an added day serves new orders, and moves no booked one" {
+  with_ann_alone(mill => {
+    order = mill.sam.post("/orders", plain_order(30))
+    expect order.text_at("finishing_date") == "2027-03-09"
+    rows = stored_work()
+    expect mill.change_round(["tuesday", "friday", "saturday"]).status() == 200
+    expect mill.is_as_it_was(order) and stored_work() == rows
+    expect mill.sheet(6).body == `{"deliver":[],"collect":[],"overdue":[]}`
+    expect mill.sheet(9).text_at("collect.0.order") == order.text_at("id")
+
+    second = mill.sam.post("/orders", plain_order(70))
+    expect mill.outline(second) == "ann 70 m on 6-12 for 13, by 13"
+    expect second.text_at("jobs.0.delivery") == "2027-03-05"
+  })
+}
+
+test "a returned job's days can be dropped, and it stays as it was" {
+  with_ann_alone(mill => {
+    order = mill.sam.post("/orders", plain_order(20))
+    move_clock(day * 4)
+    expect mill.record_return(order, `{"days_worked":2}`).status() == 204
+    returned = mill.sam.get("/orders/{order.text_at("id")}")
+    move_clock(day)
+    expect mill.change_round(["monday"]).status() == 200
+    expect mill.is_as_it_was(returned) and mill.details_of(mill.ann).json_at("pace") == "10.00"
+
+    second = mill.sam.post("/orders", plain_order(20))
+    expect second.text_at("jobs.0.delivery") == "2027-03-08"
+    expect second.text_at("finishing_date") == "2027-03-15"
+  })
+}
+
+test "changing a round leaves the others alone, and a rebooking goes by its new days" {
+  with_long_mill(mill => {
+    mill.move_to_new_round(mill.bo, ["thursday"])
+    (order, rounds) = (mill.sam.post("/orders", plain_order(60)), mill.sam.get("/rounds"))
+    expect mill.outline(order) == "ann 60 m on 3-8 for 9, by 9"
+    east = mill.details_of(mill.bo).text_at("round")
+    expect mill.boss.put("/rounds/{east}", round_body("East", ["wednesday"])).status() == 200
+    expect mill.sam.get("/rounds").json_at("rounds.0") == rounds.json_at("rounds.0")
+    expect mill.sheet(2).text_at("deliver.0.name") == "ann"
+
+    rebooked = mill.rebook(order, away)
+    expect mill.outline(rebooked) == "bo 60 m on 4-9 for 10, by 10"
+    expect rebooked.text_at("jobs.0.delivery") == "2027-03-03"
+  })
+}
+
+test "only the manager changes a round, which is checked as a new one is" {
+  with_ann_alone(mill => {
+    (path, body) = ("/rounds/{mill.round}", round_body("Ness", ["monday"]))
+    rounds = mill.sam.get("/rounds")
+    for client in [mill.sam, mill.ann.client] { expect client.put(path, body).status() == 403 }
+    expect anonymous().put(path, body).status() == 401
+    expect mill.boss.put("/rounds/nowhere", body).status() == 404
+    for bad in [
+      round_body(" ", ["monday"]),
+      `{"weekdays":["monday"]}`,
+      `{"name":"Ness"}`,
+      round_body("Ness", []),
+      round_body("Ness", ["someday"]),
+    ] {
+      expect mill.boss.put(path, bad).status() == 400
+    }
+
+    expect mill.sam.get("/rounds").body == rounds.body
+  })
+}
+
+test "a round with work on it can be renamed, twice over, and that outlasts a crash" {
+  with_ann_alone(mill => {
+    order = mill.sam.post("/orders", plain_order(20))
+    for _ in 0..2 {
+      expect mill.change_round(["tuesday", "friday"], "Ness").status() == 200
+    }
+
+    kill()
+    start([])
+    expect mill.sam.get("/rounds").text_at("rounds.0.name") == "Ness" and mill.is_as_it_was(order)
   })
 }
 
@@ -1380,12 +1498,14 @@ fn set_up_weaver(name: Str) -> Customer {
     .put("away_until", march(today + 6))
     .put("yarn_ready", march(today + 11))
   expect boss.post(rebook_path(order, order.text_at("jobs.0.job")), rest.finish()).status() == 200
+  changed = round_body("West", ["tuesday", "friday", "saturday"])
+  expect boss.put("/rounds/{round}", changed).status() == 200
   Customer {
     people: [weaver.client],
     staff: [boss, sam],
     staff_only: [
       "/orders/*", "/quotes", "/accounts/*", "/sales-staff", "POST /rounds", "/rounds/:id/*",
-      "/weavers", "PUT /weavers/:id",
+      "PUT /rounds/:id", "/weavers", "PUT /weavers/:id",
     ],
     leavers: [(spare, spare.new_request("POST", "/logout", ""))],
   }

@@ -1,9 +1,11 @@
 // The routes for the van's rounds.
 import error
 import json { Json }
+import time
 import server/http { Created, Reply, Request, Response, SignedIn }
 import server/verbs { Verbs }
 import ./access { Manager }
+import ./job_rules
 import ./state { database, Name, Round }
 import ./van { Timetable }
 
@@ -12,6 +14,7 @@ const max_rounds = 1_000
 pub fn add_routes(edit router: http.Router<Text>) {
   router.read("GET /rounds", list)
   router.write("POST /rounds", create)
+  router.write("PUT /rounds/:id", update)
 }
 
 data RoundView is Json { id: Text, name: Text, weekdays: Timetable }
@@ -38,5 +41,19 @@ fn create(manager: Manager, request: Request, new: NewRound) -> Response {
     (id, round) = (tx.new_id(), Round { name: new.name, weekdays: new.weekdays })
     state.rounds.insert(id, round)
     Created(view(id, round)).respond()
+  })
+}
+
+// Booked jobs keep their dates, so the vans that they're waiting for have to stay.
+fn update(manager: Manager, request: Request, id: Str, new: NewRound) -> Response {
+  database.write(request, manager.caller, (state, tx) => {
+    if not state.rounds.has(id) { fail error.not_found() }
+    if not job_rules.keeps_needed_vans(state, id, new.weekdays, time.date(tx.now)) {
+      fail error.conflict("An open job needs the van on a day that's left out.", code: "has_jobs")
+    }
+
+    round = Round { name: new.name, weekdays: new.weekdays }
+    state.rounds.put(id, round)
+    http.json_of(200, view(id, round))
   })
 }
