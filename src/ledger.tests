@@ -1,6 +1,5 @@
 // A plain record of what the mill has been told and has promised, kept from its replies alone. It
-// shares no code with the server. Days are counted as `march` does, and the van calls on Tuesdays
-// and Fridays.
+// shares no code with the server. Days are counted as `march` does, and there's just one round.
 import json { Json }
 import time { Date }
 import ./samples { march }
@@ -33,13 +32,30 @@ pub data Return { order: Text, job: Job, days_worked: Int }
 // A test makes too few returns for any but the last ten to drop out of a weaver's pace.
 pub data Ledger {
   today: Int = 1,
+  weekdays: List<Int> = [2, 5],  // the van's, where Monday is 1
   offered: Set<(Text, Date)> = Set(),
   open: List<(Text, Job)> = [],  // each with its order's id
   returns: List<Return> = [],
-  yarn_ready: Map<Text, Int> = Map(),  // by order
+  yarn_ready: Map<Text, Int> = Map(),        // by order
+  finishing_dates: Map<Text, Date> = Map(),  // the same
 }
 
-fn is_van_day(date: Date) -> Bool { date.weekday() == 2 or date.weekday() == 5 }
+fn Ledger.is_van_day(self, date: Date) -> Bool { @weekdays.has(date.weekday()) }
+
+// Whether the van could call on these weekdays instead, and keep rules 3 and 4.
+pub fn Ledger.could_change_to(self, weekdays: [Int]) -> Bool {
+  today = march(@today)
+  @open.all(((order, job)) => {
+    if job.collection >= today {
+      return [job.delivery, job.collection].all(day => day < today or weekdays.has(day.weekday()))
+    }
+
+    in_time = today.through(@finishing_dates[order])
+    had = in_time.filter(day => @is_van_day(day))
+    left = in_time.filter(day => weekdays.has(day.weekday()))
+    left.any(day => day > today) or had.all(day => left.has(day))
+  })
+}
 
 // In centimetres a day, for a starting pace of 10 m.
 pub fn Ledger.pace(self, weaver: Str) -> Int {
@@ -77,14 +93,14 @@ pub fn Ledger.could_finish(self, weaver: Str, metres: Metres, yarn_ready: Int) -
   for day in max(yarn_ready, @today + 1)..@today + 60 {
     date = march(day)
     if woven >= metres.units {
-      if is_van_day(date) { return date }
+      if @is_van_day(date) { return date }
     } else if @is_loom_busy(weaver, date) {
       woven = 0
     } else if has_yarn and @offered.has((copy weaver, date)) {
       woven += @pace(weaver)
     }
 
-    has_yarn = has_yarn or is_van_day(date)
+    has_yarn = has_yarn or @is_van_day(date)
   }
 
   none
@@ -125,7 +141,7 @@ pub fn Order.pieces_of(self, job: Job) -> List<Line> {
 // Expects a new job to keep rules 3, 5 and 8, and records it.
 fn Ledger.add_job(edit self, order: Str, job: Job, yarn_ready: Int) {
   expect not @is_overdue(job.weaver)
-  expect is_van_day(job.delivery) and is_van_day(job.collection)
+  expect @is_van_day(job.delivery) and @is_van_day(job.collection)
   expect job.delivery > march(@today) and job.delivery >= march(yarn_ready)
   expect job.days.all(
     day => job.delivery < day < job.collection and @offered.has((job.weaver, day))
@@ -142,10 +158,11 @@ pub fn Ledger.book(edit self, order: Order, lines: [Line], yarn_ready: Int) {
   expect order.first_quoted == order.finishing_date
   for job in order.jobs { @add_job(order.id, job, yarn_ready) }
   @yarn_ready[order.id] = yarn_ready
+  @finishing_dates[order.id] = order.finishing_date
 }
 
 fn Ledger.next_van(self) -> Date {
-  march(@today + 1).through(march(@today + 7)).first_where(date => is_van_day(date))
+  march(@today + 1).through(march(@today + 7)).first_where(date => @is_van_day(date))
     else panic("the van calls every week")
 }
 
@@ -210,5 +227,6 @@ pub fn Ledger.rebook(edit self, was: Order, order: Order, job: Job, yarn_ready: 
   })
 
   expect collections.max() == order.finishing_date
+  @finishing_dates[order.id] = order.finishing_date
   added
 }

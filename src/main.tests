@@ -1096,6 +1096,68 @@ test "a round with work on it can be renamed, twice over, and that outlasts a cr
   })
 }
 
+fn Mill.expect_vans_are_needed(self, weekdays: [Text]) {
+  rows = scenarios.stored_rows("rounds") + stored_work()
+  refusal = @change_round(weekdays, "Refused")
+  expect refusal.status() == 409 and refusal.text_at("error") == "has_jobs"
+  expect scenarios.stored_rows("rounds") + stored_work() == rows
+}
+
+test "a weekday can't be dropped until the day after its last booked call" {
+  is_closed = each(false, true)
+  with_ann_alone(mill => {
+    order = mill.sam.post("/orders", plain_order(20))
+    if is_closed {
+      expect mill.boss.delete("/accounts/{mill.ann.id}").status() == 204
+    }
+
+    for _ in 1..=2 {
+      mill.expect_vans_are_needed(["friday"])
+      move_clock(day)
+    }
+
+    expect mill.change_round(["friday"]).status() == 200
+    for _ in 3..=5 {
+      mill.expect_vans_are_needed(["monday"])
+      move_clock(day)
+    }
+
+    expect mill.change_round(["monday"]).status() == 200 and mill.is_as_it_was(order)
+    expect mill.sheet(8).text_at("overdue.0.order") == order.text_at("id")
+  })
+}
+
+test "a rebooked order's date keeps a van to its overdue cloth" {
+  with_long_mill(mill => {
+    mill.move_to_new_round(mill.bo, ["thursday", "saturday"])
+    expect mill.change_round(["tuesday"]).status() == 200
+    order = mill.sam.post("/orders", plain_order(20))
+    move_clock(day * 9)
+    rebooked = mill.rebook(order, `"woven":[10]`)
+    expect mill.outline(rebooked) == "ann 10 m on 3-4 for 9, bo 10 m on 12-12 for 13, by 16"
+
+    mill.expect_vans_are_needed(["wednesday"])
+    expect mill.change_round(["monday"]).status() == 200 and mill.is_as_it_was(rebooked)
+    expect mill.sheet(15).text_at("overdue.0.order") == order.text_at("id")
+  })
+}
+
+test "a return isn't taken back while its collection is to come on a day that's been dropped" {
+  with_ann_alone(mill => {
+    order = mill.sam.post("/orders", plain_order(20))
+    move_clock(day * 3)
+    expect mill.record_return(order, `{"days_worked":2}`).status() == 204
+    expect mill.change_round(["monday"]).status() == 200
+    for _ in 4..=5 {
+      mill.expect_cannot_reopen(order)
+      move_clock(day)
+    }
+
+    expect mill.take_back(order).status() == 204
+    expect mill.sheet(8).text_at("overdue.0.order") == order.text_at("id")
+  })
+}
+
 // ## A few weeks at the mill
 
 fn Mill.weavers(self) -> List<HomeWeaver> { [@ann, @bo] }
@@ -1150,6 +1212,18 @@ fn Mill.change_days(self, edit ledger: Ledger, edit rng: random.Rng) {
     expect status == if ledger.offered.has((weaver.id, date)) { 204 } else { 404 }
     _ = ledger.offered.swap_remove((weaver.id, date))
   }
+}
+
+// Adds a weekday, drops one, or does both.
+fn Mill.change_vans(self, edit ledger: Ledger, edit rng: random.Rng) {
+  var weekdays = copy ledger.weekdays
+  if rng.below(3) > 0 { _ = weekdays.remove(rng.below(weekdays.size)) }
+  if weekdays.is_empty() or rng.below(3) > 0 { _ = weekdays.push_unique(1 + rng.below(7)) }
+
+  names = ["monday", "tuesday", "wednesday", "thursday", "friday", "saturday", "sunday"]
+  status = @change_round(weekdays.map(weekday => copy names[weekday - 1])).status()
+  expect status == if ledger.could_change_to(weekdays) { 200 } else { 409 }
+  if status == 200 { ledger.weekdays = weekdays }
 }
 
 // Returns a job if its weaver has had the yarn, and otherwise tries to cancel its order.
@@ -1272,7 +1346,7 @@ fn Mill.expect_to_agree_with(self, ledger: Ledger) {
   }
 }
 
-test "the replies agree with a plain ledger, as orders, returns, rebookings and days go by" {
+test "the replies agree with a plain ledger, as orders, returns, rebookings and vans go by" {
   set_time_limit(5m)
   var rng = random.new(each(0..12)), ledger = Ledger {}
   with_mill(opened => {
@@ -1281,13 +1355,14 @@ test "the replies agree with a plain ledger, as orders, returns, rebookings and 
       for date in march(1).through(march(31)) { ledger.offered.add((weaver.id, date)) }
     }
 
-    for _ in 0..90 {
-      match rng.below(15) {
+    for _ in 0..96 {
+      match rng.below(16) {
         0..=3 => mill.order_something(edit ledger, edit rng)
         4 | 5 => mill.change_days(edit ledger, edit rng)
         6..=8 => mill.end_a_job(edit ledger, edit rng)
         9 => mill.take_back_something(edit ledger, edit rng)
         10..=12 => mill.rebook_something(edit ledger, edit rng)
+        13 => mill.change_vans(edit ledger, edit rng)
         else => {
           move_clock(day * 2)
           ledger.today += 2
@@ -1470,6 +1545,21 @@ test "whatever fails, a rebooking is done whole, and a retry doesn't do it twice
     expect mill.outline(stored) == rebooked
       or (stored.body == order.body and reply.end is not :status(200))
     expect mill.outline(keyed.rebook(order, `"woven":[25],` + away)) == rebooked
+  })
+}
+
+test "days that are dropped as an order comes in are either kept for it, or not used" {
+  with_ann_alone(mill => {
+    replies = simulate(only: [], () => tasks.map_index(2, at => {
+      if at == 0 {
+        mill.sam.post("/orders", plain_order(20))
+      } else {
+        mill.change_round(["wednesday"])
+      }
+    }))
+
+    outcome = (replies[0].text_at("jobs.0.delivery"), replies[1].status())
+    expect outcome == ("2027-03-02", 409) or outcome == ("2027-03-03", 200)
   })
 }
 
