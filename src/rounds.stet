@@ -14,7 +14,7 @@ const max_rounds = 1_000
 pub fn add_routes(edit router: http.Router<Text>) {
   router.read("GET /rounds", list)
   router.write("POST /rounds", create)
-  router.write("PUT /rounds/:id", update)
+  router.with(http.Options { cpu: 2s }, group => group.write("PUT /rounds/:id", update))
 }
 
 data RoundView is Json { id: Text, name: Text, weekdays: Timetable }

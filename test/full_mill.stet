@@ -169,6 +169,10 @@ fn main() {
   _ = timed("the orders", () => api.get("/orders?limit=200"))
   _ = timed("a work list", () => api.get("/weavers/{weavers[0][0]}/jobs"))
   _ = timed("a van's sheet", () => api.get("/rounds/{round}/sheets/{last.jobs[0].delivery}"))
+  changed = `{"name":"West","weekdays":["tuesday","friday","saturday"]}`
+  _ = timed("changing the round", () => {
+    api.request("/rounds/{round}", web.Request { method: "PUT", body: :json(changed) })
+  })
 
   _ = exec.stop(server, :kill, 0s)
   server = timed("restarting", () => start())
