@@ -161,25 +161,59 @@ fn is_collected_by(state: State, job: Job, date: Date, today: Date) -> Bool {
   state.rounds.get(job.round) is some(round) and van.first_call_after(round.weekdays, today) <= date
 }
 
+// No van that's dropped from today on is one that the job is booked on. If it could have fetched
+// overdue cloth by the quoted date, then one after today still can.
+spec fn keeps_its_vans(
+  schedule: Schedule,
+  quote: Date,
+  was: Timetable,
+  weekdays: Timetable,
+  today: Date,
+) -> Bool {
+  every day: Date {
+    if today <= day and van.calls_on(was, day) and not van.calls_on(weekdays, day) {
+      day != schedule.delivery
+        and day != schedule.collection
+        and if schedule.collection < today and day <= quote {
+          any other: Date { today < other <= quote and van.calls_on(weekdays, other) }
+        }
+    }
+  }
+}
+
 // Whether a round could change to these weekdays, and drop no van that an open job needs.
 pub fn keeps_needed_vans(state: State, id: Str, weekdays: Timetable, today: Date) -> Bool {
+  claim result
+    == (state.rounds.row(id) is some(was) and every key: JobKey {
+      if state.jobs.row(key) is some(job) and job.round == id and job.returned is none {
+        state.orders.row(key.0) is some(order)
+          and keeps_its_vans(job.schedule, order.quote, was.weekdays, weekdays, today)
+      }
+    })
+
   round = state.rounds.get(id) else return false
   state.jobs.all_by(it => it.collections).under(id).to_list().all(((key, job)) => {
-    quote = state.orders.read(key.0, order => order.quote) else panic("a job has an order")
-    needed_days(job.schedule, quote, weekdays, today)
-      .all(day => van.calls_on(weekdays, day) or not van.calls_on(round.weekdays, day))
+    state.orders.read(key.0, order => order.quote) is some(quote)
+      and allows_change(job.schedule, quote, round.weekdays, weekdays, today)
   })
 }
 
-// The days on which an open job can't lose a van, if its round changes to these weekdays. Today's
-// van may not have called yet. But it may have, so overdue cloth can only count on a later one.
-fn needed_days(schedule: Schedule, quote: Date, weekdays: Timetable, today: Date) -> List<Date> {
-  var days = [schedule.delivery, schedule.collection].filter(day => day >= today)
+fn allows_change(
+  schedule: Schedule,
+  quote: Date,
+  was: Timetable,
+  weekdays: Timetable,
+  today: Date,
+) -> Bool {
+  claim result == keeps_its_vans(schedule, quote, was, weekdays, today)
+
+  // Today's van may not have called yet. But it may have, so it can't stand in for a later one.
+  var needed = [schedule.delivery, schedule.collection].filter(day => day >= today)
   if schedule.collection < today and quote < van.first_call_after(weekdays, today) {
-    days.extend(today.through(quote))
+    needed.extend(today.through(quote))
   }
 
-  days
+  needed.all(day => van.calls_on(weekdays, day) or not van.calls_on(was, day))
 }
 
 // Whether the job's round calls for its delivery and its collection, unless they've passed.

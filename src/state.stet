@@ -9,7 +9,7 @@ import ./diary { Schedule }
 import ./job_rules
 import ./pace { DaysWorked }
 import ./planning { Wanted }
-import ./validity { is_valid }
+import ./validity { is_valid, vans_will_come }
 import ./van { Timetable }
 
 pub type Name = Text where 1 <= it.size <= 200 and not it.is_blank(), "must have 1 to 200 bytes"
@@ -440,6 +440,7 @@ pub State is saved_state.Stored {
       proved require if is_valid(before) { are_alone }
       proved require if is_valid(before) { still_add_up }
       proved require if is_valid(before) { sets_still_match }
+      proved require if vans_will_come(before, today) { vans_will_come(after, today) }
     }
   }
 }
