@@ -54,6 +54,16 @@ day is still to come, and 409 `no_suitable_loom` or `no_room`.
 **Fetching unused yarn is left to staff.** No sheet lists it, and a job that's removed leaves the
 van's sheets even if its yarn has gone out.
 
+### Changing a round
+The manager sends `PUT /rounds/:id` with both its `name` and its `weekdays`. It keeps its id and its
+weavers. Quotes, orders, rebookings and the van's sheets go by the new days at once, and what's
+already booked keeps its dates.
+
+So **dropping a van that an open job still needs gets 409 `has_jobs`.** That's one on which a job is
+to be delivered or collected, today or later, or the last that could fetch overdue cloth by its
+order's date. The day can go once those calls have passed, or their jobs are returned or canceled.
+A round can be renamed, or given another day, whatever is booked on it.
+
 ### Replacing a manager
 1. Restart the server on the same data, with a `MANAGER_NAME` that no account has ever had, and a
    new `MANAGER_PASSWORD`. That adds a second manager.
@@ -77,6 +87,7 @@ only once.
 | `GET /accounts`, `DELETE /accounts/:id` | manager | Lists the accounts, or closes one |
 | `PUT /accounts/:id/password` | manager | `password` |
 | `POST /rounds` | manager | `name`, `weekdays` |
+| `PUT /rounds/:id` | manager | The same body. Returns the round, or gives 409 `has_jobs` |
 | `GET /rounds` | signed in | The van's rounds |
 | `GET /rounds/:id/sheets/:day` | sales | What to `deliver` and `collect`, and what's `overdue` |
 | `POST /weavers` | manager | `name`, `password`, `round`, `loom`, `starting_pace` in metres a day |
@@ -112,8 +123,11 @@ a 500, and it takes the store library's word for what its tables do.
 - A matching set is in one job (2).
 - The yarn goes on a van day after today, once it's ready. Every weaving day is after that, and
   before a van day that collects the cloth by the quoted date (3 and 4).
-- A rebooked order's date is no sooner than any of its jobs' collections, or than the next van to
-  any of its cloth that's overdue (4).
+- When an order is rebooked, its date is no sooner than any of its jobs' collections, or than the
+  next van to any of its cloth that's overdue (4).
+- An open job's delivery and collection stay van days until they've passed, even if its round
+  changes or its return is taken back (3 and 4).
+- If a van could fetch overdue cloth by its order's date, changing the round leaves one that can (4).
 - A job is on days that its weaver offered, and has the loom to itself. Each job that an order
   starts with has enough days at the pace that they had when it was booked (5). A job's days stay on
   offer while it's open.
@@ -122,7 +136,9 @@ a 500, and it takes the store library's word for what its tables do.
 - A return is only taken back if the job has the loom to itself, still suits that loom and round,
   and its days from today on were already on offer (9).
 - The first quoted date is no later than `wanted_by`.
-- Rounds never change, and nothing about an order does but its pieces and its finishing date.
+- A round is never removed, and changing one changes no other round, and no weaver, order, job or
+  offered day (13).
+- Nothing about an order changes but its pieces and its finishing date.
 - Apart from rebooking, nothing about a job changes but its return, and it only goes with its order,
   before its yarn has left.
 - Rebooking changes no more than one of the jobs that were there (11). It removes that job or
@@ -135,7 +151,7 @@ a new store and kept by every change, but nothing checks it of a store that was 
 way.
 
 **Only checked, on every write:** only staff change orders and jobs, and only the manager changes
-weavers and rounds, takes back a return or rebooks a job.
+weavers and rounds (12), takes back a return or rebooks a job.
 
 ### Plans
 **Proved of every plan,** as well as the above (`plan` in src/planning.stet):
@@ -197,11 +213,13 @@ first, that the route follows that test, and that a closed manager stays out are
 - Which dates are van days, and putting a weaver's returns into the formula for their pace. The
   planner and the store's rules share that code.
 - Reading requests and writing replies. One test follows weeks of orders, returns, returns that are
-  taken back, rebookings and changes of days in a plain ledger.
+  taken back, rebookings and changes of weavers' and the van's days in a plain ledger.
+- That changing a round saves what was sent, and only gets `has_jobs` if the test for needed vans
+  fails. That test is proved to be just what NOTES.md says (src/job_rules.stet).
 - That taking back a return is only refused for the reasons in NOTES.md.
 - Who may use each route, that closing an account makes its weaver inactive, the dates of returns,
   the van's sheets, and surviving crashes and races.
 
 test/full_mill.stet runs the built server with 500 weavers, where the largest order takes about
 0.1 s, and rebooking the largest job onto nearly all the other looms about 0.2 s. With 85,000
-jobs still open, an order took up to 0.4 s.
+jobs still open, an order took up to 0.4 s. Changing a round that had 180,000 took about 0.2 s.
