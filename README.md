@@ -132,18 +132,18 @@ a 500, and it takes the store library's word for what its tables do.
   starts with has enough days at the pace that they had when it was booked (5). A job's days stay on
   offer while it's open.
 - A job suits its weaver's loom and round while it's open (6). Only an active weaver gets a new one.
-- A weaver gets no new job while they have one that was due for collection before today (8).
+- A weaver gets no new job while an open one of theirs was due for collection before today (8).
 - A return is only taken back if the job has the loom to itself, still suits that loom and round,
   and its days from today on were already on offer (9).
 - The first quoted date is no later than `wanted_by`.
 - A round is never removed, and changing one changes no other round, and no weaver, order, job or
   offered day (13).
 - Nothing about an order changes but its pieces and its finishing date.
-- Apart from rebooking, nothing about a job changes but its return, and it only goes with its order,
-  before its yarn has left.
+- Apart from rebooking, nothing about a job changes but its return, and it's only removed when its
+  order is canceled, before its yarn has gone out.
 - Rebooking changes no more than one of the jobs that were there (11). It removes that job or
   shrinks it, and an open one gives up just its days after today, and is due no later than it was.
-- Only a weaver or the manager changes that weaver's days (7).
+- A weaver's days are only changed by that weaver or the manager (7).
 
 The proofs about offered days, overlapping jobs, suiting the loom and round, and rules 1 and 2 after
 a rebooking suppose that the stored rows agree with each other (src/validity.stet). That's proved of
@@ -154,6 +154,11 @@ way.
 weavers and rounds (12), takes back a return or rebooks a job.
 
 ### Plans
+A plan gives each weaver at most one job, in one run of free days that no other job interrupts. An
+overdue weaver gets none. Below, what a weaver "could" do, and what "fits", are within those limits.
+So **an order can get a later date, or `no_room`, when it would fit on both sides of another job.**
+Entering it as two orders can get around that.
+
 **Proved of every plan,** as well as the above (`plan` in src/planning.stet):
 - A length that's cut has no piece under 5 m.
 - A job has no more days than its pace needs. Its yarn goes on the last van before it, and its
@@ -161,8 +166,8 @@ weavers and rounds (12), takes back a return or rebooks a job.
 - `no_suitable_loom` is given just when no active weaver has the loom.
 - `too_late` is only given if `wanted_by` is before its `earliest` date. Asking again for that date
   isn't refused, if nothing else has changed.
-- If one weaver could finish the whole order by some day, it doesn't get `no_room`, `earliest` is no
-  later than that day, and the quote is at most a week after it.
+- If one weaver could finish the whole order as one job by some day, it doesn't get `no_room`,
+  `earliest` is no later than that day, and the quote is at most a week after it.
 - The planner is given every active weaver, with their stored loom, round and offered days, or no
   days if they count as overdue. A day is taken just when an open job has the loom.
 - The formula for a pace is the one in NOTES.md. Looking up a weaver's returns finds just their
@@ -190,17 +195,17 @@ next van, and that fairness stops at the order's date.
 **Proved** (src/privacy.stet): what a weaver is told by `/weavers/:id/days` and `/weavers/:id/jobs`,
 for any id, including refusals and the replies to writes, depends only on their own details, days
 and jobs, and on each job's cloth and their pieces of it. So it doesn't depend on another weaver's
-rows, or on the customer. `GET /weavers/:id` depends only on their own details, their open jobs
-and two other lists of jobs, which are proved to have none but their own. That those two are the
+rows, or on the customer. `GET /weavers/:id` depends only on their own details, open jobs, recent
+jobs and latest returns. The last two lists are proved to have nobody else's jobs. That they're the
 same whatever other weavers do is only tested.
 
 The proof trusts each handler to pass on the real caller, and says nothing of timing. Which jobs a
 weaver is given does depend on the other weavers.
 
 ### Managers
-**Proved** (src/access.stet): the test that lets one manager close another's account only passes if
-the caller is a different manager, whose own account is open (10). Which of two managers was added
-first, that the route follows that test, and that a closed manager stays out are only tested.
+**Proved** (src/access.stet): permission to close a manager's account is only given to a different
+manager, whose own account is open (10). Which of two managers was added first, that the route asks
+for that permission, and that a closed manager stays out are only tested.
 
 ### Only tested
 - **Finding a fit when an order needs several looms,** and so its `earliest` date. Orders of up to
@@ -214,8 +219,10 @@ first, that the route follows that test, and that a closed manager stays out are
   planner and the store's rules share that code.
 - Reading requests and writing replies. One test follows weeks of orders, returns, returns that are
   taken back, rebookings and changes of weavers' and the van's days in a plain ledger.
-- That changing a round saves what was sent, and only gets `has_jobs` if the test for needed vans
-  fails. That test is proved to be just what NOTES.md says (src/job_rules.stet).
+- That offering or withdrawing a day saves just that change. The proofs of rule 5 go by the days
+  that are saved.
+- That changing a round saves what was sent, and only gets `has_jobs` if it drops a van that's
+  needed. Working out which vans are needed is proved to follow NOTES.md (src/job_rules.stet).
 - That taking back a return is only refused for the reasons in NOTES.md.
 - Who may use each route, that closing an account makes its weaver inactive, the dates of returns,
   the van's sheets, and surviving crashes and races.
