@@ -48,3 +48,49 @@ offers every day to 30 April.
    pace to 1 m a day, and 60 m then gets `no_room`. The only remedy is to change that return.
 8. **Is it enough to fit nearly every order?** On 60 looms with nothing to spare, over a third of
    150 orders that had a fit got `no_room`, much as README.md says.
+
+## 2027-01-09, at ba011d4
+**No bug found.** This review looked where the one above didn't, and has five more gaps.
+
+### What I tried
+- **Accounts,** in the built server: names that differ only in case or in how an accent is encoded,
+  eight callers adding one name, resets and changes of password under open sessions, closed
+  accounts, and starting with a name that's taken. One person's `Idempotency-Key` did nothing for
+  another, and the log had no password.
+- **The order list:** paging through 130 orders while others were placed and canceled missed none.
+- **The clock and the disk,** in uncommitted scenario tests: a retry across midnight and a power
+  cut, a clock that's three days slow or a year fast, and a session's thirtieth day. On a full disk,
+  an order, a rebooking and closing an account each got 507 and saved nothing.
+- **A nearly full year:** with 170,000 open jobs on 500 looms, an order took 0.15 s and a rebooking
+  0.33 s, and 24 callers at once were all served. One order was rebooked 300 times.
+- **Quotes against each other:** 779,000 quotes in 1,873 random mills were each given again with
+  their own date as `wanted_by`. Calling the division code directly, one more day on a loom never
+  lost a fit in 52,000 tries. Orders built from a known answer found gap 3.
+
+### For the owner to decide
+Worst first. I saw each in the program as it's committed, with the same day, van and Ann as above,
+except that she only offers March.
+
+1. **How should an order be stopped once some yarn has gone out?** Not even the manager can do it.
+   Bo offers 17 to 31 March, and 350 m goes to Ann from 2 March and to Bo from 16 March. If the
+   customer withdraws on 3 March, canceling gets `yarn_sent`, and the van is still to take Bo's yarn
+   13 days later. Likewise, if the only suitable weaver leaves after her yarn has gone out,
+   rebooking gets `no_suitable_loom`, and the job is still on the sheets as overdue a year later.
+2. **Should an absence count even if the work can't be moved?** Order 60 m, and rebook it with
+   `away_until` 28 March. That gets `no_room`, so by rule 11 none of her days is withdrawn. A new
+   order for 20 m is then booked on 9 and 10 March, while she's ill, and quoted 12 March. The only
+   other way to withdraw days is one call for each.
+3. **Is it enough that an order with a third of the room to spare can be refused?** Eight weavers
+   weave 9 m a day, and each offers one Wednesday, which makes 72 m. Four lengths of 10 m and four
+   of 2 m, 48 m in all, get `no_room`. As four orders of 10 m and 2 m, they're all back that Friday.
+   If each also offers a day three weeks on, the one order is quoted three weeks late. README.md
+   says that a tight order can be missed, and each of these looms can take just one 5 m piece. But
+   its trial's 10% isn't a limit: on like looms with little room, 40 of 10,416 orders that left
+   every loom that much were missed. On mixed looms, none of 24,000 was.
+4. **Should correcting a return show the jobs that were booked on its pace?** Order 60 m, and return
+   it on 9 March with `days_worked` 0.6, a slip for 6. Ann's pace becomes 20.8, and an order for
+   120 m gets six days and is quoted 19 March. Once the return is corrected she needs twelve, but
+   the order keeps its days and its date, and nothing points it out.
+5. **Should replacing a manager include resetting the passwords that they chose?** Nobody has to
+   change the password that the manager gave them. After README.md's three steps, the old manager
+   can still log in as a salesperson whose account they opened, and cancel an order.
