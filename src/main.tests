@@ -977,6 +977,59 @@ test "a rebooking's refusals come in order" {
   })
 }
 
+// ## Being away
+
+// The date in a weaver's details, or "" if they show none. The list has to agree.
+fn Mill.away_until(self, weaver: HomeWeaver) -> Text {
+  shown = weaver.client.get("/weavers/{weaver.id}")
+  expect @sam.get("/weavers").contains(shown.body)
+  if shown.contains("away_until") { shown.text_at("away_until") } else { "" }
+}
+
+test "an absence covers the days that another job gives up" {
+  with_ann_alone(mill => {
+    (first, second) =
+      (mill.sam.post("/orders", plain_order(20)), mill.sam.post("/orders", plain_order(30)))
+    expect mill.rebook(first, away).status() == 200 and mill.is_as_it_was(second)
+
+    rebooked = mill.rebook(second, "")
+    expect mill.outline(rebooked) == "ann 30 m on 24-26 for 30, by 30"
+    expect rebooked.text_at("jobs.0.delivery") == "2027-03-23"
+    expect mill.away_until(mill.ann) == "2027-03-21"
+  })
+}
+
+test "an absence outlasts a canceled job, a day that's offered, new details and a restart" {
+  with_ann_alone(mill => {
+    (first, second) =
+      (mill.sam.post("/orders", plain_order(20)), mill.sam.post("/orders", plain_order(30)))
+    expect mill.rebook(first, away).status() == 200
+    expect mill.sam.delete("/orders/{second.text_at("id")}").status() == 204
+    expect offer(mill.ann, 10, 10).status() == 200
+    edited = mill.boss.put("/weavers/{mill.ann.id}", "\{{details(mill.round, "double")}}")
+    kill()
+    start([])
+
+    expect mill.quote_for(30) == "2027-03-30"
+    expect mill.outline(mill.sam.post("/orders", plain_order(30)))
+      == "ann 30 m on 24-26 for 30, by 30"
+    expect mill.away_until(mill.ann) == "2027-03-21"
+    expect edited.text_at("away_until") == "2027-03-21"
+  })
+}
+
+test "a rebooking with a past date ends an absence, but its withdrawn days stay withdrawn" {
+  with_ann_alone(mill => {
+    order = mill.rebook(mill.sam.post("/orders", plain_order(20)), away)
+    expect offer(mill.ann, 10, 11).status() == 200
+    again = mill.rebook(order, "")
+    expect mill.outline(again) == "ann 20 m on 22-23 for 26, by 26"
+    expect mill.outline(mill.rebook(again, `"away_until":"2027-02-28"`))
+      == "ann 20 m on 10-11 for 12, by 12"
+    expect mill.away_until(mill.ann) == ""
+  })
+}
+
 // ## Changing a round
 
 fn round_body(name: Str, weekdays: [Text]) -> Text {
