@@ -34,7 +34,8 @@ pub data Ledger {
   today: Int = 1,
   weekdays: List<Int> = [2, 5],  // the van's, where Monday is 1
   offered: Set<(Text, Date)> = Set(),
-  open: List<(Text, Job)> = [],  // each with its order's id
+  away_until: Map<Text, Date> = Map(),  // by weaver
+  open: List<(Text, Job)> = [],         // each with its order's id
   returns: List<Return> = [],
   yarn_ready: Map<Text, Int> = Map(),        // by order
   finishing_dates: Map<Text, Date> = Map(),  // the same
@@ -68,6 +69,10 @@ pub fn Ledger.booked(self, weaver: Str) -> List<Date> {
   @open.filter(((_, job)) => job.weaver == weaver).flat_map(((_, job)) => job.days).sorted()
 }
 
+fn Ledger.can_work(self, weaver: Str, date: Date) -> Bool {
+  @offered.has((copy weaver, date)) and (@away_until.get(weaver) is not some(last) or last < date)
+}
+
 fn Ledger.is_loom_busy(self, weaver: Str, date: Date) -> Bool {
   @open.any(((_, job)) => {
     job.weaver == weaver and job.days.any(day => day <= date) and job.days.any(day => day >= date)
@@ -96,7 +101,7 @@ pub fn Ledger.could_finish(self, weaver: Str, metres: Metres, yarn_ready: Int) -
       if @is_van_day(date) { return date }
     } else if @is_loom_busy(weaver, date) {
       woven = 0
-    } else if has_yarn and @offered.has((copy weaver, date)) {
+    } else if has_yarn and @can_work(weaver, date) {
       woven += @pace(weaver)
     }
 
@@ -138,14 +143,12 @@ pub fn Order.pieces_of(self, job: Job) -> List<Line> {
   )
 }
 
-// Expects a new job to keep rules 3, 5 and 8, and records it.
+// Expects a new job to keep rules 3, 5, 8 and 14, and records it.
 fn Ledger.add_job(edit self, order: Str, job: Job, yarn_ready: Int) {
   expect not @is_overdue(job.weaver)
   expect @is_van_day(job.delivery) and @is_van_day(job.collection)
   expect job.delivery > march(@today) and job.delivery >= march(yarn_ready)
-  expect job.days.all(
-    day => job.delivery < day < job.collection and @offered.has((job.weaver, day))
-  )
+  expect job.days.all(day => job.delivery < day < job.collection and @can_work(job.weaver, day))
   expect Set.of(job.days).size == job.metres.units.ceil_div(@pace(job.weaver))
   span = job.days[0].through(job.days[job.days.size - 1])
   expect job.days.is_sorted() and not span.any(day => @is_loom_busy(job.weaver, day))
@@ -204,6 +207,7 @@ pub fn Ledger.shrink(edit self, order: Str, job: Job, metres: Metres) -> Job? {
 }
 
 pub fn Ledger.go_away(edit self, weaver: Str, last: Int) {
+  @away_until[weaver] = march(last)
   (first, booked) = (march(@today), @booked(weaver))
   @offered.retain(
     ((id, day)) => id != weaver or not (first <= day <= march(last)) or booked.has(day)

@@ -1335,16 +1335,15 @@ fn Mill.rebook_something(self, edit ledger: Ledger, edit rng: random.Rng) {
   }
 
   (away_until, yarn_ready) = (ledger.today - 3 + rng.below(8), ledger.today - 2 + rng.below(8))
-  body = json.object()
-    .put("woven", woven)
-    .put("away_until", march(away_until))
-    .put("yarn_ready", march(yarn_ready))
+  gives_absence = rng.below(3) > 0
+  var body = json.object().put("woven", woven).put("yarn_ready", march(yarn_ready))
+  if gives_absence { body = body.put("away_until", march(away_until)) }
   reply = @boss.post("/orders/{id}/jobs/{job.job}/rebook", body.finish())
 
   var then = copy ledger
   kept = ledgers.kept_pieces(pieces, woven)
   shrunk = then.shrink(id, job, kept.sum(piece => piece.metres))
-  then.go_away(job.weaver, away_until)
+  if gives_absence { then.go_away(job.weaver, away_until) }
   (rest, ready) = (job.metres - (shrunk?.metres else 0), max(yarn_ready, ledger.yarn_ready[id]))
   able = @weavers().filter(weaver => not ledger.is_overdue(weaver.id))
   alone = able.filter_map(weaver => then.could_finish(weaver.id, rest, ready)).min()
@@ -1383,6 +1382,11 @@ fn Mill.expect_to_agree_with(self, ledger: Ledger) {
     shown = weaver.client.get(path)
     expect shown.json_at("pace") == "{Metres.units(ledger.pace(weaver.id))}"
     expect shown.json_at("overdue") == "{ledger.is_overdue(weaver.id)}"
+    if ledger.away_until.get(weaver.id) is some(last) and last >= today {
+      expect shown.text_at("away_until") == "{last}"
+    } else {
+      expect not shown.contains("away_until")
+    }
 
     jobs =
       ledger.open.filter(((_, job)) => job.weaver == weaver.id).sorted_by(((_, job)) => job.days[0])

@@ -11,7 +11,7 @@ import ./job_rules { are_back_by, is_back_by, is_cut_short, share_of }
 import ./keeping { Progress }
 import ./planning { Booking, Plan, Wanted }
 import ./remainder { is_rest_of }
-import ./state { Job, JobKey, Order, State, weaver_of }
+import ./state { Job, JobKey, Order, State, Weaver, weaver_of }
 import ./validity { are_supported, is_valid, make_up }
 import ./van { Timetable }
 
@@ -41,6 +41,18 @@ pub fn rebook(edit state: State, edit tx: Tx, key: JobKey, asked: Rebooking) {
   claim if succeeds {
     before.jobs.row(key) is some(was)
       and (state.jobs.row(key) is not some(job) or is_cut_short(state, was, job, now))
+  }
+
+  // An absence is remembered until it's replaced.
+  claim if succeeds and before.jobs.row(key) is some(was) {
+    every id: Text {
+      if id == weaver_of(key, was) and asked.away_until is not none {
+        before.weavers.row(id) is some(weaver)
+          and state.weavers.row(id) == Weaver { ..weaver, away_until: asked.away_until }
+      } else {
+        state.weavers.row(id) == before.weavers.row(id)
+      }
+    }
   }
 
   // No other job changes, and nor do its pieces.

@@ -24,6 +24,7 @@ pub data Weaver {
   loom: Loom,
   starting_pace: StartingPace,  // The manager's guess, for use until there are enough returns.
   is_active: Bool = true,       // False once their account is closed.
+  away_until: Date? = none,     // The last day of their latest absence, which may have passed.
 }
 
 pub data WeaverIndexes { status: store.Index<Text> }
@@ -425,6 +426,15 @@ pub State is saved_state.Stored {
     )
     kept_none_is_overdue = tx.keeps_rule("an overdue weaver gets no new work", none_is_overdue)
     proved require kept_none_is_overdue
+
+    none_is_away = all_new_jobs(
+      before,
+      after,
+      (key, _, job) => weavers.get(weaver_of(key, job))?.away_until is not some(last)
+        or job.schedule.days.all(day => last < day),
+    )
+    kept_none_is_away = tx.keeps_rule("a new job has no day when its weaver is away", none_is_away)
+    proved require kept_none_is_away
 
     are_in_time = all_new_orders(before, after, (_, order) => job_rules.is_in_time(order))
     kept_are_in_time =

@@ -228,6 +228,14 @@ test "a weaver gets no new work from the day after their cloth was due, until it
     == if due < 1 and not is_back { "an overdue weaver gets no new work" } else { "" }
 }
 
+test "a new job starts after its weaver's absence" {
+  var state = mill()
+  last = each(0..=8)
+  state.weavers.put("ann", Weaver { ..weaver_on("west"), away_until: march(last) })
+  expect broken_by_manager(state, after => draft_on([5, 7]).save(edit after))
+    == if last >= 5 { "a new job has no day when its weaver is away" } else { "" }
+}
+
 test "an order can't be removed once its yarn may have left" {
   var booked = mill(), draft = sound_draft()
   day = each(0..=2)
