@@ -24,6 +24,7 @@
 11. Rebooking one job never changes another, and a refused rebooking changes nothing.
 12. Only the manager can change a round.
 13. Changing a round changes no other round, and no order, job or offered day.
+14. I'm never given a new job with a day on which I'm recorded as away.
 
 ## Other rules
 - Days change at midnight UTC. The van may call at any hour, so yarn never goes on today's van, and
@@ -79,6 +80,14 @@
 - Limits: 500 weavers, 1,000 rounds, days offered up to 366 days ahead, 200 lengths in an order,
   100,000 m in a length, a starting pace of 1,000 m, and 1,000 days worked on a job.
 
+### Being away
+- An absence withdraws the weaver's days from today through its date, except those that an open job
+  has. Booked jobs don't move, and the van may still bring yarn for a job that starts afterwards.
+- A day in it can still be offered, and one that a job gives up stays on offer. Neither is booked.
+- Each `away_until` replaces the last. So a past date ends the absence, and withdraws nothing. Days
+  that were withdrawn stay withdrawn.
+- A weaver's details show `away_until` through that day, and then leave it out.
+
 ### Changing a round
 - Quotes, orders and rebookings go by the new weekdays at once, and so do the van's sheets, even for
   past dates. What's booked keeps its dates, even if an added day could bring it back sooner.
@@ -99,8 +108,8 @@
   shrinks to what's kept, for pace and recent work too. A returned one keeps its dates. An open one
   gives up its days after today, and is collected by its round's first van after today, unless it
   was due sooner. What it keeps is already woven, so it needn't have enough days for the pace.
-- `away_until` withdraws the weaver's days from today through that date, except those that an open
-  job still has afterwards. A date in the past withdraws none.
+- `away_until` records an absence (Being away, above), once the job has given up its days and before
+  the rest is planned. Without it, any absence stays as it was.
 - What's left of each piece is then planned as a length of a new order, and may go to the same
   weaver. Anyone who was overdue before the call still counts as overdue. The yarn waits for both
   the call's `yarn_ready` and the order's own, and a later rebooking doesn't remember the call's.

@@ -39,7 +39,7 @@ If a weaver falls ill, leaves or returns cloth short, the manager can have the r
 | Field | What |
 |-|-|
 | `woven` | The good metres made of each of the job's pieces, in the order of the order's lengths. The default is none |
-| `away_until` | Withdraws the weaver's days from today through this date, except those that an open job still has |
+| `away_until` | The weaver gets no new work through this date, and their free days until then are withdrawn |
 | `yarn_ready` | Fresh yarn doesn't go out before this date, or before the order's own |
 
 Each is optional, so `{}` rebooks the whole job. The job shrinks to what its weaver keeps, or is
@@ -92,7 +92,7 @@ only once.
 | `GET /rounds/:id/sheets/:day` | sales | What to `deliver` and `collect`, and what's `overdue` |
 | `POST /weavers` | manager | `name`, `password`, `round`, `loom`, `starting_pace` in metres a day |
 | `PUT /weavers/:id` | manager | `round`, `loom`, `starting_pace` |
-| `GET /weavers` | sales | Each weaver, with their `pace`, `recent_work`, and whether they're `overdue` |
+| `GET /weavers` | sales | Each weaver, with their `pace`, `recent_work`, whether they're `overdue`, and any `away_until` |
 | `GET /weavers/:id`, and its `/days` and `/jobs` | that weaver, sales | Their details, days and open jobs |
 | `POST /weavers/:id/days` | that weaver, manager | Offers more `days` |
 | `DELETE /weavers/:id/days/:day` | that weaver, manager | Withdraws a day that isn't booked |
@@ -133,6 +133,7 @@ a 500, and it takes the store library's word for what its tables do.
   offer while it's open.
 - A job suits its weaver's loom and round while it's open (6). Only an active weaver gets a new one.
 - A weaver gets no new job while an open one of theirs was due for collection before today (8).
+- A new job has no day on or before its weaver's `away_until` (14).
 - A return is only taken back if the job has the loom to itself, still suits that loom and round,
   and its days from today on were already on offer (9).
 - The first quoted date is no later than `wanted_by`.
@@ -169,7 +170,7 @@ Entering it as two orders can get around that.
 - If one weaver could finish the whole order as one job by some day, it doesn't get `no_room`,
   `earliest` is no later than that day, and the quote is at most a week after it.
 - The planner is given every active weaver, with their stored loom, round and offered days, or no
-  days if they count as overdue. A day is taken just when an open job has the loom.
+  days if they count as overdue. A day is taken just when they're away or an open job has the loom.
 - The formula for a pace is the one in NOTES.md. Looking up a weaver's returns finds just their
   last ten of 5 m or more.
 
@@ -184,6 +185,7 @@ that answer, or that refusal, is only tested.
 - Every other job still has its pieces (11).
 - Each new job has enough days at the pace that's left once the old job has shrunk (5). The store
   checks that again on every write.
+- Its `away_until` is saved as that weaver's, and nothing else about any weaver changes.
 - Being away withdraws just the days from today through that date that no open job has. That the
   route asks for this, and with that date, is only tested.
 

@@ -60,24 +60,27 @@ spec fn is_on_loom(job: Job, date: Date) -> Bool {
   job.schedule.days[0] <= date <= job.schedule.days[job.schedule.days.size - 1]
 }
 
-// The diary has just the days on offer, and each is taken just if an open job is on the loom then.
-spec fn are_days_of(days: [Day], state: State, id: Str) -> Bool {
+// The diary has just the days on offer, and each is taken just if the weaver is away or an open job
+// is on the loom then.
+spec fn are_days_of(days: [Day], state: State, id: Str, weaver: Weaver) -> Bool {
   days.map(day => day.date) == state.offered_days(id) and every day in days {
-    day.is_taken == any key: JobKey {
-      state.open_job(key, id) is some(job) and is_on_loom(job, day.date)
-    }
+    day.is_taken
+      == (weaver.is_away_on(day.date) or any key: JobKey {
+        state.open_job(key, id) is some(job) and is_on_loom(job, day.date)
+      })
   }
 }
 
-fn days_of(state: State, id: Str) -> List<Day> {
-  claim are_days_of(result, state, id)
+fn days_of(state: State, id: Str, weaver: Weaver) -> List<Day> {
+  claim are_days_of(result, state, id, weaver)
 
-  var days = state.offered_days(id).map(date => Day { date, is_taken: false })
+  var days = state.offered_days(id).map(date => Day { date, is_taken: weaver.is_away_on(date) })
   proof diary.are_in_order(days)
   jobs = state.open_jobs(id)
   for done, (_, job) in jobs {
     invariant every day in days {
-      day.is_taken == any j in 0..done { is_on_loom(jobs[j].1, day.date) }
+      day.is_taken
+        == (weaver.is_away_on(day.date) or any j in 0..done { is_on_loom(jobs[j].1, day.date) })
     }
 
     start = days.partition_point(day => day.date < job.schedule.first_day())
@@ -101,7 +104,7 @@ spec fn is_stored(candidate: Candidate, state: State, today: Date, still_overdue
     and if still_overdue == candidate.weaver or state.has_late_job(candidate.weaver, today) {
       candidate.diary.days.is_empty()
     } else {
-      are_days_of(candidate.diary.days, state, candidate.weaver)
+      are_days_of(candidate.diary.days, state, candidate.weaver, weaver)
     }
 }
 
@@ -127,7 +130,7 @@ fn candidate_for(
       days: if still_overdue == id or state.is_overdue(id, today) {
         []
       } else {
-        days_of(state, id)
+        days_of(state, id, weaver)
       },
     },
   }
@@ -157,7 +160,7 @@ pub spec fn is_bookable(booking: Booking, wanted: Wanted, state: State) -> Bool 
     and van.calls_on(round.weekdays, booking.schedule.collection)
     and wanted.yarn_ready <= booking.schedule.delivery
     and (every day in booking.schedule.days {
-      booking.schedule.delivery < day < booking.schedule.collection
+      booking.schedule.delivery < day < booking.schedule.collection and not weaver.is_away_on(day)
     })
     and (every at in 1..booking.schedule.days.size {
       booking.schedule.days[at - 1] < booking.schedule.days[at]
@@ -197,7 +200,8 @@ pub spec fn has_free_days(booking: Booking, state: State) -> Bool {
 // diary.
 proof fn diary_shows_free_days(state: State, candidate: Candidate, booking: Booking) {
   require are_supported(state) and candidate.weaver == booking.weaver
-  require are_days_of(candidate.diary.days, state, booking.weaver)
+  require state.weavers.row(booking.weaver) is some(weaver)
+    and are_days_of(candidate.diary.days, state, booking.weaver, weaver)
   require candidate.diary.has_time_for(booking.schedule, booking.metres)
   claim has_free_days(booking, state)
 
@@ -262,6 +266,15 @@ pub fn plan(state: State, wanted: Wanted, today: Date, still_overdue: Text? = no
     }
   } by {
     diary_shows_free_days(state, candidate, booking)
+  }
+
+  prove every booking in made.bookings {
+    state.weavers.row(booking.weaver) is some(weaver)
+      and every day in booking.schedule.days { not weaver.is_away_on(day) }
+  } by {
+    validity.neighbors_suffice(booking.schedule.days)
+    prove state.weavers.row(booking.weaver) is some(weaver)
+      and not weaver.is_away_on(booking.schedule.days[0])
   }
 
   made
@@ -497,6 +510,13 @@ pub fn save(
   claim every booking in made.bookings { state.jobs.row((id, booking.weaver)) is not none }
   claim only_adds(state, old state, id, made.bookings, own_ids(made))
   claim new_jobs_keep_pace(state, old state)
+  claim every key: JobKey {
+    if (old state).jobs.row(key) is none and state.jobs.row(key) is some(job) {
+      state.weavers.row(weaver_of(key, job)) is some(weaver)
+        and every day in job.schedule.days { not weaver.is_away_on(day) }
+    }
+  }
+
   claim if validity.is_valid(old state) {
     validity.is_valid(state) and are_new_jobs_alone(state, old state)
   }

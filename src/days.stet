@@ -5,7 +5,7 @@ import time { Date }
 import server/http { Request, Response, SignedIn }
 import server/verbs { Verbs }
 import ./access { User }
-import ./state { database, JobKey, Offer, State }
+import ./state { database, JobKey, Offer, State, Weaver }
 import ./validity { are_supported }
 
 const max_days_ahead = 366
@@ -98,12 +98,16 @@ pub fn remove_day(edit state: State, user: User, id: Str, day: Date) {
   state.offers.put(id, Offer { days: days.filter(other => other != day) })
 }
 
-// Withdraws the days from today through `last`, apart from those that are booked.
-pub fn withdraw_through(edit state: State, user: User, id: Str, today: Date, last: Date) {
-  claim identical(state, State { ..old state, offers: state.offers })
+// Records that the weaver is away through `last`, and withdraws their days from today until then,
+// apart from those that are booked.
+pub fn set_away(edit state: State, user: User, id: Str, today: Date, last: Date) {
+  claim identical(state, State { ..old state, weavers: state.weavers, offers: state.offers })
+    and state.weavers.differs_only_at((old state).weavers, id)
     and state.offers.differs_only_at((old state).offers, id)
   claim if succeeds {
     access.may_set_days(user.id, user.role, id)
+      and (old state).weavers.row(id) is some(was)
+      and state.weavers.row(id) == Weaver { ..was, away_until: last }
   } else {
     identical(state, old state)
   }
@@ -122,6 +126,7 @@ pub fn withdraw_through(edit state: State, user: User, id: Str, today: Date, las
   booked = booked_days(state, id)
   days = state.offered_days(id).filter(day => day < today or last < day or booked.has(day))
   state.offers.put(id, Offer { days })
+  _ = state.weavers.update(id, weaver => { weaver.away_until = last })
 }
 
 fn withdraw(caller: SignedIn<Text>, request: Request, id: Str, day: Date) -> Response {

@@ -3,8 +3,8 @@ import time { Date }
 import ./cloth { Metres, Pace }
 import ./van { Timetable }
 
-// A day that the weaver has offered. A loom holds one warp at a time, so a job takes every day from
-// its first to its last.
+// A day that the weaver has offered, which a job or an absence may have taken. A loom holds one
+// warp at a time, so a job takes every day from its first to its last.
 pub data Day { date: Date, is_taken: Bool }
 
 pub data Diary { timetable: Timetable, pace: Pace, days: List<Day> }

@@ -24,6 +24,7 @@ pub fn rebook(edit state: State, edit tx: Tx, key: JobKey, asked: Rebooking) {
   claim tx.now == old tx.now and tx.user_id == old tx.user_id and tx.role == old tx.role
   claim identical(state, State {
     ..before,
+    weavers: state.weavers,
     offers: state.offers,
     orders: state.orders,
     jobs: state.jobs,
@@ -83,7 +84,7 @@ pub fn rebook(edit state: State, edit tx: Tx, key: JobKey, asked: Rebooking) {
   still_overdue: Text? = if state.is_overdue(weaver, today) { weaver } else { none }
   shrink(edit state, key, job, job.metres - left.sum(), today)
   if asked.away_until is some(last) {
-    days.withdraw_through(edit state, access.writer(tx), weaver, today, last)
+    days.set_away(edit state, access.writer(tx), weaver, today, last)
   }
 
   spec shrunk = state
@@ -118,7 +119,7 @@ spec fn keeps_other_pieces(after: State, before: State, key: JobKey) -> Bool {
     and remainder.keeps_other_pieces(order.pieces, was.pieces, key.1)
 }
 
-// The job is open, fits the van, and suits an active weaver.
+// The job is open, fits the van, and suits an active weaver who isn't away.
 spec fn is_sound(state: State, key: JobKey, today: Date) -> Bool {
   state.jobs.row(key) is some(job)
     and job.returned is none
@@ -126,6 +127,7 @@ spec fn is_sound(state: State, key: JobKey, today: Date) -> Bool {
     and job_rules.fits_the_van(state, order, job, today)
     and state.weavers.row(weaver_of(key, job)) is some(weaver)
     and weaver.is_active
+    and (every day in job.schedule.days { not weaver.is_away_on(day) })
     and job_rules.suits(weaver, order, job)
 }
 

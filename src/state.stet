@@ -27,6 +27,8 @@ pub data Weaver {
   away_until: Date? = none,     // The last day of their latest absence, which may have passed.
 }
 
+pub fn Weaver.is_away_on(self, day: Date) -> Bool { @away_until is some(last) and day <= last }
+
 pub data WeaverIndexes { status: store.Index<Text> }
 
 pub WeaverIndexes is store.Indexes<Text, Weaver> {

@@ -1,7 +1,7 @@
 // The routes for weavers and their looms.
 import error
 import json { Json }
-import time
+import time { Date }
 import server/http { Created, Reply, Request, Response, SignedIn, Staff }
 import server/members
 import server/verbs { Verbs }
@@ -29,6 +29,7 @@ pub data WeaverView is Json {
   pace: Pace,
   overdue: Bool,
   recent_work: Metres,
+  away_until: Date?,
 }
 
 fn view(state: State, id: Str, weaver: Weaver, now: Moment) -> WeaverView {
@@ -42,6 +43,7 @@ fn view(state: State, id: Str, weaver: Weaver, now: Moment) -> WeaverView {
     pace: booking.pace_of(state, id, weaver),
     overdue: state.is_overdue(id, today),
     recent_work: booking.recent_work(state, id, today),
+    away_until: if weaver.is_away_on(today) { weaver.away_until } else { none },
   }
 }
 
