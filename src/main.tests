@@ -986,6 +986,10 @@ fn Mill.away_until(self, weaver: HomeWeaver) -> Text {
   if shown.contains("away_until") { shown.text_at("away_until") } else { "" }
 }
 
+fn Mill.set_away(self, weaver: HomeWeaver, last: Int) -> Reply {
+  @boss.put("/weavers/{weaver.id}/away", json.object().put("away_until", march(last)).finish())
+}
+
 test "an absence covers the days that another job gives up" {
   with_ann_alone(mill => {
     (first, second) =
@@ -1015,6 +1019,11 @@ test "an absence outlasts a canceled job, a day that's offered, new details and 
       == "ann 30 m on 24-26 for 30, by 30"
     expect mill.away_until(mill.ann) == "2027-03-21"
     expect edited.text_at("away_until") == "2027-03-21"
+
+    expect mill.set_away(mill.ann, 0).status() == 200 and mill.away_until(mill.ann) == ""
+    order = mill.sam.post("/orders", plain_order(40))
+    expect order.json_at("jobs.0.days") == json.encode([5, 6, 7, 10].map(date => march(date)))
+    expect order.text_at("finishing_date") == "2027-03-12"
   })
 }
 
@@ -1027,6 +1036,46 @@ test "a rebooking with a past date ends an absence, but its withdrawn days stay 
     expect mill.outline(mill.rebook(again, `"away_until":"2027-02-28"`))
       == "ann 20 m on 10-11 for 12, by 12"
     expect mill.away_until(mill.ann) == ""
+  })
+}
+
+test "an absence is recorded even if the work can't be moved" {
+  with_mill(mill => {
+    mill.close_bo()
+    (order, until_28th) = (mill.sam.post("/orders", plain_order(60)), `"away_until":"2027-03-28"`)
+    expect mill.rebook(order, until_28th).text_at("error") == "no_room"
+    expect mill.away_until(mill.ann) == ""
+
+    reply = mill.set_away(mill.ann, 28)
+    expect reply.status() == 200 and reply.body == mill.details_of(mill.ann).body
+    expect mill.is_as_it_was(order)
+    expect mill.sam.get("/weavers/{mill.ann.id}/days").json_at("offered")
+      == json.encode(march(3).through(march(8)) + march(29).through(march(31)))
+    expect mill.outline(mill.sam.post("/orders", plain_order(20)))
+      == "ann 20 m on 29-30 for 33, by 33"
+
+    move_clock(day * 27)
+    expect mill.away_until(mill.ann) == "2027-03-28"
+    move_clock(day)
+    expect mill.away_until(mill.ann) == ""
+  })
+}
+
+test "only the manager records an absence, which needs a date and a weaver" {
+  with_mill(mill => {
+    (path, body) = ("/weavers/{mill.ann.id}/away", "\{{away}}")
+    rows = scenarios.stored_rows("weavers") + stored_work()
+    expect anonymous().put(path, body).status() == 401
+    for client in [mill.ann.client, mill.bo.client, mill.sam] {
+      expect client.put(path, body).status() == 403
+    }
+
+    for bad in [`{}`, `{"away_until":null}`, `{"away_until":"soon"}`] {
+      expect mill.boss.put(path, bad).status() == 400
+    }
+
+    expect mill.boss.put("/weavers/nobody/away", body).status() == 404
+    expect scenarios.stored_rows("weavers") + stored_work() == rows
   })
 }
 
