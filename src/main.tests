@@ -1316,6 +1316,15 @@ fn Mill.change_days(self, edit ledger: Ledger, edit rng: random.Rng) {
   }
 }
 
+// Whatever is booked, an absence can be recorded, shortened or ended.
+fn Mill.change_absence(self, edit ledger: Ledger, edit rng: random.Rng) {
+  (weaver, last) = (@weavers()[rng.below(2)], ledger.today - 3 + rng.below(10))
+  work = ["orders", "jobs"].flat_map(name => scenarios.stored_rows(name))
+  expect @set_away(weaver, last).status() == 200
+  expect ["orders", "jobs"].flat_map(name => scenarios.stored_rows(name)) == work
+  ledger.go_away(weaver.id, last)
+}
+
 // Adds a weekday, drops one, or does both.
 fn Mill.change_vans(self, edit ledger: Ledger, edit rng: random.Rng) {
   var weekdays = copy ledger.weekdays
@@ -1461,14 +1470,15 @@ test "the replies agree with a plain ledger, as orders, returns, rebookings and 
       for date in march(1).through(march(31)) { ledger.offered.add((weaver.id, date)) }
     }
 
-    for _ in 0..96 {
-      match rng.below(16) {
+    for _ in 0..102 {
+      match rng.below(17) {
         0..=3 => mill.order_something(edit ledger, edit rng)
         4 | 5 => mill.change_days(edit ledger, edit rng)
         6..=8 => mill.end_a_job(edit ledger, edit rng)
         9 => mill.take_back_something(edit ledger, edit rng)
         10..=12 => mill.rebook_something(edit ledger, edit rng)
         13 => mill.change_vans(edit ledger, edit rng)
+        14 => mill.change_absence(edit ledger, edit rng)
         else => {
           move_clock(day * 2)
           ledger.today += 2
@@ -1635,6 +1645,17 @@ test "a rebooking and an order at once don't share the same days" {
 
     expect replies.map(reply => mill.outline(reply)).sorted()
       == ["bo 60 m on 3-8 for 9, by 9", "bo 60 m on 9-14 for 16, by 16"]
+  })
+}
+
+test "an absence and an order at once leave the job booked first, or after the absence" {
+  with_ann_alone(mill => {
+    replies = simulate(only: [], () => tasks.map_index(2, at => {
+      if at == 0 { mill.sam.post("/orders", plain_order(10)) } else { mill.set_away(mill.ann, 21) }
+    }))
+
+    outcome = (replies[0].text_at("jobs.0.days.0"), replies[1].json_at("recent_work"))
+    expect outcome == ("2027-03-03", "10.00") or outcome == ("2027-03-22", "0.00")
   })
 }
 
