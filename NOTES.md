@@ -81,6 +81,7 @@
   100,000 m in a length, a starting pace of 1,000 m, and 1,000 days worked on a job.
 
 ### Being away
+- Only the manager records an absence, by itself or in a rebooking, even if the account is closed.
 - An absence withdraws the weaver's days from today through its date, except those that an open job
   has. Booked jobs don't move, and the van may still bring yarn for a job that starts afterwards.
 - A day in it can still be offered, and one that a job gives up stays on offer. Neither is booked.

@@ -31,6 +31,12 @@ post /orders '{"customer": "Morrison", "cloth": "Moss 12", "width": "double", "w
 The reply has the `finishing_date`, each length's `pieces`, and each job with its `delivery`,
 `days` and `collection`. A job's id is shown as `job`, there and on work lists and the van's sheets.
 
+### A weaver who's away
+The manager sends `PUT /weavers/:id/away` with `away_until`. The weaver gets no new work through
+that date, and their free days until then are withdrawn. Jobs that are booked stay where they are
+until they're rebooked. A later call replaces the date, so one in the past ends the absence, but the
+withdrawn days have to be offered again.
+
 ### Rebooking a job
 If a weaver falls ill, leaves or returns cloth short, the manager can have the rest woven again:
 
@@ -39,7 +45,7 @@ If a weaver falls ill, leaves or returns cloth short, the manager can have the r
 | Field | What |
 |-|-|
 | `woven` | The good metres made of each of the job's pieces, in the order of the order's lengths. The default is none |
-| `away_until` | The weaver gets no new work through this date, and their free days until then are withdrawn |
+| `away_until` | Records the weaver's absence, as above, unless the rebooking is refused |
 | `yarn_ready` | Fresh yarn doesn't go out before this date, or before the order's own |
 
 Each is optional, so `{}` rebooks the whole job. The job shrinks to what its weaver keeps, or is
@@ -92,6 +98,7 @@ only once.
 | `GET /rounds/:id/sheets/:day` | sales | What to `deliver` and `collect`, and what's `overdue` |
 | `POST /weavers` | manager | `name`, `password`, `round`, `loom`, `starting_pace` in metres a day |
 | `PUT /weavers/:id` | manager | `round`, `loom`, `starting_pace` |
+| `PUT /weavers/:id/away` | manager | `away_until`. Returns the weaver's details |
 | `GET /weavers` | sales | Each weaver, with their `pace`, `recent_work`, whether they're `overdue`, and any `away_until` |
 | `GET /weavers/:id`, and its `/days` and `/jobs` | that weaver, sales | Their details, days and open jobs |
 | `POST /weavers/:id/days` | that weaver, manager | Offers more `days` |
@@ -186,12 +193,16 @@ that answer, or that refusal, is only tested.
 - Each new job has enough days at the pace that's left once the old job has shrunk (5). The store
   checks that again on every write.
 - Its `away_until` is saved as that weaver's, and nothing else about any weaver changes.
-- Being away withdraws just the days from today through that date that no open job has. That the
-  route asks for this, and with that date, is only tested.
 
 **Only tested:** the refusals and their order, that a refusal changes nothing (11), that a job's id
 is never given twice, that the yarn waits for the call's `yarn_ready`, that a shrunk job goes on the
 next van, and that fairness stops at the order's date.
+
+### Being away
+**Proved** (src/days.stet): the manager's recording of an absence is never refused for a weaver who
+exists. It saves the date, withdraws just the days from today through it that no open job has, and
+changes nothing else. That the two routes ask for this with the date that was sent, and when a
+weaver's details show it, are only tested.
 
 ### Privacy
 **Proved** (src/privacy.stet): what a weaver is told by `/weavers/:id/days` and `/weavers/:id/jobs`,
@@ -220,7 +231,7 @@ for that permission, and that a closed manager stays out are only tested.
 - Which dates are van days, and putting a weaver's returns into the formula for their pace. The
   planner and the store's rules share that code.
 - Reading requests and writing replies. One test follows weeks of orders, returns, returns that are
-  taken back, rebookings and changes of weavers' and the van's days in a plain ledger.
+  taken back, rebookings, absences and changes of weavers' and the van's days in a plain ledger.
 - That offering or withdrawing a day saves just that change. The proofs of rule 5 go by the days
   that are saved.
 - That changing a round saves what was sent, and only gets `has_jobs` if it drops a van that's

@@ -104,6 +104,7 @@ pub fn set_away(edit state: State, user: User, id: Str, today: Date, last: Date)
   claim identical(state, State { ..old state, weavers: state.weavers, offers: state.offers })
     and state.weavers.differs_only_at((old state).weavers, id)
     and state.offers.differs_only_at((old state).offers, id)
+  claim if user.role >= 2 and (old state).weavers.row(id) is not none { succeeds }
   claim if succeeds {
     access.may_set_days(user.id, user.role, id)
       and (old state).weavers.row(id) is some(was)

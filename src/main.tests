@@ -1715,14 +1715,24 @@ fn set_up_weaver(name: Str) -> Customer {
     .put("away_until", march(today + 6))
     .put("yarn_ready", march(today + 11))
   expect boss.post(rebook_path(order, order.text_at("jobs.0.job")), rest.finish()).status() == 200
+  absence = json.object().put("away_until", march(today + 7)).finish()
+  expect boss.put("/weavers/{weaver.id}/away", absence).status() == 200
   changed = round_body("West", ["tuesday", "friday", "saturday"])
   expect boss.put("/rounds/{round}", changed).status() == 200
   Customer {
     people: [weaver.client],
     staff: [boss, sam],
     staff_only: [
-      "/orders/*", "/quotes", "/accounts/*", "/sales-staff", "POST /rounds", "/rounds/:id/*",
-      "PUT /rounds/:id", "/weavers", "PUT /weavers/:id",
+      "/orders/*",
+      "/quotes",
+      "/accounts/*",
+      "/sales-staff",
+      "POST /rounds",
+      "/rounds/:id/*",
+      "PUT /rounds/:id",
+      "/weavers",
+      "PUT /weavers/:id",
+      "PUT /weavers/:id/away",
     ],
     leavers: [(spare, spare.new_request("POST", "/logout", ""))],
   }

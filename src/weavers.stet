@@ -8,6 +8,7 @@ import server/verbs { Verbs }
 import ./access { Manager, User }
 import ./booking
 import ./cloth { Loom, Metres, Pace }
+import ./days
 import ./job_rules
 import ./state { database, StartingPace, State, Weaver }
 
@@ -17,6 +18,7 @@ pub fn add_routes(edit router: http.Router<Text>) {
   router.read("GET /weavers", list)
   router.read("GET /weavers/:id", show)
   router.write("PUT /weavers/:id", update)
+  router.write("PUT /weavers/:id/away", set_away)
   router.with(members.slow, group => group.write("POST /weavers", create))
 }
 
@@ -123,5 +125,15 @@ fn update(manager: Manager, request: Request, id: Str, details: Details) -> Resp
 
     state.weavers.put(id, weaver)
     http.json_of(200, view(state, id, weaver, tx.now))
+  })
+}
+
+data Absence is Json { away_until: Date }
+
+fn set_away(manager: Manager, request: Request, id: Str, absence: Absence) -> Response {
+  database.write(request, manager.caller, (state, tx) => {
+    user = access.writer(tx)
+    days.set_away(edit state, user, id, time.date(tx.now), absence.away_until)
+    http.json_of(200, details_for(state, user, id, tx.now))
   })
 }
