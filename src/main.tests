@@ -1198,6 +1198,34 @@ test "a round with work on it can be renamed, twice over, and that outlasts a cr
   })
 }
 
+test "a busy round changes its days, and the van still makes the calls that are booked" {
+  with_ann_alone(mill => {
+    order = mill.sam.post("/orders", plain_order(20))
+    expect mill.change_round(["wednesday"]).status() == 200 and mill.is_as_it_was(order)
+    expect mill.sheet(2).text_at("deliver.0.order") == order.text_at("id")
+    expect mill.sheet(5).text_at("collect.0.order") == order.text_at("id")
+    expect mill.sheet(9).status() == 404 and mill.sheet(9).text_at("error") == "not_a_van_day"
+
+    second = mill.sam.post("/orders", plain_order(20))
+    expect mill.outline(second) == "ann 20 m on 5-6 for 10, by 10"
+    expect second.text_at("jobs.0.delivery") == "2027-03-03"
+  })
+}
+
+test "a rebooking goes by a busy round's new days, and can leave a last call unneeded" {
+  with_ann_alone(mill => {
+    order = mill.sam.post("/orders", plain_order(90))
+    expect order.text_at("finishing_date") == "2027-03-12"
+    expect mill.change_round(["wednesday"]).status() == 200 and mill.sheet(12).status() == 200
+
+    move_clock(day * 3)
+    rebooked = mill.rebook(order, `"woven":[20]`)
+    expect mill.outline(rebooked) == "ann 20 m on 3-4 for 10, ann 70 m on 11-17 for 24, by 24"
+    expect rebooked.text_at("jobs.1.delivery") == "2027-03-10"
+    expect mill.sheet(12).status() == 404
+  })
+}
+
 fn Mill.expect_vans_are_needed(self, weekdays: [Text]) {
   rows = scenarios.stored_rows("rounds") + stored_work()
   refusal = @change_round(weekdays, "Refused")
