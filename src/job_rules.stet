@@ -161,8 +161,8 @@ fn is_collected_by(state: State, job: Job, date: Date, today: Date) -> Bool {
   state.rounds.get(job.round) is some(round) and van.first_call_after(round.weekdays, today) <= date
 }
 
-// No van that's dropped from today on is one that the job is booked on. If it could have fetched
-// overdue cloth by the quoted date, then one after today still can.
+// If a van that's dropped from today on could have fetched overdue cloth by the quoted date, then
+// one after today still can.
 spec fn keeps_its_vans(
   schedule: Schedule,
   quote: Date,
@@ -170,13 +170,9 @@ spec fn keeps_its_vans(
   weekdays: Timetable,
   today: Date,
 ) -> Bool {
-  every day: Date {
-    if today <= day and van.calls_on(was, day) and not van.calls_on(weekdays, day) {
-      day != schedule.delivery
-        and day != schedule.collection
-        and if schedule.collection < today and day <= quote {
-          any other: Date { today < other <= quote and van.calls_on(weekdays, other) }
-        }
+  today <= schedule.collection or every day: Date {
+    if today <= day <= quote and van.calls_on(was, day) and not van.calls_on(weekdays, day) {
+      any other: Date { today < other <= quote and van.calls_on(weekdays, other) }
     }
   }
 }

@@ -27,6 +27,9 @@ pub data Order is Json {
   jobs: List<Job>,
 }
 
+pub data Stop { order: Text, job: Text }
+pub data Sheet is Json { deliver: Set<Stop>, collect: Set<Stop>, overdue: Set<Stop> }
+
 pub data Return { order: Text, job: Job, days_worked: Int }
 
 // A test makes too few returns for any but the last ten to drop out of a weaver's pace.
@@ -43,13 +46,24 @@ pub data Ledger {
 
 fn Ledger.is_van_day(self, date: Date) -> Bool { @weekdays.has(date.weekday()) }
 
-// Whether the van could call on these weekdays instead, and keep rules 3 and 4.
+// The jobs that the van's sheet has to deliver and to collect, or none if there's no sheet.
+pub fn Ledger.sheet(self, date: Date) -> Sheet? {
+  (deliver, collect) = (@calls(job => job.delivery == date), @calls(job => job.collection == date))
+  if deliver.is_empty() and collect.is_empty() and not @is_van_day(date) { return none }
+  overdue = @calls(job => job.collection < date and job.collection < march(@today))
+  Sheet { deliver, collect, overdue }
+}
+
+fn Ledger.calls(self, is_listed: fn(Job) -> Bool) -> Set<Stop> {
+  listed = @open.filter(((_, job)) => is_listed(job))
+  Set.of(listed.map(((order, job)) => Stop { order, job: job.job }))
+}
+
+// Whether the van could call on these weekdays instead, and still fetch overdue cloth in time.
 pub fn Ledger.could_change_to(self, weekdays: [Int]) -> Bool {
   today = march(@today)
   @open.all(((order, job)) => {
-    if job.collection >= today {
-      return [job.delivery, job.collection].all(day => day < today or weekdays.has(day.weekday()))
-    }
+    if job.collection >= today { return true }
 
     in_time = today.through(@finishing_dates[order])
     had = in_time.filter(day => @is_van_day(day))
@@ -84,6 +98,7 @@ pub fn Ledger.could_reopen(self, job: Job) -> Bool {
   span = job.days[0].through(job.days[job.days.size - 1])
   not span.any(day => @is_loom_busy(job.weaver, day))
     and job.days.all(day => day < march(@today) or @offered.has((job.weaver, day)))
+    and [job.delivery, job.collection].all(day => day < march(@today) or @is_van_day(day))
 }
 
 pub fn Ledger.is_overdue(self, weaver: Str) -> Bool {

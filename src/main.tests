@@ -1487,6 +1487,16 @@ fn Mill.expect_to_agree_with(self, ledger: Ledger) {
       expect work.text_at("jobs.{at}.collection") == "{job.collection}"
     }
   }
+
+  calls = ledger.open.flat_map(((_, job)) => [job.delivery, job.collection])
+  for date in Set.of(calls + today.through(march(ledger.today + 6))) {
+    reply = @sheet(day_of(date))
+    if ledger.sheet(date) is some(sheet) {
+      expect json.decode<ledgers.Sheet>(reply.body) == sheet
+    } else {
+      expect reply.text_at("error") == "not_a_van_day"
+    }
+  }
 }
 
 test "the replies agree with a plain ledger, as orders, returns, rebookings and vans go by" {

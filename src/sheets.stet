@@ -114,23 +114,60 @@ fn stops(state: State, jobs: [(JobKey, Job)]) -> List<Stop> {
   })
 }
 
+// The job with this key, if it's open and on this round.
+spec fn job_on(state: State, key: JobKey, round: Str) -> Job? {
+  if state.jobs.row(key) is some(job) and job.returned is none and job.round == round {
+    job
+  } else {
+    none
+  }
+}
+
+spec fn is_listed(key: JobKey, stops: [Stop]) -> Bool {
+  any stop in stops { stop.order == key.0 and stop.job == key.1 }
+}
+
 // Cloth that should have come back on a van that has already run is listed as overdue.
+fn sheet_for(state: State, id: Str, day: Date, today: Date) -> Sheet {
+  // There's a sheet just on the round's weekdays, and for the calls that are booked.
+  claim succeeds
+    == (state.rounds.row(id) is some(round)
+      and (van.calls_on(round.weekdays, day) or any key: JobKey {
+        job_on(state, key, id) is some(job)
+          and (job.schedule.delivery == day or job.schedule.collection == day)
+      }))
+
+  claim if succeeds {
+    every key: JobKey {
+      is_listed(key, result.deliver)
+        == (job_on(state, key, id) is some(job) and job.schedule.delivery == day)
+    }
+  }
+
+  claim if succeeds {
+    every key: JobKey {
+      is_listed(key, result.collect)
+        == (job_on(state, key, id) is some(job) and job.schedule.collection == day)
+    }
+  }
+
+  round = error.found(state.rounds.get(id))
+  if not van.calls_on(round.weekdays, day) {
+    fail error.new(404, "The van doesn't make that round on that day.", code: "not_a_van_day")
+  }
+
+  overdue = state.jobs
+    .all_by(it => it.collections)
+    .under(id)
+    .before((id, if day < today { day } else { today }))
+  Sheet {
+    deliver: stops(state, state.jobs.all_with_key(it => it.deliveries, (id, day)).to_list()),
+    collect: stops(state, state.jobs.all_with_key(it => it.collections, (id, day)).to_list()),
+    overdue: stops(state, overdue.to_list()),
+  }
+}
+
 fn van_sheet(_: Staff<Text>, request: Request, id: Str, day: Date) -> Sheet {
   today = time.date(Clock.now())
-  database.read(request, state => {
-    round = error.found(state.rounds.get(id))
-    if not van.calls_on(round.weekdays, day) {
-      fail error.new(404, "The van doesn't make that round on that day.", code: "not_a_van_day")
-    }
-
-    overdue = state.jobs
-      .all_by(it => it.collections)
-      .under(id)
-      .before((id, if day < today { day } else { today }))
-    Sheet {
-      deliver: stops(state, state.jobs.all_with_key(it => it.deliveries, (id, day)).to_list()),
-      collect: stops(state, state.jobs.all_with_key(it => it.collections, (id, day)).to_list()),
-      overdue: stops(state, overdue.to_list()),
-    }
-  })
+  database.read(request, state => sheet_for(state, id, day, today))
 }
