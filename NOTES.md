@@ -1,11 +1,7 @@
 # Notes
 
 ## Open questions
-- **How should a busy round drop a day?** The ticket for changing a round says that booked jobs keep
-  their dates, and that a dropped day has no van. A job that's still to be delivered or collected on
-  that day would then break rule 3 or 4, so that change is refused (Changing a round, below). But
-  new orders go on using the day until it's dropped, so a busy round may never be free of it. That
-  would take a change that starts on a later date, or one last van for the calls that are booked.
+None.
 
 ## Rules that must always hold
 1. The lengths given to the weavers add up exactly to what the customer ordered, after any number of
@@ -25,6 +21,8 @@
 12. Only the manager can change a round.
 13. Changing a round changes no other round, and no order, job or offered day.
 14. I'm never given a new job with a day on which I'm recorded as away.
+15. However a round changes, each delivery and collection of an open job is on the van's sheet for
+    its date.
 
 ## Other rules
 - Days change at midnight UTC. The van may call at any hour, so yarn never goes on today's van, and
@@ -92,11 +90,12 @@
 ### Changing a round
 - Quotes, orders and rebookings go by the new weekdays at once, and so do the van's sheets, even for
   past dates. What's booked keeps its dates, even if an added day could bring it back sooner.
-- A weekday can't be dropped while an open job is to be delivered or collected on it, today or later
-  (rules 3 and 4). That's refused with `has_jobs`, and the name doesn't change either.
+- A date on which an open job of the round is delivered or collected has its usual sheet, even if
+  it has passed or its weekday has been dropped. For all else, such a last call isn't a van: nothing
+  new is booked on it, and overdue cloth isn't expected on it.
 - Overdue cloth has no booked van, and only needs one by its order's `finishing_date` (rule 4). So a
   van from today through that date can only be dropped if the round will still have one after today
-  and by that date. The refusal is the same.
+  and by that date. Otherwise that's refused with `has_jobs`, and the name doesn't change either.
 
 ### Rebooking
 - The manager may rebook an open or a returned job, even if the weaver's account is closed.

@@ -62,13 +62,13 @@ van's sheets even if its yarn has gone out.
 
 ### Changing a round
 The manager sends `PUT /rounds/:id` with both its `name` and its `weekdays`. It keeps its id and its
-weavers. Quotes, orders, rebookings and the van's sheets go by the new days at once, and what's
-already booked keeps its dates.
+weavers. Quotes, orders and rebookings go by the new days at once, and what's already booked keeps
+its dates.
 
-So **dropping a van that an open job still needs gets 409 `has_jobs`.** That's one on which a job is
-to be delivered or collected, today or later, or the last that could fetch overdue cloth by its
-order's date. The day can go once those calls have passed, or their jobs are returned or canceled.
-A round can be renamed, or given another day, whatever is booked on it.
+So **the van still makes the calls that are booked on a day that's been dropped.** Such a date has
+its usual sheet while an open job is delivered or collected on it, and any other dropped date gets
+404 `not_a_van_day`. The change only gets 409 `has_jobs` if it drops the last van that could fetch
+overdue cloth by its order's date.
 
 ### Replacing a manager
 1. Restart the server on the same data, with a `MANAGER_NAME` that no account has ever had, and a
@@ -132,8 +132,7 @@ a 500, and it takes the store library's word for what its tables do.
   before a van day that collects the cloth by the quoted date (3 and 4).
 - When an order is rebooked, its date is no sooner than any of its jobs' collections, or than the
   next van to any of its cloth that's overdue (4).
-- An open job's delivery and collection stay van days until they've passed, even if its round
-  changes or its return is taken back (3 and 4).
+- A return is only taken back if the job's coming delivery and collection are van days (3 and 4).
 - If a van could fetch overdue cloth by its order's date, changing the round leaves one that can (4).
 - A job is on days that its weaver offered, and has the loom to itself. Each job that an order
   starts with has enough days at the pace that they had when it was booked (5). A job's days stay on
@@ -204,6 +203,11 @@ exists. It saves the date, withdraws just the days from today through it that no
 changes nothing else. That the two routes ask for this with the date that was sent, and when a
 weaver's details show it, are only tested.
 
+### The van's sheets
+**Proved** (src/sheets.stet), whatever the round's weekdays are now: a date has a sheet just if it's
+a van day, or an open job of the round is delivered or collected on it. The sheet delivers and
+collects just those jobs (15). The rest of each stop, and the `overdue` list, are only tested.
+
 ### Privacy
 **Proved** (src/privacy.stet): what a weaver is told by `/weavers/:id/days` and `/weavers/:id/jobs`,
 for any id, including refusals and the replies to writes, depends only on their own details, days
@@ -238,7 +242,7 @@ for that permission, and that a closed manager stays out are only tested.
   needed. Working out which vans are needed is proved to follow NOTES.md (src/job_rules.stet).
 - That taking back a return is only refused for the reasons in NOTES.md.
 - Who may use each route, that closing an account makes its weaver inactive, the dates of returns,
-  the van's sheets, and surviving crashes and races.
+  and surviving crashes and races.
 
 test/full_mill.stet runs the built server with 500 weavers, where the largest order takes about
 0.1 s, and rebooking the largest job onto nearly all the other looms about 0.2 s. With 85,000

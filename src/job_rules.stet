@@ -177,7 +177,7 @@ spec fn keeps_its_vans(
   }
 }
 
-// Whether a round could change to these weekdays, and drop no van that an open job needs.
+// Whether a round could change to these weekdays, and drop no van that overdue cloth needs.
 pub fn keeps_needed_vans(state: State, id: Str, weekdays: Timetable, today: Date) -> Bool {
   claim result
     == (state.rounds.row(id) is some(was) and every key: JobKey {
@@ -188,7 +188,18 @@ pub fn keeps_needed_vans(state: State, id: Str, weekdays: Timetable, today: Date
     })
 
   round = state.rounds.get(id) else return false
-  state.jobs.all_by(it => it.collections).under(id).to_list().all(((key, job)) => {
+  jobs = state.jobs.all_by(it => it.collections).under(id).to_list()
+  prove every (key, job) in jobs {
+    state.jobs.row(key) == job and job.round == id and job.returned is none
+  }
+
+  prove every key: JobKey {
+    if state.jobs.row(key) is some(job) and job.round == id and job.returned is none {
+      jobs.has((key, job))
+    }
+  }
+
+  jobs.all(((key, job)) => {
     state.orders.read(key.0, order => order.quote) is some(quote)
       and allows_change(job.schedule, quote, round.weekdays, weekdays, today)
   })
@@ -204,12 +215,9 @@ fn allows_change(
   claim result == keeps_its_vans(schedule, quote, was, weekdays, today)
 
   // Today's van may not have called yet. But it may have, so it can't stand in for a later one.
-  var needed = [schedule.delivery, schedule.collection].filter(day => day >= today)
-  if schedule.collection < today and quote < van.first_call_after(weekdays, today) {
-    needed.extend(today.through(quote))
-  }
-
-  needed.all(day => van.calls_on(weekdays, day) or not van.calls_on(was, day))
+  today <= schedule.collection
+    or van.first_call_after(weekdays, today) <= quote
+    or today.through(quote).all(day => van.calls_on(weekdays, day) or not van.calls_on(was, day))
 }
 
 // Whether the job's round calls for its delivery and its collection, unless they've passed.

@@ -1233,27 +1233,28 @@ fn Mill.expect_vans_are_needed(self, weekdays: [Text]) {
   expect scenarios.stored_rows("rounds") + stored_work() == rows
 }
 
-test "a weekday can't be dropped until the day after its last booked call" {
-  is_closed = each(false, true)
+test "a dropped date keeps its usual sheet for as long as a job that's on it is open" {
+  (is_closed, today) = (each(false, true), each(1..=6))
   with_ann_alone(mill => {
-    order = mill.sam.post("/orders", plain_order(20))
+    (order, later) =
+      (mill.sam.post("/orders", plain_order(20)), mill.sam.post("/orders", plain_order(30)))
     if is_closed {
       expect mill.boss.delete("/accounts/{mill.ann.id}").status() == 204
     }
 
-    for _ in 1..=2 {
-      mill.expect_vans_are_needed(["friday"])
-      move_clock(day)
-    }
-
-    expect mill.change_round(["friday"]).status() == 200
-    for _ in 3..=5 {
-      mill.expect_vans_are_needed(["monday"])
-      move_clock(day)
-    }
-
+    move_clock(day * (today - 1))
+    sheets = [2, 5, 9].map(date => mill.sheet(date).body)
     expect mill.change_round(["monday"]).status() == 200 and mill.is_as_it_was(order)
-    expect mill.sheet(8).text_at("overdue.0.order") == order.text_at("id")
+    expect [2, 5, 9].map(date => mill.sheet(date).body) == sheets
+
+    move_clock(day * (6 - today))
+    for date in [8, 9] {
+      expect mill.sheet(date).text_at("overdue.0.order") == order.text_at("id")
+    }
+
+    expect mill.record_return(order, `{"days_worked":2}`).status() == 204
+    expect mill.sheet(5).text_at("error") == "not_a_van_day"
+    expect mill.sheet(2).text_at("deliver.0.order") == later.text_at("id")
   })
 }
 
@@ -1269,6 +1270,16 @@ test "a rebooked order's date keeps a van to its overdue cloth" {
     mill.expect_vans_are_needed(["wednesday"])
     expect mill.change_round(["monday"]).status() == 200 and mill.is_as_it_was(rebooked)
     expect mill.sheet(15).text_at("overdue.0.order") == order.text_at("id")
+  })
+}
+
+test "another job's last call doesn't let a return be taken back" {
+  with_ann_alone(mill => {
+    orders = List.filled_by(2, _ => mill.sam.post("/orders", plain_order(10)))
+    move_clock(day * 3)
+    expect mill.record_return(orders[0], `{"days_worked":1}`).status() == 204
+    expect mill.change_round(["monday"]).status() == 200 and mill.sheet(5).status() == 200
+    mill.expect_cannot_reopen(orders[0])
   })
 }
 
@@ -1713,7 +1724,7 @@ test "whatever fails, a rebooking is done whole, and a retry doesn't do it twice
   })
 }
 
-test "days that are dropped as an order comes in are either kept for it, or not used" {
+test "days that are dropped as an order comes in are either called on for it, or not used" {
   with_ann_alone(mill => {
     replies = simulate(only: [], () => tasks.map_index(2, at => {
       if at == 0 {
@@ -1724,7 +1735,9 @@ test "days that are dropped as an order comes in are either kept for it, or not 
     }))
 
     outcome = (replies[0].text_at("jobs.0.delivery"), replies[1].status())
-    expect outcome == ("2027-03-02", 409) or outcome == ("2027-03-03", 200)
+    expect outcome == ("2027-03-02", 200) or outcome == ("2027-03-03", 200)
+    sheet = mill.sam.get("/rounds/{mill.round}/sheets/{outcome.0}")
+    expect sheet.text_at("deliver.0.order") == replies[0].text_at("id")
   })
 }
 

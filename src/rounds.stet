@@ -44,12 +44,12 @@ fn create(manager: Manager, request: Request, new: NewRound) -> Response {
   })
 }
 
-// Booked jobs keep their dates, so the vans that they're waiting for have to stay.
+// Booked calls are still made on a day that's dropped. Overdue cloth has none, so it needs a van.
 fn update(manager: Manager, request: Request, id: Str, new: NewRound) -> Response {
   database.write(request, manager.caller, (state, tx) => {
     if not state.rounds.has(id) { fail error.not_found() }
     if not job_rules.keeps_needed_vans(state, id, new.weekdays, time.date(tx.now)) {
-      fail error.conflict("An open job needs the van on a day that's left out.", code: "has_jobs")
+      fail error.conflict("Overdue cloth needs the van on a day that's left out.", code: "has_jobs")
     }
 
     round = Round { name: new.name, weekdays: new.weekdays }

@@ -104,6 +104,10 @@ data Stop { weaver: Text, name: Text, order: Text, job: Text, cloth: Text, metre
 data Sheet is Json { deliver: List<Stop>, collect: List<Stop>, overdue: List<Stop> }
 
 fn stops(state: State, jobs: [(JobKey, Job)]) -> List<Stop> {
+  claim every key: JobKey {
+    is_listed(key, result) == any each in jobs { each.0 == key }
+  }
+
   jobs.map(((key, job)) => Stop {
     weaver: weaver_of(key, job),
     name: state.weavers.get(weaver_of(key, job))?.name else panic("a job has a weaver"),
@@ -152,7 +156,26 @@ fn sheet_for(state: State, id: Str, day: Date, today: Date) -> Sheet {
   }
 
   round = error.found(state.rounds.get(id))
-  if not van.calls_on(round.weekdays, day) {
+  deliver = state.jobs.all_with_key(it => it.deliveries, (id, day)).to_list()
+  collect = state.jobs.all_with_key(it => it.collections, (id, day)).to_list()
+  prove every (key, job) in deliver {
+    job_on(state, key, id) == job and job.schedule.delivery == day
+  }
+
+  prove every (key, job) in collect {
+    job_on(state, key, id) == job and job.schedule.collection == day
+  }
+
+  prove every key: JobKey {
+    if job_on(state, key, id) is some(job) {
+      (job.schedule.delivery != day or deliver.has((key, job)))
+        and (job.schedule.collection != day or collect.has((key, job)))
+    }
+  }
+
+  prove deliver.is_empty() or job_on(state, deliver[0].0, id) == deliver[0].1
+  prove collect.is_empty() or job_on(state, collect[0].0, id) == collect[0].1
+  if not van.calls_on(round.weekdays, day) and deliver.is_empty() and collect.is_empty() {
     fail error.new(404, "The van doesn't make that round on that day.", code: "not_a_van_day")
   }
 
@@ -161,8 +184,8 @@ fn sheet_for(state: State, id: Str, day: Date, today: Date) -> Sheet {
     .under(id)
     .before((id, if day < today { day } else { today }))
   Sheet {
-    deliver: stops(state, state.jobs.all_with_key(it => it.deliveries, (id, day)).to_list()),
-    collect: stops(state, state.jobs.all_with_key(it => it.collections, (id, day)).to_list()),
+    deliver: stops(state, deliver),
+    collect: stops(state, collect),
     overdue: stops(state, overdue.to_list()),
   }
 }

@@ -9,7 +9,7 @@ import ./diary { Schedule }
 import ./job_rules
 import ./pace { DaysWorked }
 import ./planning { Wanted }
-import ./validity { is_valid, vans_will_come }
+import ./validity { is_valid }
 import ./van { Timetable }
 
 pub type Name = Text where 1 <= it.size <= 200 and not it.is_blank(), "must have 1 to 200 bytes"
@@ -222,7 +222,7 @@ pub State is saved_state.Stored {
       after,
       (id, round) => job_rules.keeps_needed_vans(before, id, round.weekdays, today),
     )
-    kept_vans_stay = tx.keeps_rule("a round keeps the vans that its open jobs need", vans_stay)
+    kept_vans_stay = tx.keeps_rule("a round keeps the vans that its overdue cloth needs", vans_stay)
     proved require kept_vans_stay
 
     is_on_a_round = weavers.all_changes(
@@ -452,7 +452,6 @@ pub State is saved_state.Stored {
       proved require if is_valid(before) { are_alone }
       proved require if is_valid(before) { still_add_up }
       proved require if is_valid(before) { sets_still_match }
-      proved require if vans_will_come(before, today) { vans_will_come(after, today) }
     }
   }
 }

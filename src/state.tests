@@ -492,7 +492,7 @@ test "only the manager changes a round, and nothing else changes with it" {
   expect broken == "changing a round changes nothing else"
 }
 
-const vans_rule = "a round keeps the vans that its open jobs need"
+const vans_rule = "a round keeps the vans that its overdue cloth needs"
 
 // Ann's van calls on Mondays and Fridays, which include today and the 5th.
 fn mill_with_job(delivery: Int, collection: Int, quote: Int) -> State {
@@ -506,7 +506,7 @@ fn mill_with_job(delivery: Int, collection: Int, quote: Int) -> State {
   state
 }
 
-test "an open job keeps its vans from today on, whether its round changes or it's opened again" {
+test "a coming call's weekday can be dropped, but then its job can't be opened again" {
   (delivery, collection, needs_monday, needs_friday) = each(
     (-6, -2, false, false),
     (-2, 1, true, false),
@@ -516,8 +516,7 @@ test "an open job keeps its vans from today on, whether its round changes or it'
   )
   (kept, is_refused) = each((van.Weekday.friday, needs_monday), (van.Weekday.monday, needs_friday))
   var state = mill_with_job(delivery, collection, quote: collection)
-  expect broken_by_manager(state, after => change_west(edit after, [kept]))
-    == if is_refused { vans_rule } else { "" }
+  expect broken_by_manager(state, after => change_west(edit after, [kept])) == ""
 
   returned = Return { date: march(1), days_worked: 1 }
   _ = state.jobs.update(("1", "ann"), job => job.returned = returned)

@@ -4,7 +4,6 @@ import time { Date }
 import ./cloth { Length }
 import ./job_rules { share_of }
 import ./state { Job, JobKey, JobPiece, State, weaver_of }
-import ./van
 
 pub spec fn is_valid(state: State) -> Bool { are_supported(state) and orders_add_up(state) }
 
@@ -30,18 +29,6 @@ spec fn is_supported(state: State, key: JobKey, job: Job) -> Bool {
         and weaver.loom.weaves.has(order.wanted.weave)
         and every day in job.schedule.days { state.offers_day(weaver_of(key, job), day) }
     }
-}
-
-// Nobody is waiting for a van that won't come.
-pub spec fn vans_will_come(state: State, today: Date) -> Bool {
-  every key: JobKey {
-    if state.jobs.row(key) is some(job) and job.returned is none {
-      state.rounds.row(job.round) is some(round)
-        and (job.schedule.delivery < today or van.calls_on(round.weekdays, job.schedule.delivery))
-        and (job.schedule.collection < today
-          or van.calls_on(round.weekdays, job.schedule.collection))
-    }
-  }
 }
 
 pub spec fn are_in_order(days: [Date]) -> Bool {
