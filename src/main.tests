@@ -966,6 +966,23 @@ test "a returned job that keeps nothing no longer sets a pace" {
   })
 }
 
+test "a returned job isn't rebooked without `woven`" {
+  with_ann_alone(mill => {
+    order = mill.sam.post("/orders", plain_order(20))
+    move_clock(day * 4)
+    expect mill.record_return(order, `{"days_worked":2}`).status() == 204
+    rows = stored_work()
+    for fields in ["", away, `"woven":null`] {
+      refusal = mill.rebook(order, fields)
+      expect refusal.status() == 400 and refusal.text_at("error") == "bad_woven"
+    }
+
+    expect stored_work() == rows and mill.away_until(mill.ann) == ""
+    expect mill.details_of(mill.ann).json_at("recent_work") == "20.00"
+    expect mill.rebook(order, `"woven":[0]`).text_at("finishing_date") == "2027-03-12"
+  })
+}
+
 test "a rebooking's refusals come in order" {
   with_ann_alone(mill => {
     order = mill.sam.post("/orders", plain_order(20))
