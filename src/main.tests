@@ -1442,7 +1442,8 @@ fn Mill.rebook_something(self, edit ledger: Ledger, edit rng: random.Rng) {
   was = json.decode<Order>(@sam.get("/orders/{id}").body)
   pieces = was.pieces_of(job)
   is_waiting = ledger.open.has((id, job)) and job.days[0] > march(ledger.today)
-  woven = if is_waiting and rng.below(4) > 0 {
+  gives_woven = rng.below(5) > 0
+  woven = if not gives_woven or (is_waiting and rng.below(4) > 0) {
     pieces.map(_ => Metres.units(0))
   } else {
     woven_at_random(pieces, edit rng)
@@ -1450,7 +1451,8 @@ fn Mill.rebook_something(self, edit ledger: Ledger, edit rng: random.Rng) {
 
   (away_until, yarn_ready) = (ledger.today - 3 + rng.below(8), ledger.today - 2 + rng.below(8))
   gives_absence = rng.below(3) > 0
-  var body = json.object().put("woven", woven).put("yarn_ready", march(yarn_ready))
+  var body = json.object().put("yarn_ready", march(yarn_ready))
+  if gives_woven { body = body.put("woven", woven) }
   if gives_absence { body = body.put("away_until", march(away_until)) }
   reply = @boss.post("/orders/{id}/jobs/{job.job}/rebook", body.finish())
 
@@ -1462,8 +1464,10 @@ fn Mill.rebook_something(self, edit ledger: Ledger, edit rng: random.Rng) {
   able = @weavers().filter(weaver => not ledger.is_overdue(weaver.id))
   alone = able.filter_map(weaver => then.could_finish(weaver.id, rest, ready)).min()
 
-  if woven.sum() == job.metres {
-    expect reply.status() == 400
+  // Cloth that's back at the mill counts as good unless the manager says otherwise.
+  is_all_good = if gives_woven { woven.sum() == job.metres } else { not ledger.open.has((id, job)) }
+  if is_all_good {
+    expect reply.status() == 400 and reply.text_at("error") == "bad_woven"
   } else if is_waiting and woven.sum() > 0 {
     expect reply.text_at("error") == "not_started"
   } else if reply.status() != 200 {

@@ -44,6 +44,15 @@ pub fn rebook(edit state: State, edit tx: Tx, key: JobKey, asked: Rebooking) {
       and (state.jobs.row(key) is not some(job) or is_cut_short(state, was, job, now))
   }
 
+  // Cloth that has come back is only taken off the books by the manager's own figures.
+  claim if succeeds {
+    every any_key: JobKey {
+      if before.jobs.row(any_key) is some(was) and was.returned is not none {
+        state.jobs.row(any_key) == was or (any_key == key and asked.woven is not none)
+      }
+    }
+  }
+
   // An absence is remembered until it's replaced.
   claim if succeeds and before.jobs.row(key) is some(was) {
     every id: Text {
