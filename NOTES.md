@@ -102,8 +102,9 @@ None.
 - The weaver keeps a finished piece, but none of a matching set unless all of it is finished. Of any
   other unfinished piece they keep what's woven, less whatever it takes to leave 5 m to rebook, or
   none if that comes to under 5 m.
-- `woven` is about the job as it is now, and the default is none. So rebooking a job a second time
-  without it gives up what was kept the first time.
+- `woven` is about the job as it is now. A returned job needs it, and zeros have it all woven again.
+  For an open job the default is none, so rebooking one a second time without it gives up what was
+  kept the first time.
 - A job that keeps nothing is removed, along with any return, and counts toward nothing. Any other
   shrinks to what's kept, for pace and recent work too. A returned one keeps its dates. An open one
   gives up its days after today, and is collected by its round's first van after today, unless it

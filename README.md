@@ -44,18 +44,18 @@ If a weaver falls ill, leaves or returns cloth short, the manager can have the r
 
 | Field | What |
 |-|-|
-| `woven` | The good metres made of each of the job's pieces, in the order of the order's lengths. The default is none |
+| `woven` | The good metres made of each of the job's pieces, in the order of the order's lengths. A returned job needs it. For an open one, the default is none |
 | `away_until` | Records the weaver's absence, as above, unless the rebooking is refused |
 | `yarn_ready` | Fresh yarn doesn't go out before this date, or before the order's own |
 
-Each is optional, so `{}` rebooks the whole job. The job shrinks to what its weaver keeps, or is
-removed, and the rest joins the order as new jobs. NOTES.md has the rules. The reply is the order,
-with its new `finishing_date`. Every order also shows `first_quoted`, in the list too, so staff can
-see which customers to phone.
+So `{}` rebooks the whole of an open job. The job shrinks to what its weaver keeps, or is removed,
+and the rest joins the order as new jobs. NOTES.md has the rules. The reply is the order, with its
+new `finishing_date`. Every order also shows `first_quoted`, in the list too, so staff can see which
+customers to phone.
 
-The refusals, in order, are 404 if there's no such job, 400 `bad_woven` if the figures don't fit the
-pieces or leave nothing to rebook, 409 `not_started` if anything is woven on an open job whose first
-day is still to come, and 409 `no_suitable_loom` or `no_room`.
+The refusals, in order, are 404 if there's no such job, 400 `bad_woven` if the figures are missing
+for a returned job, don't fit the pieces or leave nothing to rebook, 409 `not_started` if anything
+is woven on an open job whose first day is still to come, and 409 `no_suitable_loom` or `no_room`.
 
 **Fetching unused yarn is left to staff.** No sheet lists it, and a job that's removed leaves the
 van's sheets even if its yarn has gone out.
@@ -109,7 +109,7 @@ only once.
 | `DELETE /orders/:id` | sales | Cancels an order whose yarn hasn't gone out |
 | `PUT /orders/:id/jobs/:job/return` | sales | `days_worked`, and optionally the `date` |
 | `DELETE /orders/:id/jobs/:job/return` | manager | Takes back a return, or gives 409 `cannot_reopen` |
-| `POST /orders/:id/jobs/:job/rebook` | manager | Optionally `woven`, `away_until` and `yarn_ready`. Returns the order |
+| `POST /orders/:id/jobs/:job/rebook` | manager | `woven`, `away_until` and `yarn_ready`, as above. Returns the order |
 | `GET /healthz` | anyone | Whether the server is up |
 
 A loom's `width` is `single` or `double`, and its `weaves` are among `plain`, `twill`,
@@ -189,6 +189,7 @@ that answer, or that refusal, is only tested.
 - Given how much of each piece is woven, what a weaver keeps is just what NOTES.md says. Matching
   `woven`'s figures to the pieces, and shrinking the job by that answer, are only tested.
 - Every other job still has its pieces (11).
+- A returned job is never shrunk or removed unless `woven` was sent for it.
 - Each new job has enough days at the pace that's left once the old job has shrunk (5). The store
   checks that again on every write.
 - Its `away_until` is saved as that weaver's, and nothing else about any weaver changes.

@@ -960,7 +960,7 @@ test "a returned job that keeps nothing no longer sets a pace" {
     order = mill.sam.post("/orders", plain_order(20))
     move_clock(day * 7)
     expect mill.record_return(order, `{"days_worked":5}`).status() == 204
-    expect mill.outline(mill.rebook(order, "")) == "ann 20 m on 10-11 for 12, by 12"
+    expect mill.outline(mill.rebook(order, `"woven":[0]`)) == "ann 20 m on 10-11 for 12, by 12"
     expect mill.details_of(mill.ann).json_at("pace") == "10.00"
     expect mill.details_of(mill.ann).json_at("recent_work") == "20.00"
   })

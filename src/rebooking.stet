@@ -143,6 +143,11 @@ spec fn is_sound(state: State, key: JobKey, today: Date) -> Bool {
 // Returns how much of each of the order's lengths has to be woven again.
 fn left_of(order: Order, key: JobKey, job: Job, woven: List<Metres>?, today: Date) -> List<Metres> {
   claim if succeeds { is_rest_of(result, order, key.1) }
+  claim if job.returned is not none and woven is none { fails }
+
+  if job.returned is not none and woven is none {
+    fail bad_woven("That job has been returned, so say how much of it is good.")
+  }
 
   progress = progress_of(order, key.1, woven)
   is_waiting = job.returned is none and today < job.schedule.first_day()
