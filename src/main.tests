@@ -1316,6 +1316,49 @@ test "a return isn't taken back while its collection is to come on a day that's 
   })
 }
 
+// ## An order's date after a return is taken back
+
+// The order's finishing date and its first, counted as `march` does.
+fn Mill.dates_of(self, order: Reply) -> (Int, Int) {
+  shown = json.decode<Order>(@sam.get("/orders/{order.text_at("id")}").body)
+  (day_of(shown.finishing_date), day_of(shown.first_quoted))
+}
+
+test "taking back a return only moves the order's date if it leaves that job overdue" {
+  with_ann_alone(mill => {
+    order = mill.sam.post("/orders", plain_order(20))
+    move_clock(day * 4)
+    expect mill.record_return(order, `{"days_worked":2}`).status() == 204
+    expect mill.take_back(order).status() == 204 and mill.dates_of(order) == (5, 5)
+
+    expect mill.record_return(order, `{"days_worked":2}`).status() == 204
+    move_clock(day)
+    expect mill.take_back(order).status() == 204 and mill.dates_of(order) == (9, 5)
+  })
+}
+
+test "taking back a return moves the order's date to a van that its round still has" {
+  with_long_mill(mill => {
+    mill.move_to_new_round(mill.bo, ["tuesday", "thursday", "sunday"])
+    lengths = `[{"metres":20,"matching_set":"a"},{"metres":10,"matching_set":"b"}]`
+    order = mill.sam.post("/orders", twill(lengths, `,"wanted_by":"2027-03-05"`))
+    expect mill.outline(order) == "ann 20 m on 3-4 for 5, bo 10 m on 3-3 for 4, by 5"
+
+    move_clock(day * 5)
+    path = "/orders/{order.text_at("id")}"
+    expect mill.sam.put("{path}/jobs/{mill.bo.id}/return", `{"days_worked":1}`).status() == 204
+    rebooked = mill.boss.post(rebook_path(order, mill.bo.id), `{"woven":[0]}`)
+    expect mill.dates_of(order) == (9, 5)
+    mill.expect_vans_are_needed(["friday"])
+
+    expect mill.record_return(order, `{"days_worked":2}`).status() == 204
+    expect mill.change_round(["friday"]).status() == 200
+    expect mill.take_back(order).status() == 204
+    expect mill.dates_of(order) == (12, 5)
+    expect mill.sam.get(path).json_at("jobs") == rebooked.json_at("jobs")
+  })
+}
+
 // ## A few weeks at the mill
 
 fn Mill.weavers(self) -> List<HomeWeaver> { [@ann, @bo] }
