@@ -151,7 +151,7 @@ pub fn is_all_collected_by(state: State, id: Str, date: Date, today: Date) -> Bo
   jobs.all(((_, job)) => is_collected_by(state, job, date, today))
 }
 
-fn is_collected_by(state: State, job: Job, date: Date, today: Date) -> Bool {
+pub fn is_collected_by(state: State, job: Job, date: Date, today: Date) -> Bool {
   claim result == is_back_by(state, job, date, today)
 
   if job.returned is not none or today <= job.schedule.collection {

@@ -240,6 +240,13 @@ pub fn Ledger.rebook(edit self, was: Order, order: Order, job: Job, yarn_ready: 
   added = order.jobs.filter(new => was.jobs.all(other => other.job != new.job))
   for new in added { @add_job(order.id, new, yarn_ready) }
 
+  @expect_new_date(order)
+  added
+}
+
+// Expects an order's date to be the first by which the van can have collected all of its cloth, and
+// records it.
+fn Ledger.expect_new_date(edit self, order: Order) {
   collections = order.jobs.map(each => {
     is_overdue = @open.has((order.id, each)) and each.collection < march(@today)
     if is_overdue { @next_van() } else { each.collection }
@@ -247,5 +254,16 @@ pub fn Ledger.rebook(edit self, was: Order, order: Order, job: Job, yarn_ready: 
 
   expect collections.max() == order.finishing_date
   @finishing_dates[order.id] = order.finishing_date
-  added
+}
+
+// Records that a return was taken back, and expects its order to keep rule 16.
+pub fn Ledger.reopen(edit self, was: Order, order: Order, job: Job) {
+  @returns.retain(each => each.order != order.id or each.job != job)
+  @open.push((order.id, job))
+  expect order == Order { ..was, finishing_date: order.finishing_date }
+  if job.collection < march(@today) {
+    @expect_new_date(order)
+  } else {
+    expect job.collection <= order.finishing_date and order == was
+  }
 }

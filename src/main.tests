@@ -1459,13 +1459,12 @@ fn Mill.end_a_job(self, edit ledger: Ledger, edit rng: random.Rng) {
 
 fn Mill.take_back_something(self, edit ledger: Ledger, edit rng: random.Rng) {
   if ledger.returns.is_empty() { return }
-  at = rng.below(ledger.returns.size)
-  Return { order, job, .. } = copy ledger.returns[at]
+  Return { order, job, .. } = copy ledger.returns[rng.below(ledger.returns.size)]
+  was = json.decode<Order>(@sam.get("/orders/{order}").body)
   status = @boss.delete("/orders/{order}/jobs/{job.job}/return").status()
   expect status == if ledger.could_reopen(job) { 204 } else { 409 }
   if status == 204 {
-    _ = ledger.returns.remove(at)
-    ledger.open.push((order, job))
+    ledger.reopen(was, json.decode<Order>(@sam.get("/orders/{order}").body), job)
   }
 }
 

@@ -9,7 +9,7 @@ import ./diary { Schedule }
 import ./job_rules
 import ./pace { DaysWorked }
 import ./planning { Wanted }
-import ./validity { is_valid }
+import ./validity { are_due_in_time, is_valid }
 import ./van { Timetable }
 
 pub type Name = Text where 1 <= it.size <= 200 and not it.is_blank(), "must have 1 to 200 bytes"
@@ -362,6 +362,12 @@ pub State is saved_state.Stored {
     kept_have_vans = tx.keeps_rule("a job is only opened if its coming vans still run", have_vans)
     proved require kept_have_vans
 
+    are_collected = all_opened_jobs(before, after, (key, order, job) => {
+      not before.jobs.has(key) or job_rules.is_collected_by(after, job, order.quote, today)
+    })
+
+    tx.guard_rule("a job is only opened again if it can be back by its order's date", are_collected)
+
     looms_suit = all_opened_jobs(
       before,
       after,
@@ -452,6 +458,8 @@ pub State is saved_state.Stored {
       proved require if is_valid(before) { are_alone }
       proved require if is_valid(before) { still_add_up }
       proved require if is_valid(before) { sets_still_match }
+      proved require if are_due_in_time(before) { are_due_in_time(after) }
+      proved require if are_due_in_time(before) { are_collected }
     }
   }
 }

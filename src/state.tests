@@ -515,7 +515,7 @@ test "a coming call's weekday can be dropped, but then its job can't be opened a
     (355, 362, false, true),
   )
   (kept, is_refused) = each((van.Weekday.friday, needs_monday), (van.Weekday.monday, needs_friday))
-  var state = mill_with_job(delivery, collection, quote: collection)
+  var state = mill_with_job(delivery, collection, quote: max(collection, 8))
   expect broken_by_manager(state, after => change_west(edit after, [kept])) == ""
 
   returned = Return { date: march(1), days_worked: 1 }
@@ -524,6 +524,22 @@ test "a coming call's weekday can be dropped, but then its job can't be opened a
   change_west(edit state, [kept])
   expect broken_by_manager(state, reopen)
     == if is_refused { "a job is only opened if its coming vans still run" } else { "" }
+}
+
+test "a job is only opened again if its order's date waits for a van to it" {
+  (due, quote) = (each(-2, 1, 5), each(0..=6))
+  var state = mill_with_job(-6, due, quote)
+  returned = Return { date: march(-2), days_worked: 1 }
+  _ = state.jobs.update(("1", "ann"), job => job.returned = returned)
+
+  // Today's van only counts for a job that's booked on it.
+  is_too_soon = quote < if due == 1 { 1 } else { 5 }
+  expect broken_by_manager(state, reopen)
+    == if is_too_soon {
+      "a job is only opened again if it can be back by its order's date"
+    } else {
+      ""
+    }
 }
 
 fn broken_with_overdue_cloth(quote: Int, weekdays: Timetable) -> Text {

@@ -31,6 +31,15 @@ spec fn is_supported(state: State, key: JobKey, job: Job) -> Bool {
     }
 }
 
+// No job is booked for collection after its order's date.
+pub spec fn are_due_in_time(state: State) -> Bool {
+  every key: JobKey {
+    if state.jobs.row(key) is some(job) {
+      state.orders.row(key.0) is some(order) and job.schedule.collection <= order.quote
+    }
+  }
+}
+
 pub spec fn are_in_order(days: [Date]) -> Bool {
   every second in 0..days.size {
     every first in 0..second { days[first] < days[second] }
@@ -90,4 +99,4 @@ pub proof fn implies_the_checks(state: State, id: Text) {
   claim passes_the_checks(state, id)
 }
 
-pub proof fn a_new_store_is_valid() { claim is_valid(State {}) }
+pub proof fn a_new_store_is_valid() { claim is_valid(State {}) and are_due_in_time(State {}) }
