@@ -23,6 +23,7 @@ None.
 14. I'm never given a new job with a day on which I'm recorded as away.
 15. However a round changes, each delivery and collection of an open job is on the van's sheet for
     its date.
+16. After a return is taken back, the order's date is never before the van can collect that cloth.
 
 ## Other rules
 - Days change at midnight UTC. The van may call at any hour, so yarn never goes on today's van, and
@@ -55,8 +56,10 @@ None.
   `cannot_reopen` if another open job holds the loom on any day from its first to its last, if one
   of its days from today on is no longer offered, or if the weaver's round or loom no longer suits
   it. That includes a round that has dropped the day of its delivery or collection, from today on.
-- A booked day can't be withdrawn, and a finishing date only moves when the manager rebooks a job.
-  `first_quoted` never does.
+- If taking back a return leaves that job overdue, its order's `finishing_date` is worked out again
+  as in a rebooking, so it may also come sooner. No other job changes.
+- A booked day can't be withdrawn. A finishing date only moves in that way or when the manager
+  rebooks a job, and `first_quoted` never does.
 - An order can be canceled until the yarn goes out for one of the jobs that it has now.
 - The jobs that an order starts with have their weaver's id. One that's made by rebooking has an id
   that the order has never had, so a weaver may have several jobs on one order.

@@ -108,7 +108,7 @@ only once.
 | `GET /orders`, `GET /orders/:id` | sales | Newest first. Pass a page's `next` as `?from=` |
 | `DELETE /orders/:id` | sales | Cancels an order whose yarn hasn't gone out |
 | `PUT /orders/:id/jobs/:job/return` | sales | `days_worked`, and optionally the `date` |
-| `DELETE /orders/:id/jobs/:job/return` | manager | Takes back a return, or gives 409 `cannot_reopen` |
+| `DELETE /orders/:id/jobs/:job/return` | manager | Takes back a return, or gives 409 `cannot_reopen`. If the job is then overdue, the order gets a new `finishing_date` |
 | `POST /orders/:id/jobs/:job/rebook` | manager | `woven`, `away_until` and `yarn_ready`, as above. Returns the order |
 | `GET /healthz` | anyone | Whether the server is up |
 
@@ -132,6 +132,8 @@ a 500, and it takes the store library's word for what its tables do.
   before a van day that collects the cloth by the quoted date (3 and 4).
 - When an order is rebooked, its date is no sooner than any of its jobs' collections, or than the
   next van to any of its cloth that's overdue (4).
+- After a return is taken back, the order's date is no sooner than that job's collection, or than
+  the next van if the job is overdue (16).
 - A return is only taken back if the job's coming delivery and collection are van days (3 and 4).
 - If a van could fetch overdue cloth by its order's date, changing the round leaves one that can (4).
 - A job is on days that its weaver offered, and has the loom to itself. Each job that an order
@@ -152,10 +154,10 @@ a 500, and it takes the store library's word for what its tables do.
   shrinks it, and an open one gives up just its days after today, and is due no later than it was.
 - A weaver's days are only changed by that weaver or the manager (7).
 
-The proofs about offered days, overlapping jobs, suiting the loom and round, and rules 1 and 2 after
-a rebooking suppose that the stored rows agree with each other (src/validity.stet). That's proved of
-a new store and kept by every change, but nothing checks it of a store that was written some other
-way.
+The proofs about offered days, overlapping jobs, suiting the loom and round, rule 16, and rules 1
+and 2 after a rebooking suppose that the stored rows agree with each other (src/validity.stet).
+That's proved of a new store and kept by every change, but nothing checks it of a store that was
+written some other way.
 
 **Only checked, on every write:** only staff change orders and jobs, and only the manager changes
 weavers and rounds (12), takes back a return or rebooks a job.
@@ -197,6 +199,11 @@ that answer, or that refusal, is only tested.
 **Only tested:** the refusals and their order, that a refusal changes nothing (11), that a job's id
 is never given twice, that the yarn waits for the call's `yarn_ready`, that a shrunk job goes on the
 next van, and that fairness stops at the order's date.
+
+### Taking back a return
+**Proved** (src/returns.stet): opening a job again changes no other job, and changes no order unless
+that job is overdue. Then only its own order's date moves, to one by which the van can collect all
+of the cloth. That it's the first such date is only tested.
 
 ### Being away
 **Proved** (src/days.stet): the manager's recording of an absence is never refused for a weaver who

@@ -113,7 +113,7 @@ pub fn rebook(edit state: State, edit tx: Tx, key: JobKey, asked: Rebooking) {
 }
 
 // Only this order has changed, and only in its pieces and date, which waits for all of its cloth.
-spec fn is_requoted(after: State, before: State, id: Text, today: Date) -> Bool {
+pub spec fn is_requoted(after: State, before: State, id: Text, today: Date) -> Bool {
   after.orders.differs_only_at(before.orders, id)
     and before.orders.row(id) is some(was)
     and after.orders.row(id) is some(order)
@@ -338,7 +338,7 @@ fn expected_on(state: State, job: Job, today: Date) -> Date {
   }
 }
 
-fn last_collection(state: State, id: Str, today: Date) -> Date {
+pub fn last_collection(state: State, id: Str, today: Date) -> Date {
   claim every date: Date { are_back_by(state, id, date, today) == (result <= date) }
 
   jobs = state.jobs.all().under(id).to_list()

@@ -8,7 +8,9 @@ import ./access { Manager }
 import ./days
 import ./job_rules
 import ./pace { DaysWorked }
-import ./state { database, Job, JobKey, Return, State, weaver_of }
+import ./rebooking
+import ./state { database, Job, JobKey, Order, Return, State, weaver_of }
+import ./validity
 
 pub fn add_routes(edit router: http.Router<Text>) {
   router.write("PUT /orders/:id/jobs/:job/return", record)
@@ -68,6 +70,32 @@ fn check_reopening(state: State, key: JobKey, job: Job, today: Date) {
   }
 }
 
+// Opens a returned job again. If that leaves it overdue, its order gets a date as in a rebooking.
+fn reopen(edit state: State, key: JobKey, job: Job, today: Date) {
+  proved require state.jobs.row(key) == job
+  spec before = old state
+  claim identical(state, State { ..before, orders: state.orders, jobs: state.jobs })
+  claim state.jobs.differs_only_at(before.jobs, key)
+    and state.jobs.row(key) == Job { ..job, returned: none }
+  claim if today <= job.schedule.collection {
+    identical(state.orders, before.orders)
+  } else {
+    rebooking.is_requoted(state, before, key.0, today)
+      and state.orders.row(key.0)?.pieces == before.orders.row(key.0)?.pieces
+  }
+
+  claim if validity.orders_add_up(before) { validity.orders_add_up(state) }
+  claim if validity.is_valid(before) { validity.passes_the_checks(state, key.0) }
+
+  proof if validity.is_valid(state) { validity.implies_the_checks(state, key.0) }
+  state.jobs.put(key, Job { ..job, returned: none })
+  if today <= job.schedule.collection { return }
+
+  order = state.orders.get(key.0) else panic("a job has an order")
+  quote = rebooking.last_collection(state, key.0, today)
+  state.orders.put(key.0, Order { ..order, quote, first_quote: order.first_quoted() })
+}
+
 fn take_back(manager: Manager, request: Request, id: Str, job: Str) -> Response {
   key: JobKey = (id, job)
   database.write(request, manager.caller, (state, tx) => {
@@ -76,7 +104,7 @@ fn take_back(manager: Manager, request: Request, id: Str, job: Str) -> Response 
 
     today = time.date(tx.now)
     check_reopening(state, key, stored, today)
-    state.jobs.put(key, Job { ..stored, returned: none })
+    reopen(edit state, key, stored, today)
     days.restore_booked(edit state, access.writer(tx), weaver_of(key, stored), today)
     http.empty(204)
   })

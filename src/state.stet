@@ -486,7 +486,8 @@ fn all_new_orders(before: State, after: State, rule: fn(Str, Order) -> Bool) -> 
   })
 }
 
-// An order only changes by being rebooked.
+// An order only changes by being rebooked, or by getting a new date as a return is taken back. The
+// rules count both as a rebooking.
 fn is_rebooked(before: State, after: State, id: Str) -> Bool {
   before.orders.read(id, was => after.orders.read(id, order => order != was) == true) == true
 }
