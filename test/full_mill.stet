@@ -26,6 +26,8 @@ data Job {
 }
 
 data Order is Json { id: Text, finishing_date: Date, jobs: List<Job> }
+data Stop { order: Text, job: Text }
+data Sheet is Json { deliver: List<Stop>, collect: List<Stop> }
 data Rebooking is Json { away_until: Date? }
 
 const manager = Login { name: "boss", password: "a long password" }
@@ -76,7 +78,11 @@ fn set_loom(api: web.Client, id: Str, round: Str, weave: Str, pace: Int) {
     .put("round", round)
     .object("loom", json.object().put("width", "double").put("weaves", [weave]))
     .put("starting_pace", pace)
-  _ = api.request("/weavers/{id}", web.Request { method: "PUT", body: :json(details.finish()) })
+  put(api, "/weavers/{id}", details.finish())
+}
+
+fn put(api: web.Client, path: Url, body: Str) {
+  _ = api.request(path, web.Request { method: "PUT", body: :json(body) })
 }
 
 fn order_of(lengths: [Length]) -> Text {
@@ -168,11 +174,16 @@ fn main() {
   _ = timed("the weavers", () => api.get("/weavers"))
   _ = timed("the orders", () => api.get("/orders?limit=200"))
   _ = timed("a work list", () => api.get("/weavers/{weavers[0][0]}/jobs"))
-  _ = timed("a van's sheet", () => api.get("/rounds/{round}/sheets/{last.jobs[0].delivery}"))
-  changed = `{"name":"West","weekdays":["tuesday","friday","saturday"]}`
-  _ = timed("changing the round", () => {
-    api.request("/rounds/{round}", web.Request { method: "PUT", body: :json(changed) })
-  })
+  sheet_path: Url = "/rounds/{round}/sheets/{last.jobs[0].delivery}"
+  sheet = timed("a van's sheet", () => api.get_json<Sheet>(sheet_path))
+  changed = `{"name":"West","weekdays":["saturday"]}`
+  timed("changing the round", () => put(api, "/rounds/{round}", changed))
+  if timed("a last call's sheet", () => api.get_json<Sheet>(sheet_path)) != sheet {
+    panic("a booked call is lost")
+  }
+
+  absence = json.object().put("away_until", days[days.size - 1]).finish()
+  timed("a year's absence", () => put(api, "/weavers/{last.jobs[0].weaver}/away", absence))
 
   _ = exec.stop(server, :kill, 0s)
   server = timed("restarting", () => start())
