@@ -380,8 +380,6 @@ pub fn add_jobs(
   }
 
   for booking in made.bookings {
-    invariant only_adds(state, old state, order, made.bookings, ids)
-
     weaver = state.weavers.get(booking.weaver) else panic("a plan books stored weavers")
     id = ids[booking.weaver]
     rebooked_to: Text? = if id == booking.weaver { none } else { booking.weaver }
@@ -523,7 +521,6 @@ pub fn save(
 
   ids = own_ids(made)
   pieces = add_jobs(edit state, id, made, ids)
-  proof validity.all_have_a_share(pieces)
   state.orders.insert(id, Order { customer, cloth_name, wanted, pieces, quote: made.quote })
   proof if are_supported(old state) {
     stay_supported(state, old state, id, wanted, made.bookings, ids)

@@ -109,6 +109,7 @@ pub fn Diary.room(self, yarn_ready: Date, deadline: Date) -> Metres {
       }
     }
   } by {
+    // Any trip's days are one of the free stretches, so they're no more than the longest.
     prove @is_free(trip.first, trip.last, delivery) and @days[trip.last].date < collection
     prove trip.last + 1 - trip.first <= longest
   }

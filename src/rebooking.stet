@@ -349,10 +349,6 @@ pub fn last_collection(state: State, id: Str, today: Date) -> Date {
   prove every date: Date {
     if last <= date { are_back_by(state, id, date, today) }
   } by {
-    prove every at in 0..jobs.size {
-      dates[at] <= date and is_back_by(state, jobs[at].1, date, today)
-    }
-
     prove every key: JobKey {
       if key.0 == id and state.jobs.row(key) is some(job) { jobs.has((key, job)) }
     }

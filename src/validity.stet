@@ -77,16 +77,6 @@ pub spec fn make_up(pieces: [List<JobPiece>], lengths: [Length]) -> Bool {
     }
 }
 
-pub proof fn all_have_a_share(pieces: [List<JobPiece>]) {
-  require every of_length in pieces {
-    every piece in of_length { piece.metres > 0 }
-  }
-
-  claim every of_length in pieces {
-    every piece in of_length { share_of(pieces, piece.job) > 0 }
-  }
-}
-
 // What `State.rules` checks of an order that's been rebooked.
 pub spec fn passes_the_checks(state: State, id: Text) -> Bool {
   if state.orders.row(id) is some(order) {
