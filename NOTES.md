@@ -91,11 +91,11 @@ None.
 - A weaver's details show `away_until` through that day, and then leave it out.
 
 ### Changing a round
-- Quotes, orders and rebookings go by the new weekdays at once, and so do the van's sheets, even for
-  past dates. What's booked keeps its dates, even if an added day could bring it back sooner.
-- A date on which an open job of the round is delivered or collected has its usual sheet, even if
-  it has passed or its weekday has been dropped. For all else, such a last call isn't a van: nothing
-  new is booked on it, and overdue cloth isn't expected on it.
+- Quotes, orders and rebookings go by the new weekdays at once. What's booked keeps its dates, even
+  if an added day could bring it back sooner.
+- A date has a sheet if it's on one of the new weekdays, or an open job of the round is delivered or
+  collected on it. That goes for past dates too. A last call on a dropped day isn't a van for
+  anything else: nothing new is booked on it, and overdue cloth isn't expected on it.
 - Overdue cloth has no booked van, and only needs one by its order's `finishing_date` (rule 4). So a
   van from today through that date can only be dropped if the round will still have one after today
   and by that date. Otherwise that's refused with `has_jobs`, and the name doesn't change either.

@@ -203,7 +203,8 @@ next van, and that fairness stops at the order's date.
 ### Taking back a return
 **Proved** (src/returns.stet): opening a job again changes no other job, and changes no order unless
 that job is overdue. Then only its own order's date moves, to one by which the van can collect all
-of the cloth. That it's the first such date is only tested.
+of the cloth. That it's the first such date, and that the route does no more to orders and jobs than
+this, are only tested.
 
 ### Being away
 **Proved** (src/days.stet): the manager's recording of an absence is never refused for a weaver who
@@ -246,8 +247,8 @@ for that permission, and that a closed manager stays out are only tested.
   taken back, rebookings, absences and changes of weavers' and the van's days in a plain ledger.
 - That offering or withdrawing a day saves just that change. The proofs of rule 5 go by the days
   that are saved.
-- That changing a round saves what was sent, and only gets `has_jobs` if it drops a van that's
-  needed. Working out which vans are needed is proved to follow NOTES.md (src/job_rules.stet).
+- That changing a round saves what was sent, and only gets `has_jobs` if it drops a van that overdue
+  cloth needs. Working out which those are is proved to follow NOTES.md (src/job_rules.stet).
 - That taking back a return is only refused for the reasons in NOTES.md.
 - Who may use each route, that closing an account makes its weaver inactive, the dates of returns,
   and surviving crashes and races.
