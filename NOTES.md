@@ -1,31 +1,26 @@
 # Notes
 
-## Open questions
-None.
-
 ## Rules that must always hold
 1. The lengths given to the weavers add up exactly to what the customer ordered, after any number of
    rebookings.
 2. A matching set is always in one job, so it's never woven on two looms.
 3. I'm never booked to weave until the day after the van has brought my yarn.
 4. The date that we quote, at first or on rebooking, is never before the van can collect all of the
-   cloth.
-5. I'm only booked on days that I offered, for one job at a time, and with enough days for my pace.
+   cloth. After a return is taken back, it's never before the van can collect that cloth.
+5. I'm only booked on days that I offered, for one job at a time, even when a return is taken back.
+   A new job has enough days for my pace, and none on which I'm recorded as away.
 6. I'm only given cloth that my loom can weave.
 7. No other weaver can see or change my days and my work.
 8. I'm never given new work while cloth of mine is overdue.
-9. Taking back a return never puts two jobs on my loom at once, or books me on a coming day that I
-   don't offer.
-10. Once the mill has been given a manager, it always has one who can log in.
-11. Rebooking one job never changes another, and a refused rebooking changes nothing.
-12. Only the manager can change a round.
-13. Changing a round changes no other round, and no order, job or offered day.
-14. I'm never given a new job with a day on which I'm recorded as away.
-15. However a round changes, each delivery and collection of an open job is on the van's sheet for
+9. Once the mill has been given a manager, it always has one who can log in.
+10. Rebooking one job never changes another, and a refused rebooking changes nothing.
+11. Only the manager can change a round, and that changes no other round, and no order, job or
+    offered day.
+12. However a round changes, each delivery and collection of an open job is on the van's sheet for
     its date.
-16. After a return is taken back, the order's date is never before the van can collect that cloth.
 
 ## Other rules
+### Booking
 - Days change at midnight UTC. The van may call at any hour, so yarn never goes on today's van, and
   nothing is booked on a job's own delivery or collection day.
 - Yarn goes on the last van before the job's first day. A job takes whole days, as early as it can.
@@ -33,7 +28,7 @@ None.
   days that are left.
 - A weaver is overdue while they have an unreturned job whose collection day is before today. Orders
   and quotes treat them as having no free days. They still count as having a suitable loom, so the
-  refusal is `no_room` or `too_late`. Their existing jobs don't move.
+  refusal is `no_room` or `too_late`.
 - "Little work" is the fewest metres due for collection in the last 90 days or later. That weaver is
   filled first, then the next, unless the order only fits when it's divided some other way. A tie
   goes to whoever joined first.
@@ -41,82 +36,61 @@ None.
   have had little. A new order's `wanted_by` date cuts that short.
 - An unmarked length may be cut, into pieces of at least 5 m. To keep a length whole, mark it as a
   matching set of its own.
-- It's enough to fit nearly every order, with the limit that README.md gives.
-- Pace is the metres of the last 10 returns over their days worked, rounded down to a centimetre,
-  and at least 1 cm. Until those cover 5 days, the starting pace stands in for the rest. A new pace
-  doesn't move existing bookings.
-- A job of under 5 m in all doesn't count toward a pace, and isn't one of the last 10 returns. It
-  still counts as recent work.
-- A return is dated after its delivery and no later than today, which is the default. Its days
-  worked may be fractions, and can't be more than the weaver had the yarn. Sending it again corrects
-  it, and keeps its date unless another is given.
-- A return is of the whole job, at the length that it has now. Cloth that's short is rebooked.
-- The manager may take back a return, even if the weaver's account is closed. The job is then open
-  with the length and dates that it has, and is no part of the pace. That's refused with
-  `cannot_reopen` if another open job holds the loom on any day from its first to its last, if one
-  of its days from today on is no longer offered, or if the weaver's round or loom no longer suits
-  it. That includes a round that has dropped the day of its delivery or collection, from today on.
-- If taking back a return leaves that job overdue, its order's `finishing_date` is worked out again
-  as in a rebooking, so it may also come sooner. No other job changes.
-- A booked day can't be withdrawn. A finishing date only moves in that way or when the manager
-  rebooks a job, and `first_quoted` never does.
-- An order can be canceled until the yarn goes out for one of the jobs that it has now.
-- The jobs that an order starts with have their weaver's id. One that's made by rebooking has an id
-  that the order has never had, so a weaver may have several jobs on one order.
 - A matching set's name is lower-case letters, digits and hyphens, and only applies within its
   order.
+- The jobs that an order starts with have their weaver's id. One that's made by rebooking has an id
+  that the order has never had, so a weaver may have several jobs on one order.
+- A finishing date only moves when the manager rebooks a job or takes back a return, and
+  `first_quoted` never does.
 - A canceled order is removed, and no longer counts as anyone's work.
-- A round can't be removed. A weaver can't move to another, or change their loom so that it no
-  longer suits a job, until those jobs are returned.
-- Closing a weaver's account is final. They get no new work, and their open jobs stay on the van's
-  sheets.
-- A manager may close the account of a manager who was added before them, but not their own or a
-  later manager's. Nobody may reset a manager's password. Starting the server with a closed
-  manager's name doesn't bring them back.
-- The order in which managers are added is saved. Any who were saved without it come first, in the
-  order that the clock gave them.
-- Weavers aren't shown the customer. A weaver may guess from their own jobs how busy the others are.
-- A new store that's started without `MANAGER_NAME` runs with no manager until it's given one.
-- A session ends 30 days after its login.
 - Limits: 500 weavers, 1,000 rounds, days offered up to 366 days ahead, 200 lengths in an order,
   100,000 m in a length, a starting pace of 1,000 m, and 1,000 days worked on a job.
 
+### Returns and pace
+- Pace is the metres of the last 10 returns over their days worked, rounded down to a centimetre,
+  and at least 1 cm. Until those cover 5 days, the starting pace stands in for the rest.
+- A job of under 5 m in all isn't one of those returns, but it counts as recent work.
+- A return is dated after its delivery and no later than today, which is the default. Its days
+  worked may be fractions, and can't be more than the weaver had the yarn. Sending it again corrects
+  it, and keeps its date unless another is given.
+- A return is of the whole job, at the length that it has now.
+- A job whose return is taken back is open with the length and dates that it has, and is no part of
+  the pace. That's refused with `cannot_reopen` if another open job holds the loom on any day from
+  its first to its last, if one of its days from today on is no longer offered, or if the weaver's
+  round or loom no longer suits it. That includes a round that has dropped the day of its delivery
+  or collection, from today on.
+- If taking back a return leaves that job overdue, its order's `finishing_date` is worked out again
+  as in a rebooking, so it may also come sooner.
+
 ### Being away
-- Only the manager records an absence, by itself or in a rebooking, even if the account is closed.
-- An absence withdraws the weaver's days from today through its date, except those that an open job
-  has. Booked jobs don't move, and the van may still bring yarn for a job that starts afterwards.
-- A day in it can still be offered, and one that a job gives up stays on offer. Neither is booked.
-- Each `away_until` replaces the last. So a past date ends the absence, and withdraws nothing. Days
-  that were withdrawn stay withdrawn.
+- The van may bring yarn during an absence, for a job that starts afterwards.
+- A day in an absence can be offered, and one that a job gives up stays on offer. Neither is booked.
 - A weaver's details show `away_until` through that day, and then leave it out.
 
-### Changing a round
-- Quotes, orders and rebookings go by the new weekdays at once. What's booked keeps its dates, even
-  if an added day could bring it back sooner.
-- A date has a sheet if it's on one of the new weekdays, or an open job of the round is delivered or
-  collected on it. That goes for past dates too. A last call on a dropped day isn't a van for
-  anything else: nothing new is booked on it, and overdue cloth isn't expected on it.
+### Rounds
+- A round can't be removed. A weaver can't move to another, or change their loom so that it no
+  longer suits a job, until those jobs are returned.
+- Which dates have a sheet goes by the round's present weekdays, even for past dates. A last call on
+  a dropped day isn't a van for anything else: nothing new is booked on it, and overdue cloth isn't
+  expected on it.
 - Overdue cloth has no booked van, and only needs one by its order's `finishing_date` (rule 4). So a
   van from today through that date can only be dropped if the round will still have one after today
-  and by that date. Otherwise that's refused with `has_jobs`, and the name doesn't change either.
+  and by that date. A change that's refused for this doesn't rename the round either.
 
 ### Rebooking
-- The manager may rebook an open or a returned job, even if the weaver's account is closed.
 - The weaver keeps a finished piece, but none of a matching set unless all of it is finished. Of any
   other unfinished piece they keep what's woven, less whatever it takes to leave 5 m to rebook, or
   none if that comes to under 5 m.
-- `woven` is about the job as it is now. A returned job needs it, and zeros have it all woven again.
-  For an open job the default is none, so rebooking one a second time without it gives up what was
-  kept the first time.
+- `woven` is about the job as it is now, so rebooking an open job a second time without it gives up
+  what was kept the first time. Zeros have a returned job all woven again.
 - A job that keeps nothing is removed, along with any return, and counts toward nothing. Any other
   shrinks to what's kept, for pace and recent work too. A returned one keeps its dates. An open one
   gives up its days after today, and is collected by its round's first van after today, unless it
   was due sooner. What it keeps is already woven, so it needn't have enough days for the pace.
-- `away_until` records an absence (Being away, above), once the job has given up its days and before
-  the rest is planned. Without it, any absence stays as it was.
+- `away_until` is recorded once the job has given up its days, and before the rest is planned.
 - What's left of each piece is then planned as a length of a new order, and may go to the same
-  weaver. Anyone who was overdue before the call still counts as overdue. The yarn waits for both
-  the call's `yarn_ready` and the order's own, and a later rebooking doesn't remember the call's.
+  weaver. Anyone who was overdue before the call still counts as overdue. A later rebooking doesn't
+  remember this call's `yarn_ready`.
 - Fairness never takes the rest past the order's present `finishing_date`. If that date can't be
   met, it finishes as early as it can. `wanted_by` plays no part.
 - `finishing_date` becomes the last collection among the order's jobs, which may be sooner than it
@@ -124,3 +98,12 @@ None.
   early still counts at its booked collection.
 - A rebooked length lists the other jobs' pieces first, then what was kept, and then the new ones.
   An order lists the jobs that it started with first, and then the rest as they were made.
+
+### Accounts
+- Closing a weaver's account is final. They get no new work, and their open jobs stay on the van's
+  sheets. The manager can still rebook those, take back their returns and record an absence.
+- The order in which managers are added is saved. Any who were saved without it come first, in the
+  order that the clock gave them.
+- A new store that's started without `MANAGER_NAME` runs with no manager until it's given one.
+- A session ends 30 days after its login.
+- Weavers aren't shown the customer. A weaver may guess from their own jobs how busy the others are.

@@ -133,7 +133,7 @@ a 500, and it takes the store library's word for what its tables do.
 - When an order is rebooked, its date is no sooner than any of its jobs' collections, or than the
   next van to any of its cloth that's overdue (4).
 - After a return is taken back, the order's date is no sooner than that job's collection, or than
-  the next van if the job is overdue (16).
+  the next van if the job is overdue (4).
 - A return is only taken back if the job's coming delivery and collection are van days (3 and 4).
 - If a van could fetch overdue cloth by its order's date, changing the round leaves one that can (4).
 - A job is on days that its weaver offered, and has the loom to itself. Each job that an order
@@ -141,26 +141,26 @@ a 500, and it takes the store library's word for what its tables do.
   offer while it's open.
 - A job suits its weaver's loom and round while it's open (6). Only an active weaver gets a new one.
 - A weaver gets no new job while an open one of theirs was due for collection before today (8).
-- A new job has no day on or before its weaver's `away_until` (14).
+- A new job has no day on or before its weaver's `away_until` (5).
 - A return is only taken back if the job has the loom to itself, still suits that loom and round,
-  and its days from today on were already on offer (9).
+  and its days from today on were already on offer (5).
 - The first quoted date is no later than `wanted_by`.
 - A round is never removed, and changing one changes no other round, and no weaver, order, job or
-  offered day (13).
+  offered day (11).
 - Nothing about an order changes but its pieces and its finishing date.
 - Apart from rebooking, nothing about a job changes but its return, and it's only removed when its
   order is canceled, before its yarn has gone out.
-- Rebooking changes no more than one of the jobs that were there (11). It removes that job or
+- Rebooking changes no more than one of the jobs that were there (10). It removes that job or
   shrinks it, and an open one gives up just its days after today, and is due no later than it was.
 - A weaver's days are only changed by that weaver or the manager (7).
 
-The proofs about offered days, overlapping jobs, suiting the loom and round, rule 16, and rules 1
+The proofs about offered days, overlapping jobs, suiting the loom and round, the date after a return is taken back, and rules 1
 and 2 after a rebooking suppose that the stored rows agree with each other (src/validity.stet).
 That's proved of a new store and kept by every change, but nothing checks it of a store that was
 written some other way.
 
 **Only checked, on every write:** only staff change orders and jobs, and only the manager changes
-weavers and rounds (12), takes back a return or rebooks a job.
+weavers and rounds (11), takes back a return or rebooks a job.
 
 ### Plans
 A plan gives each weaver at most one job, in one run of free days that no other job interrupts. An
@@ -190,13 +190,13 @@ that answer, or that refusal, is only tested.
 **Proved** (src/keeping.stet and src/rebooking.stet), as well as the above:
 - Given how much of each piece is woven, what a weaver keeps is just what NOTES.md says. Matching
   `woven`'s figures to the pieces, and shrinking the job by that answer, are only tested.
-- Every other job still has its pieces (11).
+- Every other job still has its pieces (10).
 - A returned job is never shrunk or removed unless `woven` was sent for it.
 - Each new job has enough days at the pace that's left once the old job has shrunk (5). The store
   checks that again on every write.
 - Its `away_until` is saved as that weaver's, and nothing else about any weaver changes.
 
-**Only tested:** the refusals and their order, that a refusal changes nothing (11), that a job's id
+**Only tested:** the refusals and their order, that a refusal changes nothing (10), that a job's id
 is never given twice, that the yarn waits for the call's `yarn_ready`, that a shrunk job goes on the
 next van, and that fairness stops at the order's date.
 
@@ -215,7 +215,7 @@ weaver's details show it, are only tested.
 ### The van's sheets
 **Proved** (src/sheets.stet), whatever the round's weekdays are now: a date has a sheet just if it's
 a van day, or an open job of the round is delivered or collected on it. The sheet delivers and
-collects just those jobs (15). The rest of each stop, and the `overdue` list, are only tested.
+collects just those jobs (12). The rest of each stop, and the `overdue` list, are only tested.
 
 ### Privacy
 **Proved** (src/privacy.stet): what a weaver is told by `/weavers/:id/days` and `/weavers/:id/jobs`,
@@ -230,7 +230,7 @@ weaver is given does depend on the other weavers.
 
 ### Managers
 **Proved** (src/access.stet): permission to close a manager's account is only given to a different
-manager, whose own account is open (10). Which of two managers was added first, that the route asks
+manager, whose own account is open (9). Which of two managers was added first, that the route asks
 for that permission, and that a closed manager stays out are only tested.
 
 ### Only tested

@@ -93,7 +93,7 @@ fn Ledger.is_loom_busy(self, weaver: Str, date: Date) -> Bool {
   })
 }
 
-// Whether a returned job could be open again, and keep rule 9.
+// Whether a returned job could be open again, and keep rule 5.
 pub fn Ledger.could_reopen(self, job: Job) -> Bool {
   span = job.days[0].through(job.days[job.days.size - 1])
   not span.any(day => @is_loom_busy(job.weaver, day))
@@ -158,7 +158,7 @@ pub fn Order.pieces_of(self, job: Job) -> List<Line> {
   )
 }
 
-// Expects a new job to keep rules 3, 5, 8 and 14, and records it.
+// Expects a new job to keep rules 3, 5 and 8, and records it.
 fn Ledger.add_job(edit self, order: Str, job: Job, yarn_ready: Int) {
   expect not @is_overdue(job.weaver)
   expect @is_van_day(job.delivery) and @is_van_day(job.collection)
@@ -256,7 +256,7 @@ fn Ledger.expect_new_date(edit self, order: Order) {
   @finishing_dates[order.id] = order.finishing_date
 }
 
-// Records that a return was taken back, and expects its order to keep rule 16.
+// Records that a return was taken back, and expects its order to keep rule 4.
 pub fn Ledger.reopen(edit self, was: Order, order: Order, job: Job) {
   @returns.retain(each => each.order != order.id or each.job != job)
   @open.push((order.id, job))
