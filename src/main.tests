@@ -12,25 +12,13 @@ import server/scenarios {
 import server/two_worlds
 import ./ledger as ledgers { Job, Ledger, Line, Metres, Order, Return }
 import ./samples { march }
+import ./scenes/mill {
+  Mill, add_round, add_sales_staff, add_weaver, away, credentials, day_of, details, log_in, offer,
+  open_mill, plain_order, post_weaver, rebook_path, return_path, round_body, stored_work, twill,
+  with_ann_alone, with_long_mill, with_mill, with_server,
+}
 
 with scenarios
-
-fn with_server(scene: fn()) {
-  scenarios.run(main, settings: ["MANAGER_NAME=boss", "MANAGER_PASSWORD=boss password"], scene)
-}
-
-fn credentials(name: Str) -> Text {
-  json.object().put("name", name).put("password", "{name} password").finish()
-}
-
-fn log_in(name: Str) -> TestClient {
-  as_user(name).with_login(anonymous().post("/login", credentials(name)))
-}
-
-// Returns the id of a new round, on which the van calls on Tuesdays and Fridays.
-fn add_round(boss: TestClient) -> Text {
-  boss.post("/rounds", `{"name":"West Side","weekdays":["tuesday","friday"]}`).text_at("id")
-}
 
 // ## Rounds
 
@@ -51,11 +39,6 @@ test "a round is checked, and outlasts a crash" {
 }
 
 // ## Accounts
-
-fn add_sales_staff(boss: TestClient, name: Str) -> TestClient {
-  expect boss.post("/sales-staff", credentials(name)).status() == 201
-  log_in(name)
-}
 
 test "only the manager opens, resets and closes accounts" {
   with_server(() => {
@@ -169,25 +152,6 @@ test "two managers who close each other at once leave the later" {
 
 // ## Weavers
 
-data HomeWeaver { id: Text, client: TestClient }
-
-fn details(round: Str, width: Str) -> Text {
-  `"round":"` + round + `","loom":{"width":"` + width + `","weaves":["twill"]},"starting_pace":10`
-}
-
-fn post_weaver(boss: TestClient, name: Str, round: Str, width: Str = "double") -> Reply {
-  boss.post(
-    "/weavers",
-    "\{\"name\":\"{name}\",\"password\":\"{name} password\",{details(round, width)}}",
-  )
-}
-
-// Adds someone who weaves 10 m of twill in a day.
-fn add_weaver(boss: TestClient, name: Str, round: Str, width: Str = "double") -> HomeWeaver {
-  id = post_weaver(boss, name, round, width).text_at("id")
-  HomeWeaver { id, client: log_in(name) }
-}
-
 test "a weaver sees only their own details, and only the manager edits them" {
   with_server(() => {
     boss = log_in("boss")
@@ -226,12 +190,6 @@ test "a weaver loses access on logging out, and when their account is closed" {
 
 // ## Working days
 
-// Offers every day from `first` to `last`, counted as `march` does.
-fn offer(weaver: HomeWeaver, first: Int, last: Int) -> Reply {
-  body = json.object().put("days", march(first).through(march(last))).finish()
-  weaver.client.post("/weavers/{weaver.id}/days", body)
-}
-
 test "a weaver offers and withdraws their own days" {
   with_server(() => {
     boss = log_in("boss")
@@ -255,30 +213,6 @@ test "a weaver offers and withdraws their own days" {
 
 // ## Orders
 
-data Mill { boss: TestClient, sam: TestClient, round: Text, ann: HomeWeaver, bo: HomeWeaver }
-
-// Sam is in sales. Ann and Bo offer every day of March, and their van calls on the 2nd, 5th, 9th,
-// 12th, 16th and so on.
-fn with_mill(scene: fn(Mill)) {
-  with_server(() => {
-    boss = log_in("boss")
-    (round, sam) = (add_round(boss), add_sales_staff(boss, "sam"))
-    (ann, bo) = (add_weaver(boss, "ann", round), add_weaver(boss, "bo", round))
-    for weaver in [ann, bo] { expect offer(weaver, 1, 31).status() == 200 }
-    scene(Mill { boss, sam, round, ann, bo })
-  })
-}
-
-// `more` has any other fields, each after a comma.
-fn twill(lengths: Str, more: Str = "") -> Text {
-  `{"customer":"Morrison","cloth":"Moss 12","width":"double","weave":"twill","lengths":`
-    + lengths
-    + more
-    + "}"
-}
-
-fn plain_order(metres: Int, more: Str = "") -> Text { twill("[\{\"metres\":{metres}}]", more) }
-
 test "an order is divided, scheduled around the van, and kept through a crash" {
   with_mill(mill => {
     lengths = `[{"metres":12.5,"matching_set":"suit"},{"metres":17.25},{"metres":2.5,"matching_set":"suit"}]`
@@ -295,7 +229,7 @@ test "an order is divided, scheduled around the van, and kept through a crash" {
 
     kill()
     start([])
-    expect mill.sam.get("/orders/{order.text_at("id")}").body == order.body
+    expect mill.is_as_it_was(order)
     expect mill.ann.client.get("/orders/{order.text_at("id")}").status() == 403
   })
 }
@@ -334,7 +268,7 @@ test "each weave goes to the loom that can weave it" {
 
 test "a day that's offered in the middle of a job isn't given to another" {
   with_mill(mill => {
-    expect mill.boss.delete("/accounts/{mill.bo.id}").status() == 204
+    mill.close_bo()
     expect mill.ann.client.delete("/weavers/{mill.ann.id}/days/2027-03-04").status() == 204
     expect mill.sam.post("/orders", plain_order(20)).json_at("jobs.0.days")
       == `["2027-03-03","2027-03-05"]`
@@ -427,15 +361,6 @@ test "canceling frees an order's days, until its yarn goes out" {
 
 // ## Returns
 
-// Leaves Ann as the only weaver.
-fn Mill.close_bo(self) { expect @boss.delete("/accounts/{@bo.id}").status() == 204 }
-
-fn return_path(order: Reply) -> Text {
-  "/orders/{order.text_at("id")}/jobs/{order.text_at("jobs.0.job")}/return"
-}
-
-fn Mill.record_return(self, order: Reply, body: Str) -> Reply { @sam.put(return_path(order), body) }
-
 test "a return sets the weaver's pace, and an early one frees their days" {
   with_mill(mill => {
     mill.close_bo()
@@ -449,11 +374,11 @@ test "a return sets the weaver's pace, and an early one frees their days" {
     expect mill.record_return(order, `{"days_worked":9}`).text_at("error") == "too_many_days"
     expect mill.record_return(order, `{"days_worked":0}`).status() == 400
     expect mill.record_return(order, `{"days_worked":8}`).status() == 204
-    expect mill.sam.get("/weavers/{mill.ann.id}").json_at("pace") == "15.00"
+    expect mill.details_of(mill.ann).json_at("pace") == "15.00"
 
     wait(day)
     expect mill.record_return(order, `{"days_worked":6}`).status() == 204
-    expect mill.sam.get("/weavers/{mill.ann.id}").json_at("pace") == "20.00"
+    expect mill.details_of(mill.ann).json_at("pace") == "20.00"
     expect mill.sam.get("/orders/{order.text_at("id")}").text_at("jobs.0.returned.date")
       == "2027-03-09"
     expect mill.sam.post("/orders", plain_order(40)).json_at("jobs.0.days")
@@ -471,30 +396,13 @@ test "only the last ten returns and the last 90 days of work count" {
       expect mill.record_return(order, `{"days_worked":0.5}`).status() == 204
     }
 
-    expect mill.sam.get("/weavers/{mill.ann.id}").json_at("pace") == "20.00"
+    expect mill.details_of(mill.ann).json_at("pace") == "20.00"
 
     move_clock(day * 69)  // It's now 90 days after the first two jobs' collection.
     expect log_in("sam").get("/weavers/{mill.ann.id}").json_at("recent_work") == "110.00"
     move_clock(day)
     expect log_in("sam").get("/weavers/{mill.ann.id}").json_at("recent_work") == "90.00"
   })
-}
-
-// Ann is the only weaver, and offers every day to the end of April.
-fn with_ann_alone(scene: fn(Mill)) {
-  with_mill(mill => {
-    mill.close_bo()
-    expect offer(mill.ann, 32, 61).status() == 200
-    scene(mill)
-  })
-}
-
-fn Mill.details_of(self, weaver: HomeWeaver) -> Reply { @sam.get("/weavers/{weaver.id}") }
-
-// Returns the finishing date, or the error if there's none.
-fn Mill.quote_for(self, metres: Int) -> Text {
-  reply = @sam.post("/quotes", plain_order(metres))
-  reply.text_at(if reply.status() == 409 { "error" } else { "finishing_date" })
 }
 
 test "a job of under 5 m is recent work, but doesn't set a pace" {
@@ -527,7 +435,7 @@ test "a weaver whose cloth missed the van is passed over" {
     expect order.text_at("jobs.0.delivery") == "2027-03-09"
     expect order.json_at("jobs.0.days") == `["2027-03-10","2027-03-11"]`
     expect order.text_at("jobs.0.collection") == "2027-03-12"
-    expect mill.sam.get("/orders/{first.text_at("id")}").body == first.body
+    expect mill.is_as_it_was(first)
   })
 }
 
@@ -570,11 +478,11 @@ test "a weaver's details say whether they're overdue, wherever they're shown" {
 fn Mill.take_back(self, order: Reply) -> Reply { @boss.delete(return_path(order)) }
 
 fn Mill.expect_cannot_reopen(self, order: Reply) {
-  rows = scenarios.stored_rows("jobs") + scenarios.stored_rows("offers")
+  rows = stored_work()
   refusal = @take_back(order)
   expect refusal.status() == 409 and refusal.text_at("error") == "cannot_reopen"
   expect not rows.is_empty()
-  expect scenarios.stored_rows("jobs") + scenarios.stored_rows("offers") == rows
+  expect stored_work() == rows
 }
 
 test "the manager takes back a return, and the job is open as it was booked" {
@@ -594,10 +502,9 @@ test "the manager takes back a return, and the job is open as it was booked" {
     start([])
     expect mill.details_of(mill.ann).json_at("pace") == "10.00"
     expect mill.sam.get("{ann}/days").json_at("booked") == json.encode(march(5).through(march(8)))
-    expect mill.sam.get("/rounds/{mill.round}/sheets/2027-03-09").text_at("collect.0.order")
-      == order.text_at("id")
+    expect mill.sheet(9).text_at("collect.0.order") == order.text_at("id")
     expect mill.sam.get("{ann}/jobs").body == work.body
-    expect mill.sam.get("/orders/{order.text_at("id")}").body == order.body
+    expect mill.is_as_it_was(order)
 
     expect mill.take_back(order).status() == 404
     expect mill.boss.delete(return_path(order).replace(mill.ann.id, mill.bo.id)).status() == 404
@@ -640,8 +547,7 @@ test "taking back a return needs the loom and the round, but not the days that h
     expect mill.boss.put(ann, "\{{as_booked}}").status() == 200
     days = mill.sam.get("{ann}/days")
     expect mill.take_back(order).status() == 204
-    expect mill.sam.get("/rounds/{mill.round}/sheets/2027-03-09").text_at("overdue.0.order")
-      == order.text_at("id")
+    expect mill.sheet(9).text_at("overdue.0.order") == order.text_at("id")
     expect mill.details_of(mill.ann).json_at("overdue") == "true"
     expect mill.sam.get("{ann}/days").body == days.body
     expect mill.ann.client.delete("{ann}/days/2027-03-20").status() == 204
@@ -655,7 +561,7 @@ test "a return can be taken back after its weaver has left" {
     expect mill.record_return(order, `{"days_worked":3}`).status() == 204
     expect mill.boss.delete("/accounts/{mill.ann.id}").status() == 204
     expect mill.take_back(order).status() == 204
-    expect mill.sam.get("/rounds/{mill.round}/sheets/2027-03-09").int_at("collect.size") == 1
+    expect mill.sheet(9).int_at("collect.size") == 1
   })
 }
 
@@ -690,24 +596,24 @@ test "a work list is in the order of the weaving, and not of the orders" {
 test "the van's sheet has the day's calls, and cloth that's overdue" {
   with_mill(mill => {
     mill.close_bo()
-    (order, sheets) = (mill.sam.post("/orders", plain_order(20)), "/rounds/{mill.round}/sheets")
-    tuesday = mill.sam.get("{sheets}/2027-03-02")
+    order = mill.sam.post("/orders", plain_order(20))
+    tuesday = mill.sheet(2)
     expect tuesday.text_at("deliver.0.name") == "ann" and tuesday.int_at("collect.size") == 0
-    expect mill.sam.get("{sheets}/2027-03-05").text_at("collect.0.order") == order.text_at("id")
-    expect mill.sam.get("{sheets}/2027-03-09").int_at("overdue.size") == 0
-    expect mill.sam.get("{sheets}/2027-03-03").text_at("error") == "not_a_van_day"
+    expect mill.sheet(5).text_at("collect.0.order") == order.text_at("id")
+    expect mill.sheet(9).int_at("overdue.size") == 0
+    expect mill.sheet(3).text_at("error") == "not_a_van_day"
 
     wait(day * 5)
-    expect mill.sam.get("{sheets}/2027-03-09").int_at("overdue.size") == 1
+    expect mill.sheet(9).int_at("overdue.size") == 1
     expect mill.record_return(order, `{"days_worked":2}`).status() == 204
-    expect mill.sam.get("{sheets}/2027-03-09").int_at("overdue.size") == 0
+    expect mill.sheet(9).int_at("overdue.size") == 0
   })
 }
 
 test "the jobs that an order starts with are shown with their weaver's id" {
   with_mill(mill => {
     order = mill.sam.post("/orders", plain_order(40, `,"wanted_by":"2027-03-05"`))
-    sheet = mill.sam.get("/rounds/{mill.round}/sheets/2027-03-02")
+    sheet = mill.sheet(2)
     for at, weaver in mill.weavers() {
       for field in ["job", "weaver"] {
         expect order.text_at("jobs.{at}.{field}") == weaver.id
@@ -721,42 +627,6 @@ test "the jobs that an order starts with are shown with their weaver's id" {
 }
 
 // ## Rebooking
-
-const away = `"away_until":"2027-03-21"`
-
-// Ann and Bo offer every day to the end of April.
-fn with_long_mill(scene: fn(Mill)) {
-  with_mill(mill => {
-    for weaver in mill.weavers() { expect offer(weaver, 32, 61).status() == 200 }
-    scene(mill)
-  })
-}
-
-fn rebook_path(order: Reply, job: Str) -> Text { "/orders/{order.text_at("id")}/jobs/{job}/rebook" }
-
-// Rebooks the order's first job.
-fn Mill.rebook(self, order: Reply, fields: Str) -> Reply {
-  @boss.post(rebook_path(order, order.text_at("jobs.0.job")), "\{{fields}}")
-}
-
-// Gives each job's weaver, pieces, first and last days and collection, and then the order's date.
-// Days are counted as `march` does.
-fn Mill.outline(self, reply: Reply) -> Text {
-  order = json.decode<Order>(reply.body)
-  pieces = order.lengths.flat_map(length => length.pieces)
-  jobs = order.jobs.map(job => {
-    name = @sam.get("/weavers/{job.weaver}").text_at("name")
-    metres = pieces
-      .filter(piece => piece.job == job.job)
-      .map(piece => piece.metres.text().without_trailing_zeros())
-    days = "{day_of(job.days[0])}-{day_of(job.days[job.days.size - 1])}"
-    "{name} {metres.join("+")} m on {days} for {day_of(job.collection)}"
-  })
-
-  "{jobs.join(", ")}, by {day_of(order.finishing_date)}"
-}
-
-fn day_of(date: time.Date) -> Int { time.days_between(march(0), date) }
 
 test "a job that hasn't started is removed, and goes to someone else" {
   with_long_mill(mill => {
@@ -800,7 +670,7 @@ test "an open job shrinks to what's woven, and goes on the next van" {
     expect listed.text_at("orders.0.first_quoted") == "2027-03-16"
     expect listed.text_at("orders.0.finishing_date") == "2027-03-19"
 
-    sheet = mill.sam.get("/rounds/{mill.round}/sheets/2027-03-09")
+    sheet = mill.sheet(9)
     expect sheet.text_at("deliver.0.name") == "bo" and sheet.json_at("deliver.0.metres") == "75.00"
     expect sheet.text_at("deliver.0.job") == rebooked.text_at("jobs.1.job")
     expect sheet.text_at("collect.0.name") == "ann" and sheet.json_at("collect.0.metres") == "25.00"
@@ -861,11 +731,6 @@ test "a short return is made up by a second job, which has its own pieces and re
   })
 }
 
-fn Mill.move_to_new_round(self, weaver: HomeWeaver, weekdays: [Text]) {
-  round = @boss.post("/rounds", round_body("Ness", weekdays)).text_at("id")
-  expect @boss.put("/weavers/{weaver.id}", "\{{details(round, "double")}}").status() == 200
-}
-
 test "the new date waits for a van to the cloth that's overdue" {
   with_long_mill(mill => {
     mill.move_to_new_round(mill.ann, ["tuesday"])
@@ -878,10 +743,6 @@ test "the new date waits for a van to the cloth that's overdue" {
       == "ann 10 m on 3-4 for 9, bo 10 m on 12-12 for 13, by 16"
     expect mill.details_of(mill.ann).json_at("overdue") == "true"
   })
-}
-
-fn stored_work() -> List<scenarios.StoredRow> {
-  ["orders", "jobs", "offers"].flat_map(name => scenarios.stored_rows(name))
 }
 
 test "an overdue weaver isn't given their own job again, and a refusal changes nothing" {
@@ -897,8 +758,7 @@ test "an overdue weaver isn't given their own job again, and a refusal changes n
     rows = stored_work()
     refusal = mill.rebook(order, away)
     expect refusal.status() == 409 and refusal.text_at("error") == code
-    expect stored_work() == rows
-      and mill.sam.get("/orders/{order.text_at("id")}").body == order.body
+    expect stored_work() == rows and mill.is_as_it_was(order)
   })
 }
 
@@ -920,8 +780,7 @@ test "a closed account's job waits for fresh yarn, whenever it was wanted, and c
     rebooked = mill.rebook(order, `"yarn_ready":"2027-03-10"`)
     expect mill.outline(rebooked) == "bo 60 m on 13-18 for 19, by 19"
     expect rebooked.text_at("jobs.0.delivery") == "2027-03-12"
-    expect mill.sam.get("/rounds/{mill.round}/sheets/2027-03-09").body
-      == `{"deliver":[],"collect":[],"overdue":[]}`
+    expect mill.sheet(9).body == `{"deliver":[],"collect":[],"overdue":[]}`
     expect mill.sam.delete("/orders/{order.text_at("id")}").status() == 204
   })
 }
@@ -949,7 +808,7 @@ test "being away leaves the days of a weaver's other jobs" {
     (order, other) =
       (mill.sam.post("/orders", plain_order(20)), mill.sam.post("/orders", plain_order(20)))
     expect mill.outline(mill.rebook(order, away)) == "ann 20 m on 22-23 for 26, by 26"
-    expect mill.sam.get("/orders/{other.text_at("id")}").body == other.body
+    expect mill.is_as_it_was(other)
     expect mill.sam.get("/weavers/{mill.ann.id}/days").json_at("offered")
       == json.encode([march(5), march(6)] + march(22).through(march(61)))
   })
@@ -995,17 +854,6 @@ test "a rebooking's refusals come in order" {
 }
 
 // ## Being away
-
-// The date in a weaver's details, or "" if they show none. The list has to agree.
-fn Mill.away_until(self, weaver: HomeWeaver) -> Text {
-  shown = weaver.client.get("/weavers/{weaver.id}")
-  expect @sam.get("/weavers").contains(shown.body)
-  if shown.contains("away_until") { shown.text_at("away_until") } else { "" }
-}
-
-fn Mill.set_away(self, weaver: HomeWeaver, last: Int) -> Reply {
-  @boss.put("/weavers/{weaver.id}/away", json.object().put("away_until", march(last)).finish())
-}
 
 test "an absence covers the days that another job gives up" {
   with_ann_alone(mill => {
@@ -1097,20 +945,6 @@ test "only the manager records an absence, which needs a date and a weaver" {
 }
 
 // ## Changing a round
-
-fn round_body(name: Str, weekdays: [Text]) -> Text {
-  json.object().put("name", name).put("weekdays", weekdays).finish()
-}
-
-fn Mill.change_round(self, weekdays: [Text], name: Str = "West") -> Reply {
-  @boss.put("/rounds/{@round}", round_body(name, weekdays))
-}
-
-fn Mill.sheet(self, date: Int) -> Reply { @sam.get("/rounds/{@round}/sheets/{march(date)}") }
-
-fn Mill.is_as_it_was(self, order: Reply) -> Bool {
-  @sam.get("/orders/{order.text_at("id")}").body == order.body
-}
 
 test "a changed round keeps its id and weavers, and its new days count at once" {
   with_ann_alone(mill => {
@@ -1243,13 +1077,6 @@ test "a rebooking goes by a busy round's new days, and can leave a last call unn
   })
 }
 
-fn Mill.expect_vans_are_needed(self, weekdays: [Text]) {
-  rows = scenarios.stored_rows("rounds") + stored_work()
-  refusal = @change_round(weekdays, "Refused")
-  expect refusal.status() == 409 and refusal.text_at("error") == "has_jobs"
-  expect scenarios.stored_rows("rounds") + stored_work() == rows
-}
-
 test "a dropped date keeps its usual sheet for as long as a job that's on it is open" {
   (is_closed, today) = (each(false, true), each(1..=6))
   with_ann_alone(mill => {
@@ -1360,8 +1187,6 @@ test "taking back a return moves the order's date to a van that its round still 
 }
 
 // ## A few weeks at the mill
-
-fn Mill.weavers(self) -> List<HomeWeaver> { [@ann, @bo] }
 
 // A session lasts 30 days.
 fn Mill.log_in_again(edit self) {
@@ -1609,22 +1434,14 @@ test "the replies agree with a plain ledger, as orders, returns, rebookings and 
 
 // ## Privacy
 
-// Ann has a double loom and Bo a single one, on the same round. So they never share an order, and
-// what each is booked for doesn't depend on the other.
-fn open_mill_of_two_widths() -> Mill {
-  boss = log_in("boss")
-  (round, sam) = (add_round(boss), add_sales_staff(boss, "sam"))
-  (ann, bo) = (add_weaver(boss, "ann", round), add_weaver(boss, "bo", round, "single"))
-  for weaver in [ann, bo] { expect offer(weaver, 1, 10).status() == 200 }
-  Mill { boss, sam, round, ann, bo }
-}
-
+// In these tests Ann has a double loom and Bo a single one, on the same round. So they never share
+// an order, and what each is booked for doesn't depend on the other.
 fn single_order(metres: Int) -> Text { plain_order(metres).replace("double", "single") }
 
 test "a weaver can't tell which days another has offered" {
   set_time_limit(5m)
   two_worlds.run(with_server, worlds => {
-    mill = open_mill_of_two_widths()
+    mill = open_mill(last_day: 10, bo_width: "single")
     _ = worlds.secretly(
       owner: mill.ann.client,
       outsiders: [mill.bo.client],
@@ -1640,7 +1457,7 @@ test "a weaver can't tell which days another has offered" {
 test "a weaver can't tell how much another has woven, or how fast" {
   set_time_limit(5m)
   two_worlds.run(with_server, worlds => {
-    mill = open_mill_of_two_widths()
+    mill = open_mill(last_day: 10, bo_width: "single")
     expect mill.sam.post("/orders", single_order(20)).status() == 201
     _ = worlds.secretly(owner: mill.ann.client, outsiders: [mill.bo.client], () => {
       order = mill.sam.post("/orders", plain_order(30))
@@ -1655,7 +1472,7 @@ test "a weaver can't tell how much another has woven, or how fast" {
 test "a weaver can't tell who the customer is" {
   set_time_limit(5m)
   two_worlds.run(with_server, worlds => {
-    mill = open_mill_of_two_widths()
+    mill = open_mill(last_day: 10, bo_width: "single")
     order = worlds.secretly_either(
       owner: mill.sam,
       outsiders: [mill.ann.client],
@@ -1679,14 +1496,12 @@ test "whatever fails, an acknowledged order is kept and a retry doesn't book it 
   with_mill(mill => {
     replies = simulate(() => tasks.map_index(2, key => mill.keyed_order(key)))
     for reply in replies {
-      if reply.end is :status(201) {
-        expect mill.sam.get("/orders/{reply.text_at("id")}").body == reply.body
-      }
+      if reply.end is :status(201) { expect mill.is_as_it_was(reply) }
     }
 
     for key in 0..2 { expect mill.keyed_order(key).status() == 201 }
     expect mill.sam.get("/orders").int_at("orders.size") == 2
-    for weaver in [mill.ann, mill.bo] {
+    for weaver in mill.weavers() {
       expect mill.sam.get("/weavers/{weaver.id}/days").int_at("booked.size") == 5
     }
   })
