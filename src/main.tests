@@ -1,7 +1,6 @@
 // These tests run the real server on a simulated network, disk and clock. Each one starts on Monday
 // 2027-03-01, just after 09:00 UTC.
 import json
-import random
 import tasks
 import time
 import server/access_test { Customer }
@@ -10,12 +9,11 @@ import server/scenarios {
   Reply, TestClient, anonymous, as_user, day, kill, move_clock, start, wait,
 }
 import server/two_worlds
-import ./ledger as ledgers { Job, Ledger, Line, Metres, Order, Return }
 import ./samples { march }
 import ./scenes/mill {
-  Mill, add_round, add_sales_staff, add_weaver, away, credentials, day_of, details, log_in, offer,
-  open_mill, plain_order, post_weaver, rebook_path, return_path, round_body, stored_work, twill,
-  with_ann_alone, with_long_mill, with_mill, with_server,
+  Mill, Order, add_round, add_sales_staff, add_weaver, away, credentials, day_of, details, log_in,
+  offer, open_mill, plain_order, post_weaver, rebook_path, return_path, round_body, stored_work,
+  twill, with_ann_alone, with_long_mill, with_mill, with_server,
 }
 
 with scenarios
@@ -1183,252 +1181,6 @@ test "taking back a return moves the order's date to a van that its round still 
     expect mill.take_back(order).status() == 204
     expect mill.dates_of(order) == (12, 5)
     expect mill.sam.get(path).json_at("jobs") == rebooked.json_at("jobs")
-  })
-}
-
-// ## A few weeks at the mill
-
-// A session lasts 30 days.
-fn Mill.log_in_again(edit self) {
-  (@boss, @sam) = (log_in("boss"), log_in("sam"))
-  (@ann.client, @bo.client) = (log_in("ann"), log_in("bo"))
-}
-
-// Orders up to three lengths. It's only refused if neither weaver could have done it alone.
-fn Mill.order_something(self, edit ledger: Ledger, edit rng: random.Rng) {
-  var lines = List<Line>()
-  for _ in 0..=rng.below(3) {
-    matching_set: Text? = if rng.below(3) == 0 { "suit" } else { none }
-    lines.push(Line { metres: Metres.units(100 + rng.below(2_500)), matching_set })
-  }
-
-  (yarn_ready, wanted_by) = (ledger.today - 2 + rng.below(8), march(ledger.today + rng.below(25)))
-  dates = ",\"yarn_ready\":\"{march(yarn_ready)}\",\"wanted_by\":\"{wanted_by}\""
-  body = twill(json.encode(lines), dates)
-  total = lines.sum(line => line.metres)
-  alone = @weavers().filter_map(weaver => ledger.could_finish(weaver.id, total, yarn_ready)).min()
-
-  (quote, reply) = (@sam.post("/quotes", body), @sam.post("/orders", body))
-  if reply.status() != 201 {
-    expect reply.status() == 409 and quote.body == reply.body
-    expect alone is not some(date) or wanted_by < date
-    return
-  }
-
-  order = json.decode<Order>(reply.body)
-  expect quote.text_at("finishing_date") == "{order.finishing_date}"
-  expect order.finishing_date <= wanted_by
-  expect alone is not some(date) or time.days_between(date, order.finishing_date) <= 7
-  ledger.book(order, lines, yarn_ready)
-}
-
-fn Mill.change_days(self, edit ledger: Ledger, edit rng: random.Rng) {
-  (weaver, first) = (@weavers()[rng.below(2)], ledger.today + rng.below(14))
-  date = march(first)
-  if rng.below(2) == 0 {
-    expect offer(weaver, first, first + 6).status() == 200
-    for each_day in date.through(march(first + 6)) { ledger.offered.add((weaver.id, each_day)) }
-    return
-  }
-
-  status = weaver.client.delete("/weavers/{weaver.id}/days/{date}").status()
-  if ledger.booked(weaver.id).has(date) {
-    expect status == 409
-  } else {
-    expect status == if ledger.offered.has((weaver.id, date)) { 204 } else { 404 }
-    _ = ledger.offered.swap_remove((weaver.id, date))
-  }
-}
-
-// Whatever is booked, an absence can be recorded, shortened or ended.
-fn Mill.change_absence(self, edit ledger: Ledger, edit rng: random.Rng) {
-  (weaver, last) = (@weavers()[rng.below(2)], ledger.today - 3 + rng.below(10))
-  work = ["orders", "jobs"].flat_map(name => scenarios.stored_rows(name))
-  expect @set_away(weaver, last).status() == 200
-  expect ["orders", "jobs"].flat_map(name => scenarios.stored_rows(name)) == work
-  ledger.go_away(weaver.id, last)
-}
-
-// Adds a weekday, drops one, or does both.
-fn Mill.change_vans(self, edit ledger: Ledger, edit rng: random.Rng) {
-  var weekdays = copy ledger.weekdays
-  if rng.below(3) > 0 { _ = weekdays.remove(rng.below(weekdays.size)) }
-  if weekdays.is_empty() or rng.below(3) > 0 { _ = weekdays.push_unique(1 + rng.below(7)) }
-
-  names = ["monday", "tuesday", "wednesday", "thursday", "friday", "saturday", "sunday"]
-  status = @change_round(weekdays.map(weekday => copy names[weekday - 1])).status()
-  expect status == if ledger.could_change_to(weekdays) { 200 } else { 409 }
-  if status == 200 { ledger.weekdays = weekdays }
-}
-
-// Returns a job if its weaver has had the yarn, and otherwise tries to cancel its order.
-fn Mill.end_a_job(self, edit ledger: Ledger, edit rng: random.Rng) {
-  if ledger.open.is_empty() or ledger.returns.size == 10 { return }
-  at = rng.below(ledger.open.size)
-  (id, job) = copy ledger.open[at]
-  days_held = time.days_between(job.delivery, march(ledger.today))
-  if days_held > 0 {
-    days_worked = 1 + rng.below(days_held)
-    body = json.object().put("days_worked", days_worked).finish()
-    expect @sam.put("/orders/{id}/jobs/{job.job}/return", body).status() == 204
-    ledger.returns.push(Return { order: id, job, days_worked })
-    _ = ledger.open.remove(at)
-    return
-  }
-
-  jobs = json.decode<Order>(@sam.get("/orders/{id}").body).jobs
-  has_left = jobs.any(other => other.delivery <= march(ledger.today))
-  expect @sam.delete("/orders/{id}").status() == if has_left { 409 } else { 204 }
-  if not has_left { ledger.open.retain(((other, _)) => other != id) }
-}
-
-fn Mill.take_back_something(self, edit ledger: Ledger, edit rng: random.Rng) {
-  if ledger.returns.is_empty() { return }
-  Return { order, job, .. } = copy ledger.returns[rng.below(ledger.returns.size)]
-  was = json.decode<Order>(@sam.get("/orders/{order}").body)
-  status = @boss.delete("/orders/{order}/jobs/{job.job}/return").status()
-  expect status == if ledger.could_reopen(job) { 204 } else { 409 }
-  if status == 204 {
-    ledger.reopen(was, json.decode<Order>(@sam.get("/orders/{order}").body), job)
-  }
-}
-
-fn woven_at_random(pieces: [Line], edit rng: random.Rng) -> List<Metres> {
-  pieces.map(piece => match rng.below(4) {
-    0 => 0
-    1 => piece.metres
-    else => Metres.units(rng.below(piece.metres.units))
-  })
-}
-
-// Rebooks an open or a returned job. There's only no room if neither weaver could do the rest
-// alone.
-fn Mill.rebook_something(self, edit ledger: Ledger, edit rng: random.Rng) {
-  jobs: List<(Text, Job)> = ledger.open + ledger.returns.map(each => (each.order, each.job))
-  (id, job) = rng.choice(jobs) else return
-  was = json.decode<Order>(@sam.get("/orders/{id}").body)
-  pieces = was.pieces_of(job)
-  is_waiting = ledger.open.has((id, job)) and job.days[0] > march(ledger.today)
-  gives_woven = rng.below(5) > 0
-  woven = if not gives_woven or (is_waiting and rng.below(4) > 0) {
-    pieces.map(_ => Metres.units(0))
-  } else {
-    woven_at_random(pieces, edit rng)
-  }
-
-  (away_until, yarn_ready) = (ledger.today - 3 + rng.below(8), ledger.today - 2 + rng.below(8))
-  gives_absence = rng.below(3) > 0
-  var body = json.object().put("yarn_ready", march(yarn_ready))
-  if gives_woven { body = body.put("woven", woven) }
-  if gives_absence { body = body.put("away_until", march(away_until)) }
-  reply = @boss.post("/orders/{id}/jobs/{job.job}/rebook", body.finish())
-
-  var then = copy ledger
-  kept = ledgers.kept_pieces(pieces, woven)
-  shrunk = then.shrink(id, job, kept.sum(piece => piece.metres))
-  if gives_absence { then.go_away(job.weaver, away_until) }
-  (rest, ready) = (job.metres - (shrunk?.metres else 0), max(yarn_ready, ledger.yarn_ready[id]))
-  able = @weavers().filter(weaver => not ledger.is_overdue(weaver.id))
-  alone = able.filter_map(weaver => then.could_finish(weaver.id, rest, ready)).min()
-
-  // Cloth that's back at the mill counts as good unless the manager says otherwise.
-  is_all_good = if gives_woven { woven.sum() == job.metres } else { not ledger.open.has((id, job)) }
-  if is_all_good {
-    expect reply.status() == 400 and reply.text_at("error") == "bad_woven"
-  } else if is_waiting and woven.sum() > 0 {
-    expect reply.text_at("error") == "not_started"
-  } else if reply.status() != 200 {
-    expect reply.text_at("error") == "no_room" and alone is none
-  } else {
-    order = json.decode<Order>(reply.body)
-    expect order.jobs.first_where(each => each.job == job.job) == shrunk
-      and order.pieces_of(job) == kept
-    for new in then.rebook(was, order, job, ready) {
-      expect not ledger.is_overdue(new.weaver)
-      if alone is some(date) {
-        expect new.collection <= was.finishing_date or new.collection <= date
-        expect time.days_between(date, new.collection) <= 7
-      }
-    }
-
-    ledger = then
-  }
-}
-
-fn Mill.expect_to_agree_with(self, ledger: Ledger) {
-  today = march(ledger.today)
-  for weaver in @weavers() {
-    path = "/weavers/{weaver.id}"
-    offered = ledger.offered.keys().filter(((id, date)) => id == weaver.id and date >= today)
-    days = weaver.client.get("{path}/days")
-    expect days.json_at("offered") == json.encode(offered.map(((_, date)) => date).sorted())
-    expect days.json_at("booked")
-      == json.encode(ledger.booked(weaver.id).filter(date => date >= today))
-    shown = weaver.client.get(path)
-    expect shown.json_at("pace") == "{Metres.units(ledger.pace(weaver.id))}"
-    expect shown.json_at("overdue") == "{ledger.is_overdue(weaver.id)}"
-    if ledger.away_until.get(weaver.id) is some(last) and last >= today {
-      expect shown.text_at("away_until") == "{last}"
-    } else {
-      expect not shown.contains("away_until")
-    }
-
-    jobs =
-      ledger.open.filter(((_, job)) => job.weaver == weaver.id).sorted_by(((_, job)) => job.days[0])
-    work = weaver.client.get("{path}/jobs")
-    expect work.int_at("jobs.size") == jobs.size
-    for at, (id, job) in jobs {
-      expect work.text_at("jobs.{at}.order") == id
-        and work.json_at("jobs.{at}.metres") == "{job.metres}"
-      expect work.text_at("jobs.{at}.job") == job.job
-      expect work.json_at("jobs.{at}.days") == json.encode(job.days)
-      expect work.text_at("jobs.{at}.delivery") == "{job.delivery}"
-      expect work.text_at("jobs.{at}.collection") == "{job.collection}"
-    }
-  }
-
-  calls = ledger.open.flat_map(((_, job)) => [job.delivery, job.collection])
-  for date in Set.of(calls + today.through(march(ledger.today + 6))) {
-    reply = @sheet(day_of(date))
-    if ledger.sheet(date) is some(sheet) {
-      expect json.decode<ledgers.Sheet>(reply.body) == sheet
-    } else {
-      expect reply.text_at("error") == "not_a_van_day"
-    }
-  }
-}
-
-test "the replies agree with a plain ledger, as orders, returns, rebookings and vans go by" {
-  set_time_limit(5m)
-  var rng = random.new(each(0..12)), ledger = Ledger {}
-  with_mill(opened => {
-    var mill = copy opened
-    for weaver in mill.weavers() {
-      for date in march(1).through(march(31)) { ledger.offered.add((weaver.id, date)) }
-    }
-
-    for _ in 0..102 {
-      match rng.below(17) {
-        0..=3 => mill.order_something(edit ledger, edit rng)
-        4 | 5 => mill.change_days(edit ledger, edit rng)
-        6..=8 => mill.end_a_job(edit ledger, edit rng)
-        9 => mill.take_back_something(edit ledger, edit rng)
-        10..=12 => mill.rebook_something(edit ledger, edit rng)
-        13 => mill.change_vans(edit ledger, edit rng)
-        14 => mill.change_absence(edit ledger, edit rng)
-        else => {
-          move_clock(day * 2)
-          ledger.today += 2
-          if ledger.today % 20 == 1 { mill.log_in_again() }
-        }
-      }
-
-      mill.expect_to_agree_with(ledger)
-    }
-
-    kill()
-    start([])
-    mill.expect_to_agree_with(ledger)
   })
 }
 

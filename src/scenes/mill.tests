@@ -1,10 +1,9 @@
 // What the scenes share. A scene runs the real server on a simulated network, disk and clock, and
 // starts on Monday 2027-03-01, just after 09:00 UTC. A day that's an Int is counted as `march`
 // does.
-import json
+import json { Json }
 import time { Date }
 import server/scenarios { Reply, TestClient, anonymous, as_user }
-import ../ledger { Order }
 import ../main
 import ../samples { march }
 
@@ -144,6 +143,28 @@ pub fn Mill.move_to_new_round(self, weaver: HomeWeaver, weekdays: [Text]) {
 }
 
 // ## What the server shows
+
+pub type Metres = Decimal(2)
+
+pub data Piece { job: Text, weaver: Text, metres: Metres }
+pub data Length { metres: Metres, matching_set: Text?, pieces: List<Piece> }
+
+pub data Job {
+  job: Text,
+  weaver: Text,
+  metres: Metres,
+  delivery: Date,
+  days: List<Date>,
+  collection: Date,
+}
+
+pub data Order is Json {
+  id: Text,
+  finishing_date: Date,
+  first_quoted: Date,
+  lengths: List<Length>,
+  jobs: List<Job>,
+}
 
 pub fn day_of(date: Date) -> Int { time.days_between(march(0), date) }
 
