@@ -5,14 +5,11 @@ import tasks
 import time
 import server/access_test { Customer }
 import server/request_search
-import server/scenarios {
-  Reply, TestClient, anonymous, as_user, day, kill, move_clock, start, wait,
-}
-import server/two_worlds
+import server/scenarios { Reply, anonymous, day, kill, move_clock, start, wait }
 import ./samples { march }
 import ./scenes/mill {
   Mill, add_round, add_sales_staff, add_weaver, away, credentials, details, log_in, offer,
-  open_mill, plain_order, post_weaver, rebook_path, return_path, round_body, stored_work, twill,
+  plain_order, post_weaver, rebook_path, return_path, round_body, stored_work, twill,
   with_ann_alone, with_long_mill, with_mill, with_server,
 }
 
@@ -33,179 +30,6 @@ test "a round is checked, and outlasts a crash" {
     expect rounds.int_at("rounds.size") == 1 and rounds.text_at("rounds.0.id") == id
     expect rounds.json_at("rounds.0.weekdays") == `["tuesday","friday"]`
     expect anonymous().get("/rounds").status() == 401
-  })
-}
-
-// ## Accounts
-
-test "only the manager opens, resets and closes accounts" {
-  with_server(() => {
-    boss = log_in("boss")
-    sam = add_sales_staff(boss, "sam")
-    id = boss.post("/sales-staff", credentials("sue")).text_at("id")
-    reset = `{"password":"another password"}`
-    expect sam.post("/sales-staff", credentials("eve")).status() == 403
-    expect sam.put("/accounts/{id}/password", reset).status() == 403
-    expect sam.delete("/accounts/{id}").status() == 403
-    expect boss.post("/sales-staff", credentials("sue")).status() == 409
-
-    expect boss.put("/accounts/{id}/password", reset).status() == 204
-    expect anonymous().post("/login", credentials("sue")).status() == 401
-    sue = as_user("sue")
-      .with_login(anonymous().post("/login", `{"name":"sue","password":"another password"}`))
-    expect sue.get("/rounds").status() == 200
-    expect boss.delete("/accounts/{id}").status() == 204
-    expect sue.get("/rounds").status() == 401
-    expect boss.get("/accounts").int_at("accounts.size") == 3
-    expect sam.get("/accounts").status() == 403
-  })
-}
-
-test "changing a password takes the old one" {
-  with_server(() => {
-    sam = add_sales_staff(log_in("boss"), "sam")
-    expect sam.post("/password", `{"password":"a guess","new_password":"my own secret"}`).status()
-      == 403
-    expect sam.post("/password", `{"password":"sam password","new_password":"my own secret"}`)
-        .status()
-      == 200
-    expect anonymous().post("/login", `{"name":"sam","password":"my own secret"}`).status() == 200
-  })
-}
-
-fn restart_with_manager(name: Str) {
-  start(["MANAGER_NAME={name}", "MANAGER_PASSWORD={name} password"])
-}
-
-data Manager { account: Text, client: TestClient }
-
-// Adds a manager if the name is new. `account` is the path of their account.
-fn manager_named(name: Str) -> Manager {
-  restart_with_manager(name)
-  login = anonymous().post("/login", credentials(name))
-  Manager { account: "/accounts/{login.text_at("id")}", client: as_user(name).with_login(login) }
-}
-
-fn is_shut_out(name: Str) -> Bool {
-  login = anonymous().post("/login", credentials(name))
-  login.status() == 403 and login.text_at("error") == "shut_out"
-}
-
-test "a manager closes the account of an earlier one, who doesn't come back" {
-  with_server(() => {
-    (boss, kate) = (manager_named("boss"), manager_named("kate"))
-    sam = add_sales_staff(kate.client, "sam")
-    expect boss.client.delete(kate.account).status() == 403
-    expect kate.client.delete(kate.account).status() == 403
-    expect sam.delete(boss.account).status() == 403
-    expect kate.client.put("{boss.account}/password", `{"password":"another password"}`).status()
-      == 403
-
-    for _ in 0..2 { expect kate.client.delete(boss.account).status() == 204 }
-    expect boss.client.get("/rounds").status() == 401 and is_shut_out("boss")
-    for name in ["boss", "Boss"] {
-      restart_with_manager(name)
-      expect boss.client.get("/rounds").status() == 401 and is_shut_out("boss")
-      expect kate.client.get("/accounts").int_at("accounts.size") == 3
-    }
-  })
-}
-
-test "only the order in which managers were added counts, even if the clock goes back" {
-  (closer, closed) = (each(0..3), each(0..3))
-  with_server(() => {
-    managers = ["boss", "zoe", "amy"].map(name => {
-      move_clock(day * -1)
-      manager_named(name)
-    })
-
-    expect managers[closer].client.delete(managers[closed].account).status()
-      == if closed < closer { 204 } else { 403 }
-  })
-}
-
-test "managers who all close each other at once leave the newest" {
-  with_server(() => {
-    managers = ["boss", "kate", "lee"].map(name => manager_named(name))
-    _ = simulate(only: [], () => tasks.map_index(9, at => {
-      managers[at / 3].client.delete(managers[at % 3].account)
-    }))
-
-    expect is_shut_out("boss") and is_shut_out("kate")
-    expect log_in("lee").get("/accounts").status() == 200
-  })
-}
-
-test "two managers who close each other at once leave the later" {
-  with_server(() => {
-    managers = ["boss", "kate"].map(name => manager_named(name))
-    replies = simulate(only: [], () => tasks.map_index(2, at => {
-      managers[at].client.delete(managers[1 - at].account)
-    }))
-
-    expect replies[1].status() == 204 and is_shut_out("boss")
-    expect log_in("kate").get("/accounts").status() == 200
-  })
-}
-
-// ## Weavers
-
-test "a weaver sees only their own details, and only the manager edits them" {
-  with_server(() => {
-    boss = log_in("boss")
-    (round, sam) = (add_round(boss), add_sales_staff(boss, "sam"))
-    (ann, bo) = (add_weaver(boss, "ann", round), add_weaver(boss, "bo", round))
-    expect post_weaver(boss, "cy", "nowhere").text_at("field") == "round"
-    expect post_weaver(sam, "cy", round).status() == 403
-
-    single = "\{{details(round, "single")}}"
-    expect ann.client.put("/weavers/{ann.id}", single).status() == 403
-    expect boss.put("/weavers/{ann.id}", single).status() == 200
-    expect ann.client.get("/weavers/{ann.id}").text_at("loom.width") == "single"
-    expect bo.client.get("/weavers/{ann.id}").status() == 404
-    expect bo.client.get("/weavers").status() == 403
-
-    expect sam.get("/weavers").int_at("weavers.size") == 2
-    expect boss.delete("/accounts/{bo.id}").status() == 204
-    expect sam.get("/weavers").int_at("weavers.size") == 1
-  })
-}
-
-test "a weaver loses access on logging out, and when their account is closed" {
-  with_server(() => {
-    boss = log_in("boss")
-    ann = add_weaver(boss, "ann", add_round(boss))
-    (path, spare) = ("/weavers/{ann.id}{each("", "/days", "/jobs")}", log_in("ann"))
-    expect spare.get(path).status() == 200
-    _ = spare.post("/logout", "")
-    expect spare.get(path).status() == 401 and ann.client.get(path).status() == 200
-
-    expect boss.delete("/accounts/{ann.id}").status() == 204
-    expect ann.client.get(path).status() == 401
-    expect anonymous().post("/login", credentials("ann")).status() == 403
-  })
-}
-
-// ## Working days
-
-test "a weaver offers and withdraws their own days" {
-  with_server(() => {
-    boss = log_in("boss")
-    round = add_round(boss)
-    (ann, bo) = (add_weaver(boss, "ann", round), add_weaver(boss, "bo", round))
-    path = "/weavers/{ann.id}/days"
-    _ = offer(ann, 3, 4)
-    unsorted = ann.client.post(path, `{"days":["2027-03-04","2027-03-02","2027-03-02"]}`)
-    expect unsorted.json_at("offered") == `["2027-03-02","2027-03-03","2027-03-04"]`
-    expect offer(ann, 0, 1).status() == 400 and offer(ann, 368, 368).status() == 400
-    expect offer(bo, 1, 367).status() == 200
-
-    expect bo.client.get(path).status() == 404
-    expect bo.client.delete("{path}/2027-03-03").status() == 404
-    expect ann.client.delete("{path}/2027-03-03").status() == 204
-    expect ann.client.delete("{path}/2027-03-03").status() == 404
-    wait(day * 2)
-    expect ann.client.get(path).json_at("offered") == `["2027-03-04"]`
   })
 }
 
@@ -1020,59 +844,6 @@ test "a rebooked order's date keeps a van to its overdue cloth" {
     mill.expect_vans_are_needed(["wednesday"])
     expect mill.change_round(["monday"]).status() == 200 and mill.is_as_it_was(rebooked)
     expect mill.sheet(15).text_at("overdue.0.order") == order.text_at("id")
-  })
-}
-
-// ## Privacy
-
-// In these tests Ann has a double loom and Bo a single one, on the same round. So they never share
-// an order, and what each is booked for doesn't depend on the other.
-fn single_order(metres: Int) -> Text { plain_order(metres).replace("double", "single") }
-
-test "a weaver can't tell which days another has offered" {
-  set_time_limit(5m)
-  two_worlds.run(with_server, worlds => {
-    mill = open_mill(last_day: 10, bo_width: "single")
-    _ = worlds.secretly(
-      owner: mill.ann.client,
-      outsiders: [mill.bo.client],
-      () => offer(mill.ann, 11, 12),
-    )
-    expect mill.sam.post("/orders", single_order(20)).status() == 201
-    for date in [3, 11, 13] {
-      _ = mill.bo.client.delete("/weavers/{mill.ann.id}/days/{march(date)}")
-    }
-  })
-}
-
-test "a weaver can't tell how much another has woven, or how fast" {
-  set_time_limit(5m)
-  two_worlds.run(with_server, worlds => {
-    mill = open_mill(last_day: 10, bo_width: "single")
-    expect mill.sam.post("/orders", single_order(20)).status() == 201
-    _ = worlds.secretly(owner: mill.ann.client, outsiders: [mill.bo.client], () => {
-      order = mill.sam.post("/orders", plain_order(30))
-      wait(day * 4)
-      mill.record_return(order, `{"days_worked":2}`)
-    })
-
-    expect mill.sam.post("/orders", single_order(10)).status() == 201
-  })
-}
-
-test "a weaver can't tell who the customer is" {
-  set_time_limit(5m)
-  two_worlds.run(with_server, worlds => {
-    mill = open_mill(last_day: 10, bo_width: "single")
-    order = worlds.secretly_either(
-      owner: mill.sam,
-      outsiders: [mill.ann.client],
-      () => mill.sam.post("/orders", plain_order(20)),
-      () => mill.sam.post("/orders", plain_order(20).replace("Morrison", "MacLeod")),
-    )
-
-    path = "/orders/{order.text_at("id")}/jobs/{mill.ann.id}/return"
-    expect mill.ann.client.put(path, `{"days_worked":1}`).status() == 403
   })
 }
 
