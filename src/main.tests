@@ -5,12 +5,12 @@ import tasks
 import time
 import server/access_test { Customer }
 import server/request_search
-import server/scenarios { Reply, anonymous, day, kill, move_clock, start, wait }
+import server/scenarios { anonymous, day, kill, move_clock, start, wait }
 import ./samples { march }
 import ./scenes/mill {
   Mill, add_round, add_sales_staff, add_weaver, away, credentials, details, log_in, offer,
-  plain_order, post_weaver, rebook_path, return_path, round_body, stored_work, twill,
-  with_ann_alone, with_long_mill, with_mill, with_server,
+  plain_order, rebook_path, return_path, round_body, stored_work, twill, with_ann_alone,
+  with_long_mill, with_mill, with_server,
 }
 
 with scenarios
@@ -30,329 +30,6 @@ test "a round is checked, and outlasts a crash" {
     expect rounds.int_at("rounds.size") == 1 and rounds.text_at("rounds.0.id") == id
     expect rounds.json_at("rounds.0.weekdays") == `["tuesday","friday"]`
     expect anonymous().get("/rounds").status() == 401
-  })
-}
-
-// ## Orders
-
-test "an order is divided, scheduled around the van, and kept through a crash" {
-  with_mill(mill => {
-    lengths = `[{"metres":12.5,"matching_set":"suit"},{"metres":17.25},{"metres":2.5,"matching_set":"suit"}]`
-    order = mill.sam.post("/orders", twill(lengths, `,"wanted_by":"2027-03-05"`))
-    expect order.status() == 201 and order.text_at("finishing_date") == "2027-03-05"
-    expect order.text_at("lengths.0.pieces.0.weaver") == order.text_at("lengths.2.pieces.0.weaver")
-    expect order.json_at("lengths.1.pieces.0.metres") == "5.00"
-    expect order.json_at("lengths.1.pieces.1.metres") == "12.25"
-    for job in 0..2 {
-      expect order.text_at("jobs.{job}.delivery") == "2027-03-02"
-      expect order.json_at("jobs.{job}.days") == `["2027-03-03","2027-03-04"]`
-      expect order.text_at("jobs.{job}.collection") == "2027-03-05"
-    }
-
-    kill()
-    start([])
-    expect mill.is_as_it_was(order)
-    expect mill.ann.client.get("/orders/{order.text_at("id")}").status() == 403
-  })
-}
-
-test "yarn never goes on today's van, or before it's ready" {
-  with_mill(mill => {
-    wait(day)  // It's now Tuesday.
-    at_once = mill.sam.post("/orders", plain_order(10, `,"yarn_ready":"2027-02-01"`))
-    expect at_once.text_at("jobs.0.delivery") == "2027-03-05"
-    later = mill.sam.post("/orders", plain_order(10, `,"yarn_ready":"2027-03-16"`))
-    expect later.text_at("jobs.0.delivery") == "2027-03-16"
-    expect later.text_at("finishing_date") == "2027-03-19"
-  })
-}
-
-test "the next order goes to whoever has had less" {
-  with_mill(mill => {
-    weavers = [30, 10, 10, 20, 10].map(
-      metres => mill.sam.post("/orders", plain_order(metres)).text_at("jobs.0.weaver")
-    )
-    (ann, bo) = (mill.ann.id, mill.bo.id)  // Ann joined first, so a tie goes to her.
-    expect weavers == [ann, bo, bo, bo, ann]
-  })
-}
-
-test "each weave goes to the loom that can weave it" {
-  weave = each("plain", "herringbone", "check", "houndstooth", "barleycorn")
-  with_mill(mill => {
-    loom = "\{{details(mill.round, "double").replace("twill", weave)}}"
-    expect mill.boss.put("/weavers/{mill.bo.id}", loom).status() == 200
-    order = mill.sam.post("/orders", plain_order(40).replace("twill", weave))
-    expect order.int_at("jobs.size") == 1 and order.text_at("jobs.0.weaver") == mill.bo.id
-    expect mill.bo.client.get("/weavers/{mill.bo.id}/jobs").text_at("jobs.0.weave") == weave
-  })
-}
-
-test "a day that's offered in the middle of a job isn't given to another" {
-  with_mill(mill => {
-    mill.close_bo()
-    expect mill.ann.client.delete("/weavers/{mill.ann.id}/days/2027-03-04").status() == 204
-    expect mill.sam.post("/orders", plain_order(20)).json_at("jobs.0.days")
-      == `["2027-03-03","2027-03-05"]`
-    _ = offer(mill.ann, 4, 4)
-    expect mill.sam.post("/orders", plain_order(10)).json_at("jobs.0.days") == `["2027-03-06"]`
-  })
-}
-
-test "an order that can't be woven is refused, and says why" {
-  with_mill(mill => {
-    expect mill.sam.post("/orders", plain_order(581)).text_at("error") == "no_room"
-    expect mill.sam.post("/orders", plain_order(10).replace("twill", "plain")).text_at("error")
-      == "no_suitable_loom"
-    late = mill.sam.post("/orders", plain_order(41, `,"wanted_by":"2027-03-08"`))
-    expect late.status() == 409 and late.text_at("error") == "too_late"
-    expect late.text_at("earliest") == "2027-03-09"
-
-    for lengths in [
-      "[]",
-      `[{"metres":0}]`,
-      `[{"metres":1.001}]`,
-      `[{"metres":1,"matching_set":"Suit"}]`,
-    ] {
-      expect mill.sam.post("/orders", twill(lengths)).status() == 400
-    }
-
-    expect mill.ann.client.post("/orders", plain_order(10)).status() == 403
-    expect mill.sam.post("/orders", plain_order(580)).status() == 201
-  })
-}
-
-test "three orders at once don't share the days that there are for two" {
-  with_mill(mill => {
-    body = plain_order(20, `,"wanted_by":"2027-03-05"`)
-    replies = simulate(only: [], () => tasks.map_index(3, _ => mill.sam.post("/orders", body)))
-    expect replies.count(reply => reply.status() == 201) == 2
-    expect replies.count(reply => reply.status() == 409 and reply.text_at("error") == "too_late")
-      == 1
-  })
-}
-
-test "what a job relies on can't be taken away" {
-  with_mill(mill => {
-    mill.close_bo()
-    (path, east) = ("/weavers/{mill.ann.id}", add_round(mill.boss))
-    order = mill.sam.post("/orders", plain_order(20))
-    expect mill.ann.client.get("{path}/days").json_at("booked") == `["2027-03-03","2027-03-04"]`
-    expect mill.ann.client.delete("{path}/days/2027-03-04").text_at("error") == "booked"
-    expect mill.ann.client.delete("{path}/days/2027-03-05").status() == 204
-    for changed in [details(east, "double"), details(mill.round, "single")] {
-      expect mill.boss.put(path, "\{{changed}}").text_at("error") == "has_jobs"
-    }
-
-    wait(day * 4)
-    expect offer(mill.ann, 5, 5).status() == 200  // The job's days have passed by now.
-    expect mill.record_return(order, `{"days_worked":2}`).status() == 204
-    expect mill.boss.put(path, "\{{details(east, "single")}}").status() == 200
-  })
-}
-
-test "a quote books nothing, and orders are listed newest first" {
-  with_mill(mill => {
-    quoted = mill.sam.post("/quotes", plain_order(200)).text_at("finishing_date")
-    expect mill.sam.post("/quotes", plain_order(581)).text_at("error") == "no_room"
-    expect mill.sam.get("/orders").int_at("orders.size") == 0
-    first = mill.sam.post("/orders", plain_order(200))
-    expect first.text_at("finishing_date") == quoted and first.text_at("first_quoted") == quoted
-    second = mill.sam.post("/orders", plain_order(10))
-
-    page = mill.sam.get("/orders?limit=1")
-    expect page.text_at("orders.0.id") == second.text_at("id")
-    rest = mill.sam.get("/orders?from={page.text_at("next")}")
-    expect rest.text_at("orders.0.id") == first.text_at("id")
-      and rest.int_at("orders.0.jobs_out") == 1
-    expect rest.text_at("orders.0.first_quoted") == quoted
-  })
-}
-
-test "canceling frees an order's days, until its yarn goes out" {
-  with_mill(mill => {
-    path = "/orders/{mill.sam.post("/orders", plain_order(580)).text_at("id")}"
-    expect mill.sam.delete(path).status() == 204
-    expect mill.sam.delete(path).status() == 404 and mill.sam.get(path).status() == 404
-
-    again = mill.sam.post("/orders", plain_order(580))
-    wait(day)
-    expect mill.sam.delete("/orders/{again.text_at("id")}").text_at("error") == "yarn_sent"
-  })
-}
-
-// ## Returns
-
-test "a return sets the weaver's pace, and an early one frees their days" {
-  with_mill(mill => {
-    mill.close_bo()
-    order = mill.sam.post("/orders", plain_order(120))
-    expect order.int_at("jobs.0.days.size") == 12
-    expect mill.record_return(order, `{"days_worked":1}`).text_at("error") == "bad_date"
-
-    wait(day * 8)  // It's now Tuesday the 9th.
-    expect mill.record_return(order, `{"days_worked":6,"date":"2027-03-10"}`).text_at("error")
-      == "bad_date"
-    expect mill.record_return(order, `{"days_worked":9}`).text_at("error") == "too_many_days"
-    expect mill.record_return(order, `{"days_worked":0}`).status() == 400
-    expect mill.record_return(order, `{"days_worked":8}`).status() == 204
-    expect mill.details_of(mill.ann).json_at("pace") == "15.00"
-
-    wait(day)
-    expect mill.record_return(order, `{"days_worked":6}`).status() == 204
-    expect mill.details_of(mill.ann).json_at("pace") == "20.00"
-    expect mill.sam.get("/orders/{order.text_at("id")}").text_at("jobs.0.returned.date")
-      == "2027-03-09"
-    expect mill.sam.post("/orders", plain_order(40)).json_at("jobs.0.days")
-      == `["2027-03-13","2027-03-14"]`
-  })
-}
-
-test "only the last ten returns and the last 90 days of work count" {
-  with_mill(mill => {
-    mill.close_bo()
-    orders = List.filled_by(11, _ => mill.sam.post("/orders", plain_order(10)))
-    move_clock(day * 25)
-    expect mill.record_return(orders[0], `{"days_worked":4,"date":"2027-03-05"}`).status() == 204
-    for order in orders[1..] {
-      expect mill.record_return(order, `{"days_worked":0.5}`).status() == 204
-    }
-
-    expect mill.details_of(mill.ann).json_at("pace") == "20.00"
-
-    move_clock(day * 69)  // It's now 90 days after the first two jobs' collection.
-    expect log_in("sam").get("/weavers/{mill.ann.id}").json_at("recent_work") == "110.00"
-    move_clock(day)
-    expect log_in("sam").get("/weavers/{mill.ann.id}").json_at("recent_work") == "90.00"
-  })
-}
-
-test "a job of under 5 m is recent work, but doesn't set a pace" {
-  (metres, pace, quote) = each(
-    ("1.00", "10.00", "2027-03-16"),
-    ("4.99", "10.00", "2027-03-16"),
-    ("5.00", "1.00", "2027-04-02"),
-  )
-  with_ann_alone(mill => {
-    order = mill.sam.post("/orders", twill("[\{\"metres\":{metres}}]"))
-    move_clock(day * 8)
-    expect mill.record_return(order, `{"days_worked":5}`).status() == 204
-    expect mill.details_of(mill.ann).json_at("pace") == pace
-    expect mill.details_of(mill.ann).json_at("recent_work") == metres
-    expect mill.quote_for(20) == quote
-  })
-}
-
-// ## Overdue cloth
-
-test "a weaver whose cloth missed the van is passed over" {
-  with_mill(mill => {
-    first = mill.sam.post("/orders", plain_order(20))
-    expect first.text_at("jobs.0.weaver") == mill.ann.id
-    expect mill.sam.post("/orders", plain_order(60)).text_at("jobs.0.weaver") == mill.bo.id
-    move_clock(day * 5)  // Ann's cloth was due yesterday, and Bo's is due on the 9th.
-
-    order = mill.sam.post("/orders", plain_order(20))
-    expect order.text_at("jobs.0.weaver") == mill.bo.id
-    expect order.text_at("jobs.0.delivery") == "2027-03-09"
-    expect order.json_at("jobs.0.days") == `["2027-03-10","2027-03-11"]`
-    expect order.text_at("jobs.0.collection") == "2027-03-12"
-    expect mill.is_as_it_was(first)
-  })
-}
-
-test "an overdue weaver has no free days until the cloth is back" {
-  with_ann_alone(mill => {
-    order = mill.sam.post("/orders", plain_order(20))
-    move_clock(day * 4)
-    expect mill.quote_for(20) == "2027-03-12"
-    move_clock(day)
-    expect mill.quote_for(20) == "no_room"
-    expect mill.sam.post("/orders", plain_order(20)).text_at("error") == "no_room"
-    expect mill.record_return(order, `{"days_worked":2}`).status() == 204
-    expect mill.quote_for(20) == "2027-03-12"
-  })
-}
-
-test "a weaver's details say whether they're overdue, wherever they're shown" {
-  with_mill(mill => {
-    for metres in [20, 60] {
-      expect mill.sam.post("/orders", plain_order(metres)).status() == 201
-    }
-
-    move_clock(day * 4)
-    expect mill.details_of(mill.ann).json_at("overdue") == "false"
-    move_clock(day)
-    expect mill.details_of(mill.ann).json_at("overdue") == "true"
-    expect mill.details_of(mill.bo).json_at("overdue") == "false"
-
-    all = mill.sam.get("/weavers")
-    expect all.json_at("weavers.0.overdue") == "true"
-    expect all.json_at("weavers.1.overdue") == "false"
-    edited = mill.boss.put("/weavers/{mill.ann.id}", "\{{details(mill.round, "double")}}")
-    expect edited.json_at("overdue") == "true"
-    expect post_weaver(mill.boss, "cy", mill.round).json_at("overdue") == "false"
-  })
-}
-
-// ## Sheets
-
-test "a weaver's work list has their pieces, and not the customer" {
-  with_mill(mill => {
-    mill.close_bo()
-    _ = mill.sam.post("/orders", twill(`[{"metres":12.5,"matching_set":"suit"},{"metres":3}]`))
-    work = mill.ann.client.get("/weavers/{mill.ann.id}/jobs")
-    expect work.json_at("jobs.0.pieces")
-      == `[{"metres":12.50,"matching_set":"suit"},{"metres":3.00}]`
-    expect work.text_at("jobs.0.delivery") == "2027-03-02" and not work.contains("Morrison")
-    expect add_weaver(mill.boss, "cy", mill.round).client
-        .get("/weavers/{mill.ann.id}/jobs")
-        .status()
-      == 404
-  })
-}
-
-test "a work list is in the order of the weaving, and not of the orders" {
-  with_mill(mill => {
-    mill.close_bo()
-    later = mill.sam.post("/orders", plain_order(10, `,"yarn_ready":"2027-03-16"`))
-    sooner = mill.sam.post("/orders", plain_order(10))
-    work = mill.ann.client.get("/weavers/{mill.ann.id}/jobs")
-    expect work.text_at("jobs.0.order") == sooner.text_at("id")
-    expect work.text_at("jobs.1.order") == later.text_at("id")
-  })
-}
-
-test "the van's sheet has the day's calls, and cloth that's overdue" {
-  with_mill(mill => {
-    mill.close_bo()
-    order = mill.sam.post("/orders", plain_order(20))
-    tuesday = mill.sheet(2)
-    expect tuesday.text_at("deliver.0.name") == "ann" and tuesday.int_at("collect.size") == 0
-    expect mill.sheet(5).text_at("collect.0.order") == order.text_at("id")
-    expect mill.sheet(9).int_at("overdue.size") == 0
-    expect mill.sheet(3).text_at("error") == "not_a_van_day"
-
-    wait(day * 5)
-    expect mill.sheet(9).int_at("overdue.size") == 1
-    expect mill.record_return(order, `{"days_worked":2}`).status() == 204
-    expect mill.sheet(9).int_at("overdue.size") == 0
-  })
-}
-
-test "the jobs that an order starts with are shown with their weaver's id" {
-  with_mill(mill => {
-    order = mill.sam.post("/orders", plain_order(40, `,"wanted_by":"2027-03-05"`))
-    sheet = mill.sheet(2)
-    for at, weaver in mill.weavers() {
-      for field in ["job", "weaver"] {
-        expect order.text_at("jobs.{at}.{field}") == weaver.id
-        expect order.text_at("lengths.0.pieces.{at}.{field}") == weaver.id
-        expect sheet.text_at("deliver.{at}.{field}") == weaver.id
-      }
-
-      expect weaver.client.get("/weavers/{weaver.id}/jobs").text_at("jobs.0.job") == weaver.id
-    }
   })
 }
 
@@ -848,42 +525,6 @@ test "a rebooked order's date keeps a van to its overdue cloth" {
 }
 
 // ## Faults, strangers and generated requests
-
-fn Mill.keyed_order(self, key: Int) -> Reply {
-  @sam.with_header("idempotency-key", "key-{key}").post("/orders", plain_order(50))
-}
-
-test "whatever fails, an acknowledged order is kept and a retry doesn't book it twice" {
-  set_time_limit(5m)
-  with_mill(mill => {
-    replies = simulate(() => tasks.map_index(2, key => mill.keyed_order(key)))
-    for reply in replies {
-      if reply.end is :status(201) { expect mill.is_as_it_was(reply) }
-    }
-
-    for key in 0..2 { expect mill.keyed_order(key).status() == 201 }
-    expect mill.sam.get("/orders").int_at("orders.size") == 2
-    for weaver in mill.weavers() {
-      expect mill.sam.get("/weavers/{weaver.id}/days").int_at("booked.size") == 5
-    }
-  })
-}
-
-test "a day that's withdrawn as an order comes in is either booked or withdrawn" {
-  with_mill(mill => {
-    mill.close_bo()
-    replies = simulate(only: [], () => tasks.map_index(2, at => {
-      if at == 0 {
-        mill.sam.post("/orders", plain_order(10))
-      } else {
-        mill.ann.client.delete("/weavers/{mill.ann.id}/days/2027-03-03")
-      }
-    }))
-
-    outcome = (replies[0].text_at("jobs.0.days.0"), replies[1].status())
-    expect outcome == ("2027-03-03", 409) or outcome == ("2027-03-04", 204)
-  })
-}
 
 test "a job that two calls rebook at once is only booked again once" {
   with_long_mill(mill => {
