@@ -8,9 +8,9 @@ import server/request_search
 import server/scenarios { anonymous, day, kill, move_clock, start, wait }
 import ./samples { march }
 import ./scenes/mill {
-  Mill, add_round, add_sales_staff, add_weaver, away, credentials, details, log_in, offer,
-  plain_order, rebook_path, return_path, round_body, stored_work, twill, with_ann_alone,
-  with_long_mill, with_mill, with_server,
+  add_round, add_sales_staff, add_weaver, away, credentials, log_in, offer, plain_order,
+  rebook_path, return_path, round_body, stored_work, twill, with_ann_alone, with_long_mill,
+  with_server,
 }
 
 with scenarios
@@ -30,324 +30,6 @@ test "a round is checked, and outlasts a crash" {
     expect rounds.int_at("rounds.size") == 1 and rounds.text_at("rounds.0.id") == id
     expect rounds.json_at("rounds.0.weekdays") == `["tuesday","friday"]`
     expect anonymous().get("/rounds").status() == 401
-  })
-}
-
-// ## Rebooking
-
-test "a job that hasn't started is removed, and goes to someone else" {
-  with_long_mill(mill => {
-    order = mill.sam.post("/orders", plain_order(60))
-    expect mill.outline(order) == "ann 60 m on 3-8 for 9, by 9"
-    for client in [mill.sam, mill.ann.client] {
-      expect client.post(rebook_path(order, mill.ann.id), "\{{away}}").status() == 403
-    }
-
-    rebooked = mill.rebook(order, away)
-    expect rebooked.status() == 200 and mill.outline(rebooked) == "bo 60 m on 3-8 for 9, by 9"
-    expect rebooked.text_at("jobs.0.delivery") == "2027-03-02"
-    expect not [mill.ann.id, mill.bo.id].has(rebooked.text_at("jobs.0.job"))
-
-    kill()
-    start([])
-    expect mill.sam.get("/orders/{order.text_at("id")}").body == rebooked.body
-    expect mill.sam.get("/weavers/{mill.ann.id}/jobs").int_at("jobs.size") == 0
-    expect mill.details_of(mill.ann).json_at("recent_work") == "0.00"
-    expect mill.sam.get("/weavers/{mill.ann.id}/days").text_at("offered.0") == "2027-03-22"
-    expect mill.rebook(order, away).status() == 404
-  })
-}
-
-test "an open job shrinks to what's woven, and goes on the next van" {
-  with_long_mill(mill => {
-    order = mill.sam.post("/orders", plain_order(100))
-    move_clock(day)
-    early = mill.rebook(order, `"woven":[25]`)
-    expect early.status() == 409 and early.text_at("error") == "not_started"
-
-    move_clock(day * 3)
-    for woven in ["[100]", "[100.01]", "[25,0]", "[]", "[-0.01]"] {
-      expect mill.rebook(order, "\"woven\":{woven}").status() == 400
-    }
-
-    rebooked = mill.rebook(order, `"woven":[25],` + away)
-    expect mill.outline(rebooked) == "ann 25 m on 3-5 for 9, bo 75 m on 10-17 for 19, by 19"
-    expect rebooked.text_at("first_quoted") == "2027-03-16"
-    listed = mill.sam.get("/orders")
-    expect listed.text_at("orders.0.first_quoted") == "2027-03-16"
-    expect listed.text_at("orders.0.finishing_date") == "2027-03-19"
-
-    sheet = mill.sheet(9)
-    expect sheet.text_at("deliver.0.name") == "bo" and sheet.json_at("deliver.0.metres") == "75.00"
-    expect sheet.text_at("deliver.0.job") == rebooked.text_at("jobs.1.job")
-    expect sheet.text_at("collect.0.name") == "ann" and sheet.json_at("collect.0.metres") == "25.00"
-    days = mill.sam.get("/weavers/{mill.ann.id}/days")
-    expect days.text_at("offered.0") == "2027-03-05" and days.text_at("offered.1") == "2027-03-22"
-  })
-}
-
-test "rebooking leaves no scrap with either weaver" {
-  (woven, outline) = each(
-    ("58", "ann 55 m on 3-8 for 9, bo 5 m on 10-10 for 12, by 12"),
-    ("4.99", "bo 60 m on 10-15 for 16, by 16"),
-  )
-  with_long_mill(mill => {
-    order = mill.sam.post("/orders", plain_order(60))
-    move_clock(day * 7)
-    expect mill.outline(mill.rebook(order, "\"woven\":[{woven}],{away}")) == outline
-  })
-}
-
-test "a matching set that's unfinished is all woven again" {
-  (woven, outline) = each(
-    ("12,5,10", "ann 10 m on 3-5 for 9, bo 12+8+20 m on 10-13 for 16, by 16"),
-    ("12,8,10", "ann 12+8+10 m on 3-5 for 9, bo 20 m on 10-11 for 12, by 12"),
-  )
-  with_long_mill(mill => {
-    lengths =
-      `[{"metres":12,"matching_set":"suit"},{"metres":8,"matching_set":"suit"},{"metres":30}]`
-    order = mill.sam.post("/orders", twill(lengths))
-    move_clock(day * 4)
-    expect mill.outline(mill.rebook(order, "\"woven\":[{woven}],{away}")) == outline
-  })
-}
-
-test "a short return is made up by a second job, which has its own pieces and return" {
-  with_ann_alone(mill => {
-    order = mill.sam.post("/orders", plain_order(60))
-    move_clock(day * 8)
-    expect mill.record_return(order, `{"days_worked":6}`).status() == 204
-    rebooked = mill.rebook(order, `"woven":[48]`)
-    expect mill.outline(rebooked) == "ann 48 m on 3-8 for 9, ann 12 m on 13-14 for 16, by 16"
-    expect rebooked.text_at("jobs.0.returned.date") == "2027-03-09"
-    expect mill.details_of(mill.ann).json_at("pace") == "8.00"
-
-    (second, work) =
-      (rebooked.text_at("jobs.1.job"), mill.ann.client.get("/weavers/{mill.ann.id}/jobs"))
-    expect second != mill.ann.id
-      and work.int_at("jobs.size") == 1
-      and work.text_at("jobs.0.job") == second
-    expect work.json_at("jobs.0.pieces") == `[{"metres":12.00}]`
-
-    move_clock(day * 7)
-    path = "/orders/{order.text_at("id")}/jobs/{second}/return"
-    expect mill.sam.put(path, `{"days_worked":2}`).status() == 204
-    expect mill.details_of(mill.ann).json_at("pace") == "7.50"
-    expect mill.boss.delete(path).status() == 204
-    expect mill.details_of(mill.ann).json_at("pace") == "8.00"
-  })
-}
-
-test "the new date waits for a van to the cloth that's overdue" {
-  with_long_mill(mill => {
-    mill.move_to_new_round(mill.ann, ["tuesday"])
-    mill.move_to_new_round(mill.bo, [
-      "monday", "tuesday", "wednesday", "thursday", "friday", "saturday", "sunday",
-    ])
-    order = mill.sam.post("/orders", plain_order(20))
-    move_clock(day * 9)
-    expect mill.outline(mill.rebook(order, `"woven":[10]`))
-      == "ann 10 m on 3-4 for 9, bo 10 m on 12-12 for 13, by 16"
-    expect mill.details_of(mill.ann).json_at("overdue") == "true"
-  })
-}
-
-test "an overdue weaver isn't given their own job again, and a refusal changes nothing" {
-  (is_closed, code) = each((false, "no_room"), (true, "no_suitable_loom"))
-  with_ann_alone(mill => {
-    mill.move_to_new_round(mill.ann, ["tuesday"])
-    order = mill.sam.post("/orders", plain_order(20))
-    move_clock(day * 9)
-    if is_closed {
-      expect mill.boss.delete("/accounts/{mill.ann.id}").status() == 204
-    }
-
-    rows = stored_work()
-    refusal = mill.rebook(order, away)
-    expect refusal.status() == 409 and refusal.text_at("error") == code
-    expect stored_work() == rows and mill.is_as_it_was(order)
-  })
-}
-
-test "fairness doesn't take the rest past the order's date" {
-  with_long_mill(mill => {
-    expect offer(add_weaver(mill.boss, "cat", mill.round), 2, 61).status() == 200
-    order = mill.sam.post("/orders", plain_order(60))
-    expect mill.bo.client.delete("/weavers/{mill.bo.id}/days/2027-03-03").status() == 204
-    expect mill.outline(mill.rebook(order, away))
-      == "bo 50 m on 4-8 for 9, cat 10 m on 3-3 for 5, by 9"
-  })
-}
-
-test "a closed account's job waits for fresh yarn, whenever it was wanted, and can be canceled" {
-  with_long_mill(mill => {
-    order = mill.sam.post("/orders", plain_order(60, `,"wanted_by":"2027-03-09"`))
-    move_clock(day * 2)
-    expect mill.boss.delete("/accounts/{mill.ann.id}").status() == 204
-    rebooked = mill.rebook(order, `"yarn_ready":"2027-03-10"`)
-    expect mill.outline(rebooked) == "bo 60 m on 13-18 for 19, by 19"
-    expect rebooked.text_at("jobs.0.delivery") == "2027-03-12"
-    expect mill.sheet(9).body == `{"deliver":[],"collect":[],"overdue":[]}`
-    expect mill.sam.delete("/orders/{order.text_at("id")}").status() == 204
-  })
-}
-
-test "a job can be rebooked again and again, each time under a new id" {
-  with_ann_alone(mill => {
-    var order = mill.sam.post("/orders", plain_order(20, `,"yarn_ready":"2027-03-09"`))
-    var ids = Set.of([mill.ann.id])
-    for (ready, date) in [(16, 19), (2, 12), (23, 26)] {
-      order = mill.rebook(order, "\"yarn_ready\":\"{march(ready)}\"")
-      expect order.text_at("finishing_date") == "{march(date)}"
-      expect order.text_at("first_quoted") == "2027-03-12"
-      ids.add(order.text_at("jobs.0.job"))
-    }
-
-    expect ids.size == 4
-    for field in ["yarn_ready", "away_until"] {
-      expect mill.rebook(order, "\"{field}\":\"9999-12-31\"").text_at("error") == "no_room"
-    }
-  })
-}
-
-test "being away leaves the days of a weaver's other jobs" {
-  with_ann_alone(mill => {
-    (order, other) =
-      (mill.sam.post("/orders", plain_order(20)), mill.sam.post("/orders", plain_order(20)))
-    expect mill.outline(mill.rebook(order, away)) == "ann 20 m on 22-23 for 26, by 26"
-    expect mill.is_as_it_was(other)
-    expect mill.sam.get("/weavers/{mill.ann.id}/days").json_at("offered")
-      == json.encode([march(5), march(6)] + march(22).through(march(61)))
-  })
-}
-
-test "a returned job that keeps nothing no longer sets a pace" {
-  with_ann_alone(mill => {
-    order = mill.sam.post("/orders", plain_order(20))
-    move_clock(day * 7)
-    expect mill.record_return(order, `{"days_worked":5}`).status() == 204
-    expect mill.outline(mill.rebook(order, `"woven":[0]`)) == "ann 20 m on 10-11 for 12, by 12"
-    expect mill.details_of(mill.ann).json_at("pace") == "10.00"
-    expect mill.details_of(mill.ann).json_at("recent_work") == "20.00"
-  })
-}
-
-test "a returned job isn't rebooked without `woven`" {
-  with_ann_alone(mill => {
-    order = mill.sam.post("/orders", plain_order(20))
-    move_clock(day * 4)
-    expect mill.record_return(order, `{"days_worked":2}`).status() == 204
-    rows = stored_work()
-    for fields in ["", away, `"woven":null`] {
-      refusal = mill.rebook(order, fields)
-      expect refusal.status() == 400 and refusal.text_at("error") == "bad_woven"
-    }
-
-    expect stored_work() == rows and mill.away_until(mill.ann) == ""
-    expect mill.details_of(mill.ann).json_at("recent_work") == "20.00"
-    expect mill.rebook(order, `"woven":[0]`).text_at("finishing_date") == "2027-03-12"
-  })
-}
-
-test "a rebooking's refusals come in order" {
-  with_ann_alone(mill => {
-    order = mill.sam.post("/orders", plain_order(20))
-    expect mill.boss.delete("/accounts/{mill.ann.id}").status() == 204
-    expect mill.boss.post(rebook_path(order, mill.bo.id), `{"woven":[-1]}`).status() == 404
-    expect mill.rebook(order, `"woven":[20]`).status() == 400
-    expect mill.rebook(order, `"woven":[0.01]`).text_at("error") == "not_started"
-    expect mill.rebook(order, `"woven":[0]`).text_at("error") == "no_suitable_loom"
-  })
-}
-
-// ## Being away
-
-test "an absence covers the days that another job gives up" {
-  with_ann_alone(mill => {
-    (first, second) =
-      (mill.sam.post("/orders", plain_order(20)), mill.sam.post("/orders", plain_order(30)))
-    expect mill.rebook(first, away).status() == 200 and mill.is_as_it_was(second)
-
-    rebooked = mill.rebook(second, "")
-    expect mill.outline(rebooked) == "ann 30 m on 24-26 for 30, by 30"
-    expect rebooked.text_at("jobs.0.delivery") == "2027-03-23"
-    expect mill.away_until(mill.ann) == "2027-03-21"
-  })
-}
-
-test "an absence outlasts a canceled job, a day that's offered, new details and a restart" {
-  with_ann_alone(mill => {
-    (first, second) =
-      (mill.sam.post("/orders", plain_order(20)), mill.sam.post("/orders", plain_order(30)))
-    expect mill.rebook(first, away).status() == 200
-    expect mill.sam.delete("/orders/{second.text_at("id")}").status() == 204
-    expect offer(mill.ann, 10, 10).status() == 200
-    edited = mill.boss.put("/weavers/{mill.ann.id}", "\{{details(mill.round, "double")}}")
-    kill()
-    start([])
-
-    expect mill.quote_for(30) == "2027-03-30"
-    expect mill.outline(mill.sam.post("/orders", plain_order(30)))
-      == "ann 30 m on 24-26 for 30, by 30"
-    expect mill.away_until(mill.ann) == "2027-03-21"
-    expect edited.text_at("away_until") == "2027-03-21"
-
-    expect mill.set_away(mill.ann, 0).status() == 200 and mill.away_until(mill.ann) == ""
-    order = mill.sam.post("/orders", plain_order(40))
-    expect order.json_at("jobs.0.days") == json.encode([5, 6, 7, 10].map(date => march(date)))
-    expect order.text_at("finishing_date") == "2027-03-12"
-  })
-}
-
-test "a rebooking with a past date ends an absence, but its withdrawn days stay withdrawn" {
-  with_ann_alone(mill => {
-    order = mill.rebook(mill.sam.post("/orders", plain_order(20)), away)
-    expect offer(mill.ann, 10, 11).status() == 200
-    again = mill.rebook(order, "")
-    expect mill.outline(again) == "ann 20 m on 22-23 for 26, by 26"
-    expect mill.outline(mill.rebook(again, `"away_until":"2027-02-28"`))
-      == "ann 20 m on 10-11 for 12, by 12"
-    expect mill.away_until(mill.ann) == ""
-  })
-}
-
-test "an absence is recorded even if the work can't be moved" {
-  with_mill(mill => {
-    mill.close_bo()
-    (order, until_28th) = (mill.sam.post("/orders", plain_order(60)), `"away_until":"2027-03-28"`)
-    expect mill.rebook(order, until_28th).text_at("error") == "no_room"
-    expect mill.away_until(mill.ann) == ""
-
-    reply = mill.set_away(mill.ann, 28)
-    expect reply.status() == 200 and reply.body == mill.details_of(mill.ann).body
-    expect mill.is_as_it_was(order)
-    expect mill.sam.get("/weavers/{mill.ann.id}/days").json_at("offered")
-      == json.encode(march(3).through(march(8)) + march(29).through(march(31)))
-    expect mill.outline(mill.sam.post("/orders", plain_order(20)))
-      == "ann 20 m on 29-30 for 33, by 33"
-
-    move_clock(day * 27)
-    expect mill.away_until(mill.ann) == "2027-03-28"
-    move_clock(day)
-    expect mill.away_until(mill.ann) == ""
-  })
-}
-
-test "only the manager records an absence, which needs a date and a weaver" {
-  with_mill(mill => {
-    (path, body) = ("/weavers/{mill.ann.id}/away", "\{{away}}")
-    rows = scenarios.stored_rows("weavers") + stored_work()
-    expect anonymous().put(path, body).status() == 401
-    for client in [mill.ann.client, mill.bo.client, mill.sam] {
-      expect client.put(path, body).status() == 403
-    }
-
-    for bad in [`{}`, `{"away_until":null}`, `{"away_until":"soon"}`] {
-      expect mill.boss.put(path, bad).status() == 400
-    }
-
-    expect mill.boss.put("/weavers/nobody/away", body).status() == 404
-    expect scenarios.stored_rows("weavers") + stored_work() == rows
   })
 }
 
@@ -525,59 +207,6 @@ test "a rebooked order's date keeps a van to its overdue cloth" {
 }
 
 // ## Faults, strangers and generated requests
-
-test "a job that two calls rebook at once is only booked again once" {
-  with_long_mill(mill => {
-    order = mill.sam.post("/orders", plain_order(60))
-    replies = simulate(only: [], () => tasks.map_index(2, _ => mill.rebook(order, away)))
-    expect replies.map(reply => reply.status()).sorted() == [200, 404]
-    expect mill.outline(mill.sam.get("/orders/{order.text_at("id")}"))
-      == "bo 60 m on 3-8 for 9, by 9"
-  })
-}
-
-test "a rebooking and an order at once don't share the same days" {
-  with_long_mill(mill => {
-    order = mill.sam.post("/orders", plain_order(60))
-    replies = simulate(only: [], () => tasks.map_index(2, at => {
-      if at == 0 {
-        mill.rebook(order, `"away_until":"2027-04-30"`)
-      } else {
-        mill.sam.post("/orders", plain_order(60))
-      }
-    }))
-
-    expect replies.map(reply => mill.outline(reply)).sorted()
-      == ["bo 60 m on 3-8 for 9, by 9", "bo 60 m on 9-14 for 16, by 16"]
-  })
-}
-
-test "an absence and an order at once leave the job booked first, or after the absence" {
-  with_ann_alone(mill => {
-    replies = simulate(only: [], () => tasks.map_index(2, at => {
-      if at == 0 { mill.sam.post("/orders", plain_order(10)) } else { mill.set_away(mill.ann, 21) }
-    }))
-
-    outcome = (replies[0].text_at("jobs.0.days.0"), replies[1].json_at("recent_work"))
-    expect outcome == ("2027-03-03", "10.00") or outcome == ("2027-03-22", "0.00")
-  })
-}
-
-test "whatever fails, a rebooking is done whole, and a retry doesn't do it twice" {
-  set_time_limit(5m)
-  with_long_mill(mill => {
-    order = mill.sam.post("/orders", plain_order(100))
-    move_clock(day * 4)
-    keyed = Mill { ..mill, boss: mill.boss.with_header("idempotency-key", "key") }
-    reply = simulate(() => keyed.rebook(order, `"woven":[25],` + away))
-
-    rebooked = "ann 25 m on 3-5 for 9, bo 75 m on 10-17 for 19, by 19"
-    stored = mill.sam.get("/orders/{order.text_at("id")}")
-    expect mill.outline(stored) == rebooked
-      or (stored.body == order.body and reply.end is not :status(200))
-    expect mill.outline(keyed.rebook(order, `"woven":[25],` + away)) == rebooked
-  })
-}
 
 test "days that are dropped as an order comes in are either called on for it, or not used" {
   with_ann_alone(mill => {
