@@ -13,7 +13,7 @@ import ./scenes/mill {
 
 with scenarios
 
-// Both tests keep weavers apart. Each has a job that's been returned and rebooked, and one
+// Both tests keep weavers apart. Each weaver has a job that's been returned and rebooked, and one
 // that hasn't.
 fn set_up_weaver(name: Str) -> Customer {
   boss = log_in("boss")

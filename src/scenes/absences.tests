@@ -96,6 +96,28 @@ test "only the manager records an absence, which needs a date and a weaver" {
   })
 }
 
+test "the van may bring yarn during an absence, for a job that starts after it" {
+  with_ann_alone(mill => {
+    expect mill.set_away(mill.ann, 10).status() == 200
+    order = mill.sam.post("/orders", plain_order(20))
+    expect mill.outline(order) == "ann 20 m on 11-12 for 16, by 16"
+    expect order.text_at("jobs.0.delivery") == "2027-03-09"
+    expect mill.sheet(9).text_at("deliver.0.order") == order.text_at("id")
+  })
+}
+
+test "an absence is recorded for a weaver who has left, and their job stays on the sheets" {
+  with_ann_alone(mill => {
+    order = mill.sam.post("/orders", plain_order(20))
+    expect mill.boss.delete("/accounts/{mill.ann.id}").status() == 204
+    reply = mill.set_away(mill.ann, 21)
+    expect reply.status() == 200 and reply.text_at("away_until") == "2027-03-21"
+    expect mill.sam.get("/weavers").int_at("weavers.size") == 0
+    expect mill.is_as_it_was(order)
+    expect mill.sheet(2).text_at("deliver.0.order") == order.text_at("id")
+  })
+}
+
 // ## Races
 
 test "an absence and an order at once leave the job booked first, or after the absence" {

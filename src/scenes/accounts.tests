@@ -1,7 +1,7 @@
 // Accounts, passwords, and replacing a manager.
 import tasks
 import server/scenarios { TestClient, anonymous, as_user, day, move_clock, start }
-import ./mill { add_sales_staff, credentials, log_in, with_server }
+import ./mill { add_sales_staff, credentials, log_in, with_ann_alone, with_server }
 
 with scenarios
 
@@ -25,6 +25,15 @@ test "only the manager opens, resets and closes accounts" {
     expect sue.get("/rounds").status() == 401
     expect boss.get("/accounts").int_at("accounts.size") == 3
     expect sam.get("/accounts").status() == 403
+  })
+}
+
+test "resetting a password ends that person's sessions" {
+  with_ann_alone(mill => {
+    expect mill.ann.client.get("/rounds").status() == 200
+    reset = `{"password":"another password"}`
+    expect mill.boss.put("/accounts/{mill.ann.id}/password", reset).status() == 204
+    expect mill.ann.client.get("/rounds").status() == 401
   })
 }
 

@@ -1,7 +1,7 @@
 // Quoting, placing, listing and canceling orders.
 import tasks
 import server/scenarios { Reply, day, kill, start, wait }
-import ./mill { Mill, add_round, details, offer, plain_order, twill, with_mill }
+import ./mill { Mill, add_round, details, offer, plain_order, twill, with_ann_alone, with_mill }
 
 with scenarios
 
@@ -126,6 +126,14 @@ test "a quote books nothing, and orders are listed newest first" {
     expect rest.text_at("orders.0.id") == first.text_at("id")
       and rest.int_at("orders.0.jobs_out") == 1
     expect rest.text_at("orders.0.first_quoted") == quoted
+  })
+}
+
+test "a page has 1 to 200 orders" {
+  with_ann_alone(mill => {
+    for (limit, status) in [(0, 400), (1, 200), (200, 200), (201, 400)] {
+      expect mill.sam.get("/orders?limit={limit}").status() == status
+    }
   })
 }
 

@@ -185,6 +185,22 @@ test "a job can be rebooked again and again, each time under a new id" {
   })
 }
 
+test "rebooking an open job again without `woven` gives up what was kept the first time" {
+  with_ann_alone(mill => {
+    order = mill.sam.post("/orders", plain_order(60))
+    move_clock(day * 4)
+    once = mill.rebook(order, `"woven":[20]`)
+    expect mill.outline(once) == "ann 20 m on 3-5 for 9, ann 40 m on 10-13 for 16, by 16"
+
+    twice = mill.rebook(once, "")
+    expect mill.outline(twice) == "ann 40 m on 10-13 for 16, ann 20 m on 14-15 for 16, by 16"
+    expect twice.json_at("jobs.0") == once.json_at("jobs.1")
+    expect twice.text_at("jobs.1.job") != once.text_at("jobs.0.job")
+    expect twice.text_at("jobs.1.delivery") == "2027-03-12"
+    expect twice.text_at("first_quoted") == "2027-03-09"
+  })
+}
+
 test "being away leaves the days of a weaver's other jobs" {
   with_ann_alone(mill => {
     (order, other) =

@@ -31,6 +31,20 @@ test "a return sets the weaver's pace, and an early one frees their days" {
   })
 }
 
+test "correcting a return doesn't move a job that was booked at the wrong pace" {
+  with_ann_alone(mill => {
+    first = mill.sam.post("/orders", plain_order(60))
+    move_clock(day * 8)
+    expect mill.record_return(first, `{"days_worked":0.6}`).status() == 204
+    expect mill.details_of(mill.ann).json_at("pace") == "20.80"
+    second = mill.sam.post("/orders", plain_order(120))
+    expect mill.outline(second) == "ann 120 m on 13-18 for 19, by 19"
+
+    expect mill.record_return(first, `{"days_worked":6}`).status() == 204
+    expect mill.details_of(mill.ann).json_at("pace") == "10.00" and mill.is_as_it_was(second)
+  })
+}
+
 test "only the last ten returns and the last 90 days of work count" {
   with_mill(mill => {
     mill.close_bo()

@@ -171,6 +171,19 @@ test "taking back a return moves the order's date to a van that its round still 
   })
 }
 
+test "taking back a return can make the order's date sooner" {
+  with_ann_alone(mill => {
+    order = mill.sam.post("/orders", plain_order(20))
+    move_clock(day * 5)
+    expect mill.record_return(order, `{"days_worked":2}`).status() == 204
+    expect mill.take_back(order).status() == 204 and mill.dates_of(order) == (9, 5)
+
+    expect mill.record_return(order, `{"days_worked":2}`).status() == 204
+    expect mill.change_round(["tuesday", "friday", "sunday"]).status() == 200
+    expect mill.take_back(order).status() == 204 and mill.dates_of(order) == (7, 5)
+  })
+}
+
 // ## Races
 
 test "a return that's taken back as its days are wanted elsewhere gets them, or stays returned" {

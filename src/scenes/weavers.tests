@@ -2,7 +2,7 @@
 import server/scenarios { anonymous, day, wait }
 import ./mill {
   add_round, add_sales_staff, add_weaver, credentials, details, log_in, offer, post_weaver,
-  with_server,
+  with_ann_alone, with_server,
 }
 
 with scenarios
@@ -40,6 +40,20 @@ test "a weaver loses access on logging out, and when their account is closed" {
     expect boss.delete("/accounts/{ann.id}").status() == 204
     expect ann.client.get(path).status() == 401
     expect anonymous().post("/login", credentials("ann")).status() == 403
+  })
+}
+
+test "a mill has at most 500 weavers, not counting those who have left" {
+  set_time_limit(120s)
+  with_ann_alone(mill => {
+    for number in 2..=500 {
+      expect post_weaver(mill.boss, "weaver-{number}", mill.round).status() == 201
+    }
+
+    refusal = post_weaver(mill.boss, "cy", mill.round)
+    expect refusal.status() == 409 and refusal.text_at("error") == "too_many_weavers"
+    expect mill.boss.delete("/accounts/{mill.ann.id}").status() == 204
+    expect post_weaver(mill.boss, "cy", mill.round).status() == 201
   })
 }
 
