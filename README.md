@@ -125,7 +125,7 @@ The rules are numbered as in NOTES.md. A proof covers the calls that return, so 
 a 500, and it takes the store library's word for what its tables do.
 
 ### Saved data
-**Proved for every route,** and checked again on every write (`State.rules` in src/state.stet):
+**Proved for every route,** and checked again on every write (`State.rules` in src/rules.stet):
 - An order's pieces add up to its lengths, and its jobs are for just those pieces (rule 1).
 - A matching set is in one job (2).
 - The yarn goes on a van day after today, once it's ready. Every weaving day is after that, and
