@@ -25,17 +25,22 @@ pub fn all_new_orders(before: State, after: State, rule: fn(Str, Order) -> Bool)
   })
 }
 
-// An order only changes by being rebooked, or by getting a new date as a return is taken back. The
-// rules count both as a rebooking.
-pub fn is_rebooked(before: State, after: State, id: Str) -> Bool {
+// An order is revised when one of its jobs is rebooked, or when it gets a new date as a return is
+// taken back. Nothing else changes one.
+pub fn is_revised(before: State, after: State, id: Str) -> Bool {
   before.orders.read(id, was => after.orders.read(id, order => order != was) == true) == true
 }
 
-pub fn all_rebooked_orders(before: State, after: State, rule: fn(Str, Order) -> Bool) -> Bool {
+pub fn all_revised_orders(before: State, after: State, rule: fn(Str, Order) -> Bool) -> Bool {
   after.orders.all_changes(before.orders, (id, old_order, new_order) => {
     (some(_), some(order)) = (old_order, new_order) else return true
     rule(id, order)
   })
+}
+
+// Both the new orders and the revised ones.
+pub fn all_saved_orders(before: State, after: State, rule: fn(Str, Order) -> Bool) -> Bool {
+  after.orders.all_changes(before.orders, (id, _, row) => row is not some(order) or rule(id, order))
 }
 
 // `rule` is given each new job's key, its order and the job.

@@ -10,8 +10,8 @@ import server/saved_state { Tx }
 import ./access
 import ./booking
 import ./changes {
-  all_changed_rounds, all_new_jobs, all_new_orders, all_opened_jobs, all_rebooked_orders,
-  are_same_weavers, is_rebooked, is_same_work,
+  all_changed_rounds, all_new_jobs, all_new_orders, all_opened_jobs, all_revised_orders,
+  all_saved_orders, are_same_weavers, is_revised, is_same_work,
 }
 import ./job_rules
 import ./validity { are_due_in_time, is_valid }
@@ -55,37 +55,37 @@ spec fn starts_due_in_time(before: State, tx: Tx) -> Bool {
   not tx.skips_proof and are_due_in_time(before)
 }
 
+// Where a check covers both new and revised orders, more is proved of a change that places one.
+spec fn places_an_order(before: State, after: State, tx: Tx) -> Bool {
+  not tx.skips_proof and any id: Text {
+    before.orders.row(id) is none and after.orders.row(id) is not none
+  }
+}
+
 // ## The rules of NOTES.md
 
-// Rule 1
+// Rule 1. A new order's jobs are all new, and looking at just those lets its proof suppose nothing.
 fn check_lengths(before: State, after: State, edit tx: Tx) {
-  add_up = all_new_orders(before, after, (id, order) => job_rules.adds_up(after, id, order))
+  add_up = all_saved_orders(before, after, (id, order) => job_rules.adds_up(after, id, order))
+    and all_revised_orders(
+      before,
+      after,
+      (id, order) => job_rules.jobs_have_their_shares(after, id, order),
+    )
     and all_new_jobs(
       before,
       after,
       (key, order, job) => before.orders.has(key.0) or job_rules.is_its_share(key.1, order, job),
     )
-  kept_add_up = tx.keeps_rule("the assigned lengths add up to the order", add_up)
-  proved require kept_add_up
-
-  still_add_up = all_rebooked_orders(before, after, (id, order) => {
-    job_rules.adds_up(after, id, order) and job_rules.jobs_have_their_shares(after, id, order)
-  })
-
-  tx.guard_rule("a rebooked order still adds up", still_add_up)
-  proved require if starts_valid(before, tx) { still_add_up }
+  tx.guard_rule("the assigned lengths add up to the order", add_up)
+  proved require if places_an_order(before, after, tx) or starts_valid(before, tx) { add_up }
 }
 
 // Rule 2
 fn check_matching_sets(before: State, after: State, edit tx: Tx) {
-  sets_match = all_new_orders(before, after, (_, order) => job_rules.keeps_sets_together(order))
-  kept_sets_match = tx.keeps_rule("a matching set is on one loom", sets_match)
-  proved require kept_sets_match
-
-  sets_still_match =
-    all_rebooked_orders(before, after, (_, order) => job_rules.keeps_sets_together(order))
-  tx.guard_rule("a rebooked matching set is in one job", sets_still_match)
-  proved require if starts_valid(before, tx) { sets_still_match }
+  sets_match = all_saved_orders(before, after, (_, order) => job_rules.keeps_sets_together(order))
+  tx.guard_rule("a matching set is in one job", sets_match)
+  proved require if places_an_order(before, after, tx) or starts_valid(before, tx) { sets_match }
 }
 
 // Rule 3. The first check also holds a new job to its order's date, for rule 4.
@@ -104,7 +104,7 @@ fn check_vans(before: State, after: State, edit tx: Tx, today: Date) {
 
 // Rule 4, along with `check_vans`. The last check is that a new order meets its `wanted_by`.
 fn check_dates(before: State, after: State, edit tx: Tx, today: Date) {
-  wait_for_cloth = all_rebooked_orders(
+  wait_for_cloth = all_revised_orders(
     before,
     after,
     (id, order) => job_rules.is_all_collected_by(after, id, order.quote, today),
@@ -163,23 +163,15 @@ fn check_days(before: State, after: State, edit tx: Tx, today: Date) {
   tx.guard_rule("a loom has one job at a time", are_alone)
   proved require if starts_valid(before, tx) { are_alone }
 
-  // A later return may change the pace, but that doesn't move a booking.
-  have_time = all_new_jobs(
-    before,
-    after,
-    (key, _, job) => before.orders.has(key.0) or has_time(before, key, job),
-  )
-  kept_have_time = tx.keeps_rule("a job has enough days for its weaver's pace", have_time)
-  proved require kept_have_time
+  // A later return may change the pace, but that doesn't move a booking. Rebooking plans with the
+  // pace that's left once the old job has shrunk. That case is only checked, since a proof doesn't
+  // know that adding jobs leaves a walk over the returns as it was.
+  have_time = all_new_jobs(before, after, (key, _, job) => {
+    if before.orders.has(key.0) { has_time(after, key, job) } else { has_time(before, key, job) }
+  })
 
-  // Rebooking plans with the pace that's left once the old job has shrunk. This is only checked,
-  // since a proof doesn't know that adding jobs leaves a walk over the returns as it was.
-  still_have_time = all_new_jobs(
-    before,
-    after,
-    (key, _, job) => not before.orders.has(key.0) or has_time(after, key, job),
-  )
-  tx.guard_rule("a job has enough days for its weaver's pace", still_have_time)
+  tx.guard_rule("a job has enough days for its weaver's pace", have_time)
+  proved require if places_an_order(before, after, tx) { have_time }
 
   none_is_away = all_new_jobs(
     before,
@@ -245,7 +237,7 @@ fn check_who_gets_work(before: State, after: State, edit tx: Tx, today: Date) {
 fn check_other_jobs(before: State, after: State, edit tx: Tx) {
   others_stay = after.jobs.all_changes(before.jobs, (key, old_job, _) => {
     old_job is none
-      or not is_rebooked(before, after, key.0)
+      or not is_revised(before, after, key.0)
       or after.jobs.all_changes(
         before.jobs,
         (other_key, other, _) => other is none or other_key == key,
@@ -286,8 +278,8 @@ fn check_roles(before: State, after: State, edit tx: Tx) {
 
   tx.guard_rule("only the manager takes back a return", is_manager or keeps_returns)
 
-  rebooks_nothing = all_rebooked_orders(before, after, (_, _) => false)
-  tx.guard_rule("only the manager rebooks a job", is_manager or rebooks_nothing)
+  revises_nothing = all_revised_orders(before, after, (_, _) => false)
+  tx.guard_rule("only the manager revises an order", is_manager or revises_nothing)
 }
 
 // Rule 9 goes by the managers' numbers, and weavers and jobs refer to their rounds.
@@ -308,7 +300,7 @@ fn check_what_stays(before: State, after: State, edit tx: Tx) {
   proved require if starts_valid(before, tx) { is_on_a_round }
 }
 
-// The other checks look at an order as it's made or rebooked, and at a job as it's made or opened
+// The other checks look at an order as it's made or revised, and at a job as it's made or opened
 // again, which is enough given these two.
 fn check_what_is_fixed(before: State, after: State, edit tx: Tx, today: Date) {
   orders_are_fixed = after.orders.all_changes(
@@ -334,16 +326,16 @@ fn check_what_is_fixed(before: State, after: State, edit tx: Tx, today: Date) {
     before.jobs,
     ((id, _), old_job, new_job) => match (old_job, new_job) {
       (some(was), some(job)) => job == Job { ..was, returned: job.returned }
-        or (is_rebooked(before, after, id) and job_rules.is_cut_short(after, was, job, today))
+        or (is_revised(before, after, id) and job_rules.is_cut_short(after, was, job, today))
       (none, _) => after.orders.has(id)
         and new_job?.returned is none
-        and (not before.orders.has(id) or is_rebooked(before, after, id))
+        and (not before.orders.has(id) or is_revised(before, after, id))
       (some(was), none) => (not after.orders.has(id) and today < was.schedule.delivery)
-        or is_rebooked(before, after, id)
+        or is_revised(before, after, id)
     },
   )
   kept_jobs_are_fixed = tx.keeps_rule(
-    "unless its order is rebooked, a job comes and goes with it, and only its return changes",
+    "unless its order is revised, a job comes and goes with it, and only its return changes",
     jobs_are_fixed,
   )
   proved require kept_jobs_are_fixed

@@ -105,7 +105,7 @@ test "the lengths have to add up, with each set on one loom" {
   expect broken_by_booking(draft => {
     draft.order.pieces[1][0].job = "bo"
     draft.jobs = Map.of_pairs([("ann", job_of(10)), ("bo", job_of(5))])
-  }) == "a matching set is on one loom"
+  }) == "a matching set is in one job"
 }
 
 test "a job has to fit the van, the loom and the offered days" {
@@ -135,7 +135,7 @@ test "what's booked stays booked" {
   sound_draft().save(edit booked)
   order_rule = "only an order's pieces and date change, and it's only removed with its jobs"
   job_rule =
-    "unless its order is rebooked, a job comes and goes with it, and only its return changes"
+    "unless its order is revised, a job comes and goes with it, and only its return changes"
   expect broken_by_manager(booked, state => state.jobs.put(("1", "ann"), job_of(14))) == job_rule
   expect broken_by_manager(booked, state => state.jobs.put(("1", "bo"), job_of(1))) == job_rule
   expect broken_by_manager(booked, state => state.jobs.remove(("1", "ann"))) == job_rule
@@ -250,7 +250,7 @@ test "an order can't be removed once its yarn may have left" {
     == if day > 1 {
       ""
     } else {
-      "unless its order is rebooked, a job comes and goes with it, and only its return changes"
+      "unless its order is revised, a job comes and goes with it, and only its return changes"
     }
 }
 
@@ -294,7 +294,7 @@ test "only the manager takes back a return, and the rest of the job stays as it 
   expect broken_by(returned, "sam", access.sales_role, reopen)
     == "only the manager takes back a return"
   expect broken_by_manager(returned, state => state.jobs.put(("1", "ann"), job_of(15)))
-    == "unless its order is rebooked, a job comes and goes with it, and only its return changes"
+    == "unless its order is revised, a job comes and goes with it, and only its return changes"
 }
 
 test "a job that's opened again can't share a loom, or be on one that doesn't suit it" {
@@ -401,7 +401,8 @@ fn broken_by_rebooking(
 
 test "only the manager rebooks, and that changes just one job, the pieces and the date" {
   expect broken_by_rebooking(_ => {}) == ""
-  expect broken_by_rebooking(_ => {}, role: access.sales_role) == "only the manager rebooks a job"
+  expect broken_by_rebooking(_ => {}, role: access.sales_role)
+    == "only the manager revises an order"
   expect broken_by_rebooking(draft => _ = draft.jobs.swap_remove("bo"))
     == "rebooking one job never changes another"
 
@@ -413,7 +414,7 @@ test "only the manager rebooks, and that changes just one job, the pieces and th
 }
 
 test "a rebooked job only gives up cloth and its coming days" {
-  rule = "unless its order is rebooked, a job comes and goes with it, and only its return changes"
+  rule = "unless its order is revised, a job comes and goes with it, and only its return changes"
   expect broken_by_rebooking(draft => draft.jobs["ann"].metres = 60) == rule
   expect broken_by_rebooking(draft => draft.jobs["ann"].rebooked_to = "bo") == rule
   expect broken_by_rebooking(draft => draft.jobs["ann"].schedule.delivery = march(-5)) == rule
@@ -432,7 +433,7 @@ test "a rebooked job only gives up cloth and its coming days" {
 }
 
 test "a rebooked order still adds up, with each set in one job" {
-  rule = "a rebooked order still adds up"
+  rule = "the assigned lengths add up to the order"
   expect broken_by_rebooking(draft => draft.order.pieces[2][1].metres = 24.99) == rule
   expect broken_by_rebooking(draft => draft.jobs["new"].metres = 24.99) == rule
   expect broken_by_rebooking(draft => draft.jobs["ann"].metres = 35.01) == rule
@@ -445,7 +446,7 @@ test "a rebooked order still adds up, with each set in one job" {
   expect broken_by_rebooking(draft => {
     draft.order.pieces[1][0].job = "new"
     for job in ["ann", "new"] { draft.jobs[job].metres = 30 }
-  }) == "a rebooked matching set is in one job"
+  }) == "a matching set is in one job"
 }
 
 test "a new job is held to the rules of any other, and the new date waits for it" {
