@@ -11,6 +11,7 @@ import ./diary { Schedule }
 import ./planning { Lengths, Plan, Refusal, Wanted }
 import ./rebooking { Rebooking }
 import ./state { database, Name, Return, State, weaver_of }
+import ./candidates
 
 pub fn add_routes(edit router: http.Router<Text>) {
   router.read("GET /orders", list)
@@ -141,7 +142,7 @@ data NewOrder is Json {
 }
 
 fn NewOrder.wanted(self, today: Date) -> Wanted {
-  yarn_ready = booking.first_yarn_day(@yarn_ready, today)
+  yarn_ready = candidates.first_yarn_day(@yarn_ready, today)
   Wanted { width: @width, weave: @weave, lengths: @lengths, yarn_ready, wanted_by: @wanted_by }
 }
 
@@ -168,7 +169,7 @@ data Quote is Json { finishing_date: Date }
 fn quote(_: Staff<Text>, request: Request, new: NewOrder) -> Response {
   today = time.date(Clock.now())
   database.read(request, state => {
-    made = booking.plan(state, new.wanted(today), today) catch refusal { return refuse(refusal) }
+    made = candidates.plan(state, new.wanted(today), today) catch refusal { return refuse(refusal) }
     http.json_of(200, Quote { finishing_date: made.quote })
   })
 }
@@ -178,7 +179,7 @@ fn create(caller: Staff<Text>, request: Request, new: NewOrder) -> Response {
   database.write(request, caller, (state, tx) => {
     (id, today) = (tx.new_id(), time.date(tx.now))
     wanted = new.wanted(today)
-    made = booking.plan(state, wanted, today) catch refusal { return refuse(refusal) }
+    made = candidates.plan(state, wanted, today) catch refusal { return refuse(refusal) }
     booking.save(edit state, id, new.customer, new.cloth, wanted, made)
     Created(view(state, id)).respond()
   })

@@ -8,11 +8,11 @@
 import error
 import time { Date }
 import ./access { User }
-import ./booking
 import ./days
 import ./sheets { own_pieces }
 import ./state { JobKey, Order, State }
 import ./weavers
+import ./workload
 
 // The user is a weaver, and has the same details, days and jobs in both stores.
 spec fn look_alike(one: State, other: State, user: User) -> Bool {
@@ -122,8 +122,8 @@ pub fn details_are_private(
   claim result
 
   today = time.date(now)
-  if booking.latest_returns(one, user.id) != booking.latest_returns(other, user.id)
-      or booking.recent_jobs(one, user.id, today) != booking.recent_jobs(other, user.id, today) {
+  if workload.latest_returns(one, user.id) != workload.latest_returns(other, user.id)
+      or workload.recent_jobs(one, user.id, today) != workload.recent_jobs(other, user.id, today) {
     return proof_only(true)
   }
 

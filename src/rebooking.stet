@@ -4,7 +4,7 @@ import json { Json }
 import time { Date }
 import server/saved_state { Tx }
 import ./access
-import ./booking { are_new_jobs_alone, has_free_days, is_bookable }
+import ./booking { are_new_jobs_alone }
 import ./cloth { Metres }
 import ./days
 import ./job_rules { are_back_by, is_back_by, is_cut_short, share_of }
@@ -14,6 +14,7 @@ import ./remainder { is_rest_of }
 import ./state { Job, JobKey, Order, State, Weaver, weaver_of }
 import ./validity { are_supported, is_valid, make_up }
 import ./van { Timetable }
+import ./candidates { has_free_days, is_bookable }
 
 pub data Rebooking is Json { woven: List<Metres>?, away_until: Date?, yarn_ready: Date? }
 
@@ -106,7 +107,7 @@ pub fn rebook(edit state: State, edit tx: Tx, key: JobKey, asked: Rebooking) {
     are_supported(shrunk) and make_up(order.pieces, order.wanted.lengths)
   }
 
-  yarn_ready = booking.first_yarn_day(asked.yarn_ready, today)
+  yarn_ready = candidates.first_yarn_day(asked.yarn_ready, today)
   book_rest(edit state, edit tx, key, order, left, yarn_ready, today, still_overdue)
   prove if is_valid(before) { validity.orders_add_up(state) }
   proof if is_valid(before) { validity.implies_the_checks(state, key.0) }
@@ -311,8 +312,8 @@ fn plan_rest(state: State, rest: Wanted, today: Date, still_overdue: Text?) -> P
     }
   }
 
-  booking.plan(state, rest, today, still_overdue) catch :too_late(earliest) {
-    booking.plan(state, Wanted { ..rest, wanted_by: earliest }, today, still_overdue)
+  candidates.plan(state, rest, today, still_overdue) catch :too_late(earliest) {
+    candidates.plan(state, Wanted { ..rest, wanted_by: earliest }, today, still_overdue)
   }
 }
 

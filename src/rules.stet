@@ -15,6 +15,7 @@ import ./changes {
 }
 import ./job_rules
 import ./validity { are_due_in_time, is_valid }
+import ./workload
 
 pub State is saved_state.Stored {
   keeps_members = true
@@ -188,7 +189,7 @@ fn has_time(state: State, key: JobKey, job: Job) -> Bool {
 
   id = weaver_of(key, job)
   state.weavers.get(id) is some(weaver)
-    and job_rules.has_enough_days(job, booking.pace_of(state, id, weaver))
+    and job_rules.has_enough_days(job, workload.pace_of(state, id, weaver))
 }
 
 // Rule 6

@@ -6,11 +6,11 @@ import server/http { Created, Reply, Request, Response, SignedIn, Staff }
 import server/members
 import server/verbs { Verbs }
 import ./access { Manager, User }
-import ./booking
 import ./cloth { Loom, Metres, Pace }
 import ./days
 import ./job_rules
 import ./state { database, StartingPace, State, Weaver }
+import ./workload
 
 const max_weavers = 500
 
@@ -42,9 +42,9 @@ fn view(state: State, id: Str, weaver: Weaver, now: Moment) -> WeaverView {
     round: weaver.round,
     loom: weaver.loom,
     starting_pace: weaver.starting_pace,
-    pace: booking.pace_of(state, id, weaver),
+    pace: workload.pace_of(state, id, weaver),
     overdue: state.is_overdue(id, today),
-    recent_work: booking.recent_work(state, id, today),
+    recent_work: workload.recent_work(state, id, today),
     away_until: if weaver.is_away_on(today) { weaver.away_until } else { none },
   }
 }
