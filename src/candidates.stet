@@ -13,33 +13,34 @@ pub fn first_yarn_day(ready: Date?, today: Date) -> Date {
   van.later(van.next_day(today), ready else today)
 }
 
-// `still_overdue` is a weaver who counts as overdue, though rebooking may have removed that job.
-pub fn plan(state: State, wanted: Wanted, today: Date, still_overdue: Text? = none) -> Plan {
+// Plans a new order.
+pub fn plan(state: State, wanted: Wanted, today: Date) -> Plan {
   claim before planning.plan(asked, given) {
-    asked == wanted and identical(given, all(state, today, still_overdue))
+    asked == wanted and identical(given, all(state, today))
   }
 
-  claim if succeeds {
-    result.adds_up(wanted.lengths) and result.keeps_sets_together(wanted.lengths)
-  }
-
-  claim if succeeds { result.quotes_the_last_collection() }
+  claim if succeeds { can_be_saved(result, wanted, state) }
   claim if succeeds and wanted.wanted_by is some(day) { result.quote <= day }
   claim if succeeds {
-    every booking in result.bookings { is_bookable(booking, wanted, state) }
+    every booking in result.bookings { not state.has_late_job(booking.weaver, today) }
   }
 
+  plan_among(state, wanted, all(state, today))
+}
+
+// The same, for a caller who has taken some of the candidates' days away.
+pub fn plan_among(state: State, wanted: Wanted, weavers: [Candidate]) -> Plan {
+  proved require are_the_weavers(weavers, state)
+  claim if succeeds { can_be_saved(result, wanted, state) }
+  claim if succeeds and wanted.wanted_by is some(day) { result.quote <= day }
   claim if succeeds {
     every booking in result.bookings {
-      still_overdue != booking.weaver and not state.has_late_job(booking.weaver, today)
+      any candidate in weavers {
+        candidate.weaver == booking.weaver and not candidate.diary.days.is_empty()
+      }
     }
   }
 
-  claim if succeeds and are_supported(state) {
-    every booking in result.bookings { has_free_days(booking, state) }
-  }
-
-  weavers = all(state, today, still_overdue)
   made = planning.plan(wanted, weavers)
   prove every booking in made.bookings {
     every candidate in weavers {
@@ -63,28 +64,19 @@ pub fn plan(state: State, wanted: Wanted, today: Date, still_overdue: Text? = no
   made
 }
 
-fn all(state: State, today: Date, still_overdue: Text?) -> List<Candidate> {
-  claim planning.are_different(result)
-    and every candidate in result { is_stored(candidate, state, today, still_overdue) }
-  claim every id: Text {
-    if state.weavers.row(id) is some(weaver) and weaver.is_active {
-      any candidate in result { candidate.weaver == id }
-    }
+pub fn all(state: State, today: Date) -> List<Candidate> {
+  claim are_the_weavers(result, state)
+  claim every candidate in result {
+    has_days_unless(state.has_late_job(candidate.weaver, today), candidate, state)
   }
 
-  state.active_weavers()
-    .map(((id, weaver)) => candidate_for(state, id, weaver, today, still_overdue))
+  state.active_weavers().map(((id, weaver)) => candidate_for(state, id, weaver, today))
 }
 
-fn candidate_for(
-  state: State,
-  id: Str,
-  weaver: Weaver,
-  today: Date,
-  still_overdue: Text?,
-) -> Candidate {
+fn candidate_for(state: State, id: Str, weaver: Weaver, today: Date) -> Candidate {
   proved require state.weavers.row(id) == weaver and weaver.is_active
-  claim result.weaver == id and is_stored(result, state, today, still_overdue)
+  claim result.weaver == id and is_stored(result, state)
+  claim has_days_unless(state.has_late_job(id, today), result, state)
 
   round = state.rounds.get(weaver.round) else panic("a weaver is always on a round")
   Candidate {
@@ -95,11 +87,7 @@ fn candidate_for(
       timetable: round.weekdays,
       pace: workload.pace_of(state, id, weaver),
       // Nobody knows when an overdue weaver's loom will be free.
-      days: if still_overdue == id or state.is_overdue(id, today) {
-        []
-      } else {
-        days_of(state, id, weaver)
-      },
+      days: if state.is_overdue(id, today) { [] } else { days_of(state, id, weaver) },
     },
   }
 }
@@ -127,20 +115,37 @@ fn days_of(state: State, id: Str, weaver: Weaver) -> List<Day> {
 
 // ## Terms for the claims
 
-// The candidate has the loom, the round and the pace of an active weaver, and has their days unless
-// they count as overdue.
-spec fn is_stored(candidate: Candidate, state: State, today: Date, still_overdue: Text?) -> Bool {
+// There's one candidate for each active weaver, and no other.
+pub spec fn are_the_weavers(weavers: [Candidate], state: State) -> Bool {
+  planning.are_different(weavers)
+    and (every candidate in weavers { is_stored(candidate, state) })
+    and every id: Text {
+      if state.weavers.row(id) is some(weaver) and weaver.is_active {
+        any candidate in weavers { candidate.weaver == id }
+      }
+    }
+}
+
+// The candidate has the loom, the round and the pace of an active weaver, and their days or none.
+spec fn is_stored(candidate: Candidate, state: State) -> Bool {
   state.weavers.row(candidate.weaver) is some(weaver)
     and weaver.is_active
     and candidate.loom == weaver.loom
     and state.rounds.row(weaver.round) is some(round)
     and candidate.diary.timetable == round.weekdays
     and candidate.diary.pace == workload.pace_of(state, candidate.weaver, weaver)
-    and if still_overdue == candidate.weaver or state.has_late_job(candidate.weaver, today) {
-      candidate.diary.days.is_empty()
-    } else {
-      are_days_of(candidate.diary.days, state, candidate.weaver, weaver)
-    }
+    and (candidate.diary.days.is_empty()
+      or are_days_of(candidate.diary.days, state, candidate.weaver, weaver))
+}
+
+// A candidate who counts as overdue has no days, and any other has their weaver's.
+pub spec fn has_days_unless(is_overdue: Bool, candidate: Candidate, state: State) -> Bool {
+  if is_overdue {
+    candidate.diary.days.is_empty()
+  } else {
+    state.weavers.row(candidate.weaver) is some(weaver)
+      and are_days_of(candidate.diary.days, state, candidate.weaver, weaver)
+  }
 }
 
 // The diary has just the days on offer, and each is taken just if the weaver is away or an open job
@@ -156,6 +161,17 @@ spec fn are_days_of(days: [Day], state: State, id: Str, weaver: Weaver) -> Bool 
 
 spec fn is_on_loom(job: Job, date: Date) -> Bool {
   job.schedule.days[0] <= date <= job.schedule.days[job.schedule.days.size - 1]
+}
+
+// The plan is for just what's wanted, and the stored weavers could keep its bookings.
+pub spec fn can_be_saved(made: Plan, wanted: Wanted, state: State) -> Bool {
+  made.adds_up(wanted.lengths)
+    and made.keeps_sets_together(wanted.lengths)
+    and made.quotes_the_last_collection()
+    and every booking in made.bookings {
+      is_bookable(booking, wanted, state)
+        and if are_supported(state) { has_free_days(booking, state) }
+    }
 }
 
 // The stored weaver could keep this booking.

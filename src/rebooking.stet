@@ -14,7 +14,7 @@ import ./remainder { is_rest_of }
 import ./state { Job, JobKey, Order, State, Weaver, weaver_of }
 import ./validity { are_supported, is_valid, make_up }
 import ./van { Timetable }
-import ./candidates { has_free_days, is_bookable }
+import ./candidates { can_be_saved }
 
 pub data Rebooking is Json { woven: List<Metres>?, away_until: Date?, yarn_ready: Date? }
 
@@ -108,7 +108,15 @@ pub fn rebook(edit state: State, edit tx: Tx, key: JobKey, asked: Rebooking) {
   }
 
   yarn_ready = candidates.first_yarn_day(asked.yarn_ready, today)
-  book_rest(edit state, edit tx, key, order, left, yarn_ready, today, still_overdue)
+  rest = Wanted {
+    ..order.wanted,
+    lengths: remainder.lengths_of(order.wanted.lengths, left),
+    yarn_ready: van.later(order.wanted.yarn_ready, yarn_ready),
+    wanted_by: order.quote,
+  }
+
+  made = plan_rest(state, rest, today, still_overdue)
+  book_rest(edit state, edit tx, key, order, left, rest, made, today)
   prove if is_valid(before) { validity.orders_add_up(state) }
   proof if is_valid(before) { validity.implies_the_checks(state, key.0) }
 }
@@ -221,49 +229,76 @@ fn timetable_of(state: State, job: Job) -> Timetable {
   state.rounds.get(job.round)?.weekdays else panic("a round is never removed")
 }
 
-// Plans what's `left` of the job at `key`, and saves the new jobs and the order.
+// If the rest can't be back by `wanted_by`, it's planned to finish as early as it can.
+// `still_overdue` is a weaver who counts as overdue, though their late job may just have gone.
+fn plan_rest(state: State, rest: Wanted, today: Date, still_overdue: Text?) -> Plan {
+  claim before planning.plan(_, given) {
+    candidates.are_the_weavers(given, state) and every candidate in given {
+      candidates.has_days_unless(
+        still_overdue == candidate.weaver or state.has_late_job(candidate.weaver, today),
+        candidate,
+        state,
+      )
+    }
+  }
+
+  claim if succeeds { can_be_saved(result, rest, state) }
+  claim if succeeds {
+    every each in result.bookings {
+      still_overdue != each.weaver and not state.has_late_job(each.weaver, today)
+    }
+  }
+
+  var weavers = candidates.all(state, today)
+  if weavers.find_where(candidate => still_overdue == candidate.weaver) is some(at) {
+    weavers[at].diary.days.clear()
+  }
+
+  candidates.plan_among(state, rest, weavers) catch :too_late(earliest) {
+    candidates.plan_among(state, Wanted { ..rest, wanted_by: earliest }, weavers)
+  }
+}
+
+// Saves the plan for what's `left` of the job at `key`, as new jobs and pieces of its order.
 fn book_rest(
   edit state: State,
   edit tx: Tx,
   key: JobKey,
   order: Order,
   left: [Metres],
-  yarn_ready: Date,
+  rest: Wanted,
+  made: Plan,
   today: Date,
-  still_overdue: Text?,
 ) {
-  proved require state.orders.row(key.0) == order
-    and is_rest_of(left, order, key.1)
-    and today < yarn_ready
+  proved require state.orders.row(key.0) == order and is_rest_of(left, order, key.1)
+  proved require rest.lengths == remainder.lengths_of(order.wanted.lengths, left)
+    and rest.width == order.wanted.width
+    and rest.weave == order.wanted.weave
+    and order.wanted.yarn_ready <= rest.yarn_ready
+    and today < rest.yarn_ready
+  proved require can_be_saved(made, rest, state)
   spec before = old state
   claim tx.now == old tx.now and tx.user_id == old tx.user_id and tx.role == old tx.role
   claim identical(state, State { ..before, orders: state.orders, jobs: state.jobs })
-  claim if succeeds {
-    is_requoted(state, before, key.0, today)
-      and keeps_other_pieces(state, before, key)
-      and left.sum() > 0
-  }
+  claim is_requoted(state, before, key.0, today)
+    and keeps_other_pieces(state, before, key)
+    and left.sum() > 0
 
-  claim if succeeds {
-    every other: JobKey {
-      identical(state.jobs.row(other), before.jobs.row(other))
-        or (before.jobs.row(other) is none
-          and other.0 == key.0
-          and other != key
-          and is_sound(state, other, today)
-          and state.jobs.row(other) is some(job)
-          and still_overdue != weaver_of(other, job)
-          and not before.has_late_job(weaver_of(other, job), today))
-    }
+  claim every other: JobKey {
+    identical(state.jobs.row(other), before.jobs.row(other))
+      or (before.jobs.row(other) is none
+        and other.0 == key.0
+        and other != key
+        and is_sound(state, other, today)
+        and state.jobs.row(other) is some(job)
+        and any each in made.bookings { each.weaver == weaver_of(other, job) })
   }
 
   // Each new job has enough days for the pace that's left once the old one has shrunk.
-  claim if succeeds { booking.new_jobs_keep_pace(state, before) }
-  claim if succeeds and are_supported(before) {
-    are_supported(state) and are_new_jobs_alone(state, before)
-  }
+  claim booking.new_jobs_keep_pace(state, before)
+  claim if are_supported(before) { are_supported(state) and are_new_jobs_alone(state, before) }
 
-  claim if succeeds and state.orders.row(key.0) is some(new) {
+  claim if state.orders.row(key.0) is some(new) {
     (if make_up(order.pieces, order.wanted.lengths) { make_up(new.pieces, order.wanted.lengths) })
       and every job: Text {
         share_of(new.pieces, job) + (if job == key.1 { left.sum() } else { 0 })
@@ -273,14 +308,6 @@ fn book_rest(
       }
   }
 
-  rest = Wanted {
-    ..order.wanted,
-    lengths: remainder.lengths_of(order.wanted.lengths, left),
-    yarn_ready: van.later(order.wanted.yarn_ready, yarn_ready),
-    wanted_by: order.quote,
-  }
-
-  made = plan_rest(state, rest, today, still_overdue)
   ids = new_ids(edit tx, made.bookings, key.1)
   added = booking.add_jobs(edit state, key.0, made, ids)
   prove left.sum() > 0 by { prove left[remainder.places_of(left)[0]] > 0 }
@@ -294,26 +321,6 @@ fn book_rest(
   proof booking.are_booked_at_pace(state, before, key.0, rest, made.bookings, ids)
   proof if are_supported(before) {
     booking.stay_supported(state, before, key.0, rest, made.bookings, ids)
-  }
-}
-
-// If the rest can't be back by `wanted_by`, it's planned to finish as early as it can.
-fn plan_rest(state: State, rest: Wanted, today: Date, still_overdue: Text?) -> Plan {
-  claim if succeeds {
-    result.adds_up(rest.lengths) and result.keeps_sets_together(rest.lengths)
-  }
-
-  claim if succeeds {
-    every each in result.bookings {
-      is_bookable(each, rest, state)
-        and still_overdue != each.weaver
-        and not state.has_late_job(each.weaver, today)
-        and if are_supported(state) { has_free_days(each, state) }
-    }
-  }
-
-  candidates.plan(state, rest, today, still_overdue) catch :too_late(earliest) {
-    candidates.plan(state, Wanted { ..rest, wanted_by: earliest }, today, still_overdue)
   }
 }
 
