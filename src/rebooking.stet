@@ -7,13 +7,14 @@ import ./access
 import ./booking { are_new_jobs_alone }
 import ./cloth { Metres }
 import ./days
-import ./job_rules { are_back_by, is_back_by, is_cut_short, share_of }
+import ./job_rules { is_cut_short, share_of }
 import ./keeping { Progress }
 import ./planning { Booking, Plan, Wanted }
 import ./remainder { is_rest_of }
+import ./requoting { is_requoted }
 import ./state { Job, JobKey, Order, State, Weaver, weaver_of }
 import ./validity { are_supported, is_valid, make_up }
-import ./van { Timetable }
+import ./van
 import ./candidates { can_be_saved }
 
 pub data Rebooking is Json { woven: List<Metres>?, away_until: Date?, yarn_ready: Date? }
@@ -121,16 +122,6 @@ pub fn rebook(edit state: State, edit tx: Tx, key: JobKey, asked: Rebooking) {
   proof if is_valid(before) { validity.implies_the_checks(state, key.0) }
 }
 
-// Only this order has changed, and only in its pieces and date, which waits for all of its cloth.
-pub spec fn is_requoted(after: State, before: State, id: Text, today: Date) -> Bool {
-  after.orders.differs_only_at(before.orders, id)
-    and before.orders.row(id) is some(was)
-    and after.orders.row(id) is some(order)
-    and order
-      == Order { ..was, pieces: order.pieces, quote: order.quote, first_quote: was.first_quoted() }
-    and are_back_by(after, id, order.quote, today)
-}
-
 spec fn keeps_other_pieces(after: State, before: State, key: JobKey) -> Bool {
   before.orders.row(key.0) is some(was)
     and after.orders.row(key.0) is some(order)
@@ -217,16 +208,12 @@ fn shrink(edit state: State, key: JobKey, job: Job, kept: Metres, today: Date) {
 
   var schedule = job.schedule
   if job.returned is none {
-    next_van = van.first_call_after(timetable_of(state, job), today)
+    next_van = state.next_van_to(job, today)
     if next_van < schedule.collection { schedule.collection = next_van }
     schedule.days = schedule.days.filter(day => day <= today)
   }
 
   state.jobs.put(key, Job { ..job, metres: kept, schedule })
-}
-
-fn timetable_of(state: State, job: Job) -> Timetable {
-  state.rounds.get(job.round)?.weekdays else panic("a round is never removed")
 }
 
 // If the rest can't be back by `wanted_by`, it's planned to finish as early as it can.
@@ -311,12 +298,8 @@ fn book_rest(
   ids = new_ids(edit tx, made.bookings, key.1)
   added = booking.add_jobs(edit state, key.0, made, ids)
   prove left.sum() > 0 by { prove left[remainder.places_of(left)[0]] > 0 }
-  state.orders.put(key.0, Order {
-    ..order,
-    pieces: remainder.replace(order, key.1, left, added),
-    quote: last_collection(state, key.0, today),
-    first_quote: order.first_quoted(),
-  })
+  pieces = remainder.replace(order, key.1, left, added)
+  requoting.requote(edit state, key.0, Order { ..order, pieces }, today)
 
   proof booking.are_booked_at_pace(state, before, key.0, rest, made.bookings, ids)
   proof if are_supported(before) {
@@ -332,35 +315,4 @@ fn new_ids(edit tx: Tx, bookings: [Booking], old_id: Str) -> Map<Text, Text> {
   ids = Map.of(bookings, each => (each.weaver, tx.new_id()))
   if ids.any((_, id) => id == old_id) { panic("a new id has never been used") }
   ids
-}
-
-// Overdue cloth can't come back before the next van.
-fn expected_on(state: State, job: Job, today: Date) -> Date {
-  claim every date: Date { is_back_by(state, job, date, today) == (result <= date) }
-
-  is_overdue = job.returned is none and job.schedule.collection < today
-  if is_overdue {
-    van.first_call_after(timetable_of(state, job), today)
-  } else {
-    job.schedule.collection
-  }
-}
-
-pub fn last_collection(state: State, id: Str, today: Date) -> Date {
-  claim every date: Date { are_back_by(state, id, date, today) == (result <= date) }
-
-  jobs = state.jobs.all().under(id).to_list()
-  dates = jobs.map(((_, job)) => expected_on(state, job, today))
-  last = dates.max() else panic("an order has a job")
-  prove every (key, job) in jobs { key.0 == id and state.jobs.row(key) == job }
-
-  prove every date: Date {
-    if last <= date { are_back_by(state, id, date, today) }
-  } by {
-    prove every key: JobKey {
-      if key.0 == id and state.jobs.row(key) is some(job) { jobs.has((key, job)) }
-    }
-  }
-
-  last
 }

@@ -8,8 +8,8 @@ import ./access { Manager }
 import ./days
 import ./job_rules
 import ./pace { DaysWorked }
-import ./rebooking
-import ./state { database, Job, JobKey, Order, Return, State, weaver_of }
+import ./requoting
+import ./state { database, Job, JobKey, Return, State, weaver_of }
 import ./validity
 
 pub fn add_routes(edit router: http.Router<Text>) {
@@ -70,7 +70,7 @@ fn check_reopening(state: State, key: JobKey, job: Job, today: Date) {
   }
 }
 
-// Opens a returned job again. If that leaves it overdue, its order gets a date as in a rebooking.
+// Opens a returned job again. If that leaves it overdue, its order gets a new date.
 fn reopen(edit state: State, key: JobKey, job: Job, today: Date) {
   proved require state.jobs.row(key) == job
   spec before = old state
@@ -80,7 +80,7 @@ fn reopen(edit state: State, key: JobKey, job: Job, today: Date) {
   claim if today <= job.schedule.collection {
     identical(state.orders, before.orders)
   } else {
-    rebooking.is_requoted(state, before, key.0, today)
+    requoting.is_requoted(state, before, key.0, today)
       and state.orders.row(key.0)?.pieces == before.orders.row(key.0)?.pieces
   }
 
@@ -92,8 +92,7 @@ fn reopen(edit state: State, key: JobKey, job: Job, today: Date) {
   if today <= job.schedule.collection { return }
 
   order = state.orders.get(key.0) else panic("a job has an order")
-  quote = rebooking.last_collection(state, key.0, today)
-  state.orders.put(key.0, Order { ..order, quote, first_quote: order.first_quoted() })
+  requoting.requote(edit state, key.0, order, today)
 }
 
 fn take_back(manager: Manager, request: Request, id: Str, job: Str) -> Response {

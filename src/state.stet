@@ -51,7 +51,7 @@ pub data Order {
   wanted: Wanted,
   pieces: List<List<JobPiece>>,
   quote: Date,
-  first_quote: Date? = none,  // This is set once the order has been rebooked.
+  first_quote: Date? = none,  // None until it's requoted. Read it with `first_quoted`.
 } where pieces.size == wanted.lengths.size
 
 pub fn Order.first_quoted(self) -> Date { @first_quote else @quote }
@@ -124,6 +124,12 @@ pub fn State.active_weavers(self) -> List<(Text, Weaver)> {
   }
 
   @weavers.all_with_key(it => it.status, "active").to_list()
+}
+
+// The first van after today on the job's round.
+pub fn State.next_van_to(self, job: Job, today: Date) -> Date {
+  weekdays = @rounds.get(job.round)?.weekdays else panic("a round is never removed")
+  van.first_call_after(weekdays, today)
 }
 
 pub spec fn State.offers_day(self, weaver: Text, day: Date) -> Bool {

@@ -31,7 +31,9 @@ spec fn is_supported(state: State, key: JobKey, job: Job) -> Bool {
     }
 }
 
-// No job is booked for collection after its order's date.
+// No job is booked for collection after its order's date. This is kept out of `is_valid` so that
+// each proof supposes only what it needs. Just the check on the date of a job that's opened again
+// needs this, and it needs nothing else.
 pub spec fn are_due_in_time(state: State) -> Bool {
   every key: JobKey {
     if state.jobs.row(key) is some(job) {
