@@ -5,7 +5,6 @@ import ./job_rules { share_of }
 import ./planning { Booking, Lengths, Piece, Plan, Wanted }
 import ./state { Job, JobKey, JobPiece, Name, Order, State, weaver_of }
 import ./validity { are_supported }
-import ./workload
 
 pub fn save(
   edit state: State,
@@ -29,7 +28,7 @@ pub fn save(
     and order.first_quote is none
     and are_in_jobs(order.pieces, made.pieces, own_ids(made))
     and validity.make_up(order.pieces, wanted.lengths)
-    and job_rules.is_all_in_jobs(state, id, order)
+    and job_rules.is_all_in_jobs_spec(state, id, order)
     and every job: Text {
       share_of(order.pieces, job) == state.metres_of((id, job)) - (old state).metres_of((id, job))
     }
@@ -176,18 +175,10 @@ spec fn are_in_jobs(named: [List<JobPiece>], pieces: [List<Piece>], ids: Map<Tex
   }
 }
 
-// The job has enough different days for the pace that its weaver has in this state.
-pub spec fn keeps_pace(state: State, key: JobKey, job: Job) -> Bool {
-  (id, days) = (weaver_of(key, job), job.schedule.days)
-  state.weavers.row(id) is some(weaver)
-    and (every at in 1..days.size { days[at - 1] < days[at] })
-    and job.metres.units <= days.size * workload.pace_of(state, id, weaver).units
-}
-
 pub spec fn new_jobs_keep_pace(after: State, before: State) -> Bool {
   every key: JobKey {
     if before.jobs.row(key) is none and after.jobs.row(key) is some(job) {
-      keeps_pace(before, key, job)
+      job_rules.keeps_pace_spec(before, key, job)
     }
   }
 }
@@ -226,7 +217,7 @@ proof fn has_its_share(
       every i, piece in of_length { (pieces[at][i].job == key.1) == (piece.weaver == own.weaver) }
     }
 
-    prove share_of(pieces, key.1) == planning.total_for(made.pieces, own.weaver)
+    prove share_of(pieces, key.1) == planning.total_for_spec(made.pieces, own.weaver)
   } else {
     prove every at, of_length in pieces {
       every i, piece in of_length { piece.job != key.1 }

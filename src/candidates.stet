@@ -22,7 +22,7 @@ pub fn plan(state: State, wanted: Wanted, today: Date) -> Plan {
   claim if succeeds { can_be_saved(result, wanted, state) }
   claim if succeeds and wanted.wanted_by is some(day) { result.quote <= day }
   claim if succeeds {
-    every booking in result.bookings { not state.has_late_job(booking.weaver, today) }
+    every booking in result.bookings { not state.is_overdue_spec(booking.weaver, today) }
   }
 
   plan_among(state, wanted, all(state, today))
@@ -67,7 +67,7 @@ pub fn plan_among(state: State, wanted: Wanted, weavers: [Candidate]) -> Plan {
 pub fn all(state: State, today: Date) -> List<Candidate> {
   claim are_the_weavers(result, state)
   claim every candidate in result {
-    has_days_unless(state.has_late_job(candidate.weaver, today), candidate, state)
+    has_days_unless(state.is_overdue_spec(candidate.weaver, today), candidate, state)
   }
 
   state.active_weavers().map(((id, weaver)) => candidate_for(state, id, weaver, today))
@@ -76,7 +76,7 @@ pub fn all(state: State, today: Date) -> List<Candidate> {
 fn candidate_for(state: State, id: Str, weaver: Weaver, today: Date) -> Candidate {
   proved require state.weavers.row(id) == weaver and weaver.is_active
   claim result.weaver == id and is_stored(result, state)
-  claim has_days_unless(state.has_late_job(id, today), result, state)
+  claim has_days_unless(state.is_overdue_spec(id, today), result, state)
 
   round = state.rounds.get(weaver.round) else panic("a weaver is always on a round")
   Candidate {

@@ -5,8 +5,9 @@ import ./cloth { Metres, Pace }
 import ./diary { Schedule }
 import ./state { Job, JobKey, JobPiece, Order, State, Weaver, weaver_of }
 import ./van { Timetable }
+import ./workload
 
-pub spec fn is_all_in_jobs(state: State, id: Str, order: Order) -> Bool {
+pub spec fn is_all_in_jobs_spec(state: State, id: Str, order: Order) -> Bool {
   every at, length in order.wanted.lengths {
     order.pieces[at].sum(piece => piece.metres) == length.metres
       and every piece in order.pieces[at] { state.jobs.row((id, piece.job)) is not none }
@@ -14,8 +15,8 @@ pub spec fn is_all_in_jobs(state: State, id: Str, order: Order) -> Bool {
 }
 
 // Whether an order's pieces make up its lengths, and each has a job.
-pub fn adds_up(state: State, id: Str, order: Order) -> Bool {
-  claim result == is_all_in_jobs(state, id, order)
+pub fn is_all_in_jobs(state: State, id: Str, order: Order) -> Bool {
+  claim result == is_all_in_jobs_spec(state, id, order)
 
   every at, length in order.wanted.lengths {
     order.pieces[at].sum(piece => piece.metres) == length.metres
@@ -23,12 +24,12 @@ pub fn adds_up(state: State, id: Str, order: Order) -> Bool {
   }
 }
 
-pub spec fn part_of(pieces: [JobPiece], job: Str) -> Metres {
+pub spec fn part_of_spec(pieces: [JobPiece], job: Str) -> Metres {
   pieces.sum(piece => if piece.job == job { piece.metres } else { 0 })
 }
 
 pub spec fn share_of(pieces: [List<JobPiece>], job: Str) -> Metres {
-  pieces.sum(of_length => part_of(of_length, job))
+  pieces.sum(of_length => part_of_spec(of_length, job))
 }
 
 // Whether a job is for some cloth, and for just its pieces.
@@ -45,7 +46,7 @@ pub fn is_its_share(id: Str, order: Order, job: Job) -> Bool {
   job.metres > 0 and job.metres == share
 }
 
-pub spec fn are_shared_out(state: State, id: Str, order: Order) -> Bool {
+pub spec fn jobs_have_their_shares_spec(state: State, id: Str, order: Order) -> Bool {
   every key: JobKey {
     if key.0 == id and state.jobs.row(key) is some(job) {
       job.metres > 0 and job.metres == share_of(order.pieces, key.1)
@@ -55,7 +56,7 @@ pub spec fn are_shared_out(state: State, id: Str, order: Order) -> Bool {
 
 // `is_its_share` for each of an order's jobs, of which rebooking can make very many.
 pub fn jobs_have_their_shares(state: State, id: Str, order: Order) -> Bool {
-  claim result == are_shared_out(state, id, order)
+  claim result == jobs_have_their_shares_spec(state, id, order)
 
   var shares = Map<Text, Metres>()
   for at, of_length in order.pieces {
@@ -66,7 +67,7 @@ pub fn jobs_have_their_shares(state: State, id: Str, order: Order) -> Bool {
     for done, piece in of_length {
       invariant every job: Text {
         (shares.get(job) else 0)
-          == share_of(order.pieces[..at], job) + part_of(of_length[..done], job)
+          == share_of(order.pieces[..at], job) + part_of_spec(of_length[..done], job)
       }
 
       shares.get_or_insert(piece.job, 0) += piece.metres
@@ -122,7 +123,7 @@ pub fn is_cut_short(state: State, was: Job, job: Job, today: Date) -> Bool {
 }
 
 // The job is due by `date`. If it's overdue, a van that's still to come calls by then.
-pub spec fn is_back_by(state: State, job: Job, date: Date, today: Date) -> Bool {
+pub spec fn is_back_by_spec(state: State, job: Job, date: Date, today: Date) -> Bool {
   if job.returned is not none or today <= job.schedule.collection {
     job.schedule.collection <= date
   } else {
@@ -131,28 +132,28 @@ pub spec fn is_back_by(state: State, job: Job, date: Date, today: Date) -> Bool 
   }
 }
 
-pub spec fn are_back_by(state: State, id: Str, date: Date, today: Date) -> Bool {
+pub spec fn are_back_by_spec(state: State, id: Str, date: Date, today: Date) -> Bool {
   every key: JobKey {
-    if key.0 == id and state.jobs.row(key) is some(job) { is_back_by(state, job, date, today) }
+    if key.0 == id and state.jobs.row(key) is some(job) { is_back_by_spec(state, job, date, today) }
   }
 }
 
-pub fn is_all_collected_by(state: State, id: Str, date: Date, today: Date) -> Bool {
-  claim result == are_back_by(state, id, date, today)
+pub fn are_back_by(state: State, id: Str, date: Date, today: Date) -> Bool {
+  claim result == are_back_by_spec(state, id, date, today)
 
   jobs = state.jobs.all().under(id).to_list()
 
   // The proof is much quicker when it's told that these are just the order's jobs.
   prove every (key, job) in jobs { key.0 == id and state.jobs.row(key) == job }
-  prove if are_back_by(state, id, date, today) {
-    every (_, job) in jobs { is_back_by(state, job, date, today) }
+  prove if are_back_by_spec(state, id, date, today) {
+    every (_, job) in jobs { is_back_by_spec(state, job, date, today) }
   }
 
-  jobs.all(((_, job)) => is_collected_by(state, job, date, today))
+  jobs.all(((_, job)) => is_back_by(state, job, date, today))
 }
 
-pub fn is_collected_by(state: State, job: Job, date: Date, today: Date) -> Bool {
-  claim result == is_back_by(state, job, date, today)
+pub fn is_back_by(state: State, job: Job, date: Date, today: Date) -> Bool {
+  claim result == is_back_by_spec(state, job, date, today)
 
   if job.returned is not none or today <= job.schedule.collection {
     return job.schedule.collection <= date
@@ -163,7 +164,7 @@ pub fn is_collected_by(state: State, job: Job, date: Date, today: Date) -> Bool 
 
 // If a van that's dropped from today on could have fetched overdue cloth by the quoted date, then
 // one after today still can.
-spec fn keeps_its_vans(
+spec fn keeps_its_vans_spec(
   schedule: Schedule,
   quote: Date,
   was: Timetable,
@@ -183,7 +184,7 @@ pub fn keeps_needed_vans(state: State, id: Str, weekdays: Timetable, today: Date
     == (state.rounds.row(id) is some(was) and every key: JobKey {
       if state.jobs.row(key) is some(job) and job.round == id and job.returned is none {
         state.orders.row(key.0) is some(order)
-          and keeps_its_vans(job.schedule, order.quote, was.weekdays, weekdays, today)
+          and keeps_its_vans_spec(job.schedule, order.quote, was.weekdays, weekdays, today)
       }
     })
 
@@ -201,18 +202,18 @@ pub fn keeps_needed_vans(state: State, id: Str, weekdays: Timetable, today: Date
 
   jobs.all(((key, job)) => {
     state.orders.read(key.0, order => order.quote) is some(quote)
-      and allows_change(job.schedule, quote, round.weekdays, weekdays, today)
+      and keeps_its_vans(job.schedule, quote, round.weekdays, weekdays, today)
   })
 }
 
-fn allows_change(
+fn keeps_its_vans(
   schedule: Schedule,
   quote: Date,
   was: Timetable,
   weekdays: Timetable,
   today: Date,
 ) -> Bool {
-  claim result == keeps_its_vans(schedule, quote, was, weekdays, today)
+  claim result == keeps_its_vans_spec(schedule, quote, was, weekdays, today)
 
   // Today's van may not have called yet. But it may have, so it can't stand in for a later one.
   today <= schedule.collection
@@ -302,8 +303,24 @@ pub fn has_loom_to_itself(state: State, key: JobKey, job: Job) -> Bool {
   })
 }
 
+// The job has enough different days for the pace that its weaver has in this state.
+pub spec fn keeps_pace_spec(state: State, key: JobKey, job: Job) -> Bool {
+  (id, days) = (weaver_of(key, job), job.schedule.days)
+  state.weavers.row(id) is some(weaver)
+    and (every at in 1..days.size { days[at - 1] < days[at] })
+    and job.metres.units <= days.size * workload.pace_of(state, id, weaver).units
+}
+
+pub fn keeps_pace(state: State, key: JobKey, job: Job) -> Bool {
+  claim result == keeps_pace_spec(state, key, job)
+
+  id = weaver_of(key, job)
+  state.weavers.get(id) is some(weaver)
+    and has_enough_days(job, workload.pace_of(state, id, weaver))
+}
+
 // The days have to be in order, so that none counts twice, and the first and the last enclose them.
-pub fn has_enough_days(job: Job, pace: Pace) -> Bool {
+fn has_enough_days(job: Job, pace: Pace) -> Bool {
   days = job.schedule.days
   (every at in 1..days.size { days[at - 1] < days[at] }) and pace * days.size >= job.metres
 }

@@ -56,7 +56,7 @@ pub spec fn are_different(candidates: [Candidate]) -> Bool {
   }
 }
 
-pub spec fn total_for(pieces: [List<Piece>], weaver: Str) -> Metres {
+pub spec fn total_for_spec(pieces: [List<Piece>], weaver: Str) -> Metres {
   pieces.sum(of_length => of_length.sum(piece => if piece.weaver == weaver {
     piece.metres
   } else {
@@ -69,7 +69,7 @@ spec fn is_booked(weaver: Str, bookings: [Booking]) -> Bool {
 }
 
 spec fn are_shares(bookings: [Booking], pieces: [List<Piece>]) -> Bool {
-  every booking in bookings { booking.metres == total_for(pieces, booking.weaver) }
+  every booking in bookings { booking.metres == total_for_spec(pieces, booking.weaver) }
 }
 
 // The pieces add up to each length, and the weavers are booked for just those pieces.
@@ -177,7 +177,7 @@ fn plan_by(wanted: Wanted, suitable: [Candidate], deadline: Date) -> Plan {
   bookings = book(pieces, suitable, wanted.yarn_ready)
   proof all_have_a_share(pieces)
   prove every loom, candidate in suitable {
-    total_for(pieces, candidate.weaver) == load_of(cuts, loom)
+    total_for_spec(pieces, candidate.weaver) == load_of(cuts, loom)
   }
 
   prove every booking in bookings { booking.schedule.collection <= deadline }
@@ -316,8 +316,8 @@ fn name_weavers(cuts: [List<Cut>], suitable: [Candidate]) -> List<List<Piece>> {
   }))
 }
 
-fn share_of(pieces: [List<Piece>], weaver: Str) -> Metres {
-  claim result == total_for(pieces, weaver)
+fn total_for(pieces: [List<Piece>], weaver: Str) -> Metres {
+  claim result == total_for_spec(pieces, weaver)
 
   var share: Metres = 0
   for of_length in pieces {
@@ -332,7 +332,7 @@ fn share_of(pieces: [List<Piece>], weaver: Str) -> Metres {
 fn book(pieces: [List<Piece>], suitable: [Candidate], yarn_ready: Date) -> List<Booking> {
   claim are_shares(result, pieces)
   claim every candidate in suitable {
-    if total_for(pieces, candidate.weaver) != 0 { is_booked(candidate.weaver, result) }
+    if total_for_spec(pieces, candidate.weaver) != 0 { is_booked(candidate.weaver, result) }
   }
 
   claim every booking in result {
@@ -343,7 +343,7 @@ fn book(pieces: [List<Piece>], suitable: [Candidate], yarn_ready: Date) -> List<
 
   var bookings = List<Booking>()
   for candidate in suitable {
-    metres = share_of(pieces, candidate.weaver)
+    metres = total_for(pieces, candidate.weaver)
     if metres == 0 { continue }
     schedule = candidate.diary.schedule(yarn_ready, metres)
       else panic("nobody is given more than they have room for")
@@ -363,7 +363,7 @@ proof fn all_have_a_share(pieces: [List<Piece>]) {
   }
 
   claim every of_length in pieces {
-    every piece in of_length { total_for(pieces, piece.weaver) > 0 }
+    every piece in of_length { total_for_spec(pieces, piece.weaver) > 0 }
   }
 }
 

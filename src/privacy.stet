@@ -9,7 +9,7 @@ import error
 import time { Date }
 import ./access { User }
 import ./days
-import ./sheets { own_pieces }
+import ./sheets { own_pieces_spec }
 import ./state { JobKey, Order, State }
 import ./weavers
 import ./workload
@@ -33,7 +33,7 @@ spec fn ask_the_same(one: Order?, other: Order?, job: Str) -> Bool {
     and other is some(b)
     and a.cloth_name == b.cloth_name
     and a.wanted.weave == b.wanted.weave
-    and own_pieces(a, job) == own_pieces(b, job)
+    and own_pieces_spec(a, job) == own_pieces_spec(b, job)
 }
 
 type Outcome<T> = replied(T) | refused(error.Error)

@@ -76,7 +76,7 @@ pub fn rebook(edit state: State, edit tx: Tx, key: JobKey, asked: Rebooking) {
           and other.0 == key.0
           and is_sound(state, other, now)
           and state.jobs.row(other) is some(job)
-          and not before.has_late_job(weaver_of(other, job), now))
+          and not before.is_overdue_spec(weaver_of(other, job), now))
     }
   }
 
@@ -101,7 +101,9 @@ pub fn rebook(edit state: State, edit tx: Tx, key: JobKey, asked: Rebooking) {
   spec shrunk = state
   proof remainder.is_within_share(left, order, key.1)
   prove every id: Text {
-    if before.has_late_job(id, today) { still_overdue == id or shrunk.has_late_job(id, today) }
+    if before.is_overdue_spec(id, today) {
+      still_overdue == id or shrunk.is_overdue_spec(id, today)
+    }
   }
 
   prove if is_valid(before) {
@@ -165,13 +167,13 @@ fn bad_woven(why: error.Sentence) -> error.Error { error.bad_request(why, code: 
 fn progress_of(order: Order, job: Str, woven: List<Metres>?) -> List<Progress> {
   claim if succeeds {
     result.size == order.pieces.size and every at, piece in result {
-      piece.metres == job_rules.part_of(order.pieces[at], job)
+      piece.metres == job_rules.part_of_spec(order.pieces[at], job)
         and piece.matching_set == order.wanted.lengths[at].matching_set
     }
   }
 
   var progress = List.filled_by(order.pieces.size, at => Progress {
-    metres: remainder.part_in(order.pieces[at], job),
+    metres: remainder.part_of(order.pieces[at], job),
     matching_set: order.wanted.lengths[at].matching_set,
     woven: 0,
   })
@@ -222,7 +224,7 @@ fn plan_rest(state: State, rest: Wanted, today: Date, still_overdue: Text?) -> P
   claim before planning.plan(_, given) {
     candidates.are_the_weavers(given, state) and every candidate in given {
       candidates.has_days_unless(
-        still_overdue == candidate.weaver or state.has_late_job(candidate.weaver, today),
+        still_overdue == candidate.weaver or state.is_overdue_spec(candidate.weaver, today),
         candidate,
         state,
       )
@@ -232,7 +234,7 @@ fn plan_rest(state: State, rest: Wanted, today: Date, still_overdue: Text?) -> P
   claim if succeeds { can_be_saved(result, rest, state) }
   claim if succeeds {
     every each in result.bookings {
-      still_overdue != each.weaver and not state.has_late_job(each.weaver, today)
+      still_overdue != each.weaver and not state.is_overdue_spec(each.weaver, today)
     }
   }
 

@@ -1,25 +1,25 @@
 // Moves the cloth that's left of one job's pieces into new pieces of the same lengths. `left`
 // always has an amount for each of the order's lengths.
 import ./cloth { Length, Metres }
-import ./job_rules { part_of, share_of }
+import ./job_rules { part_of_spec, share_of }
 import ./state { JobPiece, Order }
 import ./validity { make_up }
 
 // It's all from the job's own pieces, and has either none of a matching set or all of it.
 pub spec fn is_rest_of(left: [Metres], order: Order, job: Str) -> Bool {
   left.size == order.pieces.size
-    and (every at in 0..left.size { 0 <= left[at] <= part_of(order.pieces[at], job) })
+    and (every at in 0..left.size { 0 <= left[at] <= part_of_spec(order.pieces[at], job) })
     and every a, one in order.wanted.lengths {
       every b, other in order.wanted.lengths {
         if one.matching_set is not none and one.matching_set == other.matching_set and left[a] > 0 {
-          left[b] == part_of(order.pieces[b], job)
+          left[b] == part_of_spec(order.pieces[b], job)
         }
       }
     }
 }
 
-pub fn part_in(pieces: [JobPiece], job: Str) -> Metres {
-  claim result == part_of(pieces, job)
+pub fn part_of(pieces: [JobPiece], job: Str) -> Metres {
+  claim result == part_of_spec(pieces, job)
 
   pieces.sum(piece => if piece.job == job { piece.metres } else { 0 })
 }
@@ -92,7 +92,7 @@ pub fn replace(
   prove every at, length in lengths {
     if is_made_up and length.matching_set is not none {
       order.pieces[at].size == 1
-        and part_of(order.pieces[at], job)
+        and part_of_spec(order.pieces[at], job)
           == if order.pieces[at][0].job == job { length.metres } else { 0 }
     }
   }
@@ -129,7 +129,7 @@ spec fn is_shortened(after: [JobPiece], before: [JobPiece], job: Str, by: Metres
     } else {
       every piece in after {
         (piece.job != job and before.has(piece))
-          or (piece.metres != 0 and piece.metres + by == part_of(before, job))
+          or (piece.metres != 0 and piece.metres + by == part_of_spec(before, job))
       }
     }
 }
@@ -137,13 +137,13 @@ spec fn is_shortened(after: [JobPiece], before: [JobPiece], job: Str, by: Metres
 fn shortened(pieces: [JobPiece], job: Str, by: Metres) -> List<JobPiece> {
   claim is_shortened(result, pieces, job, by)
   claim every id: Text {
-    part_of(result, id) + (if id == job { by } else { 0 }) == part_of(pieces, id)
+    part_of_spec(result, id) + (if id == job { by } else { 0 }) == part_of_spec(pieces, id)
   }
 
   if by == 0 { return copy pieces }
 
   var others = pieces.filter(piece => piece.job != job)
-  kept = part_in(pieces, job) - by
+  kept = part_of(pieces, job) - by
   if kept != 0 { others.push(JobPiece { job, metres: kept }) }
   others
 }

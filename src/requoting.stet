@@ -1,6 +1,6 @@
 // Gives an order a new finishing date, when a job is rebooked or a return is taken back.
 import time { Date }
-import ./job_rules { are_back_by, is_back_by }
+import ./job_rules { are_back_by_spec, is_back_by_spec }
 import ./state { Job, JobKey, Order, State }
 import ./van
 
@@ -24,11 +24,11 @@ pub spec fn is_requoted(after: State, before: State, id: Text, today: Date) -> B
     and after.orders.row(id) is some(order)
     and order
       == Order { ..was, pieces: order.pieces, quote: order.quote, first_quote: was.first_quoted() }
-    and are_back_by(after, id, order.quote, today)
+    and are_back_by_spec(after, id, order.quote, today)
 }
 
 fn all_back_on(state: State, id: Str, today: Date) -> Date {
-  claim every date: Date { are_back_by(state, id, date, today) == (result <= date) }
+  claim every date: Date { are_back_by_spec(state, id, date, today) == (result <= date) }
 
   jobs = state.jobs.all().under(id).to_list()
   dates = jobs.map(((_, job)) => expected_on(state, job, today))
@@ -36,7 +36,7 @@ fn all_back_on(state: State, id: Str, today: Date) -> Date {
   prove every (key, job) in jobs { key.0 == id and state.jobs.row(key) == job }
 
   prove every date: Date {
-    if last <= date { are_back_by(state, id, date, today) }
+    if last <= date { are_back_by_spec(state, id, date, today) }
   } by {
     prove every key: JobKey {
       if key.0 == id and state.jobs.row(key) is some(job) { jobs.has((key, job)) }
@@ -48,7 +48,7 @@ fn all_back_on(state: State, id: Str, today: Date) -> Date {
 
 // Overdue cloth can't come back before the next van.
 fn expected_on(state: State, job: Job, today: Date) -> Date {
-  claim every date: Date { is_back_by(state, job, date, today) == (result <= date) }
+  claim every date: Date { is_back_by_spec(state, job, date, today) == (result <= date) }
 
   is_overdue = job.returned is none and job.schedule.collection < today
   if is_overdue { state.next_van_to(job, today) } else { job.schedule.collection }

@@ -8,14 +8,12 @@ part of state
 
 import server/saved_state { Tx }
 import ./access
-import ./booking
 import ./changes {
   all_changed_rounds, all_new_jobs, all_new_orders, all_opened_jobs, all_revised_orders,
   all_saved_orders, are_same_weavers, is_revised, is_same_work,
 }
 import ./job_rules
 import ./validity { are_due_in_time, is_valid }
-import ./workload
 
 pub State is saved_state.Stored {
   keeps_members = true
@@ -67,7 +65,11 @@ spec fn places_an_order(before: State, after: State, tx: Tx) -> Bool {
 
 // Rule 1. A new order's jobs are all new, and looking at just those lets its proof suppose nothing.
 fn check_lengths(before: State, after: State, edit tx: Tx) {
-  add_up = all_saved_orders(before, after, (id, order) => job_rules.adds_up(after, id, order))
+  add_up = all_saved_orders(
+    before,
+    after,
+    (id, order) => job_rules.is_all_in_jobs(after, id, order),
+  )
     and all_revised_orders(
       before,
       after,
@@ -108,14 +110,14 @@ fn check_dates(before: State, after: State, edit tx: Tx, today: Date) {
   wait_for_cloth = all_revised_orders(
     before,
     after,
-    (id, order) => job_rules.is_all_collected_by(after, id, order.quote, today),
+    (id, order) => job_rules.are_back_by(after, id, order.quote, today),
   )
   kept_wait_for_cloth =
     tx.keeps_rule("a new date is never before the van can collect all of the cloth", wait_for_cloth)
   proved require kept_wait_for_cloth
 
   are_collected = all_opened_jobs(before, after, (key, order, job) => {
-    not before.jobs.has(key) or job_rules.is_collected_by(after, job, order.quote, today)
+    not before.jobs.has(key) or job_rules.is_back_by(after, job, order.quote, today)
   })
 
   tx.guard_rule("a job is only opened again if it can be back by its order's date", are_collected)
@@ -168,7 +170,11 @@ fn check_days(before: State, after: State, edit tx: Tx, today: Date) {
   // pace that's left once the old job has shrunk. That case is only checked, since a proof doesn't
   // know that adding jobs leaves a walk over the returns as it was.
   have_time = all_new_jobs(before, after, (key, _, job) => {
-    if before.orders.has(key.0) { has_time(after, key, job) } else { has_time(before, key, job) }
+    if before.orders.has(key.0) {
+      job_rules.keeps_pace(after, key, job)
+    } else {
+      job_rules.keeps_pace(before, key, job)
+    }
   })
 
   tx.guard_rule("a job has enough days for its weaver's pace", have_time)
@@ -182,14 +188,6 @@ fn check_days(before: State, after: State, edit tx: Tx, today: Date) {
   )
   kept_none_is_away = tx.keeps_rule("a new job has no day when its weaver is away", none_is_away)
   proved require kept_none_is_away
-}
-
-fn has_time(state: State, key: JobKey, job: Job) -> Bool {
-  claim result == booking.keeps_pace(state, key, job)
-
-  id = weaver_of(key, job)
-  state.weavers.get(id) is some(weaver)
-    and job_rules.has_enough_days(job, workload.pace_of(state, id, weaver))
 }
 
 // Rule 6

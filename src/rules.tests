@@ -467,7 +467,7 @@ test "a new date waits for the next van to overdue cloth" {
   }
 
   draft.save(edit state)
-  expect job_rules.is_all_collected_by(state, "1", march(date), march(1))
+  expect job_rules.are_back_by(state, "1", march(date), march(1))
     == (date >= if due < 1 and not is_back { 2 } else { due })
 }
 

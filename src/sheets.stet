@@ -30,7 +30,7 @@ pub data Ticket {
 pub data WorkList is Json { jobs: List<Ticket> }
 
 // The size and the matching set of each of a job's pieces.
-pub spec fn own_pieces(order: Order, job: Str) -> [(Metres, SetName?)] {
+pub spec fn own_pieces_spec(order: Order, job: Str) -> [(Metres, SetName?)] {
   range_list(0, order.pieces.size).flat_map(at => {
     order.pieces[at]
       .filter(piece => piece.job == job)
@@ -38,8 +38,8 @@ pub spec fn own_pieces(order: Order, job: Str) -> [(Metres, SetName?)] {
   })
 }
 
-fn pieces_for(order: Order, job: Str) -> List<Length> {
-  claim result.map(piece => (piece.metres, piece.matching_set)) == own_pieces(order, job)
+fn own_pieces(order: Order, job: Str) -> List<Length> {
+  claim result.map(piece => (piece.metres, piece.matching_set)) == own_pieces_spec(order, job)
 
   var found = List<Length>()
   for at, length in order.wanted.lengths {
@@ -58,7 +58,7 @@ fn ticket(key: JobKey, order: Order, job: Job) -> Ticket {
     cloth: order.cloth_name,
     weave: order.wanted.weave,
     metres: job.metres,
-    pieces: pieces_for(order, key.1),
+    pieces: own_pieces(order, key.1),
     delivery: job.schedule.delivery,
     days: job.schedule.days,
     collection: job.schedule.collection,
@@ -84,7 +84,8 @@ pub spec fn is_ticket_for(found: Ticket, key: JobKey, order: Order, job: Job) ->
     and found.cloth == order.cloth_name
     and found.weave == order.wanted.weave
     and found.metres == job.metres
-    and found.pieces.map(piece => (piece.metres, piece.matching_set)) == own_pieces(order, key.1)
+    and found.pieces.map(piece => (piece.metres, piece.matching_set))
+      == own_pieces_spec(order, key.1)
     and found.delivery == job.schedule.delivery
     and found.days == job.schedule.days
     and found.collection == job.schedule.collection

@@ -170,14 +170,14 @@ pub fn State.open_jobs(self, weaver: Str) -> List<(JobKey, Job)> {
 }
 
 // The weaver still has cloth that the van should have collected before today.
-pub spec fn State.has_late_job(self, weaver: Str, today: Date) -> Bool {
+pub spec fn State.is_overdue_spec(self, weaver: Str, today: Date) -> Bool {
   any key: JobKey {
     @open_job(key, weaver) is some(job) and job.schedule.collection < today
   }
 }
 
 pub fn State.is_overdue(self, weaver: Str, today: Date) -> Bool {
-  claim result == @has_late_job(weaver, today)
+  claim result == @is_overdue_spec(weaver, today)
 
   due_first = @jobs.all_by(it => it.due).under(weaver).limit(1).to_list()
   prove every (key, job) in due_first { @open_job(key, weaver) == job }

@@ -82,7 +82,8 @@ pub spec fn make_up(pieces: [List<JobPiece>], lengths: [Length]) -> Bool {
 // What `State.rules` checks of an order that's been revised.
 pub spec fn passes_the_checks(state: State, id: Text) -> Bool {
   if state.orders.row(id) is some(order) {
-    job_rules.is_all_in_jobs(state, id, order) and job_rules.are_shared_out(state, id, order)
+    job_rules.is_all_in_jobs_spec(state, id, order)
+      and job_rules.jobs_have_their_shares_spec(state, id, order)
   }
 }
 
