@@ -96,7 +96,7 @@ fn days_of(state: State, id: Str, weaver: Weaver) -> List<Day> {
   claim are_days_of(result, state, id, weaver)
 
   var days = state.offered_days(id).map(date => Day { date, is_taken: weaver.is_away_on(date) })
-  proof diary.are_in_order(days)
+  proof diary.neighbors_suffice(days)
   jobs = state.open_jobs(id)
   for done, (_, job) in jobs {
     invariant every day in days {

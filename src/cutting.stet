@@ -6,20 +6,20 @@ import ./tight_fit { Effort, Shares }
 pub data Cut { loom: Size, metres: Metres }
 
 // The cuts add up to the length, which is either left whole or has no piece under 5 m.
-pub spec fn make_up(cuts: [Cut], metres: Metres) -> Bool {
+pub spec fn are_cuts_of(cuts: [Cut], metres: Metres) -> Bool {
   cuts.sum(cut => cut.metres) == metres
     and (every cut in cuts { cut.metres > 0 })
     and (cuts.size == 1 or every cut in cuts { cut.metres >= 5 })
 }
 
-pub spec fn all_make_up(cuts: [List<Cut>], lengths: [Metres]) -> Bool {
-  cuts.size == lengths.size and every at, length in lengths { make_up(cuts[at], length) }
+pub spec fn are_cuts_of_each(cuts: [List<Cut>], lengths: [Metres]) -> Bool {
+  cuts.size == lengths.size and every at, length in lengths { are_cuts_of(cuts[at], length) }
 }
 
 // Returns the cuts of each length, or none if it finds no way to fit them.
 pub fn cut_all(lengths: [Metres], rooms: [Metres], edit effort: Effort) -> List<List<Cut>>? {
   proved require every length in lengths { length >= shortest_cut }
-  claim if result is some(found) { all_make_up(found, lengths) }
+  claim if result is some(found) { are_cuts_of_each(found, lengths) }
   claim if any room in rooms { room >= lengths.sum() } { result is not none }
 
   if cut_in_turn(lengths, rooms) is some(found) { return found }
@@ -35,7 +35,7 @@ pub fn cut_all(lengths: [Metres], rooms: [Metres], edit effort: Effort) -> List<
 
 fn cut_in_turn(lengths: [Metres], rooms: [Metres]) -> List<List<Cut>>? {
   proved require every length in lengths { length >= shortest_cut }
-  claim if result is some(found) { all_make_up(found, lengths) }
+  claim if result is some(found) { are_cuts_of_each(found, lengths) }
   claim if any room in rooms { room >= lengths.sum() } { result is not none }
 
   var rooms_left = copy rooms, cuts = List<List<Cut>>()
@@ -51,7 +51,7 @@ fn cut_in_turn(lengths: [Metres], rooms: [Metres]) -> List<List<Cut>>? {
 // Spreads a length over the first looms that have room, and takes it out of `rooms`.
 fn cut_to_fit(metres: Metres, edit rooms: List<Metres>) -> List<Cut>? {
   proved require metres >= shortest_cut
-  claim if result is some(found) { make_up(found, metres) }
+  claim if result is some(found) { are_cuts_of(found, metres) }
   claim if any room in old rooms { room >= metres } { result is not none }
   claim rooms.size == old rooms.size
     and every loom, room in old rooms { rooms[loom] >= room - metres }

@@ -1,4 +1,5 @@
-// The routes by which weavers offer their working days.
+// Makes every change to the days that a weaver offers. It has the routes that list, offer and
+// withdraw them, and what other routes call to record an absence or put a job's days back on offer.
 import error
 import json { Json }
 import time { Date }
@@ -18,14 +19,14 @@ pub fn add_routes(edit router: http.Router<Text>) {
 
 pub data DaysView is Json { offered: List<Date>, booked: List<Date> }
 
-spec fn is_booked(state: State, id: Str, day: Date) -> Bool {
+spec fn is_booked_day(state: State, id: Str, day: Date) -> Bool {
   any key: JobKey {
     state.open_job(key, id) is some(job) and job.schedule.days.has(day)
   }
 }
 
 fn booked_days(state: State, id: Str) -> List<Date> {
-  claim every day: Date { result.has(day) == is_booked(state, id, day) }
+  claim every day: Date { result.has(day) == is_booked_day(state, id, day) }
 
   state.open_jobs(id).flat_map(((_, job)) => job.schedule.days).sorted()
 }
@@ -52,7 +53,7 @@ fn offer_with(state: State, id: Str, more: [Date], today: Date) -> Offer {
   claim every day: Date {
     result.days.has(day)
       == (more.has(day)
-        or is_booked(state, id, day)
+        or is_booked_day(state, id, day)
         or (day >= today and state.offers_day(id, day)))
   }
 
@@ -117,7 +118,7 @@ pub fn set_away(edit state: State, user: User, id: Str, today: Date, last: Date)
     if succeeds {
       state.offers_day(id, day)
         == ((old state).offers_day(id, day)
-          and (is_booked(old state, id, day) or not (today <= day <= last)))
+          and (is_booked_day(old state, id, day) or not (today <= day <= last)))
     }
   }
 

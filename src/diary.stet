@@ -129,7 +129,7 @@ fn Diary.longest_free_stretch(self, after: Date, before: Date) -> Size {
     }
   }
 
-  proof are_in_order(@days)
+  proof neighbors_suffice(@days)
   var run = 0, longest = 0
   for at, day in @days {
     invariant 0 <= run <= longest <= at
@@ -172,7 +172,7 @@ pub fn Diary.schedule(self, yarn_ready: Date, metres: Metres) -> Schedule? {
     }
   }
 
-  proof are_in_order(@days)
+  proof neighbors_suffice(@days)
   count = metres.units.ceil_div(@pace.units)
   delivery = @first_delivery(yarn_ready)
   prove every trip: Trip {
@@ -214,7 +214,7 @@ fn Diary.first_free_stretch(self, after: Date, count: Int) -> Int? {
   none
 }
 
-pub proof fn are_in_order(days: [Day]) {
+pub proof fn neighbors_suffice(days: [Day]) {
   require every i in 1..days.size { days[i - 1].date < days[i].date }
   claim every second in 0..days.size {
     every first in 0..second { days[first].date < days[second].date }

@@ -1,6 +1,6 @@
 // Divides an order's lengths among looms, given how much room each has.
 import ./cloth { Length, Metres, SetName, shortest_cut }
-import ./cutting { Cut, all_make_up, make_up }
+import ./cutting { Cut, are_cuts_of_each, are_cuts_of }
 import ./packing
 import ./tight_fit { Effort }
 
@@ -22,7 +22,7 @@ fn bundle_of(at: Size, length: Length) -> Bundle? {
 // Each length is made up by its cuts, and a matching set's lengths are whole and on one loom.
 pub spec fn divides(division: [List<Cut>], lengths: [Length]) -> Bool {
   division.size == lengths.size
-    and (every at, length in lengths { make_up(division[at], length.metres) })
+    and (every at, length in lengths { are_cuts_of(division[at], length.metres) })
     and every a, one in lengths {
       every b, other in lengths {
         if one.matching_set is not none and one.matching_set == other.matching_set {
@@ -72,7 +72,7 @@ pub fn divide(lengths: [Length], rooms: [Metres]) -> List<List<Cut>>? {
     invariant 0 <= next <= loose.size
     invariant loose[next..]
       == lengths[at..].filter(rest => may_be_cut(rest)).map(rest => rest.metres)
-    invariant every done in 0..at { make_up(division[done], lengths[done].metres) }
+    invariant every done in 0..at { are_cuts_of(division[done], lengths[done].metres) }
     invariant every done in 0..at {
       if lengths[done].matching_set is some(name) {
         division[done].size == 1 and looms.get(:matching(name)) == division[done][0].loom
@@ -129,7 +129,7 @@ fn fits(division: [List<Cut>], rooms: [Metres]) -> Bool {
 fn find_fit(sizes: [Metres], loose: [Metres], rooms: [Metres]) -> (List<Size>, List<List<Cut>>)? {
   proved require every size in sizes { size >= 0 }
   proved require every length in loose { length >= shortest_cut }
-  claim if result is some((_, cuts)) { all_make_up(cuts, loose) }
+  claim if result is some((_, cuts)) { are_cuts_of_each(cuts, loose) }
   claim if any room in rooms { room >= sizes.sum() + loose.sum() } { result is not none }
 
   var search = Search { rooms: copy rooms }
@@ -162,7 +162,7 @@ fn Search.place(edit self, sizes: [Metres], loose: [Metres]) -> List<List<Cut>>?
   decreases sizes.size
   proved require every size in sizes { size >= 0 }
   proved require every length in loose { length >= shortest_cut }
-  claim if result is some(found) { all_make_up(found, loose) }
+  claim if result is some(found) { are_cuts_of_each(found, loose) }
   claim if any room in old @rooms { room >= sizes.sum() + loose.sum() } { result is not none }
 
   size = sizes.first() else return cutting.cut_all(loose, @rooms, edit @effort)

@@ -1,5 +1,9 @@
-// What `State.rules` asks of orders and jobs. These look at the stored rows, so they also cover the
-// code that feeds the planner and saves its answer, and any route that's added later.
+// Questions about stored orders and jobs, and whether a weaver's details, days or round still allow
+// them. src/rules.stet asks these of every change, so they also cover the code that feeds the
+// planner and saves its answer, and any route that's added later.
+//
+// The routes that change a weaver or a round, or take back a return, ask some of them first, so
+// that they can refuse with a 409. Claims elsewhere use the spec functions.
 import time { Date }
 import ./cloth { Metres, Pace }
 import ./diary { Schedule }

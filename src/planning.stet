@@ -64,7 +64,7 @@ pub spec fn total_for_spec(pieces: [List<Piece>], weaver: Str) -> Metres {
   }))
 }
 
-spec fn is_booked(weaver: Str, bookings: [Booking]) -> Bool {
+spec fn has_booking(weaver: Str, bookings: [Booking]) -> Bool {
   any booking in bookings { booking.weaver == weaver }
 }
 
@@ -78,7 +78,7 @@ pub spec fn Plan.adds_up(self, lengths: [Length]) -> Bool {
     and (every at, length in lengths { @pieces[at].sum(piece => piece.metres) == length.metres })
     and are_shares(@bookings, @pieces)
     and every of_length in @pieces {
-      every piece in of_length { piece.metres > 0 and is_booked(piece.weaver, @bookings) }
+      every piece in of_length { piece.metres > 0 and has_booking(piece.weaver, @bookings) }
     }
 }
 
@@ -275,7 +275,7 @@ fn earliest_finish(lengths: [Length], yarn_ready: Date, suitable: [Candidate]) -
     }
   } by {
     prove every offered in candidate.diary.days { offered.date <= last_day } by {
-      diary.are_in_order(candidate.diary.days)
+      diary.neighbors_suffice(candidate.diary.days)
     }
 
     diary.finishes_within_a_week(candidate.diary, yarn_ready, total_of(lengths), last_day, in_time)
@@ -332,7 +332,7 @@ fn total_for(pieces: [List<Piece>], weaver: Str) -> Metres {
 fn book(pieces: [List<Piece>], suitable: [Candidate], yarn_ready: Date) -> List<Booking> {
   claim are_shares(result, pieces)
   claim every candidate in suitable {
-    if total_for_spec(pieces, candidate.weaver) != 0 { is_booked(candidate.weaver, result) }
+    if total_for_spec(pieces, candidate.weaver) != 0 { has_booking(candidate.weaver, result) }
   }
 
   claim every booking in result {
