@@ -6,6 +6,7 @@ import server/saved_state { Tx }
 import server/verbs
 import ./state { State, Weaver }
 
+// Claims write the manager's role as 2 on purpose, so that a slip in its constant fails a proof.
 pub const sales_role = 1
 pub const manager_role = 2
 

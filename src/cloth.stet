@@ -3,7 +3,8 @@
 // Lengths are exact, to the centimetre.
 pub type Metres = Decimal(2)
 
-// No length is cut into a piece that's shorter than this.
+// No length is cut into a piece that's shorter than this. Claims write 5 on purpose, so that a slip
+// here fails a proof.
 pub const shortest_cut: Metres = 5
 
 // Metres in one working day.

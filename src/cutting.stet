@@ -5,7 +5,8 @@ import ./tight_fit { Effort, Shares }
 // The part of one length that goes to one loom, which is named by its position.
 pub data Cut { loom: Size, metres: Metres }
 
-// The cuts add up to the length, which is either left whole or has no piece under 5 m.
+// The cuts add up to the length, which is either left whole or has no piece under 5 m. That
+// isn't written as `shortest_cut`, so that this also checks the constant.
 pub spec fn are_cuts_of(cuts: [Cut], metres: Metres) -> Bool {
   cuts.sum(cut => cut.metres) == metres
     and (every cut in cuts { cut.metres > 0 })

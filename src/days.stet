@@ -96,6 +96,7 @@ pub fn remove_day(edit state: State, user: User, id: Str, day: Date) {
   if not days.has(day) { fail error.not_found() }
   if booked_days(state, id).has(day) { fail error.conflict("That day is booked.", code: "booked") }
 
+  // allow(slow-guard): `Offer` checks its order in one pass, which costs no more than the filter.
   state.offers.put(id, Offer { days: days.filter(other => other != day) })
 }
 
@@ -105,6 +106,8 @@ pub fn set_away(edit state: State, user: User, id: Str, today: Date, last: Date)
   claim identical(state, State { ..old state, weavers: state.weavers, offers: state.offers })
     and state.weavers.differs_only_at((old state).weavers, id)
     and state.offers.differs_only_at((old state).offers, id)
+
+  // A manager is never refused. Their role is written out, so that this also checks its constant.
   claim if user.role >= 2 and (old state).weavers.row(id) is not none { succeeds }
   claim if succeeds {
     access.may_set_days(user.id, user.role, id)
@@ -127,6 +130,8 @@ pub fn set_away(edit state: State, user: User, id: Str, today: Date, last: Date)
   access.require_own_days(state, user, id)
   booked = booked_days(state, id)
   days = state.offered_days(id).filter(day => day < today or last < day or booked.has(day))
+
+  // allow(slow-guard): `Offer` checks its order in one pass, which costs no more than the filter.
   state.offers.put(id, Offer { days })
   _ = state.weavers.update(id, weaver => { weaver.away_until = last })
 }

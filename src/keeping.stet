@@ -10,6 +10,7 @@ pub fn Progress.is_finished(self) -> Bool { @woven == @metres }
 // `job` has all of the job's pieces, including this one.
 pub fn kept_of(piece: Progress, job: [Progress]) -> Metres {
   // Nobody is credited with cloth that they didn't make, and a cut leaves no scrap on either side.
+  // These claims write 5 and not `shortest_cut`, so that they also check the constant.
   claim 0 <= result <= piece.woven
   claim result == 0 or result == piece.metres or (result >= 5 and piece.metres - result >= 5)
 

@@ -157,6 +157,7 @@ fn code_and_message(refusal: Refusal) -> (error.Sentence, error.Sentence) {
   }
 }
 
+// Quotes and new orders return this and don't fail, since an `error.Error` has no `earliest` field.
 fn refuse(refusal: Refusal) -> Response {
   (code, message) = code_and_message(refusal)
   earliest: Date? = if refusal is :too_late(day) { day } else { none }
@@ -185,6 +186,9 @@ fn create(caller: Staff<Text>, request: Request, new: NewOrder) -> Response {
   })
 }
 
+// A refusal comes after the job has shrunk, so this fails and doesn't call `refuse`. The store
+// would discard the edits either way, but the rules' proofs only know that of a failure. No
+// `earliest` is lost, since a rebooking is never too late.
 fn rebook(manager: Manager, request: Request, id: Str, job: Str, asked: Rebooking) -> Response {
   database.write(request, manager.caller, (state, tx) => {
     rebooking.rebook(edit state, edit tx, (id, job), asked) catch Refusal(refusal) {

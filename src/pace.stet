@@ -19,6 +19,7 @@ pub data Sample { metres: Metres, days: DaysWorked } where metres > 0
 // Divides all the cloth by all the days, so that a long job counts for more than a short one.
 pub fn estimate(starting_pace: Pace, samples: [Sample]) -> Pace {
   // It's the cloth over the days, rounded down, where the starting pace makes up at least 5 days.
+  // Those are written out, in hundredths, so that the claims also check `days_to_trust`.
   spec days = samples.sum(sample => sample.days.units)
   spec cloth =
     samples.sum(sample => sample.metres.units) * 100 + starting_pace.units * max(500 - days, 0)

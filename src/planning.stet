@@ -7,7 +7,8 @@ import ./division { load_of, total_of }
 import ./van
 
 // How much later than it has to an order may finish, so that the work can go to whoever has had
-// least. Every round is made at least once in this time.
+// least. Every round is made at least once in this time. Claims write 7 on purpose, so that a slip
+// here fails a proof.
 const fairness_days = 7
 
 pub type Lengths = List<Length> where 1 <= it.size <= 200, "must have 1 to 200 lengths"
@@ -82,7 +83,8 @@ pub spec fn Plan.adds_up(self, lengths: [Length]) -> Bool {
     }
 }
 
-// A length that's cut has no piece under 5 m.
+// A length that's cut has no piece under 5 m. That isn't written as `shortest_cut`, so that this
+// also checks the constant.
 pub spec fn Plan.has_no_scraps(self) -> Bool {
   every of_length in @pieces {
     of_length.size == 1 or every piece in of_length { piece.metres >= 5 }

@@ -21,6 +21,7 @@ pub fn recent_work(state: State, weaver: Str, today: Date) -> Metres {
 }
 
 pub fn latest_returns(state: State, weaver: Str) -> List<(JobKey, Job)> {
+  // These write 10 and 5 as NOTES.md does, so that they also check the constants in src/pace.stet.
   claim result.size <= 10
   claim every (key, job) in result {
     state.own_job(key, weaver) == job and job.returned is not none
