@@ -43,16 +43,14 @@
 - A finishing date only moves when the manager rebooks a job or takes back a return, and
   `first_quoted` never does.
 - A canceled order is removed, and no longer counts as anyone's work.
-- Limits: 500 weavers, 1,000 rounds, days offered up to 366 days ahead, 200 lengths in an order,
-  100,000 m in a length, a starting pace of 1,000 m, and 1,000 days worked on a job.
 
 ### Returns and pace
 - Pace is the metres of the last 10 returns over their days worked, rounded down to a centimetre,
   and at least 1 cm. Until those cover 5 days, the starting pace stands in for the rest.
 - A job of under 5 m in all isn't one of those returns, but it counts as recent work.
 - A return is dated after its delivery and no later than today, which is the default. Its days
-  worked may be fractions, and can't be more than the weaver had the yarn. Sending it again corrects
-  it, and keeps its date unless another is given.
+  worked may be fractions, and can't be more than the weaver had the yarn. A correction keeps
+  its date unless another is given.
 - A return is of the whole job, at the length that it has now.
 - A job whose return is taken back is open with the length and dates that it has, and is no part of
   the pace. That's refused with `cannot_reopen` if another open job holds the loom on any day from
